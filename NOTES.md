@@ -1,0 +1,20 @@
+# Notes
+
+## Open questions
+- SPEC.md speaks of "a file" and of "both sets". The command takes two files, one of parcels and one
+  of works, and reports only pairs of a parcel and a work.
+- SPEC.md gives no format. Ids and coordinates are whole numbers, so that a shared edge is compared
+  exactly. A registry that has decimals or lettered ids has to scale or number them first. Should the
+  command read those itself?
+- Does a rectangle with no width or no height overlap anything? A borehole or a dead straight road
+  has one. Missing a candidate is the worse mistake, so it overlaps a rectangle whose inside it
+  enters, and not one whose edge it only lies on.
+
+## Rules that must always hold
+1. No parcel that a work overlaps is missed.
+2. Each overlapping pair is reported exactly once, however many strips it crosses.
+3. Rectangles that are apart, or that merely share an edge or a corner, are never reported.
+4. Long canals and roads don't blow up the temporary files.
+5. A strip is subdivided only when its contents don't fit in memory.
+6. The memory that's used doesn't grow with the files.
+7. A list that's incomplete never passes for a complete one.
