@@ -1,0 +1,53 @@
+// The plain version that the sweeps are tested against, and maps to try them on.
+import random
+import ./rectangle { Bounds, Rectangle }
+
+// A rectangle's id is its position in its list.
+pub data Survey { parcels: List<Bounds>, works: List<Bounds> }
+
+// Tries every pair, and returns the ids of those that overlap, in order.
+pub fn Survey.pairs(self) -> List<(Int, Int)> {
+  var pairs = List<(Int, Int)>()
+  for parcel_id, parcel in @parcels {
+    for work_id, work in @works {
+      is_beside = parcel.east <= work.west or work.east <= parcel.west
+      is_above_or_below = parcel.north <= work.south or work.north <= parcel.south
+      if not is_beside and not is_above_or_below { pairs.push((parcel_id, work_id)) }
+    }
+  }
+
+  pairs
+}
+
+pub fn Survey.rectangles(self) -> List<Rectangle> {
+  var all = List<Rectangle>()
+  for id, bounds in @parcels { all.push(Rectangle(:parcel, id, bounds)) }
+  for id, bounds in @works { all.push(Rectangle(:work, id, bounds)) }
+  all
+}
+
+pub type Count = Int where 0 <= it <= 60
+pub type Extent = Int where 1 <= it <= 40
+
+// Describes a random survey. Its grid is small, so that edges often coincide.
+pub data Recipe { seed: u32, parcels: Count, works: Count, width: Extent, height: Extent }
+
+pub fn Recipe.survey(self) -> Survey { random_survey(@seed, @parcels, @works, @width, @height) }
+
+// Mixes small plots, lines, points, and long shapes that run in either direction.
+pub fn random_survey(seed: Int, parcels: Size, works: Size, width: Size, height: Size) -> Survey {
+  var rng = random.new(seed)
+  var all = List.filled_by(parcels + works, _ => {
+    (west, east) = random_span(edit rng, width)
+    (south, north) = random_span(edit rng, height)
+    Bounds { west, south, east, north }
+  })
+
+  rest = all.split_off(parcels)
+  Survey { parcels: all, works: rest }
+}
+
+fn random_span(edit rng: random.Rng, extent: Size) -> (Int, Int) {
+  low = rng.below(extent) - extent / 2
+  (low, low + rng.below(if rng.below(3) == 0 { extent + 1 } else { 4 }))
+}
