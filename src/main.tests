@@ -1,0 +1,74 @@
+// These tests run the real main on a simulated machine.
+import server/scenarios { CommandResult, run_command, start_command, write_file }
+import ./model { Recipe, Survey }
+import ./rectangle { Bounds }
+
+// Four plots in a block, a road through the southern two, and a yard beside the eastern two.
+const plots = "1 0 0 10 10\n2 10 0 20 10\n3 0 10 10 20\n4 10 10 20 20\n"
+const projects = "# id west south east north\n100 -5 4 25 6\n200 20 0 30 20\n"
+
+fn with_tool(scene: fn()) {
+  scenarios.run(main, autostart: false, files: [("parcels", plots), ("works", projects)], scene)
+}
+
+fn listing(all: [Bounds]) -> Text {
+  var text = ""
+  for id, b in all { text.add("{id} {b.west} {b.south} {b.east} {b.north}\n") }
+  text
+}
+
+fn write_survey(survey: Survey) {
+  write_file("parcels", listing(survey.parcels))
+  write_file("works", listing(survey.works))
+}
+
+fn expected_lines(survey: Survey) -> List<Text> {
+  survey.pairs().map(((parcel, work)) => "{parcel} {work}").sorted()
+}
+
+fn sorted_lines(text: Str) -> List<Text> { text.lines().map(line => "{line}").sorted() }
+
+test "a road overlaps the plots that it crosses, and a yard next door doesn't" with scenarios {
+  with_tool(() => {
+    expect run_command("parcels works") == CommandResult { stdout: "1 100\n2 100\n" }
+  })
+}
+
+test "a line or a point overlaps a plot only if it's inside" with scenarios {
+  with_tool(() => {
+    write_file("works", "5 15 15 15 15\n6 10 10 10 10\n7 10 0 10 20\n8 0 3 10 3\n")
+    expect run_command("parcels works") == CommandResult { stdout: "1 8\n4 5\n" }
+  })
+}
+
+test "the output agrees with trying every pair" (recipe: Recipe) with scenarios {
+  survey = recipe.survey()
+  with_tool(() => {
+    write_survey(survey)
+    outcome = run_command("parcels works")
+    expect outcome.exit_code == 0 and outcome.stderr == ""
+    expect sorted_lines(outcome.stdout) == expected_lines(survey)
+  })
+}
+
+test "bad input prints no pairs" with scenarios {
+  with_tool(() => {
+    expect run_command("parcels none")
+      == CommandResult { exit_code: 2, stderr: "overlaps: none: no such file or folder\n" }
+    expect run_command("parcels").exit_code == 2
+
+    write_file("works", projects + "300 1 2 3\n")
+    expect run_command("parcels works") == CommandResult {
+      exit_code: 1,
+      stderr: "overlaps: works:4: expected ID WEST SOUTH EAST NORTH\n",
+    }
+  })
+}
+
+test "a reader that goes away ends the tool with 141" with scenarios {
+  with_tool(() => {
+    process = start_command("parcels works")
+    process.close_output()
+    expect process.wait_for_exit(1m) == 141
+  })
+}
