@@ -1,0 +1,52 @@
+// Shares out the memory that the user allows.
+import ./active_lists { entry_bytes }
+import ./runs { record_bytes }
+
+pub const min_memory = 1 << 20
+
+// The distribution sweep keeps sets of parts as the bits of a u64.
+pub const max_parts = 64
+
+// In memory, a rectangle takes 40 bytes, and up to 72 more while it's sorted or indexed. The rest
+// is left for buffers and for the strips that are waiting.
+const bytes_per_rectangle = 128
+
+// Larger blocks than these are no faster.
+const max_block_bytes = 256 << 10
+const max_list_block_entries = 4096
+
+// Fewer parts are better than lists whose blocks are smaller than this.
+const min_list_block_entries = 128
+
+pub type Memory = Int where min_memory <= it <= 1 << 56
+pub type PartCount = Int where 2 <= it <= max_parts
+
+pub data Plan {
+  capacity: Size where it >= 1,            // how many rectangles fit in memory
+  fan_in: Size where it >= 2,              // how many runs are merged at once
+  parts: PartCount,                        // how many parts a strip is cut into
+  block_records: Size where it >= 1,       // how many rectangles are in a block of a run
+  list_block_entries: Size where it >= 1,  // how many entries are in a block of an active list
+}
+
+// Each side has an active list for each part, and one for each range of parts.
+pub fn list_count(parts: PartCount) -> Size { parts * (parts + 3) }
+
+// A distribution sweep gives a quarter to the runs that it reads, at most a quarter to those that
+// it writes, and half to its active lists.
+pub fn Plan.new(memory: Memory) -> Plan {
+  claim (result.fan_in + result.parts) * result.block_records * record_bytes
+      + list_count(result.parts) * 2 * result.list_block_entries * entry_bytes
+    <= memory
+
+  block_records = min(memory / 4 / max_parts, max_block_bytes) / record_bytes
+  list_entries = memory / 2 / entry_bytes
+  parts = min((list_entries / (2 * min_list_block_entries)).isqrt() - 2, max_parts)
+  Plan {
+    capacity: memory / bytes_per_rectangle,
+    fan_in: memory / 4 / (block_records * record_bytes),
+    parts,
+    block_records,
+    list_block_entries: min(list_entries / 2 / list_count(parts), max_list_block_entries),
+  }
+}

@@ -1,0 +1,15 @@
+test "the smallest plan, and a usual one" {
+  expect Plan(1 << 20)
+    == Plan { capacity: 8192, fan_in: 64, parts: 9, block_records: 102, list_block_entries: 151 }
+  expect Plan(256 << 20) == Plan {
+    capacity: 2_097_152,
+    fan_in: 256,
+    parts: 64,
+    block_records: 6553,
+    list_block_entries: 978,
+  }
+}
+
+test "any memory has a plan, with blocks that are worth writing" (memory: Memory) {
+  expect Plan(memory).list_block_entries >= min_list_block_entries
+}
