@@ -16,7 +16,7 @@ pub unique type Queue { first: Size = 0, last: Size = 0, pub readonly bytes: Siz
 pub fn Queue.new() -> Queue { Queue {} }
 
 pub type BlockFile {
-  folder: Path,
+  pub readonly folder: Path,
   pub readonly block_bytes: Size where it > 0,
   pub readonly size: Size = 0,
   file: io.File? = none,  // Has no name, so even a kill leaves nothing. Made at the first push.
