@@ -65,6 +65,50 @@ test "bad input prints no pairs" with scenarios {
   })
 }
 
+// One more rectangle than fits in the least memory: a row of plots, and a road through the first.
+fn write_large_map() {
+  plots_in_row = List.filled_by(8192, i => Bounds { west: i, south: 0, east: i + 1, north: 1 })
+  road = Bounds { west: 0, south: 0, east: 1, north: 9 }
+  write_survey(Survey { parcels: plots_in_row, works: [road] })
+}
+
+test "a map that fits needs no temporary files" with scenarios {
+  with_tool(() => {
+    expect run_command("parcels works --stats --temp missing") == CommandResult {
+      stdout: "1 100\n2 100\n",
+      stderr: "rectangles: 6\npairs: 2\nstrips subdivided: 0\ntemporary bytes: 0\n",
+    }
+  })
+}
+
+test "a larger one is subdivided" with scenarios {
+  set_time_limit(120s)
+  with_tool(() => {
+    write_large_map()
+    outcome = run_command("parcels works --memory 1M --stats")
+    expect outcome.exit_code == 0 and outcome.stdout == "0 0\n"
+    expect outcome.stderr.contains("strips subdivided: 1\n")
+  })
+}
+
+test "a temporary folder that can't be used is reported" with scenarios {
+  set_time_limit(120s)
+  with_tool(() => {
+    write_large_map()
+    expect run_command("parcels works --memory 1M --temp missing") == CommandResult {
+      exit_code: 3,
+      stderr: "overlaps: the list is incomplete: temporary file: missing: no such file or folder\n",
+    }
+  })
+}
+
+test "a bad size is refused" with scenarios {
+  with_tool(() => {
+    outcome = run_command("parcels works --memory {each("1023K", "lots", "0")}")
+    expect outcome.exit_code == 2 and outcome.stderr.contains("--memory has to be")
+  })
+}
+
 test "a reader that goes away ends the tool with 141" with scenarios {
   with_tool(() => {
     process = start_command("parcels works")
