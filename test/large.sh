@@ -1,0 +1,44 @@
+#!/bin/sh
+# Runs the built program, $PROGRAM, on a map that's many times its memory, and checks every pair.
+set -eu
+
+# A million plots of 10 by 10 tile the map, in scrambled order. The works are canals and roads of any
+# length, in both directions. Each overlaps a range of plots that's known by arithmetic, and the
+# wide ones share their edges with the plots on either side.
+awk -v n=1000 'BEGIN {
+  for (i = 0; i < n * n; i++) {
+    id = (i * 7919) % (n * n); x = id % n * 10; y = int(id / n) * 10
+    print id, x, y, x + 10, y + 10 > "parcels"
+  }
+
+  srand(1)
+  for (work = 0; work < 3000; work++) {
+    lane = int(rand() * n); from = int(rand() * n); to = from + 1 + int(rand() * (n - from))
+    inset = work % 3 == 0 ? 0 : work % 3 == 1 ? 3 : 5  # 5 leaves a line with no width
+    low = lane * 10 + inset; high = lane * 10 + 10 - inset
+    if (work % 2) print work, from * 10, low, to * 10, high > "works"
+    else print work, low, from * 10, high, to * 10 > "works"
+    for (i = from; i < to; i++) print (work % 2 ? lane * n + i : i * n + lane), work > "pairs"
+  }
+}'
+export LC_ALL=C
+sort pairs > expected
+
+mkdir temp
+for memory in 1M 40M 1G; do
+  "$PROGRAM" parcels works --memory $memory --temp temp > found
+  sort found | cmp - expected
+done
+
+# Either file may have the long shapes, and either may be a pipe.
+cat parcels | "$PROGRAM" works /dev/stdin --memory 2M --temp temp > found
+awk '{ print $2, $1 }' found | sort | cmp - expected
+test -z "$(ls -A temp)"
+
+# Output that can't be written isn't a success.
+if [ -e /dev/full ]; then
+  code=0
+  "$PROGRAM" parcels works > /dev/full 2> err || code=$?
+  test $code = 3
+  grep -q 'the list is incomplete' err
+fi
