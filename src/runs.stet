@@ -5,6 +5,10 @@ import ./rectangle { Rectangle }
 // The file's blocks have to hold a whole number of these.
 pub const record_bytes = 40
 
+// Dozens of blocks are read and written in turn, which is more than the processor follows by
+// itself.
+const prefetch_bytes = 256
+
 fn encode(rectangle: Rectangle, edit record: [u8]) {
   require record.size == record_bytes
 
@@ -32,6 +36,7 @@ pub fn Writer.new(file: BlockFile) -> Writer {
 }
 
 pub fn Writer.add(edit self, edit file: BlockFile, rectangle: Rectangle) {
+  @block.prefetch(@used + prefetch_bytes)
   encode(rectangle, edit @block[@used..@used + record_bytes])
   @used += record_bytes
   if @used == @block.size {
@@ -56,24 +61,24 @@ pub fn write_sorted(edit file: BlockFile, edit rectangles: [Rectangle]) -> Queue
 
 pub fn sort(edit rectangles: [Rectangle]) { rectangles.sort_by_int(rectangle => rectangle.south) }
 
-type Reader { run: Queue, block: List<u8> = [], used: Size = 0 }
+// The run's next record is at `block[at]`.
+type Reader { run: Queue, block: List<u8> = [], at: Size = 0 }
 
-fn Reader.next(edit self, edit file: BlockFile) -> Rectangle? {
-  if @used == @block.size {
-    if @run.bytes == 0 { return none }
-    @block.clear()
-    @block.extend(file.pop(edit @run))
-    @used = 0
-  }
-
-  @used += record_bytes
-  decode(@block[@used - record_bytes..@used])
+// Returns false at the end of the run.
+fn Reader.refill(edit self, edit file: BlockFile) -> Bool {
+  if @run.bytes == 0 { return false }
+  @block.clear()
+  @block.extend(file.pop(edit @run))
+  @at = 0
+  true
 }
 
-// The next rectangle of one of the readers.
-data Head { rectangle: Rectangle, reader: Size }
+fn Reader.peek(self) -> Rectangle { decode(@block[@at..@at + record_bytes]) }
 
-fn is_further_south(a: Head, b: Head) -> Bool { a.rectangle.south < b.rectangle.south }
+// The `south` of a reader's next rectangle.
+data Head { south: Int, reader: Size }
+
+fn is_further_south(a: Head, b: Head) -> Bool { a.south < b.south }
 
 // Reads several runs as one, and frees their blocks as it goes. It holds a block of each in memory.
 pub type Merge { readers: List<Reader>, heads: Heap<Head> }
@@ -82,8 +87,8 @@ pub fn Merge.new(edit file: BlockFile, take runs: List<Queue>) -> Merge {
   var readers = List<Reader>(), heads = List<Head>()
   for run in take runs {
     var reader = Reader { run }
-    if reader.next(edit file) is some(rectangle) {
-      heads.push(Head { rectangle, reader: readers.size })
+    if reader.refill(edit file) {
+      heads.push(Head { south: reader.peek().south, reader: readers.size })
       readers.push(reader)
     }
   }
@@ -91,15 +96,19 @@ pub fn Merge.new(edit file: BlockFile, take runs: List<Queue>) -> Merge {
   Merge { readers, heads: Heap.of(heads, is_further_south) }
 }
 
-pub fn Merge.next(edit self, edit file: BlockFile) -> Rectangle? {
-  head = copy try @heads.peek()
-  if @readers[head.reader].next(edit file) is some(rectangle) {
-    @heads.replace_first(Head { rectangle, reader: head.reader }, is_further_south)
+pub inline fn Merge.next(edit self, edit file: BlockFile) -> Rectangle? {
+  number = (try @heads.peek()).reader
+  edit reader = @readers[number]
+  rectangle = reader.peek()
+  reader.at += record_bytes
+  reader.block.prefetch(reader.at + prefetch_bytes)
+  if reader.at < reader.block.size or reader.refill(edit file) {
+    @heads.replace_first(Head { south: reader.peek().south, reader: number }, is_further_south)
   } else {
     @heads.pop(is_further_south)
   }
 
-  head.rectangle
+  rectangle
 }
 
 // Merges runs until at most `fan_in` are left, and never more than that many at once.
