@@ -71,8 +71,10 @@ test "a map with no works isn't subdivided" {
 // Each rectangle has at most two records of 40 bytes and two entries of 16, at any depth. Here
 // each of those fills a block, which adds a link of 8.
 test "the temporary files are in proportion to the input" (recipe: Recipe, plan: SmallPlan) {
+  room = (recipe.parcels + recipe.works) * (2 * 48 + 2 * 24)
+  Fs.free_bytes = room
   (_, stats) = joined(recipe.survey(), Plan { ..plan, block_records: 1, list_block_entries: 1 })
-  expect stats.temporary_bytes <= stats.rectangles * (2 * 48 + 2 * 24)
+  expect stats.temporary_bytes <= room
 }
 
 test "if any write fails, so does the join" {
