@@ -18,3 +18,18 @@
 5. A strip is subdivided only when its contents don't fit in memory.
 6. The memory that's used doesn't grow with the files.
 7. A list that's incomplete never passes for a complete one.
+
+## Other rules
+- An id is a whole number from 0 to 2^63 - 1, and is printed without leading zeros.
+- Ids aren't checked for repeats. Each line is a rectangle of its own, so two lines with one id can
+  print the same pair of ids twice.
+- Blank lines and lines that begin with `#` are skipped. A line may be up to 4,096 bytes.
+- A rectangle whose west is beyond its east, or whose south is beyond its north, is refused.
+- Both files are read to their ends before anything is printed, so bad input prints no pairs.
+- Either file may be a pipe, such as /dev/stdin.
+- A strip fits in memory if there are 128 bytes for each of its rectangles, which covers sorting and
+  indexing them. A map that fits uses no temporary files.
+- A strip that has no parcels, or no works, is dropped without being subdivided.
+- The same files and `--memory` always give the pairs in the same order.
+- Temporary files have no names, so their space is freed even if the command is killed.
+- If whoever reads the output goes away, the command ends quietly with 141.
