@@ -1,9 +1,15 @@
 // Reads files that have a line `ID WEST SOUTH EAST NORTH` for each rectangle.
 import io
+import ./line_shapes { Line, Shapes }
 import ./rectangle { Bounds, Coordinate, Rectangle, Side }
 
 // Far more than five numbers need. Without a limit, a file with no line breaks would fill memory.
-const max_line_bytes = 4096
+pub const max_line_bytes = 4096
+
+// Lines are passed on in batches that stay in the processor's first cache.
+const batch_lines = 128
+
+const byte_order_mark = "\u{feff}"
 
 pub table Problem | message: Str {
   field_count     | "expected ID WEST SOUTH EAST NORTH"
@@ -16,18 +22,92 @@ pub data BadLine { file: Text, line_number: Int, problem: Problem }
 
 // Calls `visit` with each of the file's rectangles, in the file's order.
 pub fn read<E>(path: Path, side: Side, visit: fn(Rectangle) fails E) {
-  reader = io.reader(path)
-  file = copy reader.name
-  var line_number = 0
-  reader.each_line(max_line_bytes, line => {
-    line_number += 1
-    parsed = parse_line(line, side) catch problem { fail BadLine { file, line_number, problem } }
-    if parsed is some(rectangle) { visit(rectangle) }
+  var parser = Parser()
+  parser.read(io.reader(path), lines => {
+    for line in lines { visit(Rectangle(side, line.id(), bounds_of(line))) }
   })
 }
 
+pub fn bounds_of(line: Line) -> Bounds {
+  Bounds { west: line.west(), south: line.south(), east: line.east(), north: line.north() }
+}
+
+pub type Parser {
+  shapes: Shapes,
+  batch: List<Line>,
+  lines_read: Size = 0,
+  began_at_start: Bool = false,  // of the file, which may have a byte-order mark
+}
+
+pub fn Parser.new() -> Parser {
+  Parser { shapes: Shapes(), batch: List.filled(batch_lines, Line { numbers: [0; 8] }) }
+}
+
+// Calls `visit` with the reader's rectangles, a batch at a time. It has to be at the start of a
+// line, and a failure's line number counts from there.
+pub fn Parser.read<E>(edit self, take reader: io.Reader, visit: fn([Line]) fails E) {
+  var source = take reader
+  @lines_read = 0
+  @began_at_start = source.position() == 0
+  loop {
+    left = source.buffered().size
+    has_ended = source.fill(left + 1) == left
+    source.skip(@parse(source.name, source.buffered(), has_ended, visit))
+    if has_ended { return }
+  }
+}
+
+// Parses the whole lines at the start of `text`, and returns their size. If `has_ended`, the last
+// one needs no line break.
+pub fn Parser.parse<E>(
+  edit self,
+  file: Str,
+  text: [u8],
+  has_ended: Bool,
+  visit: fn([Line]) fails E,
+) -> Size {
+  var at: Size = 0, count: Size = 0
+  while at < text.size {
+    if count == batch_lines {
+      visit(@batch)
+      count = 0
+    }
+
+    (lines, bytes) = @shapes.read(text[at..], edit @batch[count..])
+    @lines_read += lines
+    count += lines
+    at += bytes
+    if count == batch_lines or at == text.size { continue }
+
+    line_number = @lines_read + 1
+    line = text[at..].first_items(text[at..].find_or_end('\n') + 1)
+    if line.size > max_line_bytes {
+      fail io.Error { path: file, reason: :too_large, line_number }
+    }
+
+    if not has_ended and not line.ends_with("\n") { break }
+
+    may_have_mark = @began_at_start and line_number == 1
+    unmarked = if may_have_mark { line.strip_prefix(byte_order_mark) else line } else { line }
+    parsed = parse_line(unmarked) catch problem { fail BadLine { file, line_number, problem } }
+    if parsed is some(rectangle) {
+      @batch[count] = rectangle
+      count += 1
+
+      // Near the end of the text, the line may have been left though its shape is known.
+      if at + 64 <= text.size { @shapes.learn(unmarked) }
+    }
+
+    @lines_read += 1
+    at += line.size
+  }
+
+  visit(@batch[..count])
+  at
+}
+
 // Returns none for a blank line or a comment.
-fn parse_line(line: [u8], side: Side) -> Rectangle? {
+fn parse_line(line: [u8]) -> Line? {
   var words = line.words()
   id_word = try words.next()
   if id_word.starts_with("#") { return none }
@@ -42,9 +122,10 @@ fn parse_line(line: [u8], side: Side) -> Rectangle? {
   id = id_word.parse_digits(10) else fail Problem.bad_id
   (west, south) = (parse_coordinate(first), parse_coordinate(second))
   (east, north) = (parse_coordinate(third), parse_coordinate(fourth))
-  if west > east or south > north { fail Problem.inside_out }
+  parsed = Line { numbers: [id, west, south, east, north, 0, 0, 0] }
+  if parsed.is_inside_out() { fail Problem.inside_out }
 
-  Rectangle(side, id, Bounds { west, south, east, north })
+  parsed
 }
 
 fn parse_coordinate(word: [u8]) -> Coordinate {

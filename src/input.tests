@@ -1,3 +1,4 @@
+import random
 import system { FakeDisk }
 
 with Fs, Disk, FileInfo, FileControl = FakeDisk.new()
@@ -56,4 +57,93 @@ test "a bad line is refused, with its number" {
 
 test "a line that never ends is refused" {
   expect read_text("1".repeat(5000)) fails io.Error { reason: :too_large, line_number: 1, .. }
+}
+
+type Outcome = rectangles(List<Rectangle>) | bad_line(BadLine) | unreadable(io.Error)
+
+fn outcome_of(read_all: fn() -> List<Rectangle> fails BadLine | io.Error) -> Outcome {
+  found = read_all() catch failure {
+    return match failure {
+      BadLine(bad) => :bad_line(bad)
+      io.Error(cause) => :unreadable(cause)
+    }
+  }
+
+  :rectangles(found)
+}
+
+// The plain version, which takes a line at a time and knows no shapes.
+fn read_plainly(text: [u8]) -> List<Rectangle> {
+  io.save("in", text)
+  var found = List<Rectangle>(), line_number = 0
+  io.reader("in").each_line(max_line_bytes, line => {
+    line_number += 1
+    parsed = parse_line(line) catch problem { fail BadLine { file: "in", line_number, problem } }
+    if parsed is some(numbers) {
+      found.push(Rectangle(:work, numbers.id(), bounds_of(numbers)))
+    }
+  })
+
+  found
+}
+
+fn expect_same_as_plain(text: [u8]) {
+  expect outcome_of(() => read_text(text)) == outcome_of(() => read_plainly(text))
+}
+
+type Digits = Int where 1 <= it <= 18
+
+// Each number has a size of its own, so that long ones fit in a line too.
+fn random_lines(edit rng: random.Rng, count: Size, digits: [Digits; 3]) -> List<u8> {
+  (gap, ending) = (["\t", " ", "  "][rng.below(3)], ["\n", "\r\n", " \n"][rng.below(3)])
+  is_signed = rng.below(2) == 0
+  var text = ""
+  for _ in 0..count {
+    var sizes = [digits[1], digits[2], digits[1], digits[2]]
+    numbers = sizes.map(size => {
+      rng.below(Int(10).pow(size)) * if is_signed and rng.below(4) == 0 { -1 } else { 1 }
+    })
+
+    text.add("{rng.below(Int(10).pow(digits[0]))}{gap}")
+    text.add("{min(numbers[0], numbers[2])}{gap}{min(numbers[1], numbers[3])}{gap}")
+    text.add("{max(numbers[0], numbers[2])}{gap}{max(numbers[1], numbers[3])}{ending}")
+  }
+
+  text.into_bytes()
+}
+
+test "any lines are read as the plain version reads them" (seed: u32, digits: [Digits; 3]) {
+  var rng = random.new(seed)
+  var text = random_lines(edit rng, 60, digits)
+  expect read_text(text).size == 60
+  expect_same_as_plain(text)
+
+  // One wrong byte, among lines whose shapes are known by then.
+  wrong = "09-+# \n/:x".bytes
+  text[text.size / 2 + rng.below(text.size / 2)] = wrong[rng.below(wrong.size)]
+  expect_same_as_plain(text)
+}
+
+test "a rectangle that's inside out is refused, though its shape is known" {
+  good = "1 2 3 4 5\n".repeat(each(3, 30))
+  expect read_text(good + each("1 5 3 4 5\n", "1 2 6 4 5\n") + good + good + good) fails BadLine(
+    bad
+  )
+    and bad.problem == :inside_out
+    and bad.line_number == good.size / 10 + 1
+}
+
+test "a file with more shapes than are remembered" {
+  var text = ""
+  for i in 0..9000 {
+    text.add("{i}{" ".repeat(1 + i % 25)}1{" ".repeat(1 + i / 25 % 25)}2 3 4\n")
+  }
+
+  expect_same_as_plain(text)
+}
+
+test "lines around the longest, and a byte-order mark" {
+  start = each("", "\u{feff}", "1 0 0 1 1\n", "1 0 0 1 1\n\u{feff}")
+  line = "1 0 0 1 1".pad_end(each(63, 64, 4092, 4093, 4094, 4095, 4096, 4097))
+  expect_same_as_plain(start + line + each("", "\n", "\r\n", "\n2 0 0 1 1\n"))
 }
