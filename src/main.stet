@@ -9,8 +9,7 @@ import ./block_file
 import ./input
 import ./join { Join }
 import ./plan { Memory, Plan }
-
-const output_buffer_bytes = 32 << 10
+import ./printer { OutputLost, Printer }
 
 // Prints "PARCEL WORK" for each parcel and work that overlap. Both files have a line
 // "ID WEST SOUTH EAST NORTH" for each rectangle, in whole numbers.
@@ -26,25 +25,6 @@ Options is cli.Cli {
   parcels as "PARCELS", works as "WORKS", memory as "--memory SIZE", temp as "--temp FOLDER"
 }
 
-data OutputLost { cause: io.Error }
-
-// Collects lines for standard output.
-type Printer { buffer: List<u8> = [], pairs: Int = 0 }
-
-fn Printer.add_pair(edit self, parcel_id: Int, work_id: Int) {
-  @buffer.extend_number(parcel_id, 10)
-  @buffer.push(' ')
-  @buffer.extend_number(work_id, 10)
-  @buffer.push('\n')
-  @pairs += 1
-  if @buffer.size >= output_buffer_bytes { @flush() }
-}
-
-fn Printer.flush(edit self) {
-  io.with_stdout(add => add(@buffer)) catch cause { fail OutputLost { cause } }
-  @buffer.clear()
-}
-
 fn parse_memory(text: Str) -> Memory? { Memory.of(try settings.SizeBase.binary.parse_size(text)) }
 
 fn run(options: Options, memory: Memory) {
@@ -53,7 +33,7 @@ fn run(options: Options, memory: Memory) {
   input.read(options.parcels.path(), :parcel, rectangle => join.add(rectangle))
   input.read(options.works.path(), :work, rectangle => join.add(rectangle))
 
-  var printer = Printer {}
+  var printer = Printer()
   stats = join.finish((parcel_id, work_id) => printer.add_pair(parcel_id, work_id))
   printer.flush()
   if options.stats {
