@@ -1,0 +1,116 @@
+// Packs a small rectangle into 16 bytes, where the sweeps' own form takes 40.
+import ./rectangle { Bounds, Coordinate, Rectangle, Side }
+
+// A rectangle in the user's units, measured from a packing's origin.
+pub data Shifted { id: Int, west: Int, south: Int, east: Int, north: Int }
+
+// From the top down, each word has a position, a size and half of the id. So records that are in
+// order of `y` are in order from south to north.
+pub data Packed { x: u64, y: u64 }
+
+pub const packed_bytes = 16
+
+pub type PositionBits = Int where 1 <= it <= 48
+pub type HalfIdBits = Int where 1 <= it <= 32
+
+// Whatever bits the position and the id leave are for the size.
+pub data Packing {
+  west: Coordinate,
+  south: Coordinate,
+  position_bits: PositionBits,
+  half_id_bits: HalfIdBits,
+} where position_bits + half_id_bits < 64
+
+// Returns a packing for a map that reaches a little beyond `extent`, with ids of up to twice
+// `largest_id`, or none if those leave no room for sizes.
+pub fn choose(extent: Bounds, largest_id: Int) -> Packing? {
+  (width, height) = (extent.east - extent.west, extent.north - extent.south)
+  longer = max(width, height)
+  position_bits = try PositionBits.of((longer + longer / 8 + 1).bit_width())
+  half_id_bits = largest_id.bit_width() / 2 + 1
+  if position_bits + half_id_bits >= 64 { return none }
+
+  Packing {
+    west: try Coordinate.of(extent.west - ((1 << position_bits) - 1 - width) / 2),
+    south: try Coordinate.of(extent.south - ((1 << position_bits) - 1 - height) / 2),
+    position_bits,
+    half_id_bits,
+  }
+}
+
+pub inline fn Packing.shift(
+  self,
+  id: Int,
+  west: Int,
+  south: Int,
+  east: Int,
+  north: Int,
+) -> Shifted {
+  Shifted {
+    id,
+    west: west - @west,
+    south: south - @south,
+    east: east - @west,
+    north: north - @south,
+  }
+}
+
+// The same rectangle as the general sweeps take it.
+pub fn Packing.rectangle(self, side: Side, r: Shifted) -> Rectangle {
+  (west, east) = (r.west + @west, r.east + @west)
+  Rectangle(side, r.id, Bounds { west, south: r.south + @south, east, north: r.north + @south })
+}
+
+inline fn Packing.size_bits(self) -> Int { 64 - @position_bits - @half_id_bits }
+
+// A negative number has its top bit set, so it doesn't fit either.
+pub inline fn Packing.fits(self, r: Shifted) -> Bool {
+  edges = u64.wrap(r.west | r.south | r.east | r.north)
+  sizes = u64.wrap((r.east -% r.west) | (r.north -% r.south))
+  half_id = u64.wrap(r.id) >> @half_id_bits
+  (edges >> @position_bits) | (sizes >> @size_bits()) | (half_id >> @half_id_bits) == 0
+}
+
+// The rectangle has to fit.
+pub inline fn Packing.pack(self, r: Shifted) -> Packed {
+  id = u64.wrap(r.id)
+  Packed {
+    x: @word(r.west, r.east, id & @half_id_mask()),
+    y: @word(r.south, r.north, id >> @half_id_bits),
+  }
+}
+
+inline fn Packing.word(self, low: Int, high: Int, half_id: u64) -> u64 {
+  (u64.wrap(low) <<% (64 - @position_bits)) | (u64.wrap(high -% low) <<% @half_id_bits) | half_id
+}
+
+pub inline fn Packing.unpack(self, packed: Packed) -> Shifted {
+  (west, south) = (@position(packed.x), @position(packed.y))
+  (east, north) = (west +% @size(packed.x), south +% @size(packed.y))
+  Shifted { id: Int.wrap(@id(packed)), west, south, east, north }
+}
+
+pub inline fn Packing.position(self, word: u64) -> Int { Int.wrap(word >> (64 - @position_bits)) }
+
+pub inline fn Packing.size(self, word: u64) -> Int {
+  Int.wrap((word >> @half_id_bits) & ((u64(1) << @size_bits()) - 1))
+}
+
+pub inline fn Packing.id(self, packed: Packed) -> u64 {
+  (packed.x & @half_id_mask()) | ((packed.y & @half_id_mask()) <<% @half_id_bits)
+}
+
+inline fn Packing.half_id_mask(self) -> u64 { (u64(1) << @half_id_bits) - 1 }
+
+pub inline fn Packed.load(bytes: [u8], at: Size) -> Packed {
+  require at + packed_bytes <= bytes.size
+
+  Packed { x: bytes.load_le64(at), y: bytes.load_le64(at + 8) }
+}
+
+pub inline fn Packed.store(self, edit bytes: [u8], at: Size) {
+  require at + packed_bytes <= bytes.size
+
+  bytes.store_le64(at, @x)
+  bytes.store_le64(at + 8, @y)
+}
