@@ -1,0 +1,93 @@
+// Many lists of packed rectangles, written at once to one temporary file.
+//
+// Each list is a chain of blocks, which begin with the place of the block before. So no table in
+// memory grows with the file. Only a chain's last block may be short.
+import hint
+import io
+import ./block_file { Failure }
+import ./packing { Packed, packed_bytes }
+
+// A link takes the room of a record, so that a block can be a power of two.
+pub const link_bytes = packed_bytes
+
+// Full blocks are gathered into writes of about this size.
+pub const write_bytes = 128 << 10
+
+pub type BlockBytes = Int where 2 * packed_bytes <= it <= write_bytes and it.is_power_of_two()
+
+pub data Chain { last_block: Size = 0, records: Size = 0 }
+
+// Holds a block of each chain. The next record of chain c goes at `blocks[ends[c]]`.
+pub type ChainWriter {
+  block_bytes: BlockBytes,
+  chains: List<Chain>,
+  blocks: List<u8>,
+  ends: List<Size>,
+  unwritten: List<u8> = [],
+  pub readonly file_size: Size = 0,
+}
+
+pub fn ChainWriter.new(count: Size, block_bytes: BlockBytes) -> ChainWriter {
+  var writer = ChainWriter {
+    block_bytes,
+    chains: List.filled(count, Chain {}),
+    blocks: List.filled(count * block_bytes, u8(0)),
+    ends: List.filled_by(count, chain => chain * block_bytes + link_bytes),
+  }
+
+  writer.unwritten.reserve_exact(write_bytes)
+  writer
+}
+
+pub inline fn ChainWriter.add(edit self, file: io.File, chain: Size, record: Packed) {
+  at = @ends[chain]
+  record.store(edit @blocks, at)
+  @blocks.prefetch(at + 64)
+  @ends[chain] = at + packed_bytes
+  if (at + packed_bytes) & (@block_bytes - 1) == 0 { @end_block(file, chain) }
+}
+
+// Writes out the chains and returns them. The writer goes on with empty ones.
+pub fn ChainWriter.finish(edit self, file: io.File) -> List<Chain> {
+  for chain in 0..@chains.size { @end_block(file, chain) }
+  @write(file)
+  replace(edit @chains, List.filled(@chains.size, Chain {}))
+}
+
+fn ChainWriter.end_block(edit self, file: io.File, number: Size) {
+  hint.no_inline()
+  start = number * @block_bytes
+  size = replace(edit @ends[number], start + link_bytes) - start
+  if size == link_bytes { return }
+  if @unwritten.size + size > write_bytes { @write(file) }
+
+  edit chain = @chains[number]
+  @blocks.store_le64(start, u64(chain.last_block))
+  chain.last_block = @file_size + @unwritten.size
+  chain.records += (size - link_bytes) / packed_bytes
+  @unwritten.extend(@blocks[start..start + size])
+}
+
+fn ChainWriter.write(edit self, file: io.File) {
+  file.write_at(@file_size, @unwritten) catch cause { fail Failure { cause } }
+  @file_size += @unwritten.size
+  @unwritten.clear()
+}
+
+// Reads the records into the end of `bytes`, in the order that they were added. The `link_bytes`
+// before them are overwritten too.
+pub fn Chain.read(self, file: io.File, block_bytes: BlockBytes, edit bytes: [u8]) {
+  require bytes.size >= link_bytes + @records * packed_bytes
+
+  full_size = block_bytes - link_bytes
+  var place = @last_block, left = @records * packed_bytes, end = bytes.size
+  while left > 0 {
+    size = (left - 1) % full_size + 1
+    edit block = bytes[end - size - link_bytes..end]
+    got = file.read_at(place, edit block) catch cause { fail Failure { cause } }
+    if got < block.size { fail Failure { cause: file.error(:changed) } }
+    place = Int(block.load_le64(0))
+    left -= size
+    end -= size
+  }
+}
