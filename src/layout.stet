@@ -1,0 +1,63 @@
+// The first cut of the map into strips, which is chosen from a sample before the input is read.
+import ./packing { Packing, Shifted }
+import ./strips { Strip }
+
+pub const max_strips = 8192
+
+// Cuts are rounded to cells, so that a table finds a column's strip. There are up to 2^5 cells for
+// each strip.
+const cell_bits_per_strip = 5
+
+pub type StripCount = Int where 2 <= it <= max_strips
+
+// Strip i is the columns `cuts[i]..cuts[i + 1]`, measured from the packing's origin.
+pub type Layout {
+  pub readonly packing: Packing,
+  cuts: List<Int>,
+  column_bits: Int where 0 <= it <= 48,  // a cell is 2^column_bits wide
+  strip_of_cell: List<u16>,
+}
+
+// Cuts the map into at most `count` strips, which have about as many of the `edges` each. Those are
+// in the user's coordinates, and have to be within the packing's reach.
+pub fn Layout.new(packing: Packing, edges: [Int], count: StripCount) -> Layout {
+  cell_bits = min(count.bit_width() + cell_bits_per_strip, packing.position_bits)
+  column_bits = packing.position_bits - cell_bits
+  var edges_in = List.filled(1 << cell_bits, 0)
+  for edge in edges { edges_in[(edge - packing.west) >> column_bits] += 1 }
+
+  var cuts: List<Int> = [Int.min_value()], strip_of_cell = List<u16>()
+  var passed = 0, last_share = 0
+  for cell, here in edges_in {
+    if here > 0 {
+      // A cell begins a strip if its middle edge is in a new share of the edges.
+      share = (passed + here / 2) * count / edges.size
+      if passed > 0 and share > last_share { cuts.push(cell << column_bits) }
+      last_share = share
+    }
+
+    strip_of_cell.push(u16(cuts.size - 1))
+    passed += here
+  }
+
+  cuts.push(Int.max_value())
+  Layout { packing, cuts, column_bits, strip_of_cell }
+}
+
+pub fn Layout.size(self) -> Size { @cuts.size - 1 }
+
+pub fn Layout.strip(self, number: Size) -> Strip {
+  Strip { west: @cuts[number], east: @cuts[number + 1] }
+}
+
+// A small rectangle goes down into the strip that has its western end, and into the next if that
+// has its eastern end. One that spans a strip, or can't be packed, is large and stays in memory.
+pub type Destination = one(Size) | two(Size) | large
+
+pub inline fn Layout.place(self, r: Shifted) -> Destination {
+  if not @packing.fits(r) { return :large }
+
+  first = Int(@strip_of_cell[r.west >> @column_bits])
+  if r.east <= @cuts[first + 1] { return :one(first) }
+  if r.east <= @cuts[first + 2] { :two(first) } else { :large }
+}
