@@ -19,6 +19,10 @@ const step = 32
 // south to north, and covers the whole map.
 pub type Large = [List<Shifted>; 2]
 
+pub inline fn reaches(r: Shifted, strip: Strip) -> Bool {
+  (r.west < strip.east) & (r.east >= strip.west)
+}
+
 // One side's records. Those of band b are `records[starts[b]..starts[b + 1]]`.
 type Bands {
   starts: List<u32> = [0, 0],
@@ -92,7 +96,7 @@ inline fn BandSweep.each_stop<E>(
   for record in @records[bands.first()..bands.end()] { visit(smaller, packing.unpack(record)) }
   for side in Side.all {
     for r in large[Int(side)] {
-      if (r.west < strip.east) & (r.east >= strip.west) { visit(side, r) }
+      if reaches(r, strip) { visit(side, r) }
     }
   }
 }

@@ -7,7 +7,9 @@ import settings
 import system
 import ./block_file
 import ./input
-import ./join { Join }
+import ./join { Join, Stats }
+import ./lane_plan { LanePlan }
+import ./parallel_join
 import ./plan { Memory, Plan }
 import ./printer { OutputLost, Printer }
 
@@ -27,19 +29,30 @@ Options is cli.Cli {
 
 fn parse_memory(text: Str) -> Memory? { Memory.of(try settings.SizeBase.binary.parse_size(text)) }
 
+// Prints the pairs, and returns how many there were.
+fn print_pairs(parcels: Path, works: Path, memory: Memory, folder: Path) -> (Stats, Int) {
+  if LanePlan(memory) is some(plan)
+      and parallel_join.cut(parcels, works, plan, folder) is some(map) {
+    return map.finish()
+  }
+
+  var join = Join(Plan(memory), folder)
+  input.read(parcels, :parcel, rectangle => join.add(rectangle))
+  input.read(works, :work, rectangle => join.add(rectangle))
+
+  var output = Printer()
+  stats = join.finish((parcel_id, work_id) => output.add_pair(parcel_id, work_id))
+  output.flush()
+  (stats, output.pairs)
+}
+
 fn run(options: Options, memory: Memory) {
   folder = if options.temp is some(named) { named.path() } else { io.temp_folder() }
-  var join = Join(Plan(memory), folder)
-  input.read(options.parcels.path(), :parcel, rectangle => join.add(rectangle))
-  input.read(options.works.path(), :work, rectangle => join.add(rectangle))
-
-  var printer = Printer()
-  stats = join.finish((parcel_id, work_id) => printer.add_pair(parcel_id, work_id))
-  printer.flush()
+  (stats, pairs) = print_pairs(options.parcels.path(), options.works.path(), memory, folder)
   if options.stats {
     io.print_error("""
       rectangles: {stats.rectangles}
-      pairs: {printer.pairs}
+      pairs: {pairs}
       strips subdivided: {stats.subdivided}
       temporary bytes: {stats.temporary_bytes}
       """)
@@ -61,6 +74,7 @@ fn main() -> u8 {
       input.BadLine(bad) => report_error(1, "{bad.file}:{bad.line_number}: {bad.problem.message}")
       io.Error(cause) => report_error(2, cause.unquoted())
       OutputLost(lost) => report_error(3, "the list is incomplete: {lost.cause.unquoted()}")
+      parallel_join.Abandoned(_) => report_error(3, "the list is incomplete")
       block_file.Failure(temporary) =>
         report_error(3, "the list is incomplete: temporary file: {temporary.cause.unquoted()}")
     }

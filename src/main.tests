@@ -1,6 +1,6 @@
 // These tests run the real main on a simulated machine.
 import server/scenarios { CommandResult, run_command, start_command, write_file }
-import ./model { Recipe, Survey }
+import ./model { Recipe, Survey, listing, sorted_lines }
 import ./rectangle { Bounds }
 
 // Four plots in a block, a road through the southern two, and a yard beside the eastern two.
@@ -11,22 +11,10 @@ fn with_tool(scene: fn()) {
   scenarios.run(main, autostart: false, files: [("parcels", plots), ("works", projects)], scene)
 }
 
-fn listing(all: [Bounds]) -> Text {
-  var text = ""
-  for id, b in all { text.add("{id} {b.west} {b.south} {b.east} {b.north}\n") }
-  text
-}
-
 fn write_survey(survey: Survey) {
   write_file("parcels", listing(survey.parcels))
   write_file("works", listing(survey.works))
 }
-
-fn expected_lines(survey: Survey) -> List<Text> {
-  survey.pairs().map(((parcel, work)) => "{parcel} {work}").sorted()
-}
-
-fn sorted_lines(text: Str) -> List<Text> { text.lines().map(line => "{line}").sorted() }
 
 test "a road overlaps the plots that it crosses, and a yard next door doesn't" with scenarios {
   with_tool(() => {
@@ -47,7 +35,7 @@ test "the output agrees with trying every pair" (recipe: Recipe) with scenarios 
     write_survey(survey)
     outcome = run_command("parcels works")
     expect outcome.exit_code == 0 and outcome.stderr == ""
-    expect sorted_lines(outcome.stdout) == expected_lines(survey)
+    expect sorted_lines(outcome.stdout) == survey.lines()
   })
 }
 

@@ -19,6 +19,20 @@ pub fn Survey.pairs(self) -> List<(Int, Int)> {
   pairs
 }
 
+// The lines that the command should print, in order.
+pub fn Survey.lines(self) -> List<Text> {
+  @pairs().map(((parcel, work)) => "{parcel} {work}").sorted()
+}
+
+pub fn sorted_lines(text: Str) -> List<Text> { text.lines().map(line => "{line}").sorted() }
+
+// The text of an input file.
+pub fn listing(all: [Bounds]) -> Text {
+  var text = ""
+  for id, b in all { text.add("{id} {b.west} {b.south} {b.east} {b.north}\n") }
+  text
+}
+
 pub fn Survey.rectangles(self) -> List<Rectangle> {
   var all = List<Rectangle>()
   for id, bounds in @parcels { all.push(Rectangle(:parcel, id, bounds)) }

@@ -92,18 +92,26 @@ fn Sample.probe(edit self, file: io.File, piece: Piece, spacing: Size) {
 
 data Enough {}
 
+// Counts the reader's rectangles, and stops soon after there are more than `limit`.
+fn count_past(take reader: io.Reader, limit: Int) -> Size {
+  var parser = Parser(), count = 0
+  parser.read(reader, lines => {
+    count += lines.size
+    if count > limit { fail Enough {} }
+  }) catch Enough(_) {}
+
+  count
+}
+
+pub fn has_any(file: io.File) -> Bool { count_past(file.reader(), 0) > 0 }
+
 // Returns true only if the input has more than `limit` rectangles. It counts no more than it needs
 // from each lane, so it may return false when they're shared out very unevenly.
 pub fn has_more_than(files: [io.File; 2], lanes: [[Piece; 2]], limit: Size) -> Bool {
   counts = cores.map(lanes, lane => {
-    var parser = Parser(), count = 0
+    var count = 0
     for side, piece in lane {
-      parser.read(piece.reader(files[side]), lines => {
-        count += lines.size
-        if count > limit / lanes.size { fail Enough {} }
-      }) catch Enough(_) {
-        break
-      }
+      count += count_past(piece.reader(files[side]), limit / lanes.size - count)
     }
 
     count

@@ -1,0 +1,275 @@
+// The fast way to join a map that doesn't fit in memory, on all cores.
+//
+// It cuts the map into strips before it sorts, so each rectangle is written and read just once. The
+// few that span a strip stay in memory, and are settled in the sweep of each strip that they cross.
+// That takes regular files, and mostly small rectangles. Otherwise it's left to src/join.stet.
+import cores
+import file_changes
+import io
+import tasks
+import ./band_sweep { BandSweep, Large }
+import ./chains { BlockBytes, link_bytes }
+import ./dealing { Dealt }
+import ./join { Stats }
+import ./lane_plan { LanePlan }
+import ./layout { Layout }
+import ./memory_sweep
+import ./packing { Packed, packed_bytes }
+import ./pair_text { Pairs }
+import ./printer { Printer, batch_bytes }
+import ./rectangle { Rectangle, Side }
+import ./runs
+import ./sampling { Piece }
+
+// "1 0 0 1 1" and a line break, which the last line of a file may lack.
+const min_line_bytes = 10
+
+const usual_line_bytes = 48
+const probes_per_strip = 48
+
+// Beyond this many comparisons for each rectangle, the tree of src/memory_sweep.stet is faster.
+const max_comparisons = 2048
+
+// A map that has been read and cut into strips.
+pub type CutMap {
+  plan: LanePlan,
+  layout: Layout,
+  block_bytes: BlockBytes,
+  temporaries: List<io.File>,  // by lane
+  lanes: List<Dealt>,
+  large: Large,
+}
+
+// Returns none if the map may fit in memory or doesn't suit this join. It also does if anything
+// fails. Nothing has been printed, so the general join starts afresh and reports the first failure.
+pub fn cut(parcels: Path, works: Path, plan: LanePlan, folder: Path) -> CutMap? {
+  {
+    files = [try open_regular(parcels), try open_regular(works)]
+    cut_files(files, plan, folder)
+  } catch _ {
+    none
+  }
+}
+
+// A pipe isn't opened, as its writer would see it close.
+fn open_regular(path: Path) -> io.File? {
+  if (try io.stat(path)).kind is :file { io.open(path) } else { none }
+}
+
+fn cut_files(files: [io.File; 2], plan: LanePlan, folder: Path) -> CutMap? {
+  bytes = files[0].size() + files[1].size()
+  if bytes / min_line_bytes < plan.capacity { return none }
+
+  (of_parcels, of_works) =
+    (sampling.pieces(files[0], plan.lanes), sampling.pieces(files[1], plan.lanes))
+  pieces = List.filled_by(plan.lanes, lane => [of_parcels[lane], of_works[lane]])
+  layout = try choose_layout(files, pieces, bytes, plan)
+  block_bytes = plan.block_bytes(layout.size())
+  temporaries = List.filled_by(plan.lanes, _ => file_changes.create_unnamed(folder))
+  var lanes = cores.map(List.filled_by(plan.lanes, lane => lane), lane => {
+    dealing.deal(files, pieces[lane], temporaries[lane], layout, block_bytes, plan.max_large)
+  })
+
+  var large: Large = [[], []]
+  for side, edit all in large {
+    all.reserve_exact(lanes.sum(lane => lane.large[side].size))
+    for edit lane in lanes { all.append(lane.large[side].take()) }
+    all.sort_by_int(r => r.south)
+  }
+
+  map = CutMap { plan, layout, block_bytes, temporaries, lanes, large }
+  for strip in 0..map.layout.size() {
+    if map.most_rectangles_in(strip) > plan.capacity { return none }
+  }
+
+  map
+}
+
+fn choose_layout(
+  files: [io.File; 2],
+  pieces: [[Piece; 2]],
+  bytes: Size,
+  plan: LanePlan,
+) -> Layout? {
+  probes = probes_per_strip * plan.strips(bytes / usual_line_bytes)
+  sample = sampling.sample(files, pieces, bytes / probes + 1)
+  strips = plan.strips(sample.rectangles)
+  if sample.rectangles <= plan.capacity or sample.rectangles / strips > plan.capacity {
+    return none
+  }
+
+  packing = try packing.choose(try sample.extent, sample.largest_id)
+  if not files.all(file => sampling.has_any(file)) { return none }
+  if not sampling.has_more_than(files, pieces, plan.capacity) { return none }
+  Layout(packing, sample.wests, strips)
+}
+
+fn CutMap.side_records(self, strip: Size, side: Side) -> Size {
+  @lanes.sum(lane => lane.chains[Int(side)][strip].records)
+}
+
+fn CutMap.records_in(self, strip: Size) -> Size {
+  @side_records(strip, :parcel) + @side_records(strip, :work)
+}
+
+// Counts every large rectangle, though some may not reach the strip.
+fn CutMap.most_rectangles_in(self, strip: Size) -> Size {
+  @records_in(strip) + @large[0].size + @large[1].size
+}
+
+// Reads one side of a strip into `buffer`, in the input's order. Its records begin at
+// `link_bytes`, and this returns where they end.
+fn CutMap.load(self, strip: Size, side: Side, edit buffer: [u8]) -> Size {
+  size = link_bytes + @side_records(strip, side) * packed_bytes
+  var end = size
+  for number, lane in reverse @lanes {
+    chain = lane.chains[Int(side)][strip]
+    chain.read(@temporaries[number], @block_bytes, edit buffer[..end])
+    end -= chain.records * packed_bytes
+  }
+
+  size
+}
+
+// The lanes take the strips in order, and print in that order too.
+type Progress { taken: Size = 0, printed: Size = 0, pairs: Int = 0, left_over: List<Size> = [] }
+
+locked port Turns = Progress { take_strip, is_turn_of, end_turn, totals }
+
+const turn_ended = tasks.Notify.new()
+
+fn Progress.take_strip(edit self) -> Size { replace(edit @taken, @taken + 1) }
+
+fn Progress.is_turn_of(self, strip: Size) -> Bool { @printed == strip }
+
+// `pairs` is none if the strip wasn't swept.
+fn Progress.end_turn(edit self, pairs: Int?) {
+  if pairs is some(count) { @pairs += count } else { @left_over.push(@printed) }
+  @printed += 1
+  turn_ended.wake_all()
+}
+
+fn Progress.totals(self) -> (Int, List<Size>) { (@pairs, @left_over) }
+
+// Prints each pair that overlaps.
+pub fn CutMap.finish(self) -> (Stats, Int) {
+  (swept_pairs, left_over) = with Turns = Progress {} {
+    cores.each(min(cores.count(), @plan.lanes), _ => @run_lane())
+    Turns.totals()
+  }
+
+  var output = Printer()
+  for strip in left_over { @sweep_alone(strip, edit output) }
+  @sweep_large(edit output)
+  output.flush()
+  stats = Stats {
+    rectangles: @lanes.sum(lane => lane.rectangles),
+    subdivided: 1,
+    temporary_bytes: @lanes.sum(lane => lane.file_size),
+  }
+
+  (stats, swept_pairs + output.pairs)
+}
+
+fn CutMap.run_lane(self) {
+  var capacity = 0
+  for strip in 0..@layout.size() {
+    if @records_in(strip) <= @plan.lane_capacity { capacity = max(capacity, @records_in(strip)) }
+  }
+
+  // Once a strip has been sorted, the buffer that it was read into holds its output.
+  var sweep = BandSweep(@layout.packing, capacity)
+  var buffer = List.filled(link_bytes + capacity * packed_bytes + 2 * batch_bytes, u8(0))
+  loop {
+    strip = Turns.take_strip()
+    if strip >= @layout.size() { return }
+
+    pairs = if @records_in(strip) <= capacity {
+      @sweep_strip(strip, edit sweep, edit buffer)
+    } else {
+      none
+    }
+
+    wait_for_turn(strip)
+    Turns.end_turn(pairs)
+  }
+}
+
+// Another lane has failed, and that's the failure that is reported.
+pub data Abandoned {}
+
+fn wait_for_turn(strip: Size) {
+  if not turn_ended.wait_until(forever, () => Turns.is_turn_of(strip)) { fail Abandoned {} }
+}
+
+// Prints the strip's pairs and returns their number, or none if its shapes would take too long.
+fn CutMap.sweep_strip(self, number: Size, edit sweep: BandSweep, edit buffer: [u8]) -> Int? {
+  for side in Side.all {
+    end = @load(number, side, edit buffer)
+    sweep.sort(side, buffer[link_bytes..end])
+  }
+
+  strip = @layout.strip(number)
+  if sweep.comparisons(strip, @large) > max_comparisons * @most_rectangles_in(number) {
+    return none
+  }
+
+  var pairs = Pairs(), used = 0, count = 0
+  sweep.sweep(strip, @large, edit pairs, (edit batch) => {
+    count += batch.size
+    used += batch.write(edit buffer[used..])
+    if buffer.size - used < batch_bytes {
+      wait_for_turn(number)
+      printer.print(buffer[..used])
+      used = 0
+    }
+  })
+
+  count += pairs.size
+  used += pairs.write(edit buffer[used..])
+  wait_for_turn(number)
+  printer.print(buffer[..used])
+  count
+}
+
+// Sweeps a strip that was too full or too awkward for a lane, with all of the memory.
+fn CutMap.sweep_alone(self, number: Size, edit output: Printer) {
+  (strip, packing) = (@layout.strip(number), @layout.packing)
+
+  // Leaving out one side's large rectangles, and then the other's, skips the pairs of two of them.
+  for (small_sides, large_side) in [(Side.all[..], Side.work), (Side.all[1..], Side.parcel)] {
+    var rectangles = List<Rectangle>()
+    rectangles.reserve_exact(@most_rectangles_in(number))
+    for side in small_sides {
+      var buffer = List.filled(link_bytes + @side_records(number, side) * packed_bytes, u8(0))
+      end = @load(number, side, edit buffer)
+      for bytes in buffer[link_bytes..end].chunks(packed_bytes) {
+        rectangles.push(packing.rectangle(side, packing.unpack(Packed.load(bytes, 0))))
+      }
+    }
+
+    for r in @large[Int(large_side)] {
+      if band_sweep.reaches(r, strip) { rectangles.push(packing.rectangle(large_side, r)) }
+    }
+
+    runs.sort(edit rectangles)
+    memory_sweep.sweep(edit rectangles, (parcel, work) => {
+      overlap_west = max(parcel.given_west(), work.given_west()) - packing.west
+      if overlap_west >= strip.west { output.add_pair(parcel.id, work.id) }
+    })
+  }
+}
+
+// Finds the pairs in which both rectangles are large.
+fn CutMap.sweep_large(self, edit output: Printer) {
+  if @large[0].is_empty() or @large[1].is_empty() { return }
+
+  var rectangles = List<Rectangle>()
+  rectangles.reserve_exact(@large[0].size + @large[1].size)
+  for side in Side.all {
+    for r in @large[Int(side)] { rectangles.push(@layout.packing.rectangle(side, r)) }
+  }
+
+  runs.sort(edit rectangles)
+  memory_sweep.sweep(edit rectangles, (parcel, work) => output.add_pair(parcel.id, work.id))
+}

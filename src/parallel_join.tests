@@ -1,0 +1,146 @@
+import random
+import system { FakeDisk, FakeStdout }
+import ./model { Recipe, Survey, listing, sorted_lines }
+import ./rectangle { Bounds }
+import ./block_file
+
+with Fs, Disk, FileInfo, FileControl = FakeDisk.new(), Stdout, Console = FakeStdout.new()
+
+// So small that a few hundred rectangles need many strips, and many blocks in each.
+const tiny = LanePlan {
+  capacity: 150,
+  lanes: 3,
+  lane_capacity: 100,
+  strip_records: 20,
+  blocks_bytes: 16 << 10,
+  max_large: 100,
+}
+
+// Small plots, lines and points on a grid where edges often coincide. One in 16 is long.
+fn town(seed: Int, parcels: Size, works: Size) -> Survey {
+  var rng = random.new(seed)
+  var all = List.filled_by(parcels + works, _ => {
+    (west, south) = (rng.below(100) - 50, rng.below(20))
+    (width, height) = match rng.below(32) {
+      0 => (rng.below(200), 1)
+      1 => (1, rng.below(200))
+      else => (rng.below(5), rng.below(5))
+    }
+
+    Bounds { west, south, east: west + width, north: south + height }
+  })
+
+  rest = all.split_off(parcels)
+  Survey { parcels: all, works: rest }
+}
+
+fn save(survey: Survey) {
+  io.save("parcels", listing(survey.parcels))
+  io.save("works", listing(survey.works))
+}
+
+fn cut_survey(survey: Survey, plan: LanePlan) -> CutMap? {
+  save(survey)
+  cut("parcels", "works", plan, ".")
+}
+
+fn printed_by(map: CutMap) -> Text {
+  before = Stdout.out.size
+  (stats, pairs) = map.finish()
+  printed = Stdout.out[before..].utf8_lossy()
+  expect pairs == printed.lines().size and stats.subdivided == 1
+  printed
+}
+
+fn expect_right_pairs(survey: Survey, plan: LanePlan) {
+  map = cut_survey(survey, plan) else panic("the map wasn't cut")
+  expect sorted_lines(printed_by(map)) == survey.lines()
+}
+
+type Lanes = Int where 1 <= it <= 5
+type LaneCapacity = Int where 20 <= it <= 150
+
+test "the join finds what trying every pair does" (seed: u32, lanes: Lanes, room: LaneCapacity) {
+  (parcels, works) = if seed % 2 == 0 { (180, 50) } else { (50, 180) }
+  plan = LanePlan { ..tiny, capacity: 200, lanes, lane_capacity: room }
+  expect_right_pairs(town(seed, parcels, works), plan)
+}
+
+test "so it does with any shapes, if it takes them on" (recipe: Recipe, lanes: Lanes) {
+  survey = recipe.survey()
+  plan = LanePlan { ..tiny, capacity: (recipe.parcels + recipe.works) * 3 / 4, lanes }
+  if cut_survey(survey, plan) is some(map) {
+    expect sorted_lines(printed_by(map)) == survey.lines()
+  }
+}
+
+test "strips that are too full for a lane are swept alone" {
+  survey = town(1, 200, 200)
+  map = cut_survey(survey, tiny) else panic("the map wasn't cut")
+  crowded = CutMap { ..take map, plan: LanePlan { ..tiny, lane_capacity: each(0, 60) } }
+  expect sorted_lines(printed_by(crowded)) == survey.lines()
+}
+
+test "a rectangle or an id far beyond the sample is still found" {
+  most = rectangle.max_coordinate
+  survey = town(2, 300, 100)
+  save(survey)
+
+  // A probe never reads a file's first line.
+  io.save("works", "{Int.max_value()} -{most} -{most} {most} {most}\n" + listing(survey.works))
+  map = cut("parcels", "works", tiny, ".") else panic("the map wasn't cut")
+  everywhere = List.filled_by(300, parcel => "{parcel} {Int.max_value()}")
+  expect sorted_lines(printed_by(map)) == (survey.lines() + everywhere).sorted()
+}
+
+test "lanes that run at once print in one order, even when their buffers fill" {
+  set_time_limit(120s)
+
+  // Two piles, of 3,600 pairs each.
+  pile =
+    List.filled_by(120, i => Bounds { west: i % 2 * 9, south: 0, east: i % 2 * 9 + 1, north: 1 })
+  survey = Survey { parcels: pile, works: pile }
+  map = cut_survey(survey, LanePlan { ..tiny, lane_capacity: 150 }) else panic("the map wasn't cut")
+  first = printed_by(map)
+  expect sorted_lines(first) == survey.lines()
+  simulate(only: [], () => { expect printed_by(map) == first })
+}
+
+test "a map that fits isn't cut, and takes no temporary files" {
+  survey = town(3, 200, 100)
+  save(survey)
+  changes = Fs.changes_tried
+  expect cut("parcels", "works", LanePlan { ..tiny, capacity: 300 }, ".") is none
+  expect Fs.changes_tried == changes
+}
+
+test "the maps that are left to the general join" {
+  survey = town(4, 300, 100)
+  pile = List.filled(300, Bounds { west: 0, south: 0, east: 1, north: 1 })
+  expect cut_survey(Survey { ..survey, works: [] }, tiny) is none
+  expect cut_survey(Survey { ..survey, parcels: pile }, tiny) is none
+  expect cut_survey(survey, LanePlan { ..tiny, max_large: 0 }) is none
+
+  expect cut_survey(survey, tiny) is not none
+  expect cut("parcels", "missing", tiny, ".") is none
+  expect cut("parcels", "works", tiny, "missing") is none
+  io.save("works", listing(survey.works) + "1 2 3\n")
+  expect cut("parcels", "works", tiny, ".") is none
+}
+
+test "whichever call on the disk fails, the answer is never wrong" {
+  set_time_limit(120s)
+  survey = town(5, 24, 12)
+  save(survey)
+  plan = LanePlan { ..tiny, capacity: 30, lanes: 2, blocks_bytes: 2 << 10 }
+  expect cut("parcels", "works", plan, ".") is not none
+
+  var failing = 0
+  while Fs.failing_calls.is_empty() {
+    Fs.failing_calls = [failing]
+    failing += 1
+    map = cut("parcels", "works", plan, ".") else continue
+    printed = printed_by(map) catch block_file.Failure(_) { continue }
+    expect sorted_lines(printed) == survey.lines()
+  }
+}
