@@ -2,8 +2,8 @@
 //
 // Each list is a chain of blocks, which begin with the place of the block before. So no table in
 // memory grows with the file. Only a chain's last block may be short.
-import hint
 import io
+import masks
 import ./block_file { Failure }
 import ./packing { Packed, packed_bytes }
 
@@ -22,29 +22,54 @@ pub type ChainWriter {
   block_bytes: BlockBytes,
   chains: List<Chain>,
   blocks: List<u8>,
-  ends: List<Size>,
+  ends: List<u32>,
   unwritten: List<u8> = [],
   pub readonly file_size: Size = 0,
 }
 
 pub fn ChainWriter.new(count: Size, block_bytes: BlockBytes) -> ChainWriter {
+  require count * block_bytes < 1 << 32
+
   var writer = ChainWriter {
     block_bytes,
     chains: List.filled(count, Chain {}),
     blocks: List.filled(count * block_bytes, u8(0)),
-    ends: List.filled_by(count, chain => chain * block_bytes + link_bytes),
+    ends: List.filled_by(count, chain => u32(chain * block_bytes + link_bytes)),
   }
 
   writer.unwritten.reserve_exact(write_bytes)
   writer
 }
 
-pub inline fn ChainWriter.add(edit self, file: io.File, chain: Size, record: Packed) {
-  at = @ends[chain]
-  record.store(edit @blocks, at)
-  @blocks.prefetch(at + 64)
-  @ends[chain] = at + packed_bytes
-  if (at + packed_bytes) & (@block_bytes - 1) == 0 { @end_block(file, chain) }
+// A batch of records, and the chain that each is for.
+pub data Batch { xs: [u64; 64] = [0; 64], ys: [u64; 64] = [0; 64], chains: [u32; 64] = [0; 64] }
+
+// Adds the records that have a bit in `chosen`.
+pub fn ChainWriter.add(edit self, file: io.File, batch: Batch, chosen: u64) {
+  var left = @add_until_full(batch, chosen)
+  while left != 0 {
+    @end_block(file, batch.chains[masks.first_set_bit(left)])
+    left = @add_until_full(batch, masks.clear_first_set_bit(left))
+  }
+}
+
+// Stops once a record fills its block, and returns the bits from that one's on. Making no calls
+// keeps this loop in registers.
+simd fn ChainWriter.add_until_full(edit self, batch: Batch, chosen: u64) -> u64 {
+  within_block = @block_bytes - 1
+  var left = chosen
+  while left != 0 {
+    number = masks.first_set_bit(left)
+    edit end = @ends[batch.chains[number]]
+    at = Int(end)
+    Packed { x: batch.xs[number], y: batch.ys[number] }.store(edit @blocks, at)
+    @blocks.prefetch(at + 64)
+    end = u32.wrap(at + packed_bytes)
+    if (at + packed_bytes) & within_block == 0 { break }
+    left = masks.clear_first_set_bit(left)
+  }
+
+  left
 }
 
 // Writes out the chains and returns them. The writer goes on with empty ones.
@@ -55,9 +80,8 @@ pub fn ChainWriter.finish(edit self, file: io.File) -> List<Chain> {
 }
 
 fn ChainWriter.end_block(edit self, file: io.File, number: Size) {
-  hint.no_inline()
   start = number * @block_bytes
-  size = replace(edit @ends[number], start + link_bytes) - start
+  size = Int(replace(edit @ends[number], u32(start + link_bytes))) - start
   if size == link_bytes { return }
   if @unwritten.size + size > write_bytes { @write(file) }
 

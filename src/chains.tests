@@ -5,6 +5,10 @@ with Fs, Disk, FileInfo, FileControl = FakeDisk.new()
 
 type Which = Int where 0 <= it <= 2
 
+fn ChainWriter.add_one(edit self, file: io.File, chain: Int, record: Packed) {
+  @add(file, Batch { xs: [record.x; 64], ys: [record.y; 64], chains: [u32(chain); 64] }, 1 << 9)
+}
+
 fn records_of(chain: Chain, file: io.File, block_bytes: BlockBytes) -> List<Packed> {
   var bytes = List.filled(link_bytes + chain.records * packed_bytes, u8(0))
   chain.read(file, block_bytes, edit bytes)
@@ -16,7 +20,7 @@ test "chains agree with plain lists" (rounds: [List<(Which, Packed)>; 2]) {
   file = file_changes.create_unnamed(".")
   var writer = ChainWriter(3, block_bytes), chains = List<Chain>(), model = List<List<Packed>>()
   for round in rounds {
-    for (which, record) in round { writer.add(file, which, record) }
+    for (which, record) in round { writer.add_one(file, which, record) }
     chains.append(writer.finish(file))
     for chain in 0..3 {
       model.push(round.filter(((which, _)) => which == chain).map(((_, record)) => record))
@@ -32,19 +36,19 @@ test "a chain that takes several writes" {
   file = file_changes.create_unnamed(".")
   records = List.filled_by(20_000, i => Packed { x: u64(i), y: 1 })
   var writer = ChainWriter(1, 1024)
-  for record in records { writer.add(file, 0, record) }
+  for record in records { writer.add_one(file, 0, record) }
   expect records_of(writer.finish(file)[0], file, 1024) == records
 }
 
 test "a full disk and a file that's cut short are reported" {
   file = file_changes.create_unnamed(".")
   var writer = ChainWriter(1, 64)
-  writer.add(file, 0, Packed { x: 1, y: 2 })
+  writer.add_one(file, 0, Packed { x: 1, y: 2 })
   chain = writer.finish(file)[0]
   file.resize(20)
   expect records_of(chain, file, 64) fails Failure { cause: io.Error { reason: :changed, .. } }
 
   Fs.free_bytes = 0
-  writer.add(file, 0, Packed { x: 1, y: 2 })
+  writer.add_one(file, 0, Packed { x: 1, y: 2 })
   expect writer.finish(file) fails Failure { cause: io.Error { reason: :full, .. } }
 }

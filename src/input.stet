@@ -6,8 +6,9 @@ import ./rectangle { Bounds, Coordinate, Rectangle, Side }
 // Far more than five numbers need. Without a limit, a file with no line breaks would fill memory.
 pub const max_line_bytes = 4096
 
-// Lines are passed on in batches that stay in the processor's first cache.
-const batch_lines = 128
+// Rectangles are passed on in batches of this many, apart from the last. So the batches don't
+// depend on how much each read returns.
+pub const batch_lines = 64
 
 const byte_order_mark = "\u{feff}"
 
@@ -35,6 +36,7 @@ pub fn bounds_of(line: Line) -> Bounds {
 pub type Parser {
   shapes: Shapes,
   batch: List<Line>,
+  in_batch: Size = 0,
   lines_read: Size = 0,
   began_at_start: Bool = false,  // of the file, which may have a byte-order mark
 }
@@ -48,13 +50,19 @@ pub fn Parser.new() -> Parser {
 pub fn Parser.read<E>(edit self, take reader: io.Reader, visit: fn([Line]) fails E) {
   var source = take reader
   @lines_read = 0
+  @in_batch = 0
   @began_at_start = source.position() == 0
   loop {
     left = source.buffered().size
     has_ended = source.fill(left + 1) == left
     source.skip(@parse(source.name, source.buffered(), has_ended, visit))
-    if has_ended { return }
+    if has_ended { return @flush(visit) }
   }
+}
+
+// Passes on the rectangles that don't fill a batch.
+pub fn Parser.flush<E>(edit self, visit: fn([Line]) fails E) {
+  visit(@batch[..replace(edit @in_batch, 0)])
 }
 
 // Parses the whole lines at the start of `text`, and returns their size. If `has_ended`, the last
@@ -66,7 +74,7 @@ pub fn Parser.parse<E>(
   has_ended: Bool,
   visit: fn([Line]) fails E,
 ) -> Size {
-  var at: Size = 0, count: Size = 0
+  var at: Size = 0, count = @in_batch
   while at < text.size {
     if count == batch_lines {
       visit(@batch)
@@ -102,7 +110,7 @@ pub fn Parser.parse<E>(
     at += line.size
   }
 
-  visit(@batch[..count])
+  @in_batch = count
   at
 }
 

@@ -2,11 +2,13 @@
 import ./packing { Packing, Shifted }
 import ./strips { Strip }
 
-pub const max_strips = 8192
+pub const max_strips = 4096
 
 // Cuts are rounded to cells, so that a table finds a column's strip. There are up to 2^5 cells for
 // each strip.
 const cell_bits_per_strip = 5
+const max_cell_bits = 16
+const max_cells = 1 << max_cell_bits
 
 pub type StripCount = Int where 2 <= it <= max_strips
 
@@ -15,18 +17,19 @@ pub type Layout {
   pub readonly packing: Packing,
   cuts: List<Int>,
   column_bits: Int where 0 <= it <= 48,  // a cell is 2^column_bits wide
-  strip_of_cell: List<u16>,
+  strip_of_cell: List<u32> where it.size == max_cells,
 }
 
 // Cuts the map into at most `count` strips, which have about as many of the `edges` each. Those are
 // in the user's coordinates, and have to be within the packing's reach.
 pub fn Layout.new(packing: Packing, edges: [Int], count: StripCount) -> Layout {
-  cell_bits = min(count.bit_width() + cell_bits_per_strip, packing.position_bits)
+  cell_bits =
+    min(min(count.bit_width() + cell_bits_per_strip, max_cell_bits), packing.position_bits)
   column_bits = packing.position_bits - cell_bits
   var edges_in = List.filled(1 << cell_bits, 0)
   for edge in edges { edges_in[(edge - packing.west) >> column_bits] += 1 }
 
-  var cuts: List<Int> = [Int.min_value()], strip_of_cell = List<u16>()
+  var cuts: List<Int> = [Int.min_value()], strip_of_cell = List.filled(max_cells, u32(0))
   var passed = 0, last_share = 0
   for cell, here in edges_in {
     if here > 0 {
@@ -36,7 +39,7 @@ pub fn Layout.new(packing: Packing, edges: [Int], count: StripCount) -> Layout {
       last_share = share
     }
 
-    strip_of_cell.push(u16(cuts.size - 1))
+    strip_of_cell[cell] = u32(cuts.size - 1)
     passed += here
   }
 
@@ -52,12 +55,16 @@ pub fn Layout.strip(self, number: Size) -> Strip {
 
 // A small rectangle goes down into the strip that has its western end, and into the next if that
 // has its eastern end. One that spans a strip, or can't be packed, is large and stays in memory.
-pub type Destination = one(Size) | two(Size) | large
+pub data Reach { first_strip: u32, is_small: Bool, crosses_cut: Bool }
 
-pub inline fn Layout.place(self, r: Shifted) -> Destination {
-  if not @packing.fits(r) { return :large }
-
-  first = Int(@strip_of_cell[r.west >> @column_bits])
-  if r.east <= @cuts[first + 1] { return :one(first) }
-  if r.east <= @cuts[first + 2] { :two(first) } else { :large }
+// It has no branches, so that it works on vectors. If the rectangle can't be packed, its cells mean
+// nothing and may wrap.
+pub inline fn Layout.reach(self, r: Shifted) -> Reach {
+  first = @strip_of_cell[u16.wrap(r.west >> @column_bits)]
+  last = @strip_of_cell[u16.wrap(max(r.west, r.east -% 1) >> @column_bits)]
+  Reach {
+    first_strip: first,
+    is_small: @packing.fits(r) & (last -% first <= 1),
+    crosses_cut: last != first,
+  }
 }

@@ -6,6 +6,14 @@ type Few = Int where 2 <= it <= 9
 
 fn columns(west: Int, east: Int) -> Shifted { Shifted { id: 0, west, south: 0, east, north: 1 } }
 
+type Destination = one(Size) | two(Size) | large
+
+fn Layout.place(self, r: Shifted) -> Destination {
+  reach = @reach(r)
+  if not reach.is_small { return :large }
+  if reach.crosses_cut { :two(reach.first_strip) } else { :one(reach.first_strip) }
+}
+
 test "cuts divide the edges evenly" {
   layout = Layout(small_map, [-10, 22, 54, 86, 502, 534, 566, 598], 4)
   expect layout.cuts == [Int.min_value(), 64, 512, 576, Int.max_value()]

@@ -49,7 +49,13 @@ data Shape {
 }
 
 // `slots` is a hash table of positions in `known`. It only suggests a shape, which is then checked.
-pub type Shapes { known: List<Shape> = [], slots: List<u8>, misses: Size = 0 }
+pub type Shapes {
+  known: List<Shape> = [],
+  slots: List<u8>,
+  misses: Size = 0,
+  previous: u8 = 0,  // the last line's shape
+  streak: Int = 0,   // how many lines before it had that shape too
+}
 
 pub fn Shapes.new() -> Shapes { Shapes { slots: List.filled(1 << slot_bits, u8(0)) } }
 
@@ -93,21 +99,11 @@ fn shape_of(line: [u8]) -> Shape? {
 
 // Fills `lines` from the start of `text`, and returns the numbers of lines and bytes that it read.
 // It stops at a line whose shape is new or that's inside out, or when under 64 bytes are left.
-pub simd fn Shapes.read(self, text: [u8], edit lines: [Line]) -> (Size, Size) {
+pub simd fn Shapes.read(edit self, text: [u8], edit lines: [Line]) -> (Size, Size) {
   slots = @slots[..1 << slot_bits]
-  var at: Size = 0, count: Size = 0, previous = -1, streak = 0
-  while at + 64 <= text.size and count < lines.size {
-    bytes = load(text, at)
-    breaks = masks.bitmask_x64(k => bytes[k] == '\n')
-    number = Int(slots[slot_of(bytes, breaks ^ (breaks -% 1))])
-    shape = @known.get(number) else break
-    if not shape.read(bytes, edit lines[count]) { break }
-    at += breaks.trailing_zeros() + 1
-    count += 1
-
-    streak = (streak + 1) * Int(number == previous)
-    previous = number
-    if streak == long_streak {
+  var at: Size = 0, count: Size = 0, previous = @previous, streak = @streak
+  loop {
+    if streak >= long_streak and @known.get(previous) is some(shape) {
       // This is faster, as a line's start is known without waiting for the one before it.
       while at + 64 <= text.size and count < lines.size {
         if not shape.read(load(text, at), edit lines[count]) { break }
@@ -115,8 +111,20 @@ pub simd fn Shapes.read(self, text: [u8], edit lines: [Line]) -> (Size, Size) {
         count += 1
       }
     }
+
+    if at + 64 > text.size or count == lines.size { break }
+    bytes = load(text, at)
+    breaks = masks.bitmask_x64(k => bytes[k] == '\n')
+    number = slots[slot_of(bytes, breaks ^ (breaks -% 1))]
+    shape = @known.get(number) else break
+    if not shape.read(bytes, edit lines[count]) { break }
+    at += breaks.trailing_zeros() + 1
+    count += 1
+    streak = (streak + 1) * Int(number == previous)
+    previous = number
   }
 
+  (@previous, @streak) = (previous, streak)
   (count, at)
 }
 

@@ -48,10 +48,10 @@ pub inline fn Packing.shift(
 ) -> Shifted {
   Shifted {
     id,
-    west: west - @west,
-    south: south - @south,
-    east: east - @west,
-    north: north - @south,
+    west: west -% @west,
+    south: south -% @south,
+    east: east -% @west,
+    north: north -% @south,
   }
 }
 

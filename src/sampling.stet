@@ -74,7 +74,10 @@ fn Sample.probe(edit self, file: io.File, piece: Piece, spacing: Size) {
   for start in piece.start..piece.end by spacing {
     got = file.read_at(start + rng.below(min(spacing, piece.end - start)), edit buffer)
     (_, some(text)) = buffer[..got].cut('\n') else continue
-    bytes_seen += parser.parse(file.name, text, false, lines => {
+
+    // A probe is too short to fill a batch.
+    bytes_seen += parser.parse(file.name, text, false, _ => {})
+    parser.flush(lines => {
       rectangles_seen += lines.size
       for line in lines.first_items(edges_per_probe) {
         @wests.push(line.west())
