@@ -4,16 +4,19 @@
 // rectangles each. The sweep stops at each rectangle of the smaller side, and compares it with the
 // other side's bands that could reach it. That's quick for compact shapes but can be quadratic, so
 // `comparisons` says beforehand how long it will take.
-import masks
+import hint
+import cpu/simd512
 import ./packing { Packed, Packing, Shifted, packed_bytes }
 import ./pair_text { Pairs, batch_pairs }
 import ./rectangle { Side }
 import ./strips { Strip }
 
 const records_per_band = 8
+const prefetch_records = 16
 
-// How many records are compared at once.
+// How many records are compared at once, and how many such steps are lined up before they're taken.
 const step = 32
+const batch_steps = 64
 
 // A rectangle that isn't packed, since it spans a strip or is too large. Each side's list is from
 // south to north, and covers the whole map.
@@ -26,7 +29,7 @@ pub inline fn reaches(r: Shifted, strip: Strip) -> Bool {
 // One side's records. Those of band b are `records[starts[b]..starts[b + 1]]`.
 type Bands {
   starts: List<u32> = [0, 0],
-  row_bits: Int where 0 <= it <= 48 = 0,  // a band is 2^row_bits high
+  row_bits: Int where 0 <= it <= 32 = 0,  // a band is 2^row_bits high
   tallest: Int = 0,
 }
 
@@ -76,6 +79,8 @@ pub simd fn BandSweep.sort(edit self, side: Side, bytes: [u8]) {
   var start = u32(first)
   for edit item in bands.starts { start += replace(edit item, start) }
   for i in 0..count {
+    ahead = Packed.load(bytes, min(i + prefetch_records, count - 1) * packed_bytes)
+    @records.prefetch(bands.starts[Int(ahead.y >> (64 - band_bits)) + 1])
     record = Packed.load(bytes, i * packed_bytes)
     edit next = bands.starts[Int(record.y >> (64 - band_bits)) + 1]
     @records[next] = record
@@ -121,42 +126,170 @@ pub simd fn BandSweep.sweep<E>(
   edit pairs: Pairs,
   empty: fn(edit Pairs) fails E,
 ) {
-  packing = @packing
+  var steps = [Step {}; batch_steps], count = 0
+  last = @packing.last_position()
   @each_stop(strip, large, (side, r) => {
     (first, end) = @sides[Int(side.opposite())].near(r.south, r.north)
-    least_west = if r.west < strip.west { strip.west } else { Int.min_value() }
     for at in first..end by step {
-      others = @records[at..at + step]
-      var found = overlapping(packing, others, r, least_west)
-      found &= (u64(1) << min(end - at, step)) - 1
-      if pairs.size > batch_pairs - step { empty(edit pairs) }
-      while found != 0 {
-        (own_id, other_id) = (u64.wrap(r.id), packing.id(others[masks.first_set_bit(found)]))
-        if side is :parcel { pairs.add(own_id, other_id) } else { pairs.add(other_id, own_id) }
-        found = masks.clear_first_set_bit(found)
+      steps[count] = Step {
+        id: u64.wrap(r.id),
+        side,
+        west: u32(r.west.clamp(0, last)),
+        south: u32(r.south.clamp(0, last)),
+        east: u32(r.east.clamp(0, last)),
+        north: u32(r.north.clamp(0, last)),
+        least_west: if r.west < strip.west { u32(strip.west.clamp(0, last)) } else { 0 },
+        at: u32.wrap(at),
+        found: ~u32(0) >> max(step - (end - at), 0),
+      }
+
+      count += 1
+      if count == batch_steps {
+        @take_steps(edit steps, edit pairs, empty)
+        count = 0
       }
     }
   })
+
+  @take_steps(edit steps[..count], edit pairs, empty)
 }
 
-// Returns a bit for each of `others` that overlaps `r`, and starts no further west than it may.
-inline fn overlapping(packing: Packing, others: [Packed], r: Shifted, least_west: Int) -> u64 {
-  require others.size == step
+// Compares a rectangle with the records from `at` on that have a bit in `found`.
+data Step {
+  id: u64 = 0,
+  side: Side = :parcel,
+  west: u32 = 0,
+  south: u32 = 0,
+  east: u32 = 0,
+  north: u32 = 0,
+  least_west: u32 = 0,  // for a record, if the strip is to own the pair
+  at: u32 = 0,
+  found: u32 = 0,
+}
 
-  var found: u64 = 0
-  for row in 0..step / 8 {
-    var xs = [u64(0); 8], ys = [u64(0); 8], bits: u8 = 0
-    for k in 0..8 { xs[k] = others[8 * row + k].x }
-    for k in 0..8 { ys[k] = others[8 * row + k].y }
-    for k in 0..8 {
-      (west, south) = (packing.position(xs[k]), packing.position(ys[k]))
-      (east, north) = (west +% packing.size(xs[k]), south +% packing.size(ys[k]))
-      overlaps = (west < r.east) & (r.west < east) & (south < r.north) & (r.south < north)
-      bits |= if overlaps & (west >= least_west) { u8(1) << k } else { 0 }
+fn BandSweep.take_steps<E>(
+  self,
+  edit steps: [Step],
+  edit pairs: Pairs,
+  empty: fn(edit Pairs) fails E,
+) {
+  hint.no_inline()
+  compare(@packing, @records, edit steps)
+  var done = 0
+  loop {
+    done += add_pairs(@packing, @records, steps[done..], edit pairs)
+    if done == steps.size { return }
+    empty(edit pairs)
+  }
+}
+
+// Leaves each step only the bits of the records that overlap its rectangle.
+simd fn compare(packing: Packing, records: [Packed], edit steps: [Step]) {
+  simd512.enable()
+  (position_shift, size_mask) = (32 - packing.position_bits, packing.size_mask())
+  for edit s in steps {
+    others = records[Int(s.at)..Int(s.at) + step]
+    var found: u32 = 0
+    for row in 0..step / 16 {
+      [x_lows, x_highs, y_lows, y_highs] = quarters(others[16 * row..16 * row + 16])
+      var bits: u16 = 0
+      for k in 0..16 {
+        (west, south) = (x_highs[k] >> position_shift, y_highs[k] >> position_shift)
+        (east, north) = (west +% (x_lows[k] & size_mask), south +% (y_lows[k] & size_mask))
+        overlaps = (west < s.east) & (s.west < east) & (south < s.north) & (s.south < north)
+        bits |= if overlaps & (west >= s.least_west) { u16(1) << k } else { 0 }
+      }
+
+      found |= u32(bits) << (16 * row)
     }
 
-    found |= u64(bits) << (8 * row)
+    s.found &= found
+  }
+}
+
+// Returns a row for each 32 bits of sixteen records.
+inline fn quarters(records: [Packed]) -> [[u32; 16]; 4] {
+  require records.size == 16
+
+  var words = [[u32(0); 16]; 4]
+  for row in 0..4 {
+    var halves = [u64(0); 8], bytes = [u8(0); 64]
+    for k in 0..4 {
+      halves[2 * k] = records[4 * row + k].x
+      halves[2 * k + 1] = records[4 * row + k].y
+    }
+
+    for k in 0..8 { bytes.store_le64(8 * k, halves[k]) }
+    for k in 0..16 { words[row][k] = bytes.load_le32(4 * k) }
   }
 
-  found
+  (lows, highs) = (
+    [evens(words[0], words[1]), evens(words[2], words[3])],
+    [odds(words[0], words[1]), odds(words[2], words[3])],
+  )
+  [
+    evens(lows[0], lows[1]),
+    evens(highs[0], highs[1]),
+    odds(lows[0], lows[1]),
+    odds(highs[0], highs[1]),
+  ]
+}
+
+inline fn evens(a: [u32; 16], b: [u32; 16]) -> [u32; 16] {
+  [
+    a[0],
+    a[2],
+    a[4],
+    a[6],
+    a[8],
+    a[10],
+    a[12],
+    a[14],
+    b[0],
+    b[2],
+    b[4],
+    b[6],
+    b[8],
+    b[10],
+    b[12],
+    b[14],
+  ]
+}
+
+inline fn odds(a: [u32; 16], b: [u32; 16]) -> [u32; 16] {
+  [
+    a[1],
+    a[3],
+    a[5],
+    a[7],
+    a[9],
+    a[11],
+    a[13],
+    a[15],
+    b[1],
+    b[3],
+    b[5],
+    b[7],
+    b[9],
+    b[11],
+    b[13],
+    b[15],
+  ]
+}
+
+// Adds the pairs of as many steps as there's sure to be room for, and returns how many that is.
+simd fn add_pairs(packing: Packing, records: [Packed], steps: [Step], edit pairs: Pairs) -> Size {
+  for number, s in steps {
+    if pairs.size > batch_pairs - step { return number }
+
+    others = records[Int(s.at)..Int(s.at) + step]
+    var found = s.found
+    while found != 0 {
+      other_id = packing.id(others[found.trailing_zeros()])
+      if s.side is :parcel { pairs.add(s.id, other_id) } else { pairs.add(other_id, s.id) }
+      found &= found - 1
+    }
+  }
+
+  steps.size
 }

@@ -6,7 +6,7 @@ with Fs, Disk, FileInfo, FileControl = FakeDisk.new()
 
 // Three strips, which are cut at 10 and 20.
 fn deal_text(parcels: Str, works: Str, temporary: io.File, max_large: Size) -> (Dealt, Packing) {
-  packing = Packing { west: 0, south: 0, position_bits: 6, half_id_bits: 8 }
+  packing = Packing { west: -1, south: -1, position_bits: 6, half_id_bits: 8 }
   io.save("parcels", parcels)
   io.save("works", works)
   files = [io.open("parcels"), io.open("works")]
@@ -25,7 +25,7 @@ test "small rectangles go down into their strips, and a canal stays in memory" {
   }))
 
   expect ids == [[[1, 2], [2], [3]], [[], [8], []]]
-  expect dealt.large == [[], [Shifted { id: 7, west: 5, south: 0, east: 25, north: 1 }]]
+  expect dealt.large == [[], [Shifted { id: 7, west: 6, south: 1, east: 26, north: 2 }]]
   expect dealt.rectangles == 5 and dealt.file_size == temporary.size()
 }
 

@@ -16,7 +16,7 @@ pub type StripCount = Int where 2 <= it <= max_strips
 pub type Layout {
   pub readonly packing: Packing,
   cuts: List<Int>,
-  column_bits: Int where 0 <= it <= 48,  // a cell is 2^column_bits wide
+  column_bits: Int where 0 <= it <= 32,  // a cell is 2^column_bits wide
   strip_of_cell: List<u32> where it.size == max_cells,
 }
 

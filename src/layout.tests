@@ -4,7 +4,7 @@ type Edge = Int where -10 <= it < 1014
 type Column = Int where -20 <= it <= 1040
 type Few = Int where 2 <= it <= 9
 
-fn columns(west: Int, east: Int) -> Shifted { Shifted { id: 0, west, south: 0, east, north: 1 } }
+fn columns(west: Int, east: Int) -> Shifted { Shifted { id: 0, west, south: 1, east, north: 2 } }
 
 type Destination = one(Size) | two(Size) | large
 

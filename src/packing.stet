@@ -4,16 +4,17 @@ import ./rectangle { Bounds, Coordinate, Rectangle, Side }
 // A rectangle in the user's units, measured from a packing's origin.
 pub data Shifted { id: Int, west: Int, south: Int, east: Int, north: Int }
 
-// From the top down, each word has a position, a size and half of the id. So records that are in
-// order of `y` are in order from south to north.
+// From the top down, each word has a position, half of the id and a size. So records that are in
+// order of `y` are in order from south to north. The position is within the word's upper 32 bits
+// and the size within its lower 32, so that a sweep can work in lanes of that width.
 pub data Packed { x: u64, y: u64 }
 
 pub const packed_bytes = 16
 
-pub type PositionBits = Int where 1 <= it <= 48
+pub type PositionBits = Int where 2 <= it <= 32
 pub type HalfIdBits = Int where 1 <= it <= 32
 
-// Whatever bits the position and the id leave are for the size.
+// The size gets the bits that the position and the id leave, up to 32.
 pub data Packing {
   west: Coordinate,
   south: Coordinate,
@@ -26,7 +27,7 @@ pub data Packing {
 pub fn choose(extent: Bounds, largest_id: Int) -> Packing? {
   (width, height) = (extent.east - extent.west, extent.north - extent.south)
   longer = max(width, height)
-  position_bits = try PositionBits.of((longer + longer / 8 + 1).bit_width())
+  position_bits = try PositionBits.of((longer + longer / 8 + 2).bit_width())
   half_id_bits = largest_id.bit_width() / 2 + 1
   if position_bits + half_id_bits >= 64 { return none }
 
@@ -61,11 +62,14 @@ pub fn Packing.rectangle(self, side: Side, r: Shifted) -> Rectangle {
   Rectangle(side, r.id, Bounds { west, south: r.south + @south, east, north: r.north + @south })
 }
 
-inline fn Packing.size_bits(self) -> Int { 64 - @position_bits - @half_id_bits }
+inline fn Packing.size_bits(self) -> Int { min(64 - @position_bits - @half_id_bits, 32) }
 
-// A negative number has its top bit set, so it doesn't fit either.
+pub inline fn Packing.last_position(self) -> Int { (1 << @position_bits) - 1 }
+
+// The first and last positions are kept free, to stand for anything beyond them. A negative number
+// has its top bit set, so it doesn't fit either.
 pub inline fn Packing.fits(self, r: Shifted) -> Bool {
-  edges = u64.wrap(r.west | r.south | r.east | r.north)
+  edges = u64.wrap((r.west -% 1) | (r.south -% 1) | (r.east +% 1) | (r.north +% 1))
   sizes = u64.wrap((r.east -% r.west) | (r.north -% r.south))
   half_id = u64.wrap(r.id) >> @half_id_bits
   (edges >> @position_bits) | (sizes >> @size_bits()) | (half_id >> @half_id_bits) == 0
@@ -81,7 +85,7 @@ pub inline fn Packing.pack(self, r: Shifted) -> Packed {
 }
 
 inline fn Packing.word(self, low: Int, high: Int, half_id: u64) -> u64 {
-  (u64.wrap(low) <<% (64 - @position_bits)) | (u64.wrap(high -% low) <<% @half_id_bits) | half_id
+  (u64.wrap(low) <<% (64 - @position_bits)) | (half_id <<% @size_bits()) | u64.wrap(high -% low)
 }
 
 pub inline fn Packing.unpack(self, packed: Packed) -> Shifted {
@@ -90,14 +94,15 @@ pub inline fn Packing.unpack(self, packed: Packed) -> Shifted {
   Shifted { id: Int.wrap(@id(packed)), west, south, east, north }
 }
 
-pub inline fn Packing.position(self, word: u64) -> Int { Int.wrap(word >> (64 - @position_bits)) }
+pub inline fn Packing.position(self, word: u64) -> Int { Int(word >> (64 - @position_bits)) }
 
-pub inline fn Packing.size(self, word: u64) -> Int {
-  Int.wrap((word >> @half_id_bits) & ((u64(1) << @size_bits()) - 1))
-}
+pub inline fn Packing.size(self, word: u64) -> Int { Int(u32.wrap(word) & @size_mask()) }
+
+pub inline fn Packing.size_mask(self) -> u32 { ~u32(0) >> (32 - @size_bits()) }
 
 pub inline fn Packing.id(self, packed: Packed) -> u64 {
-  (packed.x & @half_id_mask()) | ((packed.y & @half_id_mask()) <<% @half_id_bits)
+  (low, high) = (packed.x >> @size_bits(), packed.y >> @size_bits())
+  (low & @half_id_mask()) | ((high & @half_id_mask()) <<% @half_id_bits)
 }
 
 inline fn Packing.half_id_mask(self) -> u64 { (u64(1) << @half_id_bits) - 1 }
