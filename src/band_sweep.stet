@@ -71,6 +71,7 @@ pub simd fn BandSweep.sort(edit self, side: Side, bytes: [u8]) {
     y = Packed.load(bytes, i * packed_bytes).y
     bands.starts[Int(y >> (64 - band_bits)) + 1] +%= 1
     tallest = max(tallest, packing.size(y))
+    @records.prefetch(first + i)
   }
 
   bands.tallest = tallest

@@ -86,31 +86,44 @@ simd fn pack(lines: [Line], layout: Layout, edit batch: Batch) -> (u64, u64) {
   simd512.enable()
   simd.enable_gathers()
   packing = layout.packing
-  var small: u64 = 0, crossing: u64 = 0
+  var first_cells = [u16(0); batch_lines], last_cells = [u16(0); batch_lines], fitting: u64 = 0
   for at in 0..lines.size by 8 {
     eight = lines[at..at + 8]
     (ids, wests, souths) = (column(eight, 0), column(eight, 1), column(eight, 2))
     (easts, norths) = (column(eight, 3), column(eight, 4))
-    var xs = [u64(0); 8], ys = [u64(0); 8], strips = [u32(0); 8]
-    var small_here: u8 = 0, crossing_here: u8 = 0
+    var xs = [u64(0); 8], ys = [u64(0); 8], firsts = [u16(0); 8], lasts = [u16(0); 8], fits: u8 = 0
     for k in 0..8 {
       r = packing.shift(ids[k], wests[k], souths[k], easts[k], norths[k])
-      (packed, reach) = (packing.pack(r), layout.reach(r))
-      xs[k] = packed.x
-      ys[k] = packed.y
-      strips[k] = reach.first_strip
-      small_here |= if reach.is_small { u8(1) << k } else { 0 }
-      crossing_here |= if reach.crosses_cut { u8(1) << k } else { 0 }
+      packed = packing.pack(r)
+      (xs[k], ys[k]) = (packed.x, packed.y)
+      (firsts[k], lasts[k]) = layout.cells(r)
+      fits |= if packing.fits(r) { u8(1) << k } else { 0 }
     }
 
     for k in 0..8 { batch.xs[at + k] = xs[k] }
     for k in 0..8 { batch.ys[at + k] = ys[k] }
-    for k in 0..8 { batch.chains[at + k] = strips[k] }
-    small |= u64(small_here) << at
-    crossing |= u64(crossing_here) << at
+    for k in 0..8 { first_cells[at + k] = firsts[k] }
+    for k in 0..8 { last_cells[at + k] = lasts[k] }
+    fitting |= u64(fits) << at
   }
 
-  (small, crossing)
+  // In a loop of their own, the table's cache misses overlap.
+  var spanning: u64 = 0, crossing: u64 = 0
+  for at in 0..lines.size by 16 {
+    var strips = [u32(0); 16], spans: u16 = 0, crosses: u16 = 0
+    for k in 0..16 {
+      reach = layout.reach(first_cells[at + k], last_cells[at + k])
+      strips[k] = reach.first_strip
+      spans |= if reach.spans_strip { u16(1) << k } else { 0 }
+      crosses |= if reach.crosses_cut { u16(1) << k } else { 0 }
+    }
+
+    for k in 0..16 { batch.chains[at + k] = strips[k] }
+    spanning |= u64(spans) << at
+    crossing |= u64(crosses) << at
+  }
+
+  (fitting & ~spanning, crossing)
 }
 
 inline fn column(lines: [Line], field: Int) -> [Int; 8] {

@@ -53,18 +53,16 @@ pub fn Layout.strip(self, number: Size) -> Strip {
   Strip { west: @cuts[number], east: @cuts[number + 1] }
 }
 
+// The cells of a rectangle's first and last columns. They mean nothing unless it can be packed.
+pub inline fn Layout.cells(self, r: Shifted) -> (u16, u16) {
+  (u16.wrap(r.west >> @column_bits), u16.wrap(max(r.west, r.east -% 1) >> @column_bits))
+}
+
 // A small rectangle goes down into the strip that has its western end, and into the next if that
 // has its eastern end. One that spans a strip, or can't be packed, is large and stays in memory.
-pub data Reach { first_strip: u32, is_small: Bool, crosses_cut: Bool }
+pub data Reach { first_strip: u32, crosses_cut: Bool, spans_strip: Bool }
 
-// It has no branches, so that it works on vectors. If the rectangle can't be packed, its cells mean
-// nothing and may wrap.
-pub inline fn Layout.reach(self, r: Shifted) -> Reach {
-  first = @strip_of_cell[u16.wrap(r.west >> @column_bits)]
-  last = @strip_of_cell[u16.wrap(max(r.west, r.east -% 1) >> @column_bits)]
-  Reach {
-    first_strip: first,
-    is_small: @packing.fits(r) & (last -% first <= 1),
-    crosses_cut: last != first,
-  }
+pub inline fn Layout.reach(self, first_cell: u16, last_cell: u16) -> Reach {
+  (first, last) = (@strip_of_cell[first_cell], @strip_of_cell[last_cell])
+  Reach { first_strip: first, crosses_cut: last != first, spans_strip: last -% first > 1 }
 }

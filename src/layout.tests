@@ -9,8 +9,9 @@ fn columns(west: Int, east: Int) -> Shifted { Shifted { id: 0, west, south: 1, e
 type Destination = one(Size) | two(Size) | large
 
 fn Layout.place(self, r: Shifted) -> Destination {
-  reach = @reach(r)
-  if not reach.is_small { return :large }
+  (first, last) = @cells(r)
+  reach = @reach(first, last)
+  if reach.spans_strip or not @packing.fits(r) { return :large }
   if reach.crosses_cut { :two(reach.first_strip) } else { :one(reach.first_strip) }
 }
 
