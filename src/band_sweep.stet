@@ -6,6 +6,7 @@
 // `comparisons` says beforehand how long it will take.
 import hint
 import cpu/simd512
+import ./buffers
 import ./packing { Packed, Packing, Shifted, packed_bytes }
 import ./pair_text { Pairs, batch_pairs }
 import ./rectangle { Side }
@@ -53,7 +54,10 @@ pub type BandSweep {
 }
 
 pub fn BandSweep.new(packing: Packing, capacity: Size) -> BandSweep {
-  BandSweep { packing, records: List.filled(capacity + step, Packed { x: 0, y: 0 }) }
+  BandSweep {
+    packing,
+    records: buffers.filled(capacity + step, packed_bytes, Packed { x: 0, y: 0 }),
+  }
 }
 
 // Replaces one side's records. The parcels have to be sorted before the works.
@@ -118,16 +122,10 @@ pub simd fn BandSweep.comparisons(self, strip: Strip, large: Large) -> Int {
   total
 }
 
-// Adds each overlapping pair that the strip owns to `pairs`, unless both are large. The strip owns
-// a pair if it has the western edge of the overlap. `empty` is called whenever `pairs` needs room.
-pub simd fn BandSweep.sweep<E>(
-  self,
-  strip: Strip,
-  large: Large,
-  edit pairs: Pairs,
-  empty: fn(edit Pairs) fails E,
-) {
-  var steps = [Step {}; batch_steps], count = 0
+// Finds each overlapping pair that the strip owns, unless both are large. The strip owns a pair if
+// it has the western edge of the overlap. `empty` gets them in batches, and has to empty each.
+pub simd fn BandSweep.sweep<E>(self, strip: Strip, large: Large, empty: fn(edit Pairs) fails E) {
+  var pairs = Pairs(), steps = [Step {}; batch_steps], count = 0
   last = @packing.last_position()
   @each_stop(strip, large, (side, r) => {
     (first, end) = @sides[Int(side.opposite())].near(r.south, r.north)
@@ -153,6 +151,7 @@ pub simd fn BandSweep.sweep<E>(
   })
 
   @take_steps(edit steps[..count], edit pairs, empty)
+  empty(edit pairs)
 }
 
 // Compares a rectangle with the records from `at` on that have a bit in `found`.

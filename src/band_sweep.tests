@@ -34,14 +34,12 @@ fn loaded(survey: Survey, strip: Strip) -> (BandSweep, Large) {
 
 fn expect_right_pairs(survey: Survey, strip: Strip) {
   (sweep, large) = loaded(survey, strip)
-  var pairs = Pairs(), found = List<u8>(), text = List.filled(batch_pairs * max_line_bytes, u8(0))
-  sweep.sweep(strip, large, edit pairs, (edit full) => {
+  var found = List<u8>(), text = List.filled(batch_pairs * max_line_bytes, u8(0))
+  sweep.sweep(strip, large, (edit full) => {
     size = full.write(edit text)
     found.extend(text[..size])
   })
 
-  size = pairs.write(edit text)
-  found.extend(text[..size])
   expected = survey.pairs().filter(((p, w)) => {
     (parcel, work) = (survey.parcels[p], survey.works[w])
     strip.west <= max(parcel.west, work.west) - small_map.west < strip.east

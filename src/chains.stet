@@ -5,6 +5,7 @@
 import io
 import masks
 import ./block_file { Failure }
+import ./buffers
 import ./packing { Packed, packed_bytes }
 
 // A link takes the room of a record, so that a block can be a power of two.
@@ -23,22 +24,20 @@ pub type ChainWriter {
   chains: List<Chain>,
   blocks: List<u8>,
   ends: List<u32>,
-  unwritten: List<u8> = [],
+  unwritten: List<u8>,
   pub readonly file_size: Size = 0,
 }
 
 pub fn ChainWriter.new(count: Size, block_bytes: BlockBytes) -> ChainWriter {
   require count * block_bytes < 1 << 32
 
-  var writer = ChainWriter {
+  ChainWriter {
     block_bytes,
     chains: List.filled(count, Chain {}),
-    blocks: List.filled(count * block_bytes, u8(0)),
+    blocks: buffers.filled(count * block_bytes, 1, u8(0)),
     ends: List.filled_by(count, chain => u32(chain * block_bytes + link_bytes)),
+    unwritten: buffers.with_room<u8>(write_bytes, 1),
   }
-
-  writer.unwritten.reserve_exact(write_bytes)
-  writer
 }
 
 // A batch of records, and the chain that each is for.

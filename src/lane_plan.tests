@@ -2,14 +2,16 @@ test "there are no lanes in very little memory" { expect LanePlan((4 << 20) - 1)
 
 test "a country's register is cut into strips that a lane can sweep" {
   plan = LanePlan(each(8, 16, 256) << 20) else panic("no plan")
-  expect 32_000_000 / plan.strips(32_000_000) <= plan.lane_capacity * 3 / 4
+  expect 32_000_000 / plan.strips(32_000_000) <= plan.lane_capacity(3000) * 3 / 4
 }
 
-test "the lanes' buffers fit in the memory" (memory: Memory, rectangles: Size) {
+test "the lanes' buffers fit in the memory" (memory: Memory, rectangles: Size, share: u8) {
   plan = LanePlan(memory) else return
-  strips = plan.strips(rectangles)
-  large = plan.max_large * large_bytes
-  expect plan.lanes * (strips * plan.block_bytes(strips) + 2 * large + lane_overhead_bytes)
-    <= memory
-  expect plan.lanes * (plan.lane_capacity * swept_bytes + large) <= memory
+  (strips, large) = (plan.strips(rectangles), plan.max_large * share / 255)
+  overhead = plan.lanes * lane_overhead_bytes
+  blocks = plan.lanes * strips * plan.block_bytes(strips)
+  expect blocks + 2 * large * shifted_bytes + overhead <= memory
+
+  sweeps = (plan.lanes + text_buffers(plan.lanes)) * plan.lane_capacity(large) * packed_bytes
+  expect sweeps + large * shifted_bytes + overhead <= memory
 }

@@ -12,6 +12,7 @@ import ./lane_plan { LanePlan }
 import ./parallel_join
 import ./plan { Memory, Plan }
 import ./printer { OutputLost, Printer }
+import ./turns
 
 // Prints "PARCEL WORK" for each parcel and work that overlap. Both files have a line
 // "ID WEST SOUTH EAST NORTH" for each rectangle, in whole numbers.
@@ -74,7 +75,7 @@ fn main() -> u8 {
       input.BadLine(bad) => report_error(1, "{bad.file}:{bad.line_number}: {bad.problem.message}")
       io.Error(cause) => report_error(2, cause.unquoted())
       OutputLost(lost) => report_error(3, "the list is incomplete: {lost.cause.unquoted()}")
-      parallel_join.Abandoned(_) => report_error(3, "the list is incomplete")
+      turns.Abandoned(_) => report_error(3, "the list is incomplete")
       block_file.Failure(temporary) =>
         report_error(3, "the list is incomplete: temporary file: {temporary.cause.unquoted()}")
     }

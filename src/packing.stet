@@ -4,6 +4,8 @@ import ./rectangle { Bounds, Coordinate, Rectangle, Side }
 // A rectangle in the user's units, measured from a packing's origin.
 pub data Shifted { id: Int, west: Int, south: Int, east: Int, north: Int }
 
+pub const shifted_bytes = 40
+
 // From the top down, each word has a position, half of the id and a size. So records that are in
 // order of `y` are in order from south to north. The position is within the word's upper 32 bits
 // and the size within its lower 32, so that a sweep can work in lanes of that width.

@@ -6,20 +6,20 @@
 import cores
 import file_changes
 import io
-import tasks
 import ./band_sweep { BandSweep, Large }
+import ./buffers
 import ./chains { BlockBytes, link_bytes }
 import ./dealing { Dealt }
 import ./join { Stats }
-import ./lane_plan { LanePlan }
+import ./lane_plan { LanePlan, text_buffers }
 import ./layout { Layout }
 import ./memory_sweep
 import ./packing { Packed, packed_bytes }
-import ./pair_text { Pairs }
 import ./printer { Printer, batch_bytes }
 import ./rectangle { Rectangle, Side }
 import ./runs
 import ./sampling { Piece }
+import ./turns { Rota, Turn, Turns }
 
 // "1 0 0 1 1" and a line break, which the last line of a file may lack.
 const min_line_bytes = 10
@@ -67,7 +67,14 @@ fn cut_files(files: [io.File; 2], plan: LanePlan, folder: Path) -> CutMap? {
   block_bytes = plan.block_bytes(layout.size())
   temporaries = List.filled_by(plan.lanes, _ => file_changes.create_unnamed(folder))
   var lanes = cores.map(List.filled_by(plan.lanes, lane => lane), lane => {
-    dealing.deal(files, pieces[lane], temporaries[lane], layout, block_bytes, plan.max_large)
+    dealing.deal(
+      files,
+      pieces[lane],
+      temporaries[lane],
+      layout,
+      block_bytes,
+      plan.max_large / plan.lanes,
+    )
   })
 
   var large: Large = [[], []]
@@ -131,104 +138,83 @@ fn CutMap.load(self, strip: Size, side: Side, edit buffer: [u8]) -> Size {
   size
 }
 
-// The lanes take the strips in order, and print in that order too.
-type Progress { taken: Size = 0, printed: Size = 0, pairs: Int = 0, left_over: List<Size> = [] }
+// What a lane has done. `left_over` has the strips that were too full or too awkward for it.
+data Swept { pairs: Int = 0, left_over: List<Size> = [] }
 
-locked port Turns = Progress { take_strip, is_turn_of, end_turn, totals }
-
-const turn_ended = tasks.Notify.new()
-
-fn Progress.take_strip(edit self) -> Size { replace(edit @taken, @taken + 1) }
-
-fn Progress.is_turn_of(self, strip: Size) -> Bool { @printed == strip }
-
-// `pairs` is none if the strip wasn't swept.
-fn Progress.end_turn(edit self, pairs: Int?) {
-  if pairs is some(count) { @pairs += count } else { @left_over.push(@printed) }
-  @printed += 1
-  turn_ended.wake_all()
-}
-
-fn Progress.totals(self) -> (Int, List<Size>) { (@pairs, @left_over) }
-
-// Prints each pair that overlaps.
-pub fn CutMap.finish(self) -> (Stats, Int) {
-  (swept_pairs, left_over) = with Turns = Progress {} {
-    cores.each(min(cores.count(), @plan.lanes), _ => @run_lane())
-    Turns.totals()
-  }
-
+// Prints each pair that overlaps, and returns how many there were.
+pub fn CutMap.finish(take self) -> (Stats, Int) {
+  swept = @sweep_in_lanes()
   var output = Printer()
-  for strip in left_over { @sweep_alone(strip, edit output) }
+  for strip in swept.flat_map(lane => lane.left_over).sorted() { @sweep_alone(strip, edit output) }
   @sweep_large(edit output)
   output.flush()
+
+  // Closing the files would free their space too, but on one core.
+  _ = cores.map(@temporaries, file => file.resize(0) catch _ {})
   stats = Stats {
     rectangles: @lanes.sum(lane => lane.rectangles),
     subdivided: 1,
     temporary_bytes: @lanes.sum(lane => lane.file_size),
   }
 
-  (stats, swept_pairs + output.pairs)
+  (stats, swept.sum(lane => lane.pairs) + output.pairs)
 }
 
-fn CutMap.run_lane(self) {
+fn CutMap.sweep_in_lanes(self) -> List<Swept> {
+  limit = @plan.lane_capacity(@large[0].size + @large[1].size)
   var capacity = 0
   for strip in 0..@layout.size() {
-    if @records_in(strip) <= @plan.lane_capacity { capacity = max(capacity, @records_in(strip)) }
+    if @records_in(strip) <= limit { capacity = max(capacity, @records_in(strip)) }
   }
 
-  // Once a strip has been sorted, the buffer that it was read into holds its output.
-  var sweep = BandSweep(@layout.packing, capacity)
-  var buffer = List.filled(link_bytes + capacity * packed_bytes + 2 * batch_bytes, u8(0))
-  loop {
-    strip = Turns.take_strip()
-    if strip >= @layout.size() { return }
+  // A strip is read into its turn's buffer, which holds its text once it has been sorted.
+  lanes = min(cores.count(), @plan.lanes)
+  buffer_bytes = max(link_bytes + capacity * packed_bytes, 4 * batch_bytes)
+  spare = List.filled_by(text_buffers(lanes), _ => buffers.filled(buffer_bytes, 1, u8(0)))
+  with Turns = Rota(spare) {
+    cores.map(List.filled(lanes, capacity), records => @run_lane(records))
+  }
+}
 
-    pairs = if @records_in(strip) <= capacity {
-      @sweep_strip(strip, edit sweep, edit buffer)
-    } else {
-      none
+fn CutMap.run_lane(self, capacity: Size) -> Swept {
+  var sweep = BandSweep(@layout.packing, capacity), swept = Swept {}
+  loop {
+    var turn = turns.start()
+    strip = turn.strip
+    if strip < @layout.size() {
+      pairs = if @records_in(strip) <= capacity {
+        @sweep_strip(edit sweep, edit turn)
+      } else {
+        none
+      }
+
+      if pairs is some(count) { swept.pairs += count } else { swept.left_over.push(strip) }
     }
 
-    wait_for_turn(strip)
-    Turns.end_turn(pairs)
+    turn.finish()
+    if strip >= @layout.size() { return swept }
   }
 }
 
-// Another lane has failed, and that's the failure that is reported.
-pub data Abandoned {}
-
-fn wait_for_turn(strip: Size) {
-  if not turn_ended.wait_until(forever, () => Turns.is_turn_of(strip)) { fail Abandoned {} }
-}
-
-// Prints the strip's pairs and returns their number, or none if its shapes would take too long.
-fn CutMap.sweep_strip(self, number: Size, edit sweep: BandSweep, edit buffer: [u8]) -> Int? {
+// Writes the strip's pairs and returns their number, or none if its shapes would take too long.
+fn CutMap.sweep_strip(self, edit sweep: BandSweep, edit turn: Turn) -> Int? {
   for side in Side.all {
-    end = @load(number, side, edit buffer)
-    sweep.sort(side, buffer[link_bytes..end])
+    end = @load(turn.strip, side, edit turn.buffer)
+    sweep.sort(side, turn.buffer[link_bytes..end])
   }
 
-  strip = @layout.strip(number)
-  if sweep.comparisons(strip, @large) > max_comparisons * @most_rectangles_in(number) {
+  strip = @layout.strip(turn.strip)
+  if sweep.comparisons(strip, @large) > max_comparisons * @most_rectangles_in(turn.strip) {
     return none
   }
 
-  var pairs = Pairs(), used = 0, count = 0
-  sweep.sweep(strip, @large, edit pairs, (edit batch) => {
-    count += batch.size
-    used += batch.write(edit buffer[used..])
-    if buffer.size - used < batch_bytes {
-      wait_for_turn(number)
-      printer.print(buffer[..used])
-      used = 0
-    }
+  var count = 0
+  sweep.sweep(strip, @large, (edit pairs) => {
+    if turn.buffer.size - turn.size < batch_bytes { turn.make_room() }
+    count += pairs.size
+    turn.size += pairs.write(edit turn.buffer[turn.size..])
   })
 
-  count += pairs.size
-  used += pairs.write(edit buffer[used..])
-  wait_for_turn(number)
-  printer.print(buffer[..used])
   count
 }
 
@@ -241,7 +227,7 @@ fn CutMap.sweep_alone(self, number: Size, edit output: Printer) {
     var rectangles = List<Rectangle>()
     rectangles.reserve_exact(@most_rectangles_in(number))
     for side in small_sides {
-      var buffer = List.filled(link_bytes + @side_records(number, side) * packed_bytes, u8(0))
+      var buffer = buffers.filled(link_bytes + @side_records(number, side) * packed_bytes, 1, u8(0))
       end = @load(number, side, edit buffer)
       for bytes in buffer[link_bytes..end].chunks(packed_bytes) {
         rectangles.push(packing.rectangle(side, packing.unpack(Packed.load(bytes, 0))))

@@ -10,10 +10,9 @@ with Fs, Disk, FileInfo, FileControl = FakeDisk.new(), Stdout, Console = FakeStd
 const tiny = LanePlan {
   capacity: 150,
   lanes: 3,
-  lane_capacity: 100,
-  strip_records: 20,
+  max_large: 300,
   blocks_bytes: 16 << 10,
-  max_large: 100,
+  sweep_bytes: 6 << 10,
 }
 
 // Small plots, lines and points on a grid where edges often coincide. One in 16 is long.
@@ -44,7 +43,7 @@ fn cut_survey(survey: Survey, plan: LanePlan) -> CutMap? {
   cut("parcels", "works", plan, ".")
 }
 
-fn printed_by(map: CutMap) -> Text {
+fn printed_by(take map: CutMap) -> Text {
   before = Stdout.out.size
   (stats, pairs) = map.finish()
   printed = Stdout.out[before..].utf8_lossy()
@@ -58,11 +57,11 @@ fn expect_right_pairs(survey: Survey, plan: LanePlan) {
 }
 
 type Lanes = Int where 1 <= it <= 5
-type LaneCapacity = Int where 20 <= it <= 150
+type Kilobytes = Int where 2 <= it <= 12
 
-test "the join finds what trying every pair does" (seed: u32, lanes: Lanes, room: LaneCapacity) {
+test "the join finds what trying every pair does" (seed: u32, lanes: Lanes, room: Kilobytes) {
   (parcels, works) = if seed % 2 == 0 { (180, 50) } else { (50, 180) }
-  plan = LanePlan { ..tiny, capacity: 200, lanes, lane_capacity: room }
+  plan = LanePlan { ..tiny, capacity: 200, lanes, sweep_bytes: room << 10 }
   expect_right_pairs(town(seed, parcels, works), plan)
 }
 
@@ -77,7 +76,7 @@ test "so it does with any shapes, if it takes them on" (recipe: Recipe, lanes: L
 test "strips that are too full for a lane are swept alone" {
   survey = town(1, 200, 200)
   map = cut_survey(survey, tiny) else panic("the map wasn't cut")
-  crowded = CutMap { ..take map, plan: LanePlan { ..tiny, lane_capacity: each(0, 60) } }
+  crowded = CutMap { ..take map, plan: LanePlan { ..tiny, sweep_bytes: each(0, 5 << 10) } }
   expect sorted_lines(printed_by(crowded)) == survey.lines()
 }
 
@@ -100,10 +99,12 @@ test "lanes that run at once print in one order, even when their buffers fill" {
   pile =
     List.filled_by(120, i => Bounds { west: i % 2 * 9, south: 0, east: i % 2 * 9 + 1, north: 1 })
   survey = Survey { parcels: pile, works: pile }
-  map = cut_survey(survey, LanePlan { ..tiny, lane_capacity: 150 }) else panic("the map wasn't cut")
-  first = printed_by(map)
+  plan = LanePlan { ..tiny, lanes: 4, sweep_bytes: 20 << 10 }
+  first = printed_by(cut_survey(survey, plan) else panic("the map wasn't cut"))
   expect sorted_lines(first) == survey.lines()
-  simulate(only: [], () => { expect printed_by(map) == first })
+  simulate(only: [], () => {
+    expect printed_by(cut("parcels", "works", plan, ".") else panic("the map wasn't cut")) == first
+  })
 }
 
 test "a map that fits isn't cut, and takes no temporary files" {
