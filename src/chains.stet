@@ -11,8 +11,8 @@ import ./packing { Packed, packed_bytes }
 // A link takes the room of a record, so that a block can be a power of two.
 pub const link_bytes = packed_bytes
 
-// Full blocks are gathered into writes of about this size.
-pub const write_bytes = 128 << 10
+// Full blocks are gathered into writes that end at multiples of this, which the system caches best.
+pub const write_bytes = 256 << 10
 
 pub type BlockBytes = Int where 2 * packed_bytes <= it <= write_bytes and it.is_power_of_two()
 
@@ -36,7 +36,7 @@ pub fn ChainWriter.new(count: Size, block_bytes: BlockBytes) -> ChainWriter {
     chains: List.filled(count, Chain {}),
     blocks: buffers.filled(count * block_bytes, 1, u8(0)),
     ends: List.filled_by(count, chain => u32(chain * block_bytes + link_bytes)),
-    unwritten: buffers.with_room<u8>(write_bytes, 1),
+    unwritten: buffers.with_room<u8>(write_bytes + 2 * block_bytes, 1),
   }
 }
 
@@ -75,6 +75,9 @@ simd fn ChainWriter.add_until_full(edit self, batch: Batch, chosen: u64) -> u64 
 // Writes out the chains and returns them. The writer goes on with empty ones.
 pub fn ChainWriter.finish(edit self, file: io.File) -> List<Chain> {
   for chain in 0..@chains.size { @end_block(file, chain) }
+
+  // Later blocks are read faster if they don't straddle the system's pages.
+  @unwritten.grow_by((-(@file_size + @unwritten.size)).floor_mod(@block_bytes), 0)
   @write(file)
   replace(edit @chains, List.filled(@chains.size, Chain {}))
 }
@@ -83,13 +86,13 @@ fn ChainWriter.end_block(edit self, file: io.File, number: Size) {
   start = number * @block_bytes
   size = Int(replace(edit @ends[number], u32(start + link_bytes))) - start
   if size == link_bytes { return }
-  if @unwritten.size + size > write_bytes { @write(file) }
 
   edit chain = @chains[number]
   @blocks.store_le64(start, u64(chain.last_block))
   chain.last_block = @file_size + @unwritten.size
   chain.records += (size - link_bytes) / packed_bytes
   @unwritten.extend(@blocks[start..start + size])
+  if @file_size % write_bytes + @unwritten.size >= write_bytes { @write(file) }
 }
 
 fn ChainWriter.write(edit self, file: io.File) {

@@ -29,12 +29,13 @@ test "chains agree with plain lists" (rounds: [List<(Which, Packed)>; 2]) {
 
   expect chains.map(chain => records_of(chain, file, block_bytes)) == model
   expect writer.file_size == file.size()
-  expect writer.file_size <= 2 * packed_bytes * (rounds[0].size + rounds[1].size)
+  expect writer.file_size
+    <= rounds.sum(round => (2 * packed_bytes * round.size).round_up(block_bytes))
 }
 
 test "a chain that takes several writes" {
   file = file_changes.create_unnamed(".")
-  records = List.filled_by(20_000, i => Packed { x: u64(i), y: 1 })
+  records = List.filled_by(40_000, i => Packed { x: u64(i), y: 1 })
   var writer = ChainWriter(1, 1024)
   for record in records { writer.add_one(file, 0, record) }
   expect records_of(writer.finish(file)[0], file, 1024) == records

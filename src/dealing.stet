@@ -1,50 +1,90 @@
 // Reads the input in several lanes at once, and deals each rectangle to the strips that it ends in.
+import cores
 import io
 import masks
 import cpu/simd
 import cpu/simd512
-import ./band_sweep { Large }
+import ./buffers
 import ./chains { Batch, BlockBytes, Chain, ChainWriter }
 import ./input { Parser, batch_lines }
 import ./layout { Layout }
 import ./line_shapes { Line }
 import ./packing { Shifted }
-import ./sampling { Piece }
+import ./pieces { Inputs, Piece, read_bytes }
 
-// What one lane has dealt. `chains[side][strip]` is in the lane's own temporary file.
+// What became of one piece of the input. It has a chain for each strip, in its lane's file.
 pub data Dealt {
-  chains: [List<Chain>; 2] = [[], []],
-  large: Large = [[], []],
+  piece: Piece,
+  lane: Size,
+  chains: List<Chain> = [],
+  large: List<Shifted> = [],
   rectangles: Size = 0,
-  file_size: Size = 0,
+  temporary_bytes: Size = 0,
 }
 
 pub data TooManyLarge {}
 
-// Deals a piece of each of the `files`. It fails soon after it has more than `max_large` large
-// rectangles.
+// What the lanes share: the pieces that they've taken, and the room for large rectangles.
+type Stock { taken: Size = 0, large_room: Int }
+
+locked port Shared = Stock { take_piece, has_room_for }
+
+fn Stock.take_piece(edit self) -> Size { replace(edit @taken, @taken + 1) }
+
+fn Stock.has_room_for(edit self, large: Size) -> Bool {
+  @large_room -= large
+  @large_room >= 0
+}
+
+// Deals the pieces, in a lane for each of the `temporaries`. Which lane gets a piece is left to
+// chance, but that changes nothing else in the result.
 pub fn deal(
-  files: [io.File; 2],
-  pieces: [Piece; 2],
-  temporary: io.File,
+  inputs: Inputs,
+  pieces: [Piece],
+  temporaries: [io.File],
   layout: Layout,
   block_bytes: BlockBytes,
   max_large: Size,
-) -> Dealt {
-  var dealt = Dealt {}, parser = Parser(), writer = ChainWriter(layout.size(), block_bytes)
-  var batch = Batch {}
-  for side, piece in pieces {
-    parser.read(piece.reader(files[side]), lines => {
-      deal_lines(lines, layout, temporary, edit batch, edit writer, edit dealt.large[side])
-      dealt.rectangles += lines.size
-      if dealt.large[0].size + dealt.large[1].size > max_large { fail TooManyLarge {} }
+) -> List<Dealt> {
+  by_lane = with Shared = Stock { large_room: max_large } {
+    cores.map(List.filled_by(temporaries.size, lane => lane), lane => {
+      run_lane(inputs, pieces, lane, temporaries[lane], layout, block_bytes)
     })
-
-    dealt.chains[side] = writer.finish(temporary)
   }
 
-  dealt.file_size = writer.file_size
-  dealt
+  var all = List<Dealt>()
+  for dealt in take by_lane { all.append(dealt) }
+  all.sort_by(dealt => (Int(dealt.piece.side), dealt.piece.start))
+  all
+}
+
+fn run_lane(
+  inputs: Inputs,
+  pieces: [Piece],
+  lane: Size,
+  temporary: io.File,
+  layout: Layout,
+  block_bytes: BlockBytes,
+) -> List<Dealt> {
+  var parser = Parser(), buffer = buffers.filled(read_bytes, 1, u8(0)), batch = Batch {}
+  var writer = ChainWriter(layout.size(), block_bytes), all = List<Dealt>()
+  while pieces.get(Shared.take_piece()) is some(piece) {
+    var dealt = Dealt { piece, lane }
+    size_before = writer.file_size
+    inputs.read(piece, edit parser, edit buffer, lines => {
+      large_before = dealt.large.size
+      deal_lines(lines, layout, temporary, edit batch, edit writer, edit dealt.large)
+      dealt.rectangles += lines.size
+      added = dealt.large.size - large_before
+      if added > 0 and not Shared.has_room_for(added) { fail TooManyLarge {} }
+    })
+
+    dealt.chains = writer.finish(temporary)
+    dealt.temporary_bytes = writer.file_size - size_before
+    all.push(dealt)
+  }
+
+  all
 }
 
 fn deal_lines(

@@ -23,10 +23,20 @@ pub data BadLine { file: Text, line_number: Int, problem: Problem }
 
 // Calls `visit` with each of the file's rectangles, in the file's order.
 pub fn read<E>(path: Path, side: Side, visit: fn(Rectangle) fails E) {
-  var parser = Parser()
-  parser.read(io.reader(path), lines => {
+  read_batches(io.reader(path), lines => {
     for line in lines { visit(Rectangle(side, line.id(), bounds_of(line))) }
   })
+}
+
+fn read_batches<E>(take reader: io.Reader, visit: fn([Line]) fails E) {
+  var source = take reader, parser = Parser()
+  parser.restart(0)
+  loop {
+    left = source.buffered().size
+    has_ended = source.fill(left + 1) == left
+    source.skip(parser.parse(source.name, source.buffered(), has_ended, visit))
+    if has_ended { return parser.flush(visit) }
+  }
 }
 
 pub fn bounds_of(line: Line) -> Bounds {
@@ -45,19 +55,11 @@ pub fn Parser.new() -> Parser {
   Parser { shapes: Shapes(), batch: List.filled(batch_lines, Line { numbers: [0; 8] }) }
 }
 
-// Calls `visit` with the reader's rectangles, a batch at a time. It has to be at the start of a
-// line, and a failure's line number counts from there.
-pub fn Parser.read<E>(edit self, take reader: io.Reader, visit: fn([Line]) fails E) {
-  var source = take reader
+// Gets ready for text that begins a line, at `position` in its file. Line numbers count from there.
+pub fn Parser.restart(edit self, position: Size) {
   @lines_read = 0
   @in_batch = 0
-  @began_at_start = source.position() == 0
-  loop {
-    left = source.buffered().size
-    has_ended = source.fill(left + 1) == left
-    source.skip(@parse(source.name, source.buffered(), has_ended, visit))
-    if has_ended { return @flush(visit) }
-  }
+  @began_at_start = position == 0
 }
 
 // Passes on the rectangles that don't fill a batch.

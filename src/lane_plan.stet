@@ -16,6 +16,9 @@ const ample_lane_bytes = 32 << 20
 // For a lane's parser, its buffers for reading and writing, its stack and its tables.
 const lane_overhead_bytes = 384 << 10
 
+// A large rectangle is copied as its lists grow, are joined and are sorted.
+const large_bytes = 4 * shifted_bytes
+
 const min_block_bytes = 1 << 10
 const max_block_bytes = 4 << 10
 
@@ -37,11 +40,11 @@ pub fn LanePlan.new(memory: Memory) -> LanePlan? {
   lane_bytes = memory / lanes
   if lane_bytes < min_lane_bytes { return none }
 
-  // The large rectangles get an eighth, and as much again while their lists grow.
+  // The large rectangles get up to a quarter.
   LanePlan {
     capacity: Plan(memory).capacity,
     lanes,
-    max_large: memory / 8 / shifted_bytes,
+    max_large: memory / 4 / large_bytes,
     blocks_bytes: buffers.largest_within(lane_bytes - lane_bytes / 4 - lane_overhead_bytes),
     sweep_bytes: memory - lanes * lane_overhead_bytes,
   }
@@ -53,7 +56,7 @@ pub fn text_buffers(lanes: Size) -> Size { lanes + lanes / 4 }
 // How many packed rectangles a lane can sweep, while `large` others are in memory. Each lane has a
 // buffer of sorted ones, besides the buffers of text.
 pub fn LanePlan.lane_capacity(self, large: Size) -> Size {
-  budget = max(@sweep_bytes - large * shifted_bytes, 0) / (@lanes + text_buffers(@lanes))
+  budget = max(@sweep_bytes - large * large_bytes, 0) / (@lanes + text_buffers(@lanes))
   buffers.largest_within(budget) / packed_bytes
 }
 

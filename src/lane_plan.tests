@@ -10,8 +10,8 @@ test "the lanes' buffers fit in the memory" (memory: Memory, rectangles: Size, s
   (strips, large) = (plan.strips(rectangles), plan.max_large * share / 255)
   overhead = plan.lanes * lane_overhead_bytes
   blocks = plan.lanes * strips * plan.block_bytes(strips)
-  expect blocks + 2 * large * shifted_bytes + overhead <= memory
+  expect blocks + large * large_bytes + overhead <= memory
 
   sweeps = (plan.lanes + text_buffers(plan.lanes)) * plan.lane_capacity(large) * packed_bytes
-  expect sweeps + large * shifted_bytes + overhead <= memory
+  expect sweeps + large * large_bytes + overhead <= memory
 }

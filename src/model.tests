@@ -1,5 +1,7 @@
 // The plain version that the sweeps are tested against, and maps to try them on.
+import io
 import random
+import ./pieces { Inputs }
 import ./rectangle { Bounds, Rectangle }
 
 // A rectangle's id is its position in its list.
@@ -31,6 +33,12 @@ pub fn listing(all: [Bounds]) -> Text {
   var text = ""
   for id, b in all { text.add("{id} {b.west} {b.south} {b.east} {b.north}\n") }
   text
+}
+
+pub fn inputs_with(parcels: [u8], works: [u8]) -> Inputs {
+  io.save("parcels", parcels)
+  io.save("works", works)
+  Inputs(io.open("parcels"), io.open("works"))
 }
 
 pub fn Survey.rectangles(self) -> List<Rectangle> {

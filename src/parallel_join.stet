@@ -15,10 +15,11 @@ import ./lane_plan { LanePlan, text_buffers }
 import ./layout { Layout }
 import ./memory_sweep
 import ./packing { Packed, packed_bytes }
+import ./pieces { Inputs }
 import ./printer { Printer, batch_bytes }
 import ./rectangle { Rectangle, Side }
 import ./runs
-import ./sampling { Piece }
+import ./sampling
 import ./turns { Rota, Turn, Turns }
 
 // "1 0 0 1 1" and a line break, which the last line of a file may lack.
@@ -36,7 +37,7 @@ pub type CutMap {
   layout: Layout,
   block_bytes: BlockBytes,
   temporaries: List<io.File>,  // by lane
-  lanes: List<Dealt>,
+  pieces: List<Dealt>,
   large: Large,
 }
 
@@ -44,8 +45,7 @@ pub type CutMap {
 // fails. Nothing has been printed, so the general join starts afresh and reports the first failure.
 pub fn cut(parcels: Path, works: Path, plan: LanePlan, folder: Path) -> CutMap? {
   {
-    files = [try open_regular(parcels), try open_regular(works)]
-    cut_files(files, plan, folder)
+    cut_inputs(Inputs(try open_regular(parcels), try open_regular(works)), plan, folder)
   } catch _ {
     none
   }
@@ -56,35 +56,19 @@ fn open_regular(path: Path) -> io.File? {
   if (try io.stat(path)).kind is :file { io.open(path) } else { none }
 }
 
-fn cut_files(files: [io.File; 2], plan: LanePlan, folder: Path) -> CutMap? {
-  bytes = files[0].size() + files[1].size()
-  if bytes / min_line_bytes < plan.capacity { return none }
-
-  (of_parcels, of_works) =
-    (sampling.pieces(files[0], plan.lanes), sampling.pieces(files[1], plan.lanes))
-  pieces = List.filled_by(plan.lanes, lane => [of_parcels[lane], of_works[lane]])
-  layout = try choose_layout(files, pieces, bytes, plan)
+fn cut_inputs(inputs: Inputs, plan: LanePlan, folder: Path) -> CutMap? {
+  layout = try choose_layout(inputs, plan)
   block_bytes = plan.block_bytes(layout.size())
-  temporaries = List.filled_by(plan.lanes, _ => file_changes.create_unnamed(folder))
-  var lanes = cores.map(List.filled_by(plan.lanes, lane => lane), lane => {
-    dealing.deal(
-      files,
-      pieces[lane],
-      temporaries[lane],
-      layout,
-      block_bytes,
-      plan.max_large / plan.lanes,
-    )
-  })
+  lanes = min(cores.count(), plan.lanes)
+  temporaries = List.filled_by(lanes, _ => file_changes.create_unnamed(folder))
+  shrinking = inputs.shrinking(plan.lanes)
+  var pieces = dealing.deal(inputs, shrinking, temporaries, layout, block_bytes, plan.max_large)
 
   var large: Large = [[], []]
-  for side, edit all in large {
-    all.reserve_exact(lanes.sum(lane => lane.large[side].size))
-    for edit lane in lanes { all.append(lane.large[side].take()) }
-    all.sort_by_int(r => r.south)
-  }
+  for edit dealt in pieces { large[Int(dealt.piece.side)].append(dealt.large.take()) }
+  for edit side in large { side.sort_by_int(r => r.south) }
 
-  map = CutMap { plan, layout, block_bytes, temporaries, lanes, large }
+  map = CutMap { plan, layout, block_bytes, temporaries, pieces, large }
   for strip in 0..map.layout.size() {
     if map.most_rectangles_in(strip) > plan.capacity { return none }
   }
@@ -92,27 +76,26 @@ fn cut_files(files: [io.File; 2], plan: LanePlan, folder: Path) -> CutMap? {
   map
 }
 
-fn choose_layout(
-  files: [io.File; 2],
-  pieces: [[Piece; 2]],
-  bytes: Size,
-  plan: LanePlan,
-) -> Layout? {
-  probes = probes_per_strip * plan.strips(bytes / usual_line_bytes)
-  sample = sampling.sample(files, pieces, bytes / probes + 1)
+// Returns none unless the map is sure not to fit in memory, and its strips are likely to.
+fn choose_layout(inputs: Inputs, plan: LanePlan) -> Layout? {
+  if inputs.size() / min_line_bytes < plan.capacity { return none }
+
+  pieces = inputs.even(plan.lanes)
+  probes = probes_per_strip * plan.strips(inputs.size() / usual_line_bytes)
+  sample = sampling.sample(inputs, pieces, inputs.size() / probes + 1)
   strips = plan.strips(sample.rectangles)
   if sample.rectangles <= plan.capacity or sample.rectangles / strips > plan.capacity {
     return none
   }
 
   packing = try packing.choose(try sample.extent, sample.largest_id)
-  if not files.all(file => sampling.has_any(file)) { return none }
-  if not sampling.has_more_than(files, pieces, plan.capacity) { return none }
+  if not sampling.has_both_sides(inputs) { return none }
+  if not sampling.has_more_than(inputs, pieces, plan.capacity) { return none }
   Layout(packing, sample.wests, strips)
 }
 
 fn CutMap.side_records(self, strip: Size, side: Side) -> Size {
-  @lanes.sum(lane => lane.chains[Int(side)][strip].records)
+  @pieces.sum(dealt => if dealt.piece.side == side { dealt.chains[strip].records } else { 0 })
 }
 
 fn CutMap.records_in(self, strip: Size) -> Size {
@@ -124,14 +107,16 @@ fn CutMap.most_rectangles_in(self, strip: Size) -> Size {
   @records_in(strip) + @large[0].size + @large[1].size
 }
 
-// Reads one side of a strip into `buffer`, in the input's order. Its records begin at
+// Reads one side of a strip into `buffer`. Its records begin at
 // `link_bytes`, and this returns where they end.
 fn CutMap.load(self, strip: Size, side: Side, edit buffer: [u8]) -> Size {
   size = link_bytes + @side_records(strip, side) * packed_bytes
   var end = size
-  for number, lane in reverse @lanes {
-    chain = lane.chains[Int(side)][strip]
-    chain.read(@temporaries[number], @block_bytes, edit buffer[..end])
+  for dealt in reverse @pieces {
+    if dealt.piece.side != side { continue }
+
+    chain = dealt.chains[strip]
+    chain.read(@temporaries[dealt.lane], @block_bytes, edit buffer[..end])
     end -= chain.records * packed_bytes
   }
 
@@ -152,9 +137,9 @@ pub fn CutMap.finish(take self) -> (Stats, Int) {
   // Closing the files would free their space too, but on one core.
   _ = cores.map(@temporaries, file => file.resize(0) catch _ {})
   stats = Stats {
-    rectangles: @lanes.sum(lane => lane.rectangles),
+    rectangles: @pieces.sum(dealt => dealt.rectangles),
     subdivided: 1,
-    temporary_bytes: @lanes.sum(lane => lane.file_size),
+    temporary_bytes: @pieces.sum(dealt => dealt.temporary_bytes),
   }
 
   (stats, swept.sum(lane => lane.pairs) + output.pairs)
@@ -168,7 +153,7 @@ fn CutMap.sweep_in_lanes(self) -> List<Swept> {
   }
 
   // A strip is read into its turn's buffer, which holds its text once it has been sorted.
-  lanes = min(cores.count(), @plan.lanes)
+  lanes = @temporaries.size
   buffer_bytes = max(link_bytes + capacity * packed_bytes, 4 * batch_bytes)
   spare = List.filled_by(text_buffers(lanes), _ => buffers.filled(buffer_bytes, 1, u8(0)))
   with Turns = Rota(spare) {
