@@ -28,7 +28,7 @@ test "the lists agree with plain ones" (steps: List<Step>, block_entries: BlockE
       }
     }
 
-    expect lists.lists.all(list => list.held.size <= 2 * block_entries)
+    expect lists.lists.all(list => list.held <= 2 * block_entries)
     expect lists.file_size() <= added / block_entries * (8 + 16 * block_entries)
   }
 }

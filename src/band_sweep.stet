@@ -6,7 +6,6 @@
 // `comparisons` says beforehand how long it will take.
 import hint
 import cpu/simd512
-import ./buffers
 import ./packing { Packed, Packing, Shifted, packed_bytes }
 import ./pair_text { Pairs, batch_pairs }
 import ./rectangle { Side }
@@ -54,10 +53,7 @@ pub type BandSweep {
 }
 
 pub fn BandSweep.new(packing: Packing, capacity: Size) -> BandSweep {
-  BandSweep {
-    packing,
-    records: buffers.filled(capacity + step, packed_bytes, Packed { x: 0, y: 0 }),
-  }
+  BandSweep { packing, records: List.filled(capacity + step, Packed { x: 0, y: 0 }) }
 }
 
 // Replaces one side's records. The parcels have to be sorted before the works.

@@ -5,7 +5,6 @@
 import io
 import masks
 import ./block_file { Failure }
-import ./buffers
 import ./packing { Packed, packed_bytes }
 
 // A link takes the room of a record, so that a block can be a power of two.
@@ -24,20 +23,22 @@ pub type ChainWriter {
   chains: List<Chain>,
   blocks: List<u8>,
   ends: List<u32>,
-  unwritten: List<u8>,
+  unwritten: List<u8> = [],
   pub readonly file_size: Size = 0,
 }
 
 pub fn ChainWriter.new(count: Size, block_bytes: BlockBytes) -> ChainWriter {
   require count * block_bytes < 1 << 32
 
-  ChainWriter {
+  var writer = ChainWriter {
     block_bytes,
     chains: List.filled(count, Chain {}),
-    blocks: buffers.filled(count * block_bytes, 1, u8(0)),
+    blocks: List.filled(count * block_bytes, u8(0)),
     ends: List.filled_by(count, chain => u32(chain * block_bytes + link_bytes)),
-    unwritten: buffers.with_room<u8>(write_bytes + 2 * block_bytes, 1),
   }
+
+  writer.unwritten.reserve_exact(write_bytes + 2 * block_bytes)
+  writer
 }
 
 // A batch of records, and the chain that each is for.

@@ -4,7 +4,6 @@ import io
 import masks
 import cpu/simd
 import cpu/simd512
-import ./buffers
 import ./chains { Batch, BlockBytes, Chain, ChainWriter }
 import ./input { Parser, batch_lines }
 import ./layout { Layout }
@@ -66,7 +65,7 @@ fn run_lane(
   layout: Layout,
   block_bytes: BlockBytes,
 ) -> List<Dealt> {
-  var parser = Parser(), buffer = buffers.filled(read_bytes, 1, u8(0)), batch = Batch {}
+  var parser = Parser(), buffer = List.filled(read_bytes, u8(0)), batch = Batch {}
   var writer = ChainWriter(layout.size(), block_bytes), all = List<Dealt>()
   while pieces.get(Shared.take_piece()) is some(piece) {
     var dealt = Dealt { piece, lane }

@@ -63,7 +63,7 @@ pub fn Join.finish<E>(take self, report: fn(Int, Int) fails E) -> Stats {
       for run in take problem.runs { file.discard(run) }
     } else if problem.census.size() <= @plan.capacity {
       strip = problem.census.strip
-      var rectangles = load(edit file, problem)
+      var rectangles = load(edit file, problem, @plan.capacity)
       sweep_in_memory(strip, edit rectangles, report)
     } else {
       subdivided = distribution.subdivide(edit file, problem, @plan, report)
@@ -76,9 +76,10 @@ pub fn Join.finish<E>(take self, report: fn(Int, Int) fails E) -> Stats {
   stats
 }
 
-fn load(edit file: BlockFile, take problem: Subproblem) -> List<Rectangle> {
+// Every strip's list has the same room, so that the runtime can give each the same block.
+fn load(edit file: BlockFile, take problem: Subproblem, room: Size) -> List<Rectangle> {
   var rectangles = List<Rectangle>()
-  rectangles.reserve_exact(problem.census.size())
+  rectangles.reserve_exact(room)
   var merge = Merge(edit file, take problem.runs)
   while merge.next(edit file) is some(rectangle) { rectangles.push(rectangle) }
   rectangles

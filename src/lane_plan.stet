@@ -1,17 +1,16 @@
 // Shares out the memory among the lanes of the parallel join. Nothing here depends on the number of
 // cores, so neither does the order of the pairs.
-import ./buffers
 import ./chains { BlockBytes }
 import ./layout { StripCount, max_strips }
 import ./packing { packed_bytes, shifted_bytes }
 import ./plan { Memory, Plan }
 
-const min_lanes = 4
-const max_lanes = 8
-const min_lane_bytes = 1 << 20
+const least_memory = 2 << 20
 
-// A lane needs no more than this to be fast on hundreds of millions of rectangles.
-const ample_lane_bytes = 32 << 20
+// There's a lane for each 4 MB, up to four of them, and then one for each 32 MB, up to eight.
+fn lane_count(memory: Memory) -> Size {
+  max((memory / (4 << 20)).clamp(1, 4), min(memory / (32 << 20), 8))
+}
 
 // For a lane's parser, its buffers for reading and writing, its stack and its tables.
 const lane_overhead_bytes = 384 << 10
@@ -36,18 +35,25 @@ pub data LanePlan {
 
 // Returns none if there's too little memory for lanes.
 pub fn LanePlan.new(memory: Memory) -> LanePlan? {
-  lanes = (memory / ample_lane_bytes).clamp(min_lanes, max_lanes)
+  if memory < least_memory { return none }
+
+  lanes = lane_count(memory)
   lane_bytes = memory / lanes
-  if lane_bytes < min_lane_bytes { return none }
 
   // The large rectangles get up to a quarter.
   LanePlan {
     capacity: Plan(memory).capacity,
     lanes,
     max_large: memory / 4 / large_bytes,
-    blocks_bytes: buffers.largest_within(lane_bytes - lane_bytes / 4 - lane_overhead_bytes),
+    blocks_bytes: lane_bytes - lane_bytes / 4 - lane_overhead_bytes,
     sweep_bytes: memory - lanes * lane_overhead_bytes,
   }
+}
+
+// The plan for the general join. Its disk buffers leave a quarter of the memory for the freed
+// blocks that the runtime keeps, as it does in a program with threads.
+pub fn general_plan(memory: Memory) -> Plan {
+  Plan { ..Plan(max(memory - memory / 4, plan.min_memory)), capacity: Plan(memory).capacity }
 }
 
 // Spare buffers let a lane go on while its text waits to be printed.
@@ -57,7 +63,7 @@ pub fn text_buffers(lanes: Size) -> Size { lanes + lanes / 4 }
 // buffer of sorted ones, besides the buffers of text.
 pub fn LanePlan.lane_capacity(self, large: Size) -> Size {
   budget = max(@sweep_bytes - large * large_bytes, 0) / (@lanes + text_buffers(@lanes))
-  buffers.largest_within(budget) / packed_bytes
+  budget / packed_bytes
 }
 
 // How many strips to cut a map into. On a square map, each is at least eight parcels wide, unless
@@ -66,7 +72,7 @@ pub fn LanePlan.strips(self, rectangles: Size) -> StripCount {
   wanted = min(rectangles / cached_strip_records, rectangles.isqrt() / 8)
 
   // This leaves room for the sample to be wrong, and for the rectangles that are in two strips.
-  needed = rectangles / max(@lane_capacity(0) * 2 / 3, 1)
+  needed = rectangles / max(min(@lane_capacity(0), @capacity) * 2 / 3, 1)
   min(max(wanted, needed) + 1, @blocks_bytes / min_block_bytes).clamp(2, max_strips)
 }
 

@@ -1,4 +1,4 @@
-test "there are no lanes in very little memory" { expect LanePlan((4 << 20) - 1) is none }
+test "there are no lanes in very little memory" { expect LanePlan((2 << 20) - 1) is none }
 
 test "a country's register is cut into strips that a lane can sweep" {
   plan = LanePlan(each(8, 16, 256) << 20) else panic("no plan")
@@ -14,4 +14,8 @@ test "the lanes' buffers fit in the memory" (memory: Memory, rectangles: Size, s
 
   sweeps = (plan.lanes + text_buffers(plan.lanes)) * plan.lane_capacity(large) * packed_bytes
   expect sweeps + large * large_bytes + overhead <= memory
+}
+
+test "as many rectangles fit in memory as ever, whatever the threads keep" (memory: Memory) {
+  expect general_plan(memory).capacity == memory / 128
 }

@@ -1,5 +1,4 @@
 // The first cut of the map into strips, which is chosen from a sample before the input is read.
-import ./buffers
 import ./packing { Packing, Shifted }
 import ./strips { Strip }
 
@@ -27,7 +26,7 @@ pub fn Layout.new(packing: Packing, edges: [Int], count: StripCount) -> Layout {
   cell_bits =
     min(min(count.bit_width() + cell_bits_per_strip, max_cell_bits), packing.position_bits)
   column_bits = packing.position_bits - cell_bits
-  var edges_in = buffers.filled(1 << cell_bits, 8, 0)
+  var edges_in = List.filled(1 << cell_bits, 0)
   for edge in edges { edges_in[(edge - packing.west) >> column_bits] += 1 }
 
   var cuts: List<Int> = [Int.min_value()], strip_of_cell = List.filled(max_cells, u32(0))

@@ -10,7 +10,7 @@ import ./input
 import ./join { Join, Stats }
 import ./lane_plan { LanePlan }
 import ./parallel_join
-import ./plan { Memory, Plan }
+import ./plan { Memory }
 import ./printer { OutputLost, Printer }
 import ./turns
 
@@ -37,7 +37,7 @@ fn print_pairs(parcels: Path, works: Path, memory: Memory, folder: Path) -> (Sta
     return map.finish()
   }
 
-  var join = Join(Plan(memory), folder)
+  var join = Join(lane_plan.general_plan(memory), folder)
   input.read(parcels, :parcel, rectangle => join.add(rectangle))
   input.read(works, :work, rectangle => join.add(rectangle))
 

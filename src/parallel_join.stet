@@ -7,7 +7,7 @@ import cores
 import file_changes
 import io
 import ./band_sweep { BandSweep, Large }
-import ./buffers
+import ./heap
 import ./chains { BlockBytes, link_bytes }
 import ./dealing { Dealt }
 import ./join { Stats }
@@ -80,6 +80,7 @@ fn cut_inputs(inputs: Inputs, plan: LanePlan, folder: Path) -> CutMap? {
 fn choose_layout(inputs: Inputs, plan: LanePlan) -> Layout? {
   if inputs.size() / min_line_bytes < plan.capacity { return none }
 
+  cores.at_most(plan.lanes)
   pieces = inputs.even(plan.lanes)
   probes = probes_per_strip * plan.strips(inputs.size() / usual_line_bytes)
   sample = sampling.sample(inputs, pieces, inputs.size() / probes + 1)
@@ -129,6 +130,7 @@ data Swept { pairs: Int = 0, left_over: List<Size> = [] }
 // Prints each pair that overlaps, and returns how many there were.
 pub fn CutMap.finish(take self) -> (Stats, Int) {
   swept = @sweep_in_lanes()
+  heap.release_freed()
   var output = Printer()
   for strip in swept.flat_map(lane => lane.left_over).sorted() { @sweep_alone(strip, edit output) }
   @sweep_large(edit output)
@@ -155,7 +157,10 @@ fn CutMap.sweep_in_lanes(self) -> List<Swept> {
   // A strip is read into its turn's buffer, which holds its text once it has been sorted.
   lanes = @temporaries.size
   buffer_bytes = max(link_bytes + capacity * packed_bytes, 4 * batch_bytes)
-  spare = List.filled_by(text_buffers(lanes), _ => buffers.filled(buffer_bytes, 1, u8(0)))
+
+  // The dealers' blocks are larger than these buffers, which would otherwise take them over.
+  heap.release_freed()
+  spare = List.filled_by(text_buffers(lanes), _ => List.filled(buffer_bytes, u8(0)))
   with Turns = Rota(spare) {
     cores.map(List.filled(lanes, capacity), records => @run_lane(records))
   }
@@ -212,7 +217,7 @@ fn CutMap.sweep_alone(self, number: Size, edit output: Printer) {
     var rectangles = List<Rectangle>()
     rectangles.reserve_exact(@most_rectangles_in(number))
     for side in small_sides {
-      var buffer = buffers.filled(link_bytes + @side_records(number, side) * packed_bytes, 1, u8(0))
+      var buffer = List.filled(link_bytes + @side_records(number, side) * packed_bytes, u8(0))
       end = @load(number, side, edit buffer)
       for bytes in buffer[link_bytes..end].chunks(packed_bytes) {
         rectangles.push(packing.rectangle(side, packing.unpack(Packed.load(bytes, 0))))

@@ -2,7 +2,6 @@
 import cores
 import io
 import random
-import ./buffers
 import ./input { Parser, bounds_of }
 import ./pieces { Inputs, Piece, read_bytes }
 import ./rectangle { Bounds, Side }
@@ -12,7 +11,7 @@ const probe_bytes = 256
 const edges_per_probe = 8
 
 pub data Sample {
-  wests: List<Int>,
+  wests: List<Int> = [],
   extent: Bounds? = none,
   largest_id: Int = 0,
   rectangles: Size = 0,  // an estimate for all of the input
@@ -34,7 +33,8 @@ pub fn sample(inputs: Inputs, pieces: [Piece], spacing: Size) -> Sample {
   require spacing > 0
 
   samples = cores.map(pieces, piece => probe(inputs.files[Int(piece.side)], piece, spacing))
-  var all = Sample { wests: buffers.with_room<Int>(samples.sum(part => part.wests.size), 8) }
+  var all = Sample {}
+  all.wests.reserve_exact(samples.sum(part => part.wests.size))
   for part in take samples {
     all.wests.extend(part.wests)
     if part.extent is some(extent) { all.cover(extent) }
@@ -46,8 +46,8 @@ pub fn sample(inputs: Inputs, pieces: [Piece], spacing: Size) -> Sample {
 }
 
 fn probe(file: io.File, piece: Piece, spacing: Size) -> Sample {
-  most_edges = piece.size().ceil_div(spacing) * edges_per_probe
-  var found = Sample { wests: buffers.with_room<Int>(most_edges, 8) }
+  var found = Sample {}
+  found.wests.reserve_exact(piece.size().ceil_div(spacing) * edges_per_probe)
   var parser = Parser(), rng = random.new(piece.start), buffer = [u8(0); probe_bytes]
   var bytes_seen = 0, rectangles_seen = 0
   for start in piece.start..piece.end by spacing {
@@ -77,7 +77,7 @@ data Enough {}
 
 // Counts the piece's rectangles, and stops soon after there are more than `limit`.
 fn count_past(inputs: Inputs, piece: Piece, limit: Int) -> Size {
-  var parser = Parser(), buffer = buffers.filled(read_bytes, 1, u8(0)), count = 0
+  var parser = Parser(), buffer = List.filled(read_bytes, u8(0)), count = 0
   inputs.read(piece, edit parser, edit buffer, lines => {
     count += lines.size
     if count > limit { fail Enough {} }

@@ -31,3 +31,16 @@ check() {
 check 262145 262143 64  # just fits
 check 1000000 1000000 40
 check 1000000 1000000 1
+
+# Small plots take the parallel join, which stores each in under 20 bytes.
+awk 'BEGIN {
+  for (i = 0; i < 4000000; i++) {
+    id = (i * 7919) % 4000000; x = id % 2000 * 10; y = int(id / 2000) * 10
+    print id, x, y, x + 11, y + 11
+  }
+}' > parcels
+echo '1 5 5 6 6' > works
+/usr/bin/time -f %M -o peak "$PROGRAM" parcels works --memory 16M --temp . --stats > found 2> stats
+test "$(cat found)" = '0 1'
+test "$(sed -n 's/^temporary bytes: //p' stats)" -lt 80000000
+test "$(cat peak)" -le $(((16 + 4) * 1024)) || { echo "$(cat peak) KB in lanes"; exit 1; }
