@@ -4,7 +4,6 @@
 // rectangles each. The sweep stops at each rectangle of the smaller side, and compares it with the
 // other side's bands that could reach it. That's quick for compact shapes but can be quadratic, so
 // `comparisons` says beforehand how long it will take.
-import hint
 import cpu/simd512
 import ./packing { Packed, Packing, Shifted, packed_bytes }
 import ./pair_text { Pairs, batch_pairs }
@@ -69,9 +68,9 @@ pub simd fn BandSweep.sort(edit self, side: Side, bytes: [u8]) {
   var tallest = 0
   for i in 0..count {
     y = Packed.load(bytes, i * packed_bytes).y
-    bands.starts[Int(y >> (64 - band_bits)) + 1] +%= 1
+    bands.starts[Int(y >> (64 - band_bits)) + 1] += 1
     tallest = max(tallest, packing.size(y))
-    @records.prefetch(first + i)
+    @records.prefetch(first + i)  // In order, this is quicker than the misses that it saves below.
   }
 
   bands.tallest = tallest
@@ -85,7 +84,7 @@ pub simd fn BandSweep.sort(edit self, side: Side, bytes: [u8]) {
     record = Packed.load(bytes, i * packed_bytes)
     edit next = bands.starts[Int(record.y >> (64 - band_bits)) + 1]
     @records[next] = record
-    next +%= 1
+    next += 1
   }
 }
 
@@ -122,19 +121,21 @@ pub simd fn BandSweep.comparisons(self, strip: Strip, large: Large) -> Int {
 // it has the western edge of the overlap. `empty` gets them in batches, and has to empty each.
 pub simd fn BandSweep.sweep<E>(self, strip: Strip, large: Large, empty: fn(edit Pairs) fails E) {
   var pairs = Pairs(), steps = [Step {}; batch_steps], count = 0
+
+  // No record reaches the first or last position, so those can stand for anything beyond them.
   last = @packing.last_position()
   @each_stop(strip, large, (side, r) => {
     (first, end) = @sides[Int(side.opposite())].near(r.south, r.north)
     for at in first..end by step {
       steps[count] = Step {
-        id: u64.wrap(r.id),
+        id: u64(r.id),
         side,
         west: u32(r.west.clamp(0, last)),
         south: u32(r.south.clamp(0, last)),
         east: u32(r.east.clamp(0, last)),
         north: u32(r.north.clamp(0, last)),
         least_west: if r.west < strip.west { u32(strip.west.clamp(0, last)) } else { 0 },
-        at: u32.wrap(at),
+        at: u32(at),
         found: ~u32(0) >> max(step - (end - at), 0),
       }
 
@@ -169,7 +170,6 @@ fn BandSweep.take_steps<E>(
   edit pairs: Pairs,
   empty: fn(edit Pairs) fails E,
 ) {
-  hint.no_inline()
   compare(@packing, @records, edit steps)
   var done = 0
   loop {
@@ -191,7 +191,7 @@ simd fn compare(packing: Packing, records: [Packed], edit steps: [Step]) {
       var bits: u16 = 0
       for k in 0..16 {
         (west, south) = (x_highs[k] >> position_shift, y_highs[k] >> position_shift)
-        (east, north) = (west +% (x_lows[k] & size_mask), south +% (y_lows[k] & size_mask))
+        (east, north) = (west + (x_lows[k] & size_mask), south + (y_lows[k] & size_mask))
         overlaps = (west < s.east) & (s.west < east) & (south < s.north) & (s.south < north)
         bits |= if overlaps & (west >= s.least_west) { u16(1) << k } else { 0 }
       }
@@ -219,58 +219,25 @@ inline fn quarters(records: [Packed]) -> [[u32; 16]; 4] {
     for k in 0..16 { words[row][k] = bytes.load_le32(4 * k) }
   }
 
-  (lows, highs) = (
-    [evens(words[0], words[1]), evens(words[2], words[3])],
-    [odds(words[0], words[1]), odds(words[2], words[3])],
-  )
-  [
-    evens(lows[0], lows[1]),
-    evens(highs[0], highs[1]),
-    odds(lows[0], lows[1]),
-    odds(highs[0], highs[1]),
-  ]
+  (first_lows, first_highs) = unzip(words[0], words[1])
+  (second_lows, second_highs) = unzip(words[2], words[3])
+  (x_lows, y_lows) = unzip(first_lows, second_lows)
+  (x_highs, y_highs) = unzip(first_highs, second_highs)
+  [x_lows, x_highs, y_lows, y_highs]
 }
 
-inline fn evens(a: [u32; 16], b: [u32; 16]) -> [u32; 16] {
-  [
-    a[0],
-    a[2],
-    a[4],
-    a[6],
-    a[8],
-    a[10],
-    a[12],
-    a[14],
-    b[0],
-    b[2],
-    b[4],
-    b[6],
-    b[8],
-    b[10],
-    b[12],
-    b[14],
-  ]
-}
+// Returns the even items of the two rows, and the odd ones.
+inline fn unzip(a: [u32; 16], b: [u32; 16]) -> ([u32; 16], [u32; 16]) {
+  var evens = [u32(0); 16], odds = [u32(0); 16]
+  for k in 0..16 {
+    evens[k] = if k < 8 { a[2 * k % 16] } else { b[2 * k % 16] }
+  }
 
-inline fn odds(a: [u32; 16], b: [u32; 16]) -> [u32; 16] {
-  [
-    a[1],
-    a[3],
-    a[5],
-    a[7],
-    a[9],
-    a[11],
-    a[13],
-    a[15],
-    b[1],
-    b[3],
-    b[5],
-    b[7],
-    b[9],
-    b[11],
-    b[13],
-    b[15],
-  ]
+  for k in 0..16 {
+    odds[k] = if k < 8 { a[(2 * k + 1) % 16] } else { b[(2 * k + 1) % 16] }
+  }
+
+  (evens, odds)
 }
 
 // Adds the pairs of as many steps as there's sure to be room for, and returns how many that is.

@@ -65,7 +65,7 @@ simd fn ChainWriter.add_until_full(edit self, batch: Batch, chosen: u64) -> u64 
     Packed { x: batch.xs[number], y: batch.ys[number] }.store(edit @blocks, at)
     @blocks.prefetch(at)
     @blocks.prefetch(at + 64)
-    end = u32.wrap(at + packed_bytes)
+    end = u32(at + packed_bytes)
     if (at + packed_bytes) & within_block == 0 { break }
     left = masks.clear_first_set_bit(left)
   }

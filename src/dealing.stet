@@ -10,6 +10,7 @@ import ./layout { Layout }
 import ./line_shapes { Line }
 import ./packing { Shifted }
 import ./pieces { Inputs, Piece, read_bytes }
+import ./rectangle { Coordinate }
 
 // What became of one piece of the input. It has a chain for each strip, in its lane's file.
 pub data Dealt {
@@ -104,7 +105,7 @@ fn deal_lines(
   }
 
   writer.add(temporary, batch, present & small)
-  for edit chain in batch.chains { chain +%= 1 }
+  for edit chain in batch.chains { chain += 1 }
   writer.add(temporary, batch, present & small & crossing)
 
   var left = present & ~small
@@ -128,11 +129,13 @@ simd fn pack(lines: [Line], layout: Layout, edit batch: Batch) -> (u64, u64) {
   var first_cells = [u16(0); batch_lines], last_cells = [u16(0); batch_lines], fitting: u64 = 0
   for at in 0..lines.size by 8 {
     eight = lines[at..at + 8]
-    (ids, wests, souths) = (column(eight, 0), column(eight, 1), column(eight, 2))
+    (id_lows, id_highs) = (column(eight, 0), column(eight, 7))
+    (wests, souths) = (column(eight, 1), column(eight, 2))
     (easts, norths) = (column(eight, 3), column(eight, 4))
     var xs = [u64(0); 8], ys = [u64(0); 8], firsts = [u16(0); 8], lasts = [u16(0); 8], fits: u8 = 0
     for k in 0..8 {
-      r = packing.shift(ids[k], wests[k], souths[k], easts[k], norths[k])
+      id = line_shapes.joined_id(id_lows[k], id_highs[k])
+      r = packing.shift(id, wests[k], souths[k], easts[k], norths[k])
       packed = packing.pack(r)
       (xs[k], ys[k]) = (packed.x, packed.y)
       (firsts[k], lasts[k]) = layout.cells(r)
@@ -165,10 +168,10 @@ simd fn pack(lines: [Line], layout: Layout, edit batch: Batch) -> (u64, u64) {
   (fitting & ~spanning, crossing)
 }
 
-inline fn column(lines: [Line], field: Int) -> [Int; 8] {
+inline fn column(lines: [Line], field: Int) -> [Coordinate; 8] {
   require lines.size == 8, 0 <= field < 8
 
-  var row = [0; 8]
+  var row: [Coordinate; 8] = [0; 8]
   for k in 0..8 { row[k] = lines[k].numbers[field] }
   row
 }

@@ -52,7 +52,7 @@ pub type Parser {
 }
 
 pub fn Parser.new() -> Parser {
-  Parser { shapes: Shapes(), batch: List.filled(batch_lines, Line { numbers: [0; 8] }) }
+  Parser { shapes: Shapes(), batch: List.filled(batch_lines, Line(0, 0, 0, 0, 0)) }
 }
 
 // Gets ready for text that begins a line, at `position` in its file. Line numbers count from there.
@@ -132,7 +132,7 @@ fn parse_line(line: [u8]) -> Line? {
   id = id_word.parse_digits(10) else fail Problem.bad_id
   (west, south) = (parse_coordinate(first), parse_coordinate(second))
   (east, north) = (parse_coordinate(third), parse_coordinate(fourth))
-  parsed = Line { numbers: [id, west, south, east, north, 0, 0, 0] }
+  parsed = Line(id, west, south, east, north)
   if parsed.is_inside_out() { fail Problem.inside_out }
 
   parsed

@@ -21,6 +21,9 @@ const large_bytes = 4 * shifted_bytes
 const min_block_bytes = 1 << 10
 const max_block_bytes = 4 << 10
 
+// A lane's sweep counts in 32 bits. A fuller strip is swept alone.
+const max_lane_capacity = 1 << 31
+
 // A strip of this size is sorted within the processor's second cache.
 const cached_strip_records = 64 << 10
 
@@ -63,7 +66,7 @@ pub fn text_buffers(lanes: Size) -> Size { lanes + lanes / 4 }
 // buffer of sorted ones, besides the buffers of text.
 pub fn LanePlan.lane_capacity(self, large: Size) -> Size {
   budget = max(@sweep_bytes - large * large_bytes, 0) / (@lanes + text_buffers(@lanes))
-  budget / packed_bytes
+  min(budget / packed_bytes, max_lane_capacity)
 }
 
 // How many strips to cut a map into. On a square map, each is at least eight parcels wide, unless

@@ -55,7 +55,7 @@ pub fn Layout.strip(self, number: Size) -> Strip {
 
 // The cells of a rectangle's first and last columns. They mean nothing unless it can be packed.
 pub inline fn Layout.cells(self, r: Shifted) -> (u16, u16) {
-  (u16.wrap(r.west >> @column_bits), u16.wrap(max(r.west, r.east -% 1) >> @column_bits))
+  (u16.wrap(r.west >> @column_bits), u16.wrap(max(r.west, r.east - 1) >> @column_bits))
 }
 
 // A small rectangle goes down into the strip that has its western end, and into the next if that
@@ -64,5 +64,5 @@ pub data Reach { first_strip: u32, crosses_cut: Bool, spans_strip: Bool }
 
 pub inline fn Layout.reach(self, first_cell: u16, last_cell: u16) -> Reach {
   (first, last) = (@strip_of_cell[first_cell], @strip_of_cell[last_cell])
-  Reach { first_strip: first, crosses_cut: last != first, spans_strip: last -% first > 1 }
+  Reach { first_strip: first, crosses_cut: last != first, spans_strip: last - min(first, last) > 1 }
 }

@@ -3,6 +3,7 @@
 // A line's shape is its text with every digit replaced by 0. A file seldom has many shapes, and the
 // shape alone decides whether a line is well formed and where the digits of each number are.
 import masks
+import ./rectangle { Coordinate }
 
 // Longer lines, and lines with longer numbers, have no shape here.
 const max_line_bytes = 64
@@ -21,10 +22,27 @@ const long_streak = 8
 // Pairs west with east and south with north, and every other number with itself.
 const opposite_edge: [Int; 8] = [0, 3, 4, 3, 4, 5, 6, 7]
 
-// The numbers of one line. It fills a vector, so the last three are spare.
-pub data Line { numbers: [Int; 8] }
+// The numbers of one line, which fill a vector. They're all in the range of a coordinate, so that
+// arithmetic on them needs no guards. An id may be larger, so its top bits are in the last.
+pub data Line { numbers: [Coordinate; 8] }
 
-pub inline fn Line.id(self) -> Int { @numbers[0] }
+const id_low_bits = 59
+
+pub fn Line.new(
+  id: Int,
+  west: Coordinate,
+  south: Coordinate,
+  east: Coordinate,
+  north: Coordinate,
+) -> Line {
+  require id >= 0
+
+  Line { numbers: [id % (1 << id_low_bits), west, south, east, north, 0, 0, id >> id_low_bits] }
+}
+
+pub inline fn joined_id(low: Int, high: Int) -> Int { low | ((high & 15) << id_low_bits) }
+
+pub inline fn Line.id(self) -> Int { joined_id(@numbers[0], @numbers[7]) }
 pub inline fn Line.west(self) -> Int { @numbers[1] }
 pub inline fn Line.south(self) -> Int { @numbers[2] }
 pub inline fn Line.east(self) -> Int { @numbers[3] }
@@ -33,10 +51,11 @@ pub inline fn Line.north(self) -> Int { @numbers[4] }
 pub inline fn Line.is_inside_out(self) -> Bool { @west() > @east() or @south() > @north() }
 
 // The digits are gathered into sixteen groups of four. These say which groups have the low, middle
-// and high digits of each number. The last three make up the spare numbers.
-const low_group: [Int; 8] = [1, 3, 5, 7, 9, 11, 13, 15]
+// and high digits of each number. Group 14 is always empty, so the last number is 0, and the two
+// before it mean nothing.
+const low_group: [Int; 8] = [1, 3, 5, 7, 9, 11, 13, 14]
 const middle_group: [Int; 8] = [0, 2, 4, 6, 8, 10, 12, 14]
-const high_group: [Int; 8] = [10, 11, 12, 13, 14, 15, 15, 15]
+const high_group: [Int; 8] = [10, 11, 12, 13, 15, 14, 14, 14]
 
 // Each pair of gathered digits has the weights 10 and 1. They're negated after a minus sign, and
 // are 0 where the number has no such digit.
@@ -161,7 +180,7 @@ inline fn Shape.read(self, bytes: [u8; 64], edit line: Line) -> Bool {
 }
 
 // Each loop is written as the instruction that it becomes. The clamp never changes a value.
-inline fn Shape.numbers(self, values: [u8; 64]) -> [Int; 8] {
+inline fn Shape.numbers(self, values: [u8; 64]) -> [Coordinate; 8] {
   var ones = [u8(0); 64], twos = [i16(0); 32], fours = [i32(0); 16]
   for k in 0..64 { ones[k] = values[Int(@positions[k] & 63)] }
   for k in 0..32 {
@@ -171,7 +190,7 @@ inline fn Shape.numbers(self, values: [u8; 64]) -> [Int; 8] {
 
   for k in 0..16 { fours[k] = i32(twos[2 * k]) * 100 + i32(twos[2 * k + 1]) }
 
-  var low = [i32(0); 16], high = [i32(0); 16], numbers = [0; 8]
+  var low = [i32(0); 16], high = [i32(0); 16], numbers: [Coordinate; 8] = [0; 8]
   for k in 0..16 { low[k] = fours[low_group[k / 2]] }
   for k in 0..16 { high[k] = fours[high_group[k / 2]] }
   for k in 0..8 {

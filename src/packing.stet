@@ -51,10 +51,10 @@ pub inline fn Packing.shift(
 ) -> Shifted {
   Shifted {
     id,
-    west: west -% @west,
-    south: south -% @south,
-    east: east -% @west,
-    north: north -% @south,
+    west: west - @west,
+    south: south - @south,
+    east: east - @west,
+    north: north - @south,
   }
 }
 
@@ -71,13 +71,13 @@ pub inline fn Packing.last_position(self) -> Int { (1 << @position_bits) - 1 }
 // The first and last positions are kept free, to stand for anything beyond them. A negative number
 // has its top bit set, so it doesn't fit either.
 pub inline fn Packing.fits(self, r: Shifted) -> Bool {
-  edges = u64.wrap((r.west -% 1) | (r.south -% 1) | (r.east +% 1) | (r.north +% 1))
-  sizes = u64.wrap((r.east -% r.west) | (r.north -% r.south))
+  edges = u64.wrap((r.west - 1) | (r.south - 1) | (r.east + 1) | (r.north + 1))
+  sizes = u64.wrap((r.east - r.west) | (r.north - r.south))
   half_id = u64.wrap(r.id) >> @half_id_bits
   (edges >> @position_bits) | (sizes >> @size_bits()) | (half_id >> @half_id_bits) == 0
 }
 
-// The rectangle has to fit.
+// If the rectangle doesn't fit, this wraps and the record means nothing.
 pub inline fn Packing.pack(self, r: Shifted) -> Packed {
   id = u64.wrap(r.id)
   Packed {
@@ -87,12 +87,12 @@ pub inline fn Packing.pack(self, r: Shifted) -> Packed {
 }
 
 inline fn Packing.word(self, low: Int, high: Int, half_id: u64) -> u64 {
-  (u64.wrap(low) <<% (64 - @position_bits)) | (half_id <<% @size_bits()) | u64.wrap(high -% low)
+  (u64.wrap(low) <<% (64 - @position_bits)) | (half_id <<% @size_bits()) | u64.wrap(high - low)
 }
 
 pub inline fn Packing.unpack(self, packed: Packed) -> Shifted {
   (west, south) = (@position(packed.x), @position(packed.y))
-  (east, north) = (west +% @size(packed.x), south +% @size(packed.y))
+  (east, north) = (west + @size(packed.x), south + @size(packed.y))
   Shifted { id: Int.wrap(@id(packed)), west, south, east, north }
 }
 

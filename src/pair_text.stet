@@ -26,40 +26,47 @@ pub simd fn Pairs.write(edit self, edit text: [u8]) -> Size {
   require text.size >= batch_pairs * max_line_bytes
 
   count = replace(edit @size, 0)
-  var words = [u64(0); 2 * batch_pairs], sizes = [u8(0); 2 * batch_pairs], largest = [u64(0); 8]
-  @ids[2 * count..].first_items(8).fill(0)
-  for row in 0..(2 * count).ceil_div(8) {
-    var ids = [u64(0); 8], zeros = [u64(0); 8]
-    for k in 0..8 { ids[k] = @ids[8 * row + k] }
-    for k in 0..8 { largest[k] = max(largest[k], ids[k]) }
-    digits = eight_digits_of_each(ids)
+  ids = @ids[..2 * count]
+  var largest: u64 = 0, at: Size = 0
+  for id in ids { largest = max(largest, id) }
+  if largest < 100_000_000 { return write_short(@ids, count, edit text) }
+
+  for pair in 0..count {
+    at = write_long(edit text, at, ids[2 * pair], ' ')
+    at = write_long(edit text, at, ids[2 * pair + 1], '\n')
+  }
+
+  at
+}
+
+// Writes the first `count` pairs, whose ids have at most eight digits.
+inline fn write_short(ids: [u64; 2 * batch_pairs], count: Size, edit text: [u8]) -> Size {
+  require count <= batch_pairs
+
+  var words = [u64(0); 2 * batch_pairs], sizes = [u8(0); 2 * batch_pairs]
+  for row in 0..count.ceil_div(4) {
+    var numbers = [u64(0); 8], zeros = [u64(0); 8]
+    for k in 0..8 { numbers[k] = ids[8 * row + k] }
+    digits = eight_digits_of_each(numbers)
     for k in 0..8 { zeros[k] = u64(leading_zero_bits(digits[k])) }
     for k in 0..8 {
-      words[8 * row + k] = (digits[k] | ascii_zeros) >> Int(zeros[k] & 63)
+      words[8 * row + k] = (digits[k] | ascii_zeros) >> Int(zeros[k] & 56)
     }
 
-    for k in 0..8 { sizes[8 * row + k] = u8.wrap(8 -% (zeros[k] >> 3)) }
+    for k in 0..8 { sizes[8 * row + k] = u8(8 - (zeros[k] & 56) / 8) }
   }
 
   var at: Size = 0
-  if largest.any(id => id >= 100_000_000) {
-    for pair in 0..count {
-      at = write_long(edit text, at, @ids[2 * pair], ' ')
-      at = write_long(edit text, at, @ids[2 * pair + 1], '\n')
-    }
-
-    return at
-  }
-
   for pair in 0..count {
+    // There's room for this much even after the last pair, and it's more than two bytes can reach.
     edit line = text[at..at + 512]
-    middle = Int(sizes[2 * pair]) + 1
-    end = middle + Int(sizes[2 * pair + 1]) + 1
+    space = Int(sizes[2 * pair])
+    line_break = space + 1 + Int(sizes[2 * pair + 1])
     line.store_le64(0, words[2 * pair])
-    line[middle - 1] = ' '
-    line.store_le64(middle, words[2 * pair + 1])
-    line[end - 1] = '\n'
-    at += end
+    line[space] = ' '
+    line.store_le64(space + 1, words[2 * pair + 1])
+    line[line_break] = '\n'
+    at += line_break + 1
   }
 
   at
@@ -67,18 +74,20 @@ pub simd fn Pairs.write(edit self, edit text: [u8]) -> Size {
 
 const ascii_zeros: u64 = 0x3030_3030_3030_3030
 
-// Returns the digits of a number below 10^8, one in each byte, with the first in the lowest. Each
-// step divides all the parts at once, by multiplying.
-inline fn eight_digits(number: u32) -> u64 {
-  high = (u64(number) * 109_951_163) >> 40
-  fours = high | ((u64(number) -% u64(u32.wrap(high)) * 10_000) <<% 32)
-  hundreds = ((fours *% 10_486) >> 20) & 0x0000_007f_0000_007f
-  twos = (fours <<% 16) -% hundreds *% ((100 << 16) - 1)
-  tens = ((twos *% 103) >> 10) & 0x000f_000f_000f_000f
-  (twos <<% 8) -% tens *% ((10 << 8) - 1)
+// Returns the digits of a number below 10^8, one in each byte, with the first in the lowest. The
+// later steps divide all the parts at once, by multiplying.
+inline fn eight_digits(number: u64) -> u64 {
+  require number < 100_000_000
+
+  fours = (number / 10_000) | ((number % 10_000) << 32)
+  hundreds = ((fours * 10_486) >> 20) & 0x0000_007f_0000_007f
+  twos = hundreds | ((fours - 100 * hundreds) << 16)
+  tens = ((twos * 103) >> 10) & 0x000f_000f_000f_000f
+  tens | ((twos - 10 * tens) << 8)
 }
 
-// The same steps for a row of numbers, each in lanes that are just wide enough.
+// The same for a row of numbers, with each step in lanes that are just wide enough. Past a batch's
+// last pair the row has whatever was there before, so the arithmetic has to wrap.
 inline fn eight_digits_of_each(numbers: [u64; 8]) -> [u64; 8] {
   var high = [u64(0); 8], low = [u64(0); 8]
   for k in 0..8 { high[k] = (u64(u32.wrap(numbers[k])) * 109_951_163) >> 40 }
@@ -108,11 +117,11 @@ inline fn leading_zero_bits(digits: u64) -> Int { (digits | (1 << 56)).trailing_
 inline fn write_long(edit text: [u8], start: Size, id: u64, ending: u8) -> Size {
   parts = [id / 10_000_000_000_000_000, id / 100_000_000 % 100_000_000, id % 100_000_000]
   first = if parts[0] > 0 { 0 } else if parts[1] > 0 { 1 } else { 2 }
-  digits = eight_digits(u32(parts[first]))
+  digits = eight_digits(parts[first])
   text.store_le64(start, (digits | ascii_zeros) >> leading_zero_bits(digits))
   var at = start + 8 - leading_zero_bits(digits) / 8
   for part in parts[first + 1..] {
-    text.store_le64(at, eight_digits(u32(part)) | ascii_zeros)
+    text.store_le64(at, eight_digits(part) | ascii_zeros)
     at += 8
   }
 

@@ -7,9 +7,9 @@ import cores
 import file_changes
 import io
 import ./band_sweep { BandSweep, Large }
-import ./heap
 import ./chains { BlockBytes, link_bytes }
 import ./dealing { Dealt }
+import ./heap
 import ./join { Stats }
 import ./lane_plan { LanePlan, text_buffers }
 import ./layout { Layout }
@@ -108,8 +108,8 @@ fn CutMap.most_rectangles_in(self, strip: Size) -> Size {
   @records_in(strip) + @large[0].size + @large[1].size
 }
 
-// Reads one side of a strip into `buffer`. Its records begin at
-// `link_bytes`, and this returns where they end.
+// Reads one side of a strip into `buffer`. Its records begin at `link_bytes`, and this returns
+// where they end.
 fn CutMap.load(self, strip: Size, side: Side, edit buffer: [u8]) -> Size {
   size = link_bytes + @side_records(strip, side) * packed_bytes
   var end = size
