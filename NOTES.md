@@ -9,6 +9,10 @@
 - Does a rectangle with no width or no height overlap anything? A borehole or a dead straight road
   has one. Missing a candidate is the worse mistake, so it overlaps a rectangle whose inside it
   enters, and not one whose edge it only lies on.
+- SPEC.md has the command sort both sets and then cut the map. For speed, the parallel join makes its
+  cut first and sorts each strip. It keeps the few spanning rectangles whole in memory, and settles
+  them in each strip's sweep. The general join follows SPEC.md's order, with spilled active lists, and
+  takes over when there are too many of those. Is that close enough to the method?
 
 ## Rules that must always hold
 1. No parcel that a work overlaps is missed.
@@ -30,6 +34,9 @@
 - A strip fits in memory if there are 128 bytes for each of its rectangles, which covers sorting and
   indexing them. A map that fits uses no temporary files.
 - A strip that has no parcels, or no works, is dropped without being subdivided.
-- The same files and `--memory` always give the pairs in the same order.
+- The same files and `--memory` always give the pairs in the same order, on any number of cores. The
+  same text from a pipe may give another order.
+- A regular file may be read more than once, so it mustn't change while the command runs.
+- `--stats` describes only the join that printed the pairs, and not an attempt that was given up.
 - Temporary files have no names, so their space is freed even if the command is killed.
 - If whoever reads the output goes away, the command ends quietly with 141.

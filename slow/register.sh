@@ -1,0 +1,42 @@
+#!/bin/sh
+# Times the built program, $PROGRAM, on a country's register, and checks the parallel join against
+# the general one. It takes about a minute, and 4 GB in the current folder.
+set -eu
+
+# 30 million parcels of 40 m tile the map in scrambled order, and reach into their neighbors. Half of
+# the works are in 200 towns, and 3,000 are canals and roads.
+awk -v n=5477 'function below(limit) { return int(rand() * limit) }
+function emit(file, id, x, y, width, height) {
+  printf "%d %d %d %d %d\n", id, 3e8 + x, 3e8 + y, 3e8 + x + width, 3e8 + y + height > file
+}
+BEGIN {
+  srand(1); size = n * 40000
+  for (i = 0; i < n * n; i++) {
+    plot = (i * 15485863) % (n * n); x = plot % n * 40000; y = int(plot / n) * 40000
+    emit("parcels", 1e7 + plot, x - below(3000), y - below(3000), 43000, 43000)
+  }
+
+  for (town = 0; town < 200; town++) { town_x[town] = below(size); town_y[town] = below(size) }
+  for (i = 0; i < 2e6; i++) {
+    town = below(200); x = below(size); y = below(size)
+    if (i % 2) { x = town_x[town] + below(2e6); y = town_y[town] + below(2e6) }
+    emit("works", i, x, y, below(60000), below(60000))
+  }
+
+  for (; i < 2003000; i++) {
+    long = below(size); from = below(size - long)
+    if (i % 2) emit("works", i, from, below(size), long, 15000)
+    else emit("works", i, below(size), from, 15000, long)
+  }
+}'
+
+# A pipe always takes the general join.
+export LC_ALL=C
+cat parcels | "$PROGRAM" /dev/stdin works --temp . > found
+sort found > expected
+for memory in 256M 16M; do
+  rm found
+  /usr/bin/time -f "--memory $memory: %e s, %M KB" \
+    "$PROGRAM" parcels works --memory $memory --temp . --stats > found
+  sort found | cmp - expected
+done
