@@ -47,7 +47,7 @@ pub fn Join.finish<E>(take self, report: fn(Int, Int) fails E) -> Stats {
   var stats = Stats { rectangles: @census.size() }
   if @runs.is_empty() {
     runs.sort(edit @held)
-    sweep_in_memory(strips.whole_map, edit @held, report)
+    sweep_in_memory(strips.whole_map, edit @held, @held.size, report)
     return stats
   }
 
@@ -64,7 +64,7 @@ pub fn Join.finish<E>(take self, report: fn(Int, Int) fails E) -> Stats {
     } else if problem.census.size() <= @plan.capacity {
       strip = problem.census.strip
       var rectangles = load(edit file, problem, @plan.capacity)
-      sweep_in_memory(strip, edit rectangles, report)
+      sweep_in_memory(strip, edit rectangles, @plan.capacity, report)
     } else {
       subdivided = distribution.subdivide(edit file, problem, @plan, report)
       stats.subdivided += 1
@@ -85,8 +85,13 @@ fn load(edit file: BlockFile, take problem: Subproblem, room: Size) -> List<Rect
   rectangles
 }
 
-fn sweep_in_memory<E>(strip: Strip, edit rectangles: [Rectangle], report: fn(Int, Int) fails E) {
-  memory_sweep.sweep(edit rectangles, (parcel, work) => {
+fn sweep_in_memory<E>(
+  strip: Strip,
+  edit rectangles: [Rectangle],
+  room: Size,
+  report: fn(Int, Int) fails E,
+) {
+  memory_sweep.sweep(edit rectangles, room, (parcel, work) => {
     // Two that both come in from the west have been reported there.
     if strip.owns(parcel, work) { report(parcel.id, work.id) }
   })

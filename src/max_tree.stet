@@ -6,13 +6,19 @@ const empty = Int.min_value()
 // slots. Every other node has the larger of its children's numbers.
 pub type MaxTree { nodes: List<Int> = [empty, empty], width: Size = 1 }
 
-pub fn MaxTree.new() -> MaxTree { MaxTree {} }
+// It can be reset to as many as `room` slots without growing.
+pub fn MaxTree.new(room: Size) -> MaxTree {
+  var tree = MaxTree {}
+  tree.nodes.reserve_exact(2 * width_for(room) - 2)
+  tree
+}
+
+fn width_for(slots: Size) -> Size { 1 << max(slots - 1, 0).bit_width() }
 
 // Empties the tree, and makes room for at least `slots` slots.
 pub fn MaxTree.reset(edit self, slots: Size) {
-  @width = 1 << max(slots - 1, 0).bit_width()
+  @width = width_for(slots)
   @nodes.clear()
-  @nodes.reserve_exact(2 * @width)
   @nodes.grow_to(2 * @width, empty)
 }
 

@@ -1,7 +1,7 @@
 type Slots = Int where 1 <= it <= 20
 
 test "the tree agrees with a plain row" (slots: Slots, changes: List<(u8, i8)>) {
-  var tree = MaxTree(), row = List.filled<Int?>(slots, none)
+  var tree = MaxTree(3), row = List.filled<Int?>(slots, none)
   tree.reset(3)
   tree.fill(2, 1000)
   tree.reset(slots)

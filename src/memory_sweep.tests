@@ -5,7 +5,7 @@ type Batch = Int where 1 <= it <= 20
 fn swept(survey: Survey, batch: Size) -> List<(Int, Int)> {
   var rectangles = survey.rectangles().sorted_by(rectangle => rectangle.south)
   var pairs = List<(Int, Int)>()
-  sweep(edit rectangles, (parcel, work) => pairs.push((parcel.id, work.id)), batch)
+  sweep(edit rectangles, rectangles.size, (parcel, work) => pairs.push((parcel.id, work.id)), batch)
   pairs.sorted()
 }
 

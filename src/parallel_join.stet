@@ -6,6 +6,7 @@
 import cores
 import file_changes
 import io
+import sorted
 import ./band_sweep { BandSweep, Large }
 import ./chains { BlockBytes, link_bytes }
 import ./dealing { Dealt }
@@ -18,7 +19,6 @@ import ./packing { Packed, packed_bytes }
 import ./pieces { Inputs }
 import ./printer { Printer, batch_bytes }
 import ./rectangle { Rectangle, Side }
-import ./runs
 import ./sampling
 import ./turns { Rota, Turn, Turns }
 
@@ -132,8 +132,7 @@ pub fn CutMap.finish(take self) -> (Stats, Int) {
   swept = @sweep_in_lanes()
   heap.release_freed()
   var output = Printer()
-  for strip in swept.flat_map(lane => lane.left_over).sorted() { @sweep_alone(strip, edit output) }
-  @sweep_large(edit output)
+  @sweep_rest(swept.flat_map(lane => lane.left_over).sorted(), edit output)
   output.flush()
 
   // Closing the files would free their space too, but on one core.
@@ -208,28 +207,46 @@ fn CutMap.sweep_strip(self, edit sweep: BandSweep, edit turn: Turn) -> Int? {
   count
 }
 
-// Sweeps a strip that was too full or too awkward for a lane, with all of the memory.
-fn CutMap.sweep_alone(self, number: Size, edit output: Printer) {
+// The lists for the sweeps that have all of the memory. The runtime keeps what's freed by now, so
+// they're made once, with room for the fullest strip.
+type Workspace { room: Size, rectangles: List<Rectangle> = [], buffer: List<u8> = [] }
+
+fn Workspace.sweep<E>(edit self, report: fn(Rectangle, Rectangle) fails E) {
+  sorted.sort_unstable(edit @rectangles, (a, b) => a.south < b.south)
+  memory_sweep.sweep(edit @rectangles, @room, report)
+  @rectangles.clear()
+}
+
+// Finds the pairs that the lanes didn't.
+fn CutMap.sweep_rest(self, left_over: [Size], edit output: Printer) {
+  records = left_over.map(strip => @records_in(strip)).max() else 0
+  var space = Workspace { room: records + @large[0].size + @large[1].size }
+  space.rectangles.reserve_exact(space.room)
+  space.buffer = List.filled(link_bytes + records * packed_bytes, u8(0))
+  for strip in left_over { @sweep_alone(strip, edit space, edit output) }
+  @sweep_large(edit space, edit output)
+}
+
+// Sweeps a strip that was too full or too awkward for a lane.
+fn CutMap.sweep_alone(self, number: Size, edit space: Workspace, edit output: Printer) {
   (strip, packing) = (@layout.strip(number), @layout.packing)
 
   // Leaving out one side's large rectangles, and then the other's, skips the pairs of two of them.
   for (small_sides, large_side) in [(Side.all[..], Side.work), (Side.all[1..], Side.parcel)] {
-    var rectangles = List<Rectangle>()
-    rectangles.reserve_exact(@most_rectangles_in(number))
+    if large_side is :parcel and @large[0].is_empty() { break }
+
     for side in small_sides {
-      var buffer = List.filled(link_bytes + @side_records(number, side) * packed_bytes, u8(0))
-      end = @load(number, side, edit buffer)
-      for bytes in buffer[link_bytes..end].chunks(packed_bytes) {
-        rectangles.push(packing.rectangle(side, packing.unpack(Packed.load(bytes, 0))))
+      end = @load(number, side, edit space.buffer)
+      for bytes in space.buffer[link_bytes..end].chunks(packed_bytes) {
+        space.rectangles.push(packing.rectangle(side, packing.unpack(Packed.load(bytes, 0))))
       }
     }
 
     for r in @large[Int(large_side)] {
-      if band_sweep.reaches(r, strip) { rectangles.push(packing.rectangle(large_side, r)) }
+      if band_sweep.reaches(r, strip) { space.rectangles.push(packing.rectangle(large_side, r)) }
     }
 
-    runs.sort(edit rectangles)
-    memory_sweep.sweep(edit rectangles, (parcel, work) => {
+    space.sweep((parcel, work) => {
       overlap_west = max(parcel.given_west(), work.given_west()) - packing.west
       if overlap_west >= strip.west { output.add_pair(parcel.id, work.id) }
     })
@@ -237,15 +254,12 @@ fn CutMap.sweep_alone(self, number: Size, edit output: Printer) {
 }
 
 // Finds the pairs in which both rectangles are large.
-fn CutMap.sweep_large(self, edit output: Printer) {
+fn CutMap.sweep_large(self, edit space: Workspace, edit output: Printer) {
   if @large[0].is_empty() or @large[1].is_empty() { return }
 
-  var rectangles = List<Rectangle>()
-  rectangles.reserve_exact(@large[0].size + @large[1].size)
   for side in Side.all {
-    for r in @large[Int(side)] { rectangles.push(@layout.packing.rectangle(side, r)) }
+    for r in @large[Int(side)] { space.rectangles.push(@layout.packing.rectangle(side, r)) }
   }
 
-  runs.sort(edit rectangles)
-  memory_sweep.sweep(edit rectangles, (parcel, work) => output.add_pair(parcel.id, work.id))
+  space.sweep((parcel, work) => output.add_pair(parcel.id, work.id))
 }

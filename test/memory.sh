@@ -1,11 +1,23 @@
 #!/bin/sh
-# Checks that the built program, $PROGRAM, stays within --memory, give or take 4 MB for itself.
+# Checks that the built program, $PROGRAM, takes at most --memory and 4 MB more for itself.
 set -eu
 
 if ! /usr/bin/time -f %M -o peak true 2> /dev/null; then
   echo "GNU time isn't installed" > "$SKIP_FILE"
   exit 0
 fi
+
+# Joins the two files in $1 megabytes, and checks the peak. $2 names the map.
+run() {
+  /usr/bin/time -f %M -o peak "$PROGRAM" parcels works --memory "$1M" --temp . --stats \
+    > found 2> stats
+  test "$(cat peak)" -le $((($1 + 4) * 1024)) || { echo "$2: $(cat peak) KB in $1M"; exit 1; }
+}
+
+stat() { sed -n "s/^$1: //p" stats; }
+
+# The parallel join stores a small rectangle in about 16 bytes, and the general join in 40.
+was_parallel() { test "$(stat 'temporary bytes')" -lt $((20 * $(stat rectangles))); }
 
 # Prints rectangles of random widths, which the sweep line crosses all at once. That's the most for
 # the active lists or the index to hold. The two sets are apart, so there are no pairs to wait for.
@@ -23,16 +35,15 @@ shapes() {
 check() {
   shapes "$1" 0 > parcels
   shapes "$2" 10000000 > works
-  /usr/bin/time -f %M -o peak "$PROGRAM" parcels works --memory "$3M" --temp . > found
+  run "$3" 'wide shapes'
   test ! -s found
-  test "$(cat peak)" -le $((($3 + 4) * 1024)) || { echo "$(cat peak) KB in $3M"; exit 1; }
 }
 
 check 262145 262143 64  # just fits
 check 1000000 1000000 40
 check 1000000 1000000 1
 
-# Small plots take the parallel join, which stores each in under 20 bytes.
+# Small plots take the parallel join.
 awk 'BEGIN {
   for (i = 0; i < 4000000; i++) {
     id = (i * 7919) % 4000000; x = id % 2000 * 10; y = int(id / 2000) * 10
@@ -40,7 +51,35 @@ awk 'BEGIN {
   }
 }' > parcels
 echo '1 5 5 6 6' > works
-/usr/bin/time -f %M -o peak "$PROGRAM" parcels works --memory 16M --temp . --stats > found 2> stats
+run 16 'small plots'
 test "$(cat found)" = '0 1'
-test "$(sed -n 's/^temporary bytes: //p' stats)" -lt 80000000
-test "$(cat peak)" -le $(((16 + 4) * 1024)) || { echo "$(cat peak) KB in lanes"; exit 1; }
+was_parallel
+
+# Four strips that only just fit, so each is swept alone. The sweep line crosses all of a strip at
+# once, which makes the largest index.
+for memory in 6 9 18 33; do
+  awk -v n=$((4 * (memory * 8192 - 64))) 'BEGIN {
+    for (i = 0; i < n; i++) {
+      row = int(i / 4); x = i % 4 * 1000 + row % 2
+      print i, x, row % 1000, x + 1, 2000 > (row % 2 ? "works" : "parcels")
+    }
+  }'
+  run $memory 'full strips'
+  test ! -s found
+  was_parallel
+done
+
+# Roads fill the lanes' buffers first, and then prove too awkward for them, so they're swept alone.
+roads() {
+  awk -v first="$1" 'BEGIN {
+    for (i = 0; i < 1e6; i++) { x = i * 7919 % 1e6 * 2 + first; print i, x, i % 1000, x + 1, 1e6 }
+  }'
+}
+
+roads 0 > parcels
+roads 1 > works
+for memory in 2 4 6 8 12 14; do
+  run $memory roads
+  test ! -s found
+  was_parallel
+done
