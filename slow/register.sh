@@ -1,6 +1,7 @@
 #!/bin/sh
 # Times the built program, $PROGRAM, on a country's register, and checks the parallel join against
-# the general one. It takes about a minute, and 4 GB in the current folder.
+# the general one, and the peak against --memory and 4 MB more. It takes about four minutes, and 4 GB
+# in the current folder.
 set -eu
 
 # 30 million parcels of 40 m tile the map in scrambled order, and reach into their neighbors. Half of
@@ -34,9 +35,14 @@ BEGIN {
 export LC_ALL=C
 cat parcels | "$PROGRAM" /dev/stdin works --temp . > found
 sort found > expected
-for memory in 256M 16M; do
+
+# From 6M down, the parallel join gives up.
+for memory in 256 16 6 4 3 2; do
   rm found
-  /usr/bin/time -f "--memory $memory: %e s, %M KB" \
-    "$PROGRAM" parcels works --memory $memory --temp . --stats > found
+  /usr/bin/time -f '%e %M' -o used \
+    "$PROGRAM" parcels works --memory ${memory}M --temp . --stats > found
+  read -r seconds peak < used
+  echo "--memory ${memory}M: $seconds s, $peak KB"
+  test "$peak" -le $(((memory + 4) * 1024))
   sort found | cmp - expected
 done

@@ -10,7 +10,7 @@ const small_map = Packing { west: -1, south: -1, position_bits: 6, half_id_bits:
 // Deals each line as a piece, to three strips that are cut at 10 and 20.
 fn deal_text(parcels: Str, works: Str, temporaries: [io.File], max_large: Size) -> List<Dealt> {
   inputs = inputs_with(parcels, works)
-  deal(inputs, inputs.even(99), temporaries, Layout(small_map, [0, 10, 20], 3), 32, max_large)
+  deal(inputs, inputs.even(99), temporaries, Layout(small_map, [[0, 10, 20]], 3), 32, max_large)
 }
 
 fn ids_in(chain: Chain, file: io.File) -> List<u64> {

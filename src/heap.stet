@@ -5,7 +5,13 @@ const probe_bytes = 32 << 20
 // The runtime keeps freed blocks for reuse, and gives them back only when a new one would take it
 // past its earlier peak. So this asks for such a block, and never touches it. Each call also lets
 // the runtime keep more from then on, so don't call it in a loop.
-pub fn release_freed() {
+pub fn release_freed() { ask_for(probe_bytes) }
+
+// The same for a lane's blocks, when there's so little memory that the general join never asks for
+// a larger one. The larger probe would let the runtime keep all that the general join frees.
+pub fn release_small_lanes() { ask_for(2 << 20) }
+
+fn ask_for(bytes: Size) {
   var probe = List<u8>()
-  probe.reserve_exact(probe_bytes)
+  probe.reserve_exact(bytes)
 }

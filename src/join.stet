@@ -8,6 +8,10 @@ import ./rectangle { Rectangle }
 import ./runs { Merge }
 import ./strips { Strip }
 
+// The list of rectangles starts with up to this much room, since the runtime would keep the small
+// blocks that it grew through.
+const max_first_room = 1 << 17
+
 pub data Stats {
   rectangles: Size,
   subdivided: Size = 0,       // strips, counting the whole map
@@ -18,14 +22,17 @@ pub type Join {
   plan: Plan,
   file: BlockFile,
   census: Census,
-  held: List<Rectangle> = [],
+  held: List<Rectangle>,
   runs: List<Queue> = [],
 }
 
 // Temporary files go in `folder`, if any are needed.
 pub fn Join.new(plan: Plan, folder: Path) -> Join {
+  var held = List<Rectangle>()
+  held.reserve_exact(min(plan.capacity, max_first_room))
   Join {
     plan,
+    held,
     file: BlockFile(folder, plan.block_records * runs.record_bytes),
     census: Census(strips.whole_map, plan.parts),
   }

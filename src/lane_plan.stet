@@ -18,6 +18,8 @@ const lane_overhead_bytes = 384 << 10
 // A large rectangle is copied as its lists grow, are joined and are sorted.
 const large_bytes = 4 * shifted_bytes
 
+const edge_bytes = 4
+
 const min_block_bytes = 1 << 10
 const max_block_bytes = 4 << 10
 
@@ -31,6 +33,7 @@ const cached_strip_records = 64 << 10
 pub data LanePlan {
   capacity: Size,
   lanes: Size where it >= 1,
+  max_edges: Size,     // how many sampled edges may be kept
   max_large: Size,     // how many large rectangles may stay in memory
   blocks_bytes: Size,  // for all the blocks that one lane fills as it deals
   sweep_bytes: Size,   // for all the lanes' sweeps, and the large rectangles
@@ -43,20 +46,21 @@ pub fn LanePlan.new(memory: Memory) -> LanePlan? {
   lanes = lane_count(memory)
   lane_bytes = memory / lanes
 
-  // The large rectangles get up to a quarter.
+  // The sample gets up to a third. Once that's gone, the large rectangles get up to a quarter.
   LanePlan {
     capacity: Plan(memory).capacity,
     lanes,
+    max_edges: memory / 3 / edge_bytes,
     max_large: memory / 4 / large_bytes,
     blocks_bytes: lane_bytes - lane_bytes / 4 - lane_overhead_bytes,
     sweep_bytes: memory - lanes * lane_overhead_bytes,
   }
 }
 
-// The plan for the general join. Its disk buffers leave a quarter of the memory for the freed
-// blocks that the runtime keeps, as it does in a program with threads.
+// The plan for the general join. Its disk buffers leave half of the memory for the freed blocks
+// that the runtime keeps, which include the lanes' if they've given up.
 pub fn general_plan(memory: Memory) -> Plan {
-  Plan { ..Plan(max(memory - memory / 4, plan.min_memory)), capacity: Plan(memory).capacity }
+  Plan { ..Plan(max(memory / 2, plan.min_memory)), capacity: Plan(memory).capacity }
 }
 
 // Spare buffers let a lane go on while its text waits to be printed.
@@ -82,5 +86,8 @@ pub fn LanePlan.strips(self, rectangles: Size) -> StripCount {
 pub fn LanePlan.block_bytes(self, strips: Size) -> BlockBytes {
   require strips > 0
 
-  1 << ((@blocks_bytes / strips).clamp(2 * packed_bytes, max_block_bytes).bit_width() - 1)
+  // The runtime keeps a lone lane's blocks if it gives up, and there's little memory to spare.
+  room = @blocks_bytes / strips
+  wanted = if @lanes == 1 { max(room / 4, min(room, min_block_bytes)) } else { room }
+  1 << (wanted.clamp(2 * packed_bytes, max_block_bytes).bit_width() - 1)
 }

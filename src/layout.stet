@@ -21,20 +21,25 @@ pub type Layout {
 }
 
 // Cuts the map into at most `count` strips, which have about as many of the `edges` each. Those are
-// in the user's coordinates, and have to be within the packing's reach.
-pub fn Layout.new(packing: Packing, edges: [Int], count: StripCount) -> Layout {
+// the low 32 bits of the user's coordinates, and have to be within the packing's reach.
+pub fn Layout.new(packing: Packing, edges: [List<u32>], count: StripCount) -> Layout {
   cell_bits =
     min(min(count.bit_width() + cell_bits_per_strip, max_cell_bits), packing.position_bits)
   column_bits = packing.position_bits - cell_bits
-  var edges_in = List.filled(1 << cell_bits, 0)
-  for edge in edges { edges_in[(edge - packing.west) >> column_bits] += 1 }
+  var edges_in = List.filled(1 << cell_bits, u32(0))
+  for some_edges in edges {
+    for edge in some_edges {
+      edges_in[(edge -% u32.wrap(packing.west)) >> column_bits] += 1
+    }
+  }
 
+  total = edges.sum(some_edges => some_edges.size)
   var cuts: List<Int> = [Int.min_value()], strip_of_cell = List.filled(max_cells, u32(0))
   var passed = 0, last_share = 0
   for cell, here in edges_in {
     if here > 0 {
       // A cell begins a strip if its middle edge is in a new share of the edges.
-      share = (passed + here / 2) * count / edges.size
+      share = (passed + here / 2) * count / total
       if passed > 0 and share > last_share { cuts.push(cell << column_bits) }
       last_share = share
     }

@@ -16,7 +16,7 @@ fn Layout.place(self, r: Shifted) -> Destination {
 }
 
 test "cuts divide the edges evenly" {
-  layout = Layout(small_map, [-10, 22, 54, 86, 502, 534, 566, 598], 4)
+  layout = Layout(small_map, [[u32.wrap(-10), 22, 54], [86, 502, 534, 566, 598]], 4)
   expect layout.cuts == [Int.min_value(), 64, 512, 576, Int.max_value()]
   expect layout.place(columns(60, 64)) == :one(0)
   expect layout.place(columns(60, 65)) == :two(0)
@@ -25,7 +25,9 @@ test "cuts divide the edges evenly" {
   expect layout.place(columns(-1, 1)) == :large
 }
 
-test "a crowded column can't be cut" { expect Layout(small_map, List.filled(9, 7), 4).size() == 1 }
+test "a crowded column can't be cut" {
+  expect Layout(small_map, [List.filled(9, u32(7))], 4).size() == 1
+}
 
 test "a small rectangle goes to just the strips that it's in" (
   edges: List<Edge>,
@@ -33,7 +35,7 @@ test "a small rectangle goes to just the strips that it's in" (
   a: Column,
   b: Column,
 ) {
-  layout = Layout(small_map, edges, count)
+  layout = Layout(small_map, [edges.map(edge => u32.wrap(edge))], count)
   expect layout.size() <= count
 
   r = columns(min(a, b), max(a, b))

@@ -6,6 +6,7 @@ import io
 import settings
 import system
 import ./block_file
+import ./heap
 import ./input
 import ./join { Join, Stats }
 import ./lane_plan { LanePlan }
@@ -37,6 +38,7 @@ fn print_pairs(parcels: Path, works: Path, memory: Memory, folder: Path) -> (Sta
     return map.finish()
   }
 
+  heap.release_small_lanes()
   var join = Join(lane_plan.general_plan(memory), folder)
   input.read(parcels, :parcel, rectangle => join.add(rectangle))
   input.read(works, :work, rectangle => join.add(rectangle))

@@ -83,7 +83,7 @@ fn choose_layout(inputs: Inputs, plan: LanePlan) -> Layout? {
   cores.at_most(plan.lanes)
   pieces = inputs.even(plan.lanes)
   probes = probes_per_strip * plan.strips(inputs.size() / usual_line_bytes)
-  sample = sampling.sample(inputs, pieces, inputs.size() / probes + 1)
+  sample = sampling.sample(inputs, pieces, inputs.size() / probes + 1, plan.max_edges / probes)
   strips = plan.strips(sample.rectangles)
   if sample.rectangles <= plan.capacity or sample.rectangles / strips > plan.capacity {
     return none

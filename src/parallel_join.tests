@@ -10,6 +10,7 @@ with Fs, Disk, FileInfo, FileControl = FakeDisk.new(), Stdout, Console = FakeStd
 const tiny = LanePlan {
   capacity: 150,
   lanes: 3,
+  max_edges: 8192,
   max_large: 300,
   blocks_bytes: 16 << 10,
   sweep_bytes: 6 << 10,

@@ -8,10 +8,12 @@ import ./rectangle { Bounds, Side }
 
 // Many small probes suit a sorted file, where neighboring lines say much the same.
 const probe_bytes = 256
-const edges_per_probe = 8
+const lines_per_probe = 8
 
+// Each piece's edges stay in a list of their own, since joining them would take twice the memory.
+// Only their low 32 bits are kept, as a packing reaches no further.
 pub data Sample {
-  wests: List<Int> = [],
+  wests: List<List<u32>> = [],
   extent: Bounds? = none,
   largest_id: Int = 0,
   rectangles: Size = 0,  // an estimate for all of the input
@@ -27,16 +29,15 @@ fn Sample.cover(edit self, more: Bounds) {
   }
 }
 
-// Reads a few lines at a random place in every `spacing` bytes. The seeds are fixed, so the same
-// input always gives the same sample.
-pub fn sample(inputs: Inputs, pieces: [Piece], spacing: Size) -> Sample {
+// Reads a few lines at a random place in every `spacing` bytes, and keeps up to `edges` western
+// edges from each place. The seeds are fixed, so the same input always gives the same sample.
+pub fn sample(inputs: Inputs, pieces: [Piece], spacing: Size, edges: Size) -> Sample {
   require spacing > 0
 
-  samples = cores.map(pieces, piece => probe(inputs.files[Int(piece.side)], piece, spacing))
+  samples = cores.map(pieces, piece => probe(inputs.files[Int(piece.side)], piece, spacing, edges))
   var all = Sample {}
-  all.wests.reserve_exact(samples.sum(part => part.wests.size))
   for part in take samples {
-    all.wests.extend(part.wests)
+    all.wests.append(take part.wests)
     if part.extent is some(extent) { all.cover(extent) }
     all.largest_id = max(all.largest_id, part.largest_id)
     all.rectangles += part.rectangles
@@ -45,9 +46,9 @@ pub fn sample(inputs: Inputs, pieces: [Piece], spacing: Size) -> Sample {
   all
 }
 
-fn probe(file: io.File, piece: Piece, spacing: Size) -> Sample {
-  var found = Sample {}
-  found.wests.reserve_exact(piece.size().ceil_div(spacing) * edges_per_probe)
+fn probe(file: io.File, piece: Piece, spacing: Size, edges: Size) -> Sample {
+  var found = Sample {}, wests = List<u32>()
+  wests.reserve_exact(piece.size().ceil_div(spacing) * min(edges, lines_per_probe))
   var parser = Parser(), rng = random.new(piece.start), buffer = [u8(0); probe_bytes]
   var bytes_seen = 0, rectangles_seen = 0
   for start in piece.start..piece.end by spacing {
@@ -58,14 +59,15 @@ fn probe(file: io.File, piece: Piece, spacing: Size) -> Sample {
     bytes_seen += parser.parse(file.name, text, false, _ => {})
     parser.flush(lines => {
       rectangles_seen += lines.size
-      for line in lines.first_items(edges_per_probe) {
-        found.wests.push(line.west())
+      for number, line in lines.first_items(lines_per_probe) {
+        if number < edges { wests.push(u32.wrap(line.west())) }
         found.cover(bounds_of(line))
         found.largest_id = max(found.largest_id, line.id())
       }
     })
   }
 
+  found.wests.push(wests)
   if bytes_seen > 0 {
     found.rectangles = Int(i128(piece.size()) * rectangles_seen / bytes_seen)
   }

@@ -12,11 +12,19 @@ fn row_of(count: Size) -> Text {
 
 test "a sample of a sorted file covers it evenly" {
   inputs = inputs_with(row_of(4000), "")
-  found = sample(inputs, inputs.even(3), 1000)
+  found = sample(inputs, inputs.even(3), 1000, 8)
   expect 3990 <= found.rectangles <= 4000
   expect 5900 > found.largest_id > 4900
   expect found.extent is some(extent) and extent.west < 1100 and extent.east > 4900
-  expect 2900 < found.wests.sorted()[found.wests.size / 2] < 3100
+  wests = found.wests.flatten().sorted()
+  expect 2900 < wests[wests.size / 2] < 3100
+}
+
+test "keeping fewer edges changes nothing else" {
+  inputs = inputs_with(row_of(4000), "")
+  (few, all) = (sample(inputs, inputs.even(3), 1000, 2), sample(inputs, inputs.even(3), 1000, 8))
+  expect few.wests.flatten().size <= 2 * (inputs.size() / 1000 + 3)
+  expect few == Sample { ..all, wests: few.wests }
 }
 
 test "comments and blank lines don't count as rectangles" (count: Count) {

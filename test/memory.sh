@@ -55,6 +55,35 @@ run 16 'small plots'
 test "$(cat found)" = '0 1'
 was_parallel
 
+# The lanes deal all of those, and then give up at the works, as too many span a strip. The general
+# join starts again while the runtime still has the lanes' blocks.
+awk 'BEGIN {
+  srand(1)
+  for (i = 0; i < 600000; i++) {
+    west = int(rand() * 10000)
+    print i, west, 20010 + i % 100, west + int(rand() * 10000), 20200
+  }
+}' > works
+for memory in 2 3 4 6 8 14; do
+  run $memory 'given up'
+  test ! -s found
+  if was_parallel; then echo "the lanes didn't give up in ${memory}M"; exit 1; fi
+done
+
+# The most strips that 2M allows, from short lines, which make the largest sample. Then the same
+# with a pile, so that a strip turns out not to fit.
+awk 'BEGIN {
+  for (i = 0; i < 14e6; i++) { x = i * 7919 % 9973; print i % 10, x, i % 97, x, i % 97 }
+}' > parcels
+echo '1 5 100 7 101' > works
+run 2 'many strips'
+test ! -s found
+was_parallel
+awk 'BEGIN { for (i = 0; i < 20000; i++) print i, 5, 100, 7, 101 }' > works
+run 2 'many strips, given up'
+test ! -s found
+if was_parallel; then echo "the lanes didn't give up at the pile"; exit 1; fi
+
 # Four strips that only just fit, so each is swept alone. The sweep line crosses all of a strip at
 # once, which makes the largest index.
 for memory in 6 9 18 33; do
