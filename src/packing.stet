@@ -1,4 +1,6 @@
 // Packs a small rectangle into 16 bytes, where the sweeps' own form takes 40.
+part proofs/packing
+
 import ./rectangle { Bounds, Coordinate, Rectangle, Side }
 
 // A rectangle in the user's units, measured from a packing's origin.
@@ -71,9 +73,17 @@ pub inline fn Packing.last_position(self) -> Int { (1 << @position_bits) - 1 }
 // The first and last positions are kept free, to stand for anything beyond them. A negative number
 // has its top bit set, so it doesn't fit either.
 pub inline fn Packing.fits(self, r: Shifted) -> Bool {
+  claim result == @has_room_for(r)
+
   edges = u64.wrap((r.west - 1) | (r.south - 1) | (r.east + 1) | (r.north + 1))
   sizes = u64.wrap((r.east - r.west) | (r.north - r.south))
   half_id = u64.wrap(r.id) >> @half_id_bits
+  proof {
+    all_are_below(@position_bits, r.west - 1, r.south - 1, r.east + 1, r.north + 1)
+    both_are_below(@size_bits(), r.east - r.west, r.north - r.south)
+    all_are_zero(edges >> @position_bits, sizes >> @size_bits(), half_id >> @half_id_bits)
+  }
+
   (edges >> @position_bits) | (sizes >> @size_bits()) | (half_id >> @half_id_bits) == 0
 }
 
@@ -118,6 +128,30 @@ pub inline fn Packed.load(bytes: [u8], at: Size) -> Packed {
 pub inline fn Packed.store(self, edit bytes: [u8], at: Size) {
   require at + packed_bytes <= bytes.size
 
+  claim Packed.load(bytes, at) == self
+  claim bytes.size == old bytes.size
+  claim every i in 0..bytes.size { at <= i < at + packed_bytes or bytes[i] == (old bytes)[i] }
+
   bytes.store_le64(at, @x)
   bytes.store_le64(at + 8, @y)
+}
+
+pub spec fn Packing.has_room_for(self, r: Shifted) -> Bool {
+  0 < r.west <= r.east < @last_position()
+    and 0 < r.south <= r.north < @last_position()
+    and r.east - r.west < 1 << @size_bits()
+    and r.north - r.south < 1 << @size_bits()
+    and (u64.wrap(r.id) >> @half_id_bits) >> @half_id_bits == 0
+}
+
+// A rectangle that's said to fit comes back unchanged from its 16 bytes.
+pub proof fn packing_loses_nothing(packing: Packing, r: Shifted) {
+  require packing.has_room_for(r)
+
+  claim packing.unpack(packing.pack(r)) == r
+
+  id = u64.wrap(r.id)
+  id_comes_back(packing.half_id_bits, id)
+  word_comes_back(packing, r.west, r.east, id & packing.half_id_mask())
+  word_comes_back(packing, r.south, r.north, id >> packing.half_id_bits)
 }
