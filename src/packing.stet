@@ -1,12 +1,17 @@
 // Packs a small rectangle into 16 bytes, where the sweeps' own form takes 40.
 part proofs/packing
 
-import ./rectangle { Bounds, Coordinate, Rectangle, Side }
+import ./rectangle { Bounds, Coordinate, Rectangle, Side, share_a_cell }
 
 // A rectangle in the user's units, measured from a packing's origin.
 pub data Shifted { id: Int, west: Int, south: Int, east: Int, north: Int }
 
 pub const shifted_bytes = 40
+
+// The parallel join's rule for overlapping.
+pub spec fn overlap(a: Shifted, b: Shifted) -> Bool {
+  a.west < b.east and b.west < a.east and a.south < b.north and b.south < a.north
+}
 
 // From the top down, each word has a position, half of the id and a size. So records that are in
 // order of `y` are in order from south to north. The position is within the word's upper 32 bits
@@ -154,4 +159,35 @@ pub proof fn packing_loses_nothing(packing: Packing, r: Shifted) {
   id_comes_back(packing.half_id_bits, id)
   word_comes_back(packing, r.west, r.east, id & packing.half_id_mask())
   word_comes_back(packing, r.south, r.north, id >> packing.half_id_bits)
+}
+
+pub spec fn Packing.shifted(self, id: Int, b: Bounds) -> Shifted {
+  @shift(id, b.west, b.south, b.east, b.north)
+}
+
+// The two joins agree on which pairs overlap, so all that's proved of the general join's rule in
+// src/rectangle.stet is true of this one's.
+pub proof fn the_joins_have_one_rule(packing: Packing, parcel: Bounds, work: Bounds) {
+  claim overlap(packing.shifted(0, parcel), packing.shifted(0, work))
+    == share_a_cell(Rectangle(:parcel, 0, parcel), Rectangle(:work, 0, work))
+}
+
+pub proof fn a_shared_edge_never_counts(a: Shifted, b: Shifted) {
+  require a.east == b.west or a.west == b.east or a.north == b.south or a.south == b.north
+
+  claim not overlap(a, b) and not overlap(b, a)
+}
+
+// However thin a rectangle is, it overlaps another if any point of it is inside that one.
+pub proof fn a_point_inside_always_counts(a: Shifted, b: Shifted, x: Int, y: Int) {
+  require a.west <= x <= a.east, a.south <= y <= a.north
+  require b.west < x < b.east, b.south < y < b.north
+
+  claim overlap(a, b) and overlap(b, a)
+}
+
+// A rectangle reaches the in-memory sweep just as it would in the general join.
+pub proof fn shifting_loses_nothing(packing: Packing, side: Side, id: Int, b: Bounds) {
+  claim packing.rectangle(side, packing.shifted(id, b)) == Rectangle(side, id, b)
+  claim Rectangle(side, id, b).given_west() - packing.west == packing.shifted(id, b).west
 }
