@@ -4,6 +4,7 @@
 // memory grows with the file. Only a chain's last block may be short.
 import io
 import masks
+import ./bits { set_bits }
 import ./block_file { Failure }
 import ./packing { Packed, packed_bytes }
 
@@ -17,6 +18,9 @@ pub type BlockBytes = Int where 2 * packed_bytes <= it <= write_bytes and it.is_
 
 pub data Chain { last_block: Size = 0, records: Size = 0 }
 
+// A record that has been stored in a chain's block.
+pub data Added { chain: u32, record: Packed }
+
 // Holds a block of each chain. The next record of chain c goes at `blocks[ends[c]]`.
 pub type ChainWriter {
   block_bytes: BlockBytes,
@@ -25,6 +29,7 @@ pub type ChainWriter {
   ends: List<u32>,
   unwritten: List<u8> = [],
   pub readonly file_size: Size = 0,
+  pub readonly added: ProofOnly<List<Added>> = proof_only([]),
 }
 
 pub fn ChainWriter.new(count: Size, block_bytes: BlockBytes) -> ChainWriter {
@@ -44,25 +49,58 @@ pub fn ChainWriter.new(count: Size, block_bytes: BlockBytes) -> ChainWriter {
 // A batch of records, and the chain that each is for.
 pub data Batch { xs: [u64; 64] = [0; 64], ys: [u64; 64] = [0; 64], chains: [u32; 64] = [0; 64] }
 
+pub spec fn Batch.item(self, k: Int) -> Added {
+  require 0 <= k < 64
+
+  Added { chain: @chains[k], record: Packed { x: @xs[k], y: @ys[k] } }
+}
+
+pub spec fn Batch.items(self, chosen: u64) -> [Added] { set_bits(chosen, 64).map(k => @item(k)) }
+
+proof fn first_item(batch: Batch, chosen: u64) {
+  claim if chosen == 0 { batch.items(chosen) == [] }
+  claim if chosen != 0 {
+    batch.items(chosen)
+      == [batch.item(masks.first_set_bit(chosen))] + batch.items(masks.clear_first_set_bit(chosen))
+  }
+
+  bits.first_bit(chosen, 64)
+}
+
 // Adds the records that have a bit in `chosen`.
 pub fn ChainWriter.add(edit self, file: io.File, batch: Batch, chosen: u64) {
+  claim if succeeds { @added == old @added + batch.items(chosen) }
+
   var left = @add_until_full(batch, chosen)
   while left != 0 {
+    invariant @added + batch.items(masks.clear_first_set_bit(left))
+      == old @added + batch.items(chosen)
+
     @end_block(file, batch.chains[masks.first_set_bit(left)])
     left = @add_until_full(batch, masks.clear_first_set_bit(left))
   }
+
+  proof first_item(batch, 0)
 }
 
 // Stops once a record fills its block, and returns the bits from that one's on. Making no calls
 // keeps this loop in registers.
 simd fn ChainWriter.add_until_full(edit self, batch: Batch, chosen: u64) -> u64 {
+  claim @added + batch.items(masks.clear_first_set_bit(result)) == old @added + batch.items(chosen)
+
   within_block = @block_bytes - 1
   var left = chosen
   while left != 0 {
+    invariant @added + batch.items(left) == old @added + batch.items(chosen)
+
+    proof first_item(batch, left)
     number = masks.first_set_bit(left)
     edit end = @ends[batch.chains[number]]
     at = Int(end)
-    Packed { x: batch.xs[number], y: batch.ys[number] }.store(edit @blocks, at)
+    record = Packed { x: batch.xs[number], y: batch.ys[number] }
+    record.store(edit @blocks, at)
+    @added =
+      proof_only(@added + [Added { chain: batch.chains[number], record: Packed.load(@blocks, at) }])
     @blocks.prefetch(at)
     @blocks.prefetch(at + 64)
     end = u32(at + packed_bytes)
