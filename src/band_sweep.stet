@@ -4,8 +4,10 @@
 // rectangles each. The sweep stops at each rectangle of the smaller side, and compares it with the
 // other side's bands that could reach it. That's quick for compact shapes but can be quadratic, so
 // `comparisons` says beforehand how long it will take.
+part proofs/band_sweep
+
 import cpu/simd512
-import ./packing { Packed, Packing, Shifted, packed_bytes }
+import ./packing { Packed, Packing, Shifted, overlap, packed_bytes }
 import ./pair_text { Pairs, batch_pairs }
 import ./rectangle { Side }
 import ./strips { Strip }
@@ -36,12 +38,21 @@ fn Bands.first(self) -> Size { @starts[0] }
 fn Bands.end(self) -> Size { @starts[@starts.size - 1] }
 fn Bands.size(self) -> Int { @end() - @first() }
 
-// The records that may overlap the rows `south..north`.
-inline fn Bands.near(self, south: Int, north: Int) -> (Size, Size) {
-  last = @starts.size - 1
-  first_band = ((south - @tallest) >> @row_bits).clamp(0, last)
-  end_band = ((north >> @row_bits) + 1).clamp(0, last)
-  (@starts[first_band], @starts[end_band])
+// Whether each of the side's records is in the band that has its southern edge, and none is taller
+// than `tallest`.
+spec fn Bands.are_right(self, packing: Packing, records: [Packed]) -> Bool {
+  @starts.size >= 2
+    and (every b in 0..@starts.size {
+      every a in 0..b { @starts[a] <= @starts[b] }
+    })
+    and @end() <= records.size
+    and @tallest >= 0
+    and every i in @first()..@end() {
+      band = packing.position(records[i].y) >> @row_bits
+      band < @starts.size - 1
+        and @starts[band] <= i < @starts[band + 1]
+        and packing.size(records[i].y) <= @tallest
+    }
 }
 
 // It's used for one strip after another. `records` has the parcels and then the works.
@@ -55,8 +66,32 @@ pub fn BandSweep.new(packing: Packing, capacity: Size) -> BandSweep {
   BandSweep { packing, records: List.filled(capacity + step, Packed { x: 0, y: 0 }) }
 }
 
+pub spec fn BandSweep.is_sorted(self, side: Side) -> Bool {
+  @sides[Int(side)].are_right(@packing, @records)
+}
+
+pub spec fn BandSweep.records_of(self, side: Side) -> [Packed] {
+  bands = @sides[Int(side)]
+  if @is_sorted(side) { @records[bands.first()..bands.end()] } else { [] }
+}
+
+pub spec fn records_in(bytes: [u8]) -> [Packed] {
+  claim result.size == bytes.size / packed_bytes
+
+  range_list(0, bytes.size / packed_bytes).map(i => Packed.load(bytes, i * packed_bytes))
+}
+
 // Replaces one side's records. The parcels have to be sorted before the works.
 pub simd fn BandSweep.sort(edit self, side: Side, bytes: [u8]) {
+  proved require side is :parcel or @is_sorted(:parcel)
+
+  claim @is_sorted(side) and is_permutation(@records_of(side), records_in(bytes))
+  claim @packing == old @packing
+  claim if side is :work {
+    @is_sorted(:parcel) and @records_of(:parcel) == (old self).records_of(:parcel)
+  }
+
+  spec all = records_in(bytes)
   (packing, count) = (@packing, bytes.size / packed_bytes)
   first = if side is :parcel { 0 } else { @sides[0].end() }
   band_bits = (count / records_per_band).bit_width().clamp(1, packing.position_bits)
@@ -67,6 +102,14 @@ pub simd fn BandSweep.sort(edit self, side: Side, bytes: [u8]) {
 
   var tallest = 0
   for i in 0..count {
+    invariant bands.starts.size == (1 << band_bits) + 1 and bands.starts[0] == 0 and tallest >= 0
+    invariant every b in 0..1 << band_bits {
+      bands.starts[b + 1] == in_band(all[..i], band_bits, b)
+    }
+
+    invariant every j in 0..i { packing.size(all[j].y) <= tallest }
+
+    proof one_more_record(all, band_bits, i)
     y = Packed.load(bytes, i * packed_bytes).y
     bands.starts[Int(y >> (64 - band_bits)) + 1] += 1
     tallest = max(tallest, packing.size(y))
@@ -77,8 +120,33 @@ pub simd fn BandSweep.sort(edit self, side: Side, bytes: [u8]) {
 
   // For now, each band's start is one item along. Filling the band moves it to the next's start.
   var start = u32(first)
-  for edit item in bands.starts { start += replace(edit item, start) }
+  spec counts = bands.starts
+  for at, edit item in bands.starts {
+    invariant start == first + below_band(all, band_bits, at - 1)
+    invariant every b in 0..counts.size {
+      bands.starts[b]
+        == if b < at { first + below_band(all, band_bits, b - 1) } else { Int(counts[b]) }
+    }
+
+    proof one_more_band(all, band_bits, at - 1)
+    start += replace(edit item, start)
+  }
+
   for i in 0..count {
+    invariant bands.starts.size == counts.size and bands.starts[0] == first
+    invariant every b in 0..1 << band_bits {
+      bands.starts[b + 1] == first + below_band(all, band_bits, b) + in_band(all[..i], band_bits, b)
+    }
+
+    invariant @records.size == old @records.size
+    invariant every j in 0..min(first, @records.size) { @records[j] == (old @records)[j] }
+    invariant is_placed(all, band_bits, i, @records, first)
+
+    proof {
+      one_more_record(all, band_bits, i)
+      places_differ(all, band_bits, i)
+    }
+
     ahead = Packed.load(bytes, min(i + prefetch_records, count - 1) * packed_bytes)
     @records.prefetch(bands.starts[Int(ahead.y >> (64 - band_bits)) + 1])
     record = Packed.load(bytes, i * packed_bytes)
@@ -86,6 +154,27 @@ pub simd fn BandSweep.sort(edit self, side: Side, bytes: [u8]) {
     @records[next] = record
     next += 1
   }
+
+  proof placed_in_bands(all, band_bits, bands, packing, @records, first)
+}
+
+// The side's records that may overlap the rectangle's rows.
+inline fn BandSweep.near(self, side: Side, r: Shifted) -> (Size, Size) {
+  spec sorted = @sides[Int(side)]
+
+  // The bands near a rectangle hold all that could overlap it.
+  claim if @is_sorted(side) and r.south <= r.north {
+    sorted.first() <= result.0 <= result.1 <= sorted.end()
+      and every i in sorted.first()..sorted.end() {
+        if overlap(r, @packing.unpack(@records[i])) { result.0 <= i < result.1 }
+      }
+  }
+
+  bands = @sides[Int(side)]
+  last = bands.starts.size - 1
+  first_band = ((r.south - bands.tallest) >> bands.row_bits).clamp(0, last)
+  end_band = ((r.north >> bands.row_bits) + 1).clamp(0, last)
+  (bands.starts[first_band], bands.starts[end_band])
 }
 
 // Calls `visit` with each rectangle that the sweep stops at, and its side.
@@ -110,7 +199,7 @@ inline fn BandSweep.each_stop<E>(
 pub simd fn BandSweep.comparisons(self, strip: Strip, large: Large) -> Int {
   var total = 0
   @each_stop(strip, large, (side, r) => {
-    (first, end) = @sides[Int(side.opposite())].near(r.south, r.north)
+    (first, end) = @near(side.opposite(), r)
     total += end - first
   })
 
@@ -125,7 +214,7 @@ pub simd fn BandSweep.sweep<E>(self, strip: Strip, large: Large, empty: fn(edit 
   // No record reaches the first or last position, so those can stand for anything beyond them.
   last = @packing.last_position()
   @each_stop(strip, large, (side, r) => {
-    (first, end) = @sides[Int(side.opposite())].near(r.south, r.north)
+    (first, end) = @near(side.opposite(), r)
     for at in first..end by step {
       steps[count] = Step {
         id: u64(r.id),
