@@ -4,9 +4,12 @@
 // rectangles each. The sweep stops at each rectangle of the smaller side, and compares it with the
 // other side's bands that could reach it. That's quick for compact shapes but can be quadratic, so
 // `comparisons` says beforehand how long it will take.
-part proofs/band_sweep
+part proofs/band_sort, proofs/band_steps
 
+import masks
 import cpu/simd512
+import ./bits { set_bits }
+import ./layout { is_in, owns }
 import ./packing { Packed, Packing, Shifted, overlap, packed_bytes }
 import ./pair_text { Pairs, batch_pairs }
 import ./rectangle { Side }
@@ -177,67 +180,178 @@ inline fn BandSweep.near(self, side: Side, r: Shifted) -> (Size, Size) {
   (bands.starts[first_band], bands.starts[end_band])
 }
 
-// Calls `visit` with each rectangle that the sweep stops at, and its side.
-inline fn BandSweep.each_stop<E>(
-  self,
-  strip: Strip,
-  large: Large,
-  visit: fn(Side, Shifted) fails E,
-) {
-  smaller = if @sides[0].size() < @sides[1].size() { Side.parcel } else { Side.work }
-  packing = @packing
-  bands = @sides[Int(smaller)]
-  for record in @records[bands.first()..bands.end()] { visit(smaller, packing.unpack(record)) }
-  for side in Side.all {
-    for r in large[Int(side)] {
-      if reaches(r, strip) { visit(side, r) }
-    }
-  }
+// The sweep stops at each record of this side, and at each large rectangle.
+fn BandSweep.smaller_side(self) -> Side {
+  if @sides[0].size() < @sides[1].size() { :parcel } else { :work }
 }
 
 // How many records `sweep` would compare.
 pub simd fn BandSweep.comparisons(self, strip: Strip, large: Large) -> Int {
+  smaller = @smaller_side()
+  bands = @sides[Int(smaller)]
   var total = 0
-  @each_stop(strip, large, (side, r) => {
-    (first, end) = @near(side.opposite(), r)
+  for record in @records[bands.first()..bands.end()] {
+    (first, end) = @near(smaller.opposite(), @packing.unpack(record))
     total += end - first
-  })
+  }
+
+  for side in Side.all {
+    for r in large[Int(side)] {
+      if not reaches(r, strip) { continue }
+
+      (first, end) = @near(side.opposite(), r)
+      total += end - first
+    }
+  }
 
   total
 }
 
-// Finds each overlapping pair that the strip owns, unless both are large. The strip owns a pair if
-// it has the western edge of the overlap. `empty` gets them in batches, and has to empty each.
-pub simd fn BandSweep.sweep<E>(self, strip: Strip, large: Large, empty: fn(edit Pairs) fails E) {
-  var pairs = Pairs(), steps = [Step {}; batch_steps], count = 0
+// What the sweep relies on. Dealing gives a strip only records that fit and that are in it.
+pub spec fn BandSweep.suits(self, strip: Strip, large: Large) -> Bool {
+  (every r in @small(:parcel) + @small(:work) {
+    r.id >= 0 and @packing.has_room_for(r) and is_in(r, strip)
+  }) and every r in large[0] + large[1] { r.id >= 0 and r.west <= r.east and r.south <= r.north }
+}
 
-  // No record reaches the first or last position, so those can stand for anything beyond them.
-  last = @packing.last_position()
-  @each_stop(strip, large, (side, r) => {
-    (first, end) = @near(side.opposite(), r)
-    for at in first..end by step {
-      steps[count] = Step {
-        id: u64(r.id),
-        side,
-        west: u32(r.west.clamp(0, last)),
-        south: u32(r.south.clamp(0, last)),
-        east: u32(r.east.clamp(0, last)),
-        north: u32(r.north.clamp(0, last)),
-        least_west: if r.west < strip.west { u32(strip.west.clamp(0, last)) } else { 0 },
-        at: u32(at),
-        found: ~u32(0) >> max(step - (end - at), 0),
+pub spec fn BandSweep.small(self, side: Side) -> [Shifted] {
+  @records_of(side).map(record => @packing.unpack(record))
+}
+
+// Of all the ways to choose a parcel and a work, how many overlap, belong to the strip, and have
+// these ids.
+pub spec fn times_due(parcels: [Shifted], works: [Shifted], strip: Strip, ids: (u64, u64)) -> Int {
+  parcels.sum(parcel => works.count(work => is_due(parcel, work, strip, ids)))
+}
+
+spec fn is_due(parcel: Shifted, work: Shifted, strip: Strip, ids: (u64, u64)) -> Bool {
+  overlap(parcel, work)
+    and owns(strip, parcel, work)
+    and ids == (u64.wrap(parcel.id), u64.wrap(work.id))
+}
+
+// Finds each overlapping pair that the strip owns, unless both are large. `empty` gets them in
+// batches, and has to empty each.
+pub simd fn BandSweep.sweep<E>(
+  self,
+  strip: Strip,
+  large: Large,
+  edit pairs: Pairs,
+  empty: fn(edit Pairs) fails E,
+) {
+  proved require @is_sorted(:parcel), @is_sorted(:work)
+
+  // Each such pair is added once, and no other is. None is left waiting.
+  claim if succeeds and @suits(strip, large) {
+    every ids: (u64, u64) {
+      pairs.added.count_of(ids) - (old pairs.added).count_of(ids)
+        == times_due(@small(:parcel), @small(:work), strip, ids)
+          + times_due(large[0], @small(:work), strip, ids)
+          + times_due(@small(:parcel), large[1], strip, ids)
+    }
+  }
+
+  claim if succeeds { pairs.size == 0 }
+
+  var steps = [Step {}; batch_steps], count: Size = 0
+  smaller = @smaller_side()
+  bands = @sides[Int(smaller)]
+  spec suits = @suits(strip, large)
+  for done, record in @records[bands.first()..bands.end()] {
+    invariant count < batch_steps
+    invariant if suits {
+      pairs.added + @to_find(steps[..count])
+        == old pairs.added + @all_pairs(smaller, @small(smaller)[..done], strip)
+    }
+
+    proof one_more_stop(self, smaller, @small(smaller), strip, done)
+    @stop_at(smaller, @packing.unpack(record), strip, edit steps, edit count, edit pairs, empty)
+  }
+
+  spec of_small = old pairs.added + @all_pairs(smaller, @small(smaller), strip)
+  for side in Side.all {
+    invariant count < batch_steps
+
+    spec earlier = of_small + if side is :work { @all_pairs(:parcel, large[0], strip) } else { [] }
+    for done, r in large[Int(side)] {
+      invariant count < batch_steps
+      invariant if suits {
+        pairs.added + @to_find(steps[..count])
+          == earlier + @all_pairs(side, large[Int(side)][..done], strip)
       }
 
-      count += 1
-      if count == batch_steps {
-        @take_steps(edit steps, edit pairs, empty)
-        count = 0
+      proof one_more_stop(self, side, large[Int(side)], strip, done)
+      if reaches(r, strip) {
+        @stop_at(side, r, strip, edit steps, edit count, edit pairs, empty)
       }
     }
-  })
+  }
 
   @take_steps(edit steps[..count], edit pairs, empty)
   empty(edit pairs)
+  prove if suits {
+    pairs.added
+      == of_small + @all_pairs(:parcel, large[0], strip) + @all_pairs(:work, large[1], strip)
+  }
+
+  prove every ids: (u64, u64) {
+    @all_pairs(smaller, @small(smaller), strip).count_of(ids)
+        == times_due(@small(:parcel), @small(:work), strip, ids)
+      and @all_pairs(:parcel, large[0], strip).count_of(ids)
+        == times_due(large[0], @small(:work), strip, ids)
+      and @all_pairs(:work, large[1], strip).count_of(ids)
+        == times_due(@small(:parcel), large[1], strip, ids)
+  } by {
+    pairs_are_due(self, smaller, @small(smaller), strip, ids)
+    pairs_are_due(self, :parcel, large[0], strip, ids)
+    pairs_are_due(self, :work, large[1], strip, ids)
+  }
+}
+
+// Lines up the steps that compare a rectangle with the other side's records, after the first
+// `count`.
+inline fn BandSweep.stop_at<E>(
+  self,
+  side: Side,
+  r: Shifted,
+  strip: Strip,
+  edit steps: [Step; batch_steps],
+  edit count: Size,
+  edit pairs: Pairs,
+  empty: fn(edit Pairs) fails E,
+) {
+  proved require count < batch_steps, @is_sorted(side.opposite())
+
+  spec suits = @can_stop_at(side, r, strip)
+  spec before = old pairs.added + @to_find((old steps)[..old count])
+  claim if succeeds { count < batch_steps }
+  claim if succeeds and suits {
+    pairs.added + @to_find(steps[..count])
+      == before + pairs_with(side, r, @small(side.opposite()), strip)
+  }
+
+  (first, end) = @near(side.opposite(), r)
+  var at = first
+  while at < end {
+    invariant count < batch_steps and at >= first
+    invariant if suits {
+      pairs.added + @to_find(steps[..count])
+        == before + @pairs_between(side, r, strip, first, min(at, end))
+    }
+
+    spec lined_up = steps[..count]
+    steps[count] = Step(@packing, side, r, strip, at, end)
+    proof if suits { a_step_finds_its_pairs(self, side, r, strip, first, at, end) }
+    prove steps[..count + 1] == lined_up + [steps[count]]
+    at += step
+    count += 1
+    if count == batch_steps {
+      @take_steps(edit steps, edit pairs, empty)
+      count = 0
+    }
+  }
+
+  proof if suits { the_rest_are_apart(self, side, r, strip, first, end) }
 }
 
 // Compares a rectangle with the records from `at` on that have a bit in `found`.
@@ -253,16 +367,48 @@ data Step {
   found: u32 = 0,
 }
 
+// Takes the records from `at`, and none from `end` on.
+inline fn Step.new(
+  packing: Packing,
+  side: Side,
+  r: Shifted,
+  strip: Strip,
+  at: Size,
+  end: Size,
+) -> Step {
+  // No record reaches the first or last position, so those can stand for anything beyond them.
+  last = packing.last_position()
+  Step {
+    id: u64(r.id),
+    side,
+    west: u32(r.west.clamp(0, last)),
+    south: u32(r.south.clamp(0, last)),
+    east: u32(r.east.clamp(0, last)),
+    north: u32(r.north.clamp(0, last)),
+    least_west: if r.west < strip.west { u32(strip.west.clamp(0, last)) } else { 0 },
+    at: u32(at),
+    found: ~u32(0) >> max(step - (end - at), 0),
+  }
+}
+
 fn BandSweep.take_steps<E>(
   self,
   edit steps: [Step],
   edit pairs: Pairs,
   empty: fn(edit Pairs) fails E,
 ) {
+  claim if succeeds { pairs.added == old pairs.added + @to_find(old steps) }
+
   compare(@packing, @records, edit steps)
-  var done = 0
+  proof compared_steps(self, old steps, steps)
+  var done: Size = 0
   loop {
+    invariant done <= steps.size
+      and pairs.added == old pairs.added + all_marked(@packing, @records, steps[..done])
+
+    spec start = done
     done += add_pairs(@packing, @records, steps[done..], edit pairs)
+    prove steps[..done] == steps[..start] + steps[start..][..done - start]
     if done == steps.size { return }
     empty(edit pairs)
   }
@@ -270,24 +416,47 @@ fn BandSweep.take_steps<E>(
 
 // Leaves each step only the bits of the records that overlap its rectangle.
 simd fn compare(packing: Packing, records: [Packed], edit steps: [Step]) {
+  claim steps.size == old steps.size
+  claim every i in 0..steps.size { is_compared(packing, records, (old steps)[i], steps[i]) }
+
   simd512.enable()
   (position_shift, size_mask) = (32 - packing.position_bits, packing.size_mask())
-  for edit s in steps {
+  for done, edit s in steps {
+    invariant every i in 0..done { is_compared(packing, records, (old steps)[i], steps[i]) }
+    invariant every i in done..steps.size { steps[i] == (old steps)[i] }
+
     others = records[Int(s.at)..Int(s.at) + step]
     var found: u32 = 0
     for row in 0..step / 16 {
+      invariant every k in 0..64 {
+        has_bit(found, k) == (k < 16 * row and s.accepts(packing, records, k))
+      }
+
       [x_lows, x_highs, y_lows, y_highs] = quarters(others[16 * row..16 * row + 16])
-      var bits: u16 = 0
+      var matching: u16 = 0
       for k in 0..16 {
+        invariant every j in 0..64 {
+          has_bit(matching, j) == (j < k and s.accepts(packing, records, 16 * row + j))
+        }
+
         (west, south) = (x_highs[k] >> position_shift, y_highs[k] >> position_shift)
         (east, north) = (west + (x_lows[k] & size_mask), south + (y_lows[k] & size_mask))
         overlaps = (west < s.east) & (s.west < east) & (south < s.north) & (s.south < north)
-        bits |= if overlaps & (west >= s.least_west) { u16(1) << k } else { 0 }
+        proof {
+          halves_have_the_edges(packing, others[16 * row + k].x)
+          halves_have_the_edges(packing, others[16 * row + k].y)
+          bits.bit_of_two_bytes(matching, k, overlaps & (west >= s.least_west))
+        }
+
+        prove (overlaps & (west >= s.least_west)) == s.accepts(packing, records, 16 * row + k)
+        matching |= if overlaps & (west >= s.least_west) { u16(1) << k } else { 0 }
       }
 
-      found |= u32(bits) << (16 * row)
+      proof bits.bits_of_half(found, matching, row)
+      found |= u32(matching) << (16 * row)
     }
 
+    proof bits.bits_of_both(s.found, found)
     s.found &= found
   }
 }
@@ -296,16 +465,18 @@ simd fn compare(packing: Packing, records: [Packed], edit steps: [Step]) {
 inline fn quarters(records: [Packed]) -> [[u32; 16]; 4] {
   require records.size == 16
 
+  claim every k in 0..16 {
+    result[0][k] == u32.wrap(records[k].x)
+      and result[1][k] == records[k].x >> 32
+      and result[2][k] == u32.wrap(records[k].y)
+      and result[3][k] == records[k].y >> 32
+  }
+
   var words = [[u32(0); 16]; 4]
   for row in 0..4 {
-    var halves = [u64(0); 8], bytes = [u8(0); 64]
-    for k in 0..4 {
-      halves[2 * k] = records[4 * row + k].x
-      halves[2 * k + 1] = records[4 * row + k].y
-    }
+    invariant every done in 0..row { is_in_words(records[4 * done..4 * done + 4], words[done]) }
 
-    for k in 0..8 { bytes.store_le64(8 * k, halves[k]) }
-    for k in 0..16 { words[row][k] = bytes.load_le32(4 * k) }
+    words[row] = words_of(records[4 * row..4 * row + 4])
   }
 
   (first_lows, first_highs) = unzip(words[0], words[1])
@@ -315,8 +486,40 @@ inline fn quarters(records: [Packed]) -> [[u32; 16]; 4] {
   [x_lows, x_highs, y_lows, y_highs]
 }
 
+spec fn is_in_words(records: [Packed], words: [u32; 16]) -> Bool {
+  records.size == 4 and every k in 0..4 {
+    words[4 * k] == u32.wrap(records[k].x)
+      and words[4 * k + 1] == records[k].x >> 32
+      and words[4 * k + 2] == u32.wrap(records[k].y)
+      and words[4 * k + 3] == records[k].y >> 32
+  }
+}
+
+inline fn words_of(records: [Packed]) -> [u32; 16] {
+  require records.size == 4
+
+  claim is_in_words(records, result)
+
+  var halves = [u64(0); 8], bytes = [u8(0); 64], words = [u32(0); 16]
+  for k in 0..4 {
+    halves[2 * k] = records[k].x
+    halves[2 * k + 1] = records[k].y
+  }
+
+  for k in 0..8 { bytes.store_le64(8 * k, halves[k]) }
+  for k in 0..16 { words[k] = bytes.load_le32(4 * k) }
+  words
+}
+
 // Returns the even items of the two rows, and the odd ones.
 inline fn unzip(a: [u32; 16], b: [u32; 16]) -> ([u32; 16], [u32; 16]) {
+  claim every k in 0..8 {
+    result.0[k] == a[2 * k]
+      and result.0[8 + k] == b[2 * k]
+      and result.1[k] == a[2 * k + 1]
+      and result.1[8 + k] == b[2 * k + 1]
+  }
+
   var evens = [u32(0); 16], odds = [u32(0); 16]
   for k in 0..16 {
     evens[k] = if k < 8 { a[2 * k % 16] } else { b[2 * k % 16] }
@@ -331,16 +534,29 @@ inline fn unzip(a: [u32; 16], b: [u32; 16]) -> ([u32; 16], [u32; 16]) {
 
 // Adds the pairs of as many steps as there's sure to be room for, and returns how many that is.
 simd fn add_pairs(packing: Packing, records: [Packed], steps: [Step], edit pairs: Pairs) -> Size {
+  claim result <= steps.size
+    and pairs.added == old pairs.added + all_marked(packing, records, steps[..result])
+
   for number, s in steps {
+    invariant pairs.added == old pairs.added + all_marked(packing, records, steps[..number])
+
+    prove steps[..number + 1] == steps[..number] + [s]
+    spec before = pairs.added
     if pairs.size > batch_pairs - step { return number }
 
     others = records[Int(s.at)..Int(s.at) + step]
     var found = s.found
     while found != 0 {
+      invariant pairs.added + marked(packing, records, s, found)
+        == before + marked(packing, records, s, s.found)
+
+      proof first_marked(packing, records, s, found)
       other_id = packing.id(others[found.trailing_zeros()])
       if s.side is :parcel { pairs.add(s.id, other_id) } else { pairs.add(other_id, s.id) }
       found &= found - 1
     }
+
+    proof first_marked(packing, records, s, 0)
   }
 
   steps.size

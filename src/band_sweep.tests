@@ -35,7 +35,8 @@ fn loaded(survey: Survey, strip: Strip) -> (BandSweep, Large) {
 fn expect_right_pairs(survey: Survey, strip: Strip) {
   (sweep, large) = loaded(survey, strip)
   var found = List<u8>(), text = List.filled(batch_pairs * max_line_bytes, u8(0))
-  sweep.sweep(strip, large, (edit full) => {
+  var batch = Pairs()
+  sweep.sweep(strip, large, edit batch, (edit full) => {
     size = full.write(edit text)
     found.extend(text[..size])
   })

@@ -8,22 +8,35 @@ pub const max_line_bytes = 40
 pub const batch_pairs = 256
 
 // Pairs that are waiting to be written, as each parcel's id and then its work's.
-pub type Pairs { ids: [u64; 2 * batch_pairs] = [0; 2 * batch_pairs], pub readonly size: Size = 0 }
-  where size <= batch_pairs
+pub type Pairs {
+  ids: [u64; 2 * batch_pairs] = [0; 2 * batch_pairs],
+  pub readonly size: Size = 0,
+  pub readonly added: ProofOnly<List<(u64, u64)>> = proof_only([]),  // including those written
+} where size <= batch_pairs
+  // Those that are waiting are the last that were added.
+  claim @size <= @added.size
+  claim every i in 0..@size {
+    @added[@added.size - @size + i] == (@ids[2 * i], @ids[2 * i + 1])
+  }
 
 pub fn Pairs.new() -> Pairs { Pairs {} }
 
 pub inline fn Pairs.add(edit self, parcel_id: u64, work_id: u64) {
   require @size < batch_pairs
 
+  claim @added == old @added + [(parcel_id, work_id)]
+
   @ids[2 * @size] = parcel_id
   @ids[2 * @size + 1] = work_id
   @size += 1
+  @added = proof_only(@added + [(parcel_id, work_id)])
 }
 
 // Empties the batch into the start of `text`, and returns the number of bytes.
 pub simd fn Pairs.write(edit self, edit text: [u8]) -> Size {
   require text.size >= batch_pairs * max_line_bytes
+
+  claim @added == old @added and @size == 0
 
   count = replace(edit @size, 0)
   ids = @ids[..2 * count]

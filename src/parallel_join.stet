@@ -16,6 +16,7 @@ import ./lane_plan { LanePlan, text_buffers }
 import ./layout { Layout }
 import ./memory_sweep
 import ./packing { Packed, packed_bytes }
+import ./pair_text { Pairs }
 import ./pieces { Inputs }
 import ./printer { Printer, batch_bytes }
 import ./rectangle { Rectangle, Side }
@@ -197,8 +198,8 @@ fn CutMap.sweep_strip(self, edit sweep: BandSweep, edit turn: Turn) -> Int? {
     return none
   }
 
-  var count = 0
-  sweep.sweep(strip, @large, (edit pairs) => {
+  var count = 0, batch = Pairs()
+  sweep.sweep(strip, @large, edit batch, (edit pairs) => {
     if turn.buffer.size - turn.size < batch_bytes { turn.make_room() }
     count += pairs.size
     turn.size += pairs.write(edit turn.buffer[turn.size..])
