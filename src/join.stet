@@ -6,7 +6,7 @@ import ./memory_sweep
 import ./plan { Plan }
 import ./rectangle { Rectangle }
 import ./runs { Merge }
-import ./strips { Strip }
+import ./strips
 
 // The list of rectangles starts with up to this much room, since the runtime would keep the small
 // blocks that it grew through.
@@ -54,7 +54,7 @@ pub fn Join.finish<E>(take self, report: fn(Int, Int) fails E) -> Stats {
   var stats = Stats { rectangles: @census.size() }
   if @runs.is_empty() {
     runs.sort(edit @held)
-    sweep_in_memory(strips.whole_map, edit @held, @held.size, report)
+    memory_sweep.sweep(edit @held, strips.whole_map, stats.rectangles, report)
     return stats
   }
 
@@ -71,7 +71,7 @@ pub fn Join.finish<E>(take self, report: fn(Int, Int) fails E) -> Stats {
     } else if problem.census.size() <= @plan.capacity {
       strip = problem.census.strip
       var rectangles = load(edit file, problem, @plan.capacity)
-      sweep_in_memory(strip, edit rectangles, @plan.capacity, report)
+      memory_sweep.sweep(edit rectangles, strip, @plan.capacity, report)
     } else {
       subdivided = distribution.subdivide(edit file, problem, @plan, report)
       stats.subdivided += 1
@@ -90,16 +90,4 @@ fn load(edit file: BlockFile, take problem: Subproblem, room: Size) -> List<Rect
   var merge = Merge(edit file, take problem.runs)
   while merge.next(edit file) is some(rectangle) { rectangles.push(rectangle) }
   rectangles
-}
-
-fn sweep_in_memory<E>(
-  strip: Strip,
-  edit rectangles: [Rectangle],
-  room: Size,
-  report: fn(Int, Int) fails E,
-) {
-  memory_sweep.sweep(edit rectangles, room, (parcel, work) => {
-    // Two that both come in from the west have been reported there.
-    if strip.owns(parcel, work) { report(parcel.id, work.id) }
-  })
 }

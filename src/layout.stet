@@ -1,6 +1,7 @@
 // The first cut of the map into strips, which is chosen from a sample before the input is read.
 import ./packing { Packing, Shifted, overlap }
-import ./strips { Strip }
+import ./rectangle { Bounds, Rectangle }
+import ./strips { Strip, whole_map }
 
 pub const max_strips = 4096
 
@@ -157,4 +158,19 @@ pub proof fn each_pair_has_one_strip(layout: Layout, a: Shifted, b: Shifted) {
   claim 0 <= owner < layout.size()
   claim every number in 0..layout.size() { owns(layout.strip(number), a, b) == (number == owner) }
   claim is_in(a, layout.strip(owner)) and is_in(b, layout.strip(owner))
+}
+
+// The same strip as the in-memory sweep takes it.
+pub fn on_fine_grid(packing: Packing, strip: Strip) -> Strip {
+  claim every parcel: Bounds {
+    every work: Bounds {
+      result.owns(Rectangle(:parcel, 0, parcel), Rectangle(:work, 0, work))
+        == owns(strip, packing.shifted(0, parcel), packing.shifted(0, work))
+    }
+  }
+
+  Strip {
+    west: if strip.west == whole_map.west { strip.west } else { 4 * (strip.west + packing.west) },
+    east: if strip.east == whole_map.east { strip.east } else { 4 * (strip.east + packing.west) },
+  }
 }

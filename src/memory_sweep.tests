@@ -5,7 +5,13 @@ type Batch = Int where 1 <= it <= 20
 fn swept(survey: Survey, batch: Size) -> List<(Int, Int)> {
   var rectangles = survey.rectangles().sorted_by(rectangle => rectangle.south)
   var pairs = List<(Int, Int)>()
-  sweep(edit rectangles, rectangles.size, (parcel, work) => pairs.push((parcel.id, work.id)), batch)
+  sweep(
+    edit rectangles,
+    strips.whole_map,
+    rectangles.size,
+    (parcel, work) => pairs.push((parcel, work)),
+    batch,
+  )
   pairs.sorted()
 }
 

@@ -189,5 +189,4 @@ pub proof fn a_point_inside_always_counts(a: Shifted, b: Shifted, x: Int, y: Int
 // A rectangle reaches the in-memory sweep just as it would in the general join.
 pub proof fn shifting_loses_nothing(packing: Packing, side: Side, id: Int, b: Bounds) {
   claim packing.rectangle(side, packing.shifted(id, b)) == Rectangle(side, id, b)
-  claim Rectangle(side, id, b).given_west() - packing.west == packing.shifted(id, b).west
 }

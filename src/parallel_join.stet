@@ -6,7 +6,6 @@
 import cores
 import file_changes
 import io
-import sorted
 import ./band_sweep { BandSweep, Large }
 import ./chains { BlockBytes, link_bytes }
 import ./dealing { Dealt }
@@ -21,6 +20,8 @@ import ./pieces { Inputs }
 import ./printer { Printer, batch_bytes }
 import ./rectangle { Rectangle, Side }
 import ./sampling
+import ./sorting
+import ./strips { Strip }
 import ./turns { Rota, Turn, Turns }
 
 // "1 0 0 1 1" and a line break, which the last line of a file may lack.
@@ -212,9 +213,18 @@ fn CutMap.sweep_strip(self, edit sweep: BandSweep, edit turn: Turn) -> Int? {
 // they're made once, with room for the fullest strip.
 type Workspace { room: Size, rectangles: List<Rectangle> = [], buffer: List<u8> = [] }
 
-fn Workspace.sweep<E>(edit self, report: fn(Rectangle, Rectangle) fails E) {
-  sorted.sort_unstable(edit @rectangles, (a, b) => a.south < b.south)
-  memory_sweep.sweep(edit @rectangles, @room, report)
+fn Workspace.sweep(edit self, strip: Strip, edit output: Printer) {
+  claim before memory_sweep.sweep(all, _, _, _, _) {
+    memory_sweep.are_in_order(all) and is_permutation(all, old @rectangles)
+  }
+
+  sorting.sort(edit @rectangles, rectangle => rectangle.south)
+  memory_sweep.sweep(
+    edit @rectangles,
+    strip,
+    @room,
+    (parcel_id, work_id) => output.add_pair(parcel_id, work_id),
+  )
   @rectangles.clear()
 }
 
@@ -247,10 +257,7 @@ fn CutMap.sweep_alone(self, number: Size, edit space: Workspace, edit output: Pr
       if band_sweep.reaches(r, strip) { space.rectangles.push(packing.rectangle(large_side, r)) }
     }
 
-    space.sweep((parcel, work) => {
-      overlap_west = max(parcel.given_west(), work.given_west()) - packing.west
-      if overlap_west >= strip.west { output.add_pair(parcel.id, work.id) }
-    })
+    space.sweep(layout.on_fine_grid(packing, strip), edit output)
   }
 }
 
@@ -262,5 +269,5 @@ fn CutMap.sweep_large(self, edit space: Workspace, edit output: Printer) {
     for r in @large[Int(side)] { space.rectangles.push(@layout.packing.rectangle(side, r)) }
   }
 
-  space.sweep((parcel, work) => output.add_pair(parcel.id, work.id))
+  space.sweep(strips.whole_map, edit output)
 }

@@ -39,9 +39,6 @@ pub fn Rectangle.side(self) -> Side {
   if @west % 2 == 0 { :parcel } else { :work }
 }
 
-// The western edge in the user's units.
-pub fn Rectangle.given_west(self) -> Int { @west >> 2 }
-
 pub spec fn has_area(r: Rectangle) -> Bool { r.west < r.east and r.south < r.north }
 
 pub spec fn share_a_column(a: Rectangle, b: Rectangle) -> Bool {
