@@ -61,7 +61,8 @@ pub fn ActiveLists.scan<E>(edit self, list: Size, line: Int, visit: fn(Int) fail
   for _ in 0..@lists[list].spilled.bytes / @file.block_bytes {
     @make_room(list, start)
     edit active = @lists[list]
-    for record in @file.pop(edit active.spilled).chunks(entry_bytes) {
+    @file.pop(edit active.spilled)
+    for record in @file.popped().chunks(entry_bytes) {
       entry = Entry { id: Int.wrap(record.load_le64(0)), north: Int.wrap(record.load_le64(8)) }
       if entry.north > line {
         visit(entry.id)

@@ -11,10 +11,19 @@ const link_bytes = 8
 pub data Failure { cause: io.Error }
 
 // It can't be copied, since reading a queue gives its blocks away.
-pub unique type Queue { first: Size = 0, last: Size = 0, pub readonly bytes: Size = 0 }
+pub unique type Queue {
+  first: Size = 0,
+  last: Size = 0,
+  pub readonly bytes: Size = 0,
+  // what was pushed, and not yet popped
+  pub readonly contents: ProofOnly<List<u8>> = proof_only([]),
+}
+  claim @contents.size == @bytes
 
 pub fn Queue.new() -> Queue { Queue {} }
 
+// `is_faithful` says that every pop so far has returned what was pushed. That's only tested, so the
+// claims of other modules have it as a condition.
 pub type BlockFile {
   pub readonly folder: Path,
   pub readonly block_bytes: Size where it > 0,
@@ -23,7 +32,12 @@ pub type BlockFile {
   first_free: Size = 0,
   free_blocks: Size = 0,
   buffer: List<u8> = [],
+  popped_bytes: Size = 0,
+  pub readonly is_faithful: ProofOnly<Bool> = proof_only(true),
 }
+  claim every method {
+    @block_bytes == old @block_bytes and (old @is_faithful or not @is_faithful)
+  }
 
 pub fn BlockFile.new(folder: Path, block_bytes: Size) -> BlockFile {
   BlockFile { folder, block_bytes }
@@ -33,23 +47,37 @@ pub fn BlockFile.new(folder: Path, block_bytes: Size) -> BlockFile {
 pub fn BlockFile.push(edit self, edit queue: Queue, block: [u8]) {
   require 0 < block.size <= @block_bytes, queue.bytes % @block_bytes == 0
 
+  claim if succeeds { queue.contents == old queue.contents + block }
+
   at = @allocate()
   @write(at + link_bytes, block)
   if queue.bytes == 0 { queue.first = at } else { @write_link(queue.last, at) }
   queue.last = at
   queue.bytes += block.size
+  queue.contents = proof_only(queue.contents + block)
 }
 
-// Removes the queue's first block and returns its data.
-pub fn BlockFile.pop(edit self, edit queue: Queue) -> edit [u8] fails Failure {
+// Removes the queue's first block, whose data is then in `popped`.
+pub fn BlockFile.pop(edit self, edit queue: Queue) {
   require queue.bytes > 0
+
+  claim if succeeds {
+    @popped().size == min(old queue.bytes, @block_bytes)
+      and queue.contents == (old queue.contents)[@popped().size..]
+  }
+
+  claim if succeeds and @is_faithful { @popped() + queue.contents == old queue.contents }
 
   (at, size) = (queue.first, min(queue.bytes, @block_bytes))
   queue.first = @read_block(at, size)
+  @popped_bytes = size
+  @is_faithful = proof_only(@is_faithful and @popped() == queue.contents[..size])
   queue.bytes -= size
+  queue.contents = proof_only(queue.contents[size..])
   @free(at, at, 1)
-  @buffer[link_bytes..link_bytes + size]
 }
+
+pub fn BlockFile.popped(self) -> [u8] { @buffer[link_bytes..link_bytes + @popped_bytes] }
 
 // Frees a queue's blocks without reading them.
 pub fn BlockFile.discard(edit self, take queue: Queue) {

@@ -19,7 +19,8 @@ test "queues agree with plain lists, and freed blocks are used again" (steps: Li
         model[which].push([byte])
       }
       :pop(which) => if not model[which].is_empty() {
-        expect file.pop(edit queues[which]) == model[which].remove(0)
+        file.pop(edit queues[which])
+        expect file.popped() == model[which].remove(0)
       }
       :discard(which) => {
         file.discard(replace(edit queues[which], Queue()))
@@ -32,7 +33,11 @@ test "queues agree with plain lists, and freed blocks are used again" (steps: Li
   }
 
   for which, blocks in model {
-    for block in blocks { expect file.pop(edit queues[which]) == block }
+    for block in blocks {
+      file.pop(edit queues[which])
+      expect file.popped() == block
+    }
+
     expect queues[which].bytes == 0
   }
 

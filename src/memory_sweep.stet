@@ -3,7 +3,7 @@
 part proofs/memory_sweep
 
 import ./max_tree { MaxTree, empty }
-import ./rectangle { Rectangle, Side, has_area, share_a_cell }
+import ./rectangle { Rectangle, Side, are_in_order, has_area, share_a_cell }
 import ./sorting
 import ./strips { Strip }
 
@@ -13,12 +13,6 @@ const default_batch = 4096
 
 // Each parcel and work that a sweep has reported.
 pub type Reported = ProofOnly<List<(Rectangle, Rectangle)>>
-
-pub spec fn are_in_order(rectangles: [Rectangle]) -> Bool {
-  every j in 0..rectangles.size {
-    every i in 0..j { rectangles[i].south <= rectangles[j].south }
-  }
-}
 
 pub spec fn can_be_swept(all: [Rectangle]) -> Bool {
   are_in_order(all) and all.all(r => has_area(r))

@@ -18,7 +18,7 @@ import ./packing { Packed, packed_bytes }
 import ./pair_text { Pairs }
 import ./pieces { Inputs }
 import ./printer { Printer, batch_bytes }
-import ./rectangle { Rectangle, Side }
+import ./rectangle { Rectangle, Side, are_in_order }
 import ./sampling
 import ./sorting
 import ./strips { Strip }
@@ -215,7 +215,7 @@ type Workspace { room: Size, rectangles: List<Rectangle> = [], buffer: List<u8> 
 
 fn Workspace.sweep(edit self, strip: Strip, edit output: Printer) {
   claim before memory_sweep.sweep(all, _, _, _, _) {
-    memory_sweep.are_in_order(all) and is_permutation(all, old @rectangles)
+    are_in_order(all) and is_permutation(all, old @rectangles)
   }
 
   sorting.sort(edit @rectangles, rectangle => rectangle.south)

@@ -41,6 +41,13 @@ pub fn Rectangle.side(self) -> Side {
 
 pub spec fn has_area(r: Rectangle) -> Bool { r.west < r.east and r.south < r.north }
 
+// From south to north.
+pub spec fn are_in_order(rectangles: [Rectangle]) -> Bool {
+  every j in 0..rectangles.size {
+    every i in 0..j { rectangles[i].south <= rectangles[j].south }
+  }
+}
+
 pub spec fn share_a_column(a: Rectangle, b: Rectangle) -> Bool {
   max(a.west, b.west) < min(a.east, b.east)
 }

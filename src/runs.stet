@@ -1,6 +1,8 @@
 // Runs of rectangles on disk, each in order of `south`, and their merge.
+part proofs/runs
+
 import ./block_file { BlockFile, Queue }
-import ./rectangle { Rectangle }
+import ./rectangle { Rectangle, are_in_order }
 
 // The file's blocks have to hold a whole number of these.
 pub const record_bytes = 40
@@ -11,6 +13,8 @@ const prefetch_bytes = 256
 
 fn encode(rectangle: Rectangle, edit record: [u8]) {
   require record.size == record_bytes
+
+  claim record.size == record_bytes and decode(record) == rectangle
 
   fields = [rectangle.id, rectangle.west, rectangle.south, rectangle.east, rectangle.north]
   for i, field in fields { record.store_le64(8 * i, u64.wrap(field)) }
@@ -28,16 +32,49 @@ fn decode(record: [u8]) -> Rectangle {
   }
 }
 
+pub spec fn rectangles_in(bytes: [u8]) -> [Rectangle] {
+  claim result.size == bytes.size / record_bytes
+
+  if bytes.size < record_bytes { return [] }
+  [decode(bytes[..record_bytes])] + rectangles_in(bytes[record_bytes..])
+}
+
+pub spec fn is_run(queue: Queue) -> Bool {
+  queue.bytes % record_bytes == 0 and are_in_order(rectangles_in(queue.contents))
+}
+
+pub spec fn contents(runs: [Queue]) -> [Rectangle] {
+  runs.flat_map(run => rectangles_in(run.contents))
+}
+
+// The conditions of the claims below: blocks hold whole records, and come back as they were
+// written.
+pub spec fn is_sound(file: BlockFile) -> Bool {
+  file.block_bytes % record_bytes == 0 and file.is_faithful
+}
+
 // Writes one run, and holds one block in memory.
 pub type Writer { run: Queue, block: List<u8>, used: Size = 0 }
+  claim @used <= @block.size and @used % record_bytes == 0 and @run.bytes % record_bytes == 0
+
+pub spec fn Writer.written(self) -> [Rectangle] { rectangles_in(@run.contents + @block[..@used]) }
 
 pub fn Writer.new(file: BlockFile) -> Writer {
+  claim result.written() == []
+
   Writer { run: Queue(), block: List.filled(file.block_bytes, u8(0)) }
 }
 
 pub fn Writer.add(edit self, edit file: BlockFile, rectangle: Rectangle) {
+  claim if succeeds { @written() == (old self).written() + [rectangle] }
+  claim is_sound(old file) or not is_sound(file)
+
+  spec before = @run.contents + @block[..@used]
   @block.prefetch(@used + prefetch_bytes)
   encode(rectangle, edit @block[@used..@used + record_bytes])
+  prove @run.contents + @block[..@used + record_bytes]
+    == before + @block[@used..@used + record_bytes]
+  proof joined(before, @block[@used..@used + record_bytes])
   @used += record_bytes
   if @used == @block.size {
     file.push(edit @run, @block)
@@ -46,6 +83,12 @@ pub fn Writer.add(edit self, edit file: BlockFile, rectangle: Rectangle) {
 }
 
 pub fn Writer.finish(take self, edit file: BlockFile) -> Queue {
+  claim if succeeds {
+    result.bytes % record_bytes == 0 and rectangles_in(result.contents) == @written()
+  }
+
+  claim is_sound(old file) or not is_sound(file)
+
   var run = take @run
   if @used > 0 { file.push(edit run, @block[..@used]) }
   run
@@ -53,22 +96,46 @@ pub fn Writer.finish(take self, edit file: BlockFile) -> Queue {
 
 // Sorts the rectangles and writes them as a run.
 pub fn write_sorted(edit file: BlockFile, edit rectangles: [Rectangle]) -> Queue {
+  claim if succeeds {
+    is_run(result) and is_permutation(rectangles_in(result.contents), old rectangles)
+  }
+
+  claim is_sound(old file) or not is_sound(file)
+
   sort(edit rectangles)
   var writer = Writer(file)
-  for rectangle in rectangles { writer.add(edit file, rectangle) }
+  for done, rectangle in rectangles {
+    invariant writer.written() == rectangles[..done]
+
+    writer.add(edit file, rectangle)
+  }
+
   writer.finish(edit file)
 }
 
-pub fn sort(edit rectangles: [Rectangle]) { rectangles.sort_by_int(rectangle => rectangle.south) }
+pub fn sort(edit rectangles: [Rectangle]) {
+  claim are_in_order(rectangles) and is_permutation(rectangles, old rectangles)
+
+  rectangles.sort_by_int(rectangle => rectangle.south)
+}
 
 // The run's next record is at `block[at]`.
 type Reader { run: Queue, block: List<u8> = [], at: Size = 0 }
 
 // Returns false at the end of the run.
 fn Reader.refill(edit self, edit file: BlockFile) -> Bool {
+  claim is_sound(old file) or not is_sound(file)
+  claim if succeeds and is_sound(file) and (old self).is_whole() and old @at == old @block.size {
+    @is_whole()
+      and @unread() == (old self).unread()
+      and result == (@at < @block.size)
+      and result == (@unread().size > 0)
+  }
+
   if @run.bytes == 0 { return false }
   @block.clear()
-  @block.extend(file.pop(edit @run))
+  file.pop(edit @run)
+  @block.extend(file.popped())
   @at = 0
   true
 }
@@ -83,11 +150,43 @@ fn is_further_south(a: Head, b: Head) -> Bool { a.south < b.south }
 // Reads several runs as one, and frees their blocks as it goes. It holds a block of each in memory.
 pub type Merge { readers: List<Reader>, heads: Heap<Head> }
 
+pub spec fn Merge.remaining(self) -> [Rectangle] { @readers.flat_map(reader => reader.remaining()) }
+
+pub spec fn Merge.is_right(self) -> Bool {
+  is_heap(@heads.items(), is_further_south) and have_heads(@readers, @heads.items())
+}
+
+// Whether it has given out just `given`, in order, of `all` that it began with.
+pub spec fn Merge.has_given(self, given: [Rectangle], all: [Rectangle]) -> Bool {
+  @is_right()
+    and are_in_order(given)
+    and is_permutation(given + @remaining(), all)
+    and every earlier in given { @remaining().all(later => earlier.south <= later.south) }
+}
+
 pub fn Merge.new(edit file: BlockFile, take runs: List<Queue>) -> Merge {
+  spec are_runs = (old runs).all(run => is_run(run))
+  claim is_sound(old file) or not is_sound(file)
+  claim if succeeds and is_sound(file) and are_runs {
+    result.is_right() and result.remaining() == contents(runs)
+  }
+
   var readers = List<Reader>(), heads = List<Head>()
-  for run in take runs {
+  for done, run in take runs {
+    invariant is_sound(old file) or not is_sound(file)
+    invariant if is_sound(file) and are_runs {
+      have_heads(readers, heads)
+        and readers.flat_map(reader => reader.remaining()) == contents((old runs)[..done])
+    }
+
+    prove (old runs)[..done + 1] == (old runs)[..done] + [run]
     var reader = Reader { run }
     if reader.refill(edit file) {
+      proof if is_sound(file) and are_runs {
+        first_of(reader)
+        one_more_reader(readers, heads, reader)
+      }
+
       heads.push(Head { south: reader.peek().south, reader: readers.size })
       readers.push(reader)
     }
@@ -97,10 +196,27 @@ pub fn Merge.new(edit file: BlockFile, take runs: List<Queue>) -> Merge {
 }
 
 pub inline fn Merge.next(edit self, edit file: BlockFile) -> Rectangle? {
+  spec was_right = (old self).is_right()
+  spec before = (old self).remaining()
+  claim is_sound(old file) or not is_sound(file)
+
+  // It takes out the southernmost of those that remain, and only ends when none does.
+  claim if succeeds and is_sound(file) and was_right {
+    @is_right() and match result {
+      some(taken) =>
+        is_permutation([taken] + @remaining(), before) and before.all(r => taken.south <= r.south)
+      none => before == [] and @remaining() == []
+    }
+  }
+
+  proof if was_right { first_head(self) }
   number = (try @heads.peek()).reader
   edit reader = @readers[number]
   rectangle = reader.peek()
+  proof if was_right { first_of(reader) }
+  spec rest = reader.unread()[min(record_bytes, reader.unread().size)..]
   reader.at += record_bytes
+  prove if was_right { reader.unread() == rest and reader.is_whole() }
   reader.block.prefetch(reader.at + prefetch_bytes)
   if reader.at < reader.block.size or reader.refill(edit file) {
     @heads.replace_first(Head { south: reader.peek().south, reader: number }, is_further_south)
@@ -108,6 +224,11 @@ pub inline fn Merge.next(edit self, edit file: BlockFile) -> Rectangle? {
     @heads.pop(is_further_south)
   }
 
+  proof if is_sound(file) and was_right and @readers[number].at < @readers[number].block.size {
+    first_of(@readers[number])
+  }
+
+  proof if is_sound(file) and was_right { took_first(old self, self, number, rectangle) }
   rectangle
 }
 
@@ -115,12 +236,44 @@ pub inline fn Merge.next(edit self, edit file: BlockFile) -> Rectangle? {
 pub fn reduce(edit file: BlockFile, edit runs: List<Queue>, fan_in: Size) {
   require fan_in >= 2
 
-  while runs.size > fan_in {
-    // The oldest runs are the shortest. No more of them are rewritten than need to be.
-    rest = runs.split_off(min(fan_in, runs.size - fan_in + 1))
-    var merge = Merge(edit file, replace(edit runs, rest))
-    var writer = Writer(file)
-    while merge.next(edit file) is some(rectangle) { writer.add(edit file, rectangle) }
-    runs.push(writer.finish(edit file))
+  spec were_runs = (old runs).all(run => is_run(run))
+  claim is_sound(old file) or not is_sound(file)
+  claim if succeeds { runs.size <= fan_in }
+  claim if succeeds and is_sound(file) and were_runs {
+    runs.all(run => is_run(run)) and is_permutation(contents(runs), contents(old runs))
   }
+
+  while runs.size > fan_in {
+    invariant is_sound(old file) or not is_sound(file)
+    invariant if is_sound(file) and were_runs {
+      runs.all(run => is_run(run)) and is_permutation(contents(runs), contents(old runs))
+    }
+
+    // The oldest runs are the shortest. No more of them are rewritten than need to be.
+    spec earlier = runs
+    rest = runs.split_off(min(fan_in, runs.size - fan_in + 1))
+    prove contents(earlier) == contents(runs) + contents(rest) by { prove earlier == runs + rest }
+    merged = merge_all(edit file, replace(edit runs, rest))
+    runs.push(merged)
+  }
+}
+
+fn merge_all(edit file: BlockFile, take runs: List<Queue>) -> Queue {
+  spec are_runs = (old runs).all(run => is_run(run))
+  claim is_sound(old file) or not is_sound(file)
+  claim if succeeds and is_sound(file) and are_runs {
+    is_run(result) and is_permutation(rectangles_in(result.contents), contents(runs))
+  }
+
+  var merge = Merge(edit file, runs), writer = Writer(file)
+  while merge.next(edit file) is some(rectangle) {
+    invariant is_sound(old file) or not is_sound(file)
+    invariant if is_sound(file) and are_runs {
+      merge.has_given(writer.written(), contents(old runs))
+    }
+
+    writer.add(edit file, rectangle)
+  }
+
+  writer.finish(edit file)
 }
