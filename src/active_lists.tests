@@ -20,8 +20,8 @@ test "the lists agree with plain ones" (steps: List<Step>, block_entries: BlockE
       }
       :advance(rows) => line += rows
       :scan(list) => {
-        var seen = List<Int>()
-        has_entries = lists.scan(list, line, id => seen.push(id))
+        var seen = List<Int>(), visited: ProofOnly<List<Int>> = proof_only([])
+        has_entries = lists.scan(list, line, edit visited, id => seen.push(id))
         expected = model[list].filter(entry => entry.north > line).map(entry => entry.id)
         expect seen.sorted() == expected
         expect has_entries == (expected.size > 0)

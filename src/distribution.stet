@@ -80,6 +80,7 @@ type SweepLine {
   lists: ActiveLists,
   parts: PartCount,
   occupied: [Occupied; 2] = [Occupied {}, Occupied {}],  // by side
+  met: ProofOnly<List<Int>> = proof_only([]),
 }
 
 fn SweepLine.new(folder: Path, plan: Plan) -> SweepLine {
@@ -123,7 +124,7 @@ fn SweepLine.reach<E>(
 fn SweepLine.scan_spanning<E>(edit self, side: Side, part: Size, line: Int, meet: fn(Int) fails E) {
   each_bit(@occupied[Int(side)].firsts & bits_through(part), first => {
     each_bit(@occupied[Int(side)].lasts[first] & bits_from(part), last => {
-      if not @lists.scan(@spanning_list(side, first, last), line, meet) {
+      if not @lists.scan(@spanning_list(side, first, last), line, edit @met, meet) {
         edit occupied = @occupied[Int(side)]
         occupied.lasts[first] &= ~bit(last)
         if occupied.lasts[first] == 0 { occupied.firsts &= ~bit(first) }
@@ -142,7 +143,7 @@ fn SweepLine.scan_starting<E>(
   meet: fn(Int) fails E,
 ) {
   each_bit(@occupied[Int(side)].starts & bits_from(first) & bits_through(last), part => {
-    if not @lists.scan(starting_list(side, part), line, meet) {
+    if not @lists.scan(starting_list(side, part), line, edit @met, meet) {
       @occupied[Int(side)].starts &= ~bit(part)
     }
   })
