@@ -87,3 +87,22 @@ pub proof fn lowest_bits_of_half(unset: Int) {
 
   claim every k in 0..64 { has_bit(~u32(0) >> unset, k) == (k < 32 - unset) }
 }
+
+pub proof fn one_bit(mask: u64, at: Int) {
+  require 0 <= at < 64
+
+  claim every k in 0..64 {
+    has_bit(mask | (u64(1) << at), k) == (has_bit(mask, k) or k == at)
+  }
+
+  claim every k in 0..64 {
+    has_bit(mask & ~(u64(1) << at), k) == (has_bit(mask, k) and k != at)
+  }
+}
+
+pub proof fn bits_on_either_side(at: Int) {
+  require 0 <= at < 64
+
+  claim every k in 0..64 { has_bit(~u64(0) <<% at, k) == (k >= at) }
+  claim every k in 0..64 { has_bit(~u64(0) >> (63 - at), k) == (k <= at) }
+}

@@ -14,7 +14,10 @@ pub type Census {
   edges_seen: Size = 0,
   sample: List<Int> = [],
   rng: random.Rng,
+  pub readonly added: ProofOnly<List<Rectangle>> = proof_only([]),
 }
+  claim @counts[0] == @added.count(r => r.side() is :parcel)
+  claim @counts[1] == @added.count(r => r.side() is :work)
 
 // The seed is fixed, so the same input always gives the same output.
 pub fn Census.new(strip: Strip, parts: PartCount) -> Census {
@@ -22,7 +25,10 @@ pub fn Census.new(strip: Strip, parts: PartCount) -> Census {
 }
 
 pub fn Census.add(edit self, rectangle: Rectangle) {
+  claim @added == old @added + [rectangle] and @strip == old @strip
+
   @counts[Int(rectangle.side())] += 1
+  @added = proof_only(@added + [rectangle])
   if @strip.west <= rectangle.west { @offer(rectangle.west) }
   if rectangle.east < @strip.east { @offer(rectangle.east) }
 }
@@ -37,8 +43,21 @@ fn Census.offer(edit self, edge: Int) {
   }
 }
 
-pub fn Census.size(self) -> Int { @counts[0] + @counts[1] }
+pub fn Census.size(self) -> Int {
+  claim result == @added.size
 
-pub fn Census.has_both_sides(self) -> Bool { @counts[0] > 0 and @counts[1] > 0 }
+  @counts[0] + @counts[1]
+}
 
-pub fn Census.choose_parts(self) -> Parts { Parts(@strip, @sample.sorted(), @parts) }
+pub fn Census.has_both_sides(self) -> Bool {
+  claim result == (@added.any(r => r.side() is :parcel) and @added.any(r => r.side() is :work))
+
+  @counts[0] > 0 and @counts[1] > 0
+}
+
+pub fn Census.choose_parts(self) -> Parts {
+  claim result.cuts[0] == @strip.west and result.cuts[result.size()] == @strip.east
+  claim result.size() <= plan.max_parts
+
+  Parts(@strip, @sample.sorted(), @parts)
+}

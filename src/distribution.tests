@@ -1,5 +1,6 @@
 import system { FakeDisk }
 import ./model { Recipe, Survey }
+import ./plan { PartCount, max_parts }
 import ./rectangle { Bounds }
 import ./strips
 

@@ -54,6 +54,10 @@ pub spec fn Placement.goes_down(self, part: Int) -> Bool {
 }
 
 pub fn Parts.place(self, rectangle: Rectangle) -> Placement {
+  claim never panics
+  claim (result.west_end else 0) < @size()
+    and (result.east_end else 0) < @size()
+    and result.last_spanned < @size()
   claim every part in 0..@size() {
     (result.west_end == part) == (@cuts[part] <= rectangle.west < @cuts[part + 1])
   }
@@ -120,7 +124,7 @@ pub proof fn each_pair_has_one_owner(parts: Parts, strip: Strip, a: Rectangle, b
   claim strip.owns(a, b) == (0 <= parts.part_at(max(a.west, b.west)) < parts.size())
 }
 
-spec fn edges_in(rectangle: Rectangle, west: Int, east: Int) -> Int {
+pub spec fn edges_in(rectangle: Rectangle, west: Int, east: Int) -> Int {
   Int(west <= rectangle.west < east) + Int(west < rectangle.east < east)
 }
 

@@ -1,0 +1,200 @@
+// Why each pair is either settled by the sweep or left to one part.
+part of distribution
+
+spec fn last_row(reached: [Rectangle]) -> Int {
+  if reached.last() is some(last) { last.south } else { Int.min_value() }
+}
+
+spec fn settled(parts: Parts, reached: [Rectangle]) -> [(Rectangle, Rectangle)] {
+  last = reached.last() else return []
+  settled(parts, reached[..reached.size - 1])
+    + settled_with(parts, reached[..reached.size - 1], last)
+}
+
+spec fn ends_in(parts: Parts, part: Int, reached: [Rectangle]) -> [Rectangle] {
+  reached.filter(r => parts.place(r).goes_down(part))
+}
+
+spec fn Outlet.has_added(self, before: Outlet, more: [Rectangle]) -> Bool {
+  @census.strip == before.census.strip
+    and @census.added == before.census.added + more
+    and @writer.written() == before.writer.written() + more
+}
+
+spec fn Outlet.became(self, problem: Subproblem) -> Bool {
+  problem.census.strip == @census.strip
+    and problem.census.added == @census.added
+    and problem.runs.size == 1
+    and problem.runs[0].bytes % runs.record_bytes == 0
+    and runs.rectangles_in(problem.runs[0].contents) == @writer.written()
+}
+
+spec fn is_of_part(census: Census, parts: Parts, part: Int, reached: [Rectangle]) -> Bool {
+  0 <= part < parts.size()
+    and census.strip.west == parts.cuts[part]
+    and census.strip.east == parts.cuts[part + 1]
+    and census.added == ends_in(parts, part, reached)
+}
+
+spec fn have_the_ends(outlets: [Outlet], parts: Parts, reached: [Rectangle]) -> Bool {
+  outlets.size == parts.size() and every part in 0..outlets.size {
+    is_of_part(outlets[part].census, parts, part, reached)
+      and outlets[part].writer.written() == outlets[part].census.added
+  }
+}
+
+// Whether the sweep settles a pair, whichever of the two it reaches first.
+spec fn is_settled_pair(parts: Parts, parcel: Rectangle, work: Rectangle) -> Bool {
+  parcel.side() is :parcel
+    and work.side() is :work
+    and is_settled(parts, parcel, work)
+    and is_settled(parts, work, parcel)
+}
+
+proof fn settled_with_one(
+  parts: Parts,
+  reached: [Rectangle],
+  later: Rectangle,
+  parcel: Rectangle,
+  work: Rectangle,
+) {
+  require has_area(later), every r in reached { r.south <= later.south }
+
+  claim settled_with(parts, reached, later).count_of((parcel, work))
+    == if not is_settled_pair(parts, parcel, work) {
+      0
+    } else if later == parcel {
+      reached.count_of(work)
+    } else if later == work {
+      reached.count_of(parcel)
+    } else {
+      0
+    }
+
+  if reached.size > 0 {
+    settled_with_one(parts, reached[..reached.size - 1], later, parcel, work)
+    prove reached == reached[..reached.size - 1] + [reached[reached.size - 1]]
+  }
+}
+
+proof fn settled_once(parts: Parts, reached: [Rectangle], parcel: Rectangle, work: Rectangle) {
+  require are_in_order(reached), reached.all(r => has_area(r))
+
+  claim settled(parts, reached).count_of((parcel, work))
+    == if is_settled_pair(parts, parcel, work) {
+      reached.count_of(parcel) * reached.count_of(work)
+    } else {
+      0
+    }
+
+  if reached.size > 0 {
+    last = reached.size - 1
+    settled_once(parts, reached[..last], parcel, work)
+    settled_with_one(parts, reached[..last], reached[last], parcel, work)
+    prove reached == reached[..last] + [reached[last]]
+  }
+}
+
+// Whether one of the first `count` parts owns the pair, and both go down into it.
+spec fn is_left(parts: Parts, count: Int, parcel: Rectangle, work: Rectangle) -> Bool {
+  any part in 0..min(count, parts.size()) {
+    is_due(parts.strip(part), parcel, work)
+      and parts.place(parcel).goes_down(part)
+      and parts.place(work).goes_down(part)
+  }
+}
+
+proof fn left_once(
+  parts: Parts,
+  reached: [Rectangle],
+  problems: [Subproblem],
+  parcel: Rectangle,
+  work: Rectangle,
+) {
+  require every part in 0..problems.size { is_of_part(problems[part].census, parts, part, reached) }
+
+  claim still_due(problems, parcel, work)
+    == if is_left(parts, problems.size, parcel, work) {
+      reached.count_of(parcel) * reached.count_of(work)
+    } else {
+      0
+    }
+
+  if problems.size > 0 {
+    last = problems.size - 1
+    left_once(parts, reached, problems[..last], parcel, work)
+    prove identical(problems, problems[..last] + [problems[last]])
+    prove problems[last].census.strip == parts.strip(last)
+    prove ends_in(parts, last, reached).count_of(parcel)
+      == if parts.place(parcel).goes_down(last) { reached.count_of(parcel) } else { 0 }
+    prove ends_in(parts, last, reached).count_of(work)
+      == if parts.place(work).goes_down(last) { reached.count_of(work) } else { 0 }
+    prove not (is_left(parts, last, parcel, work) and parts.strip(last).owns(parcel, work))
+  }
+}
+
+proof fn settled_or_left(parts: Parts, strip: Strip, parcel: Rectangle, work: Rectangle) {
+  require parts.cuts[0] == strip.west,
+    parts.cuts[parts.size()] == strip.east,
+    has_area(parcel),
+    has_area(work)
+
+  claim Int(is_settled_pair(parts, parcel, work)) + Int(is_left(parts, parts.size(), parcel, work))
+    == Int(is_due(strip, parcel, work))
+
+  later = if parcel.west < work.west { work } else { parcel }
+  strips.each_pair_has_one_owner(parts, strip, parcel, work)
+  if parts.place(later).west_end is some(owner) {
+    strips.each_pair_is_dealt_with_once(parts, owner, parcel, work)
+    prove parts.strip(owner).owns(parcel, work)
+  }
+}
+
+proof fn ends_are_in_order(parts: Parts, part: Int, reached: [Rectangle]) {
+  require are_in_order(reached)
+
+  claim are_in_order(ends_in(parts, part, reached))
+
+  if reached.size > 0 {
+    last = reached.size - 1
+    ends_are_in_order(parts, part, reached[..last])
+    prove reached == reached[..last] + [reached[last]]
+    prove every r in ends_in(parts, part, reached[..last]) { r.south <= reached[last].south }
+  }
+}
+
+proof fn the_parts_are_right(
+  parts: Parts,
+  strip: Strip,
+  all: [Rectangle],
+  reached: [Rectangle],
+  problems: [Subproblem],
+) {
+  require parts.cuts[0] == strip.west, parts.cuts[parts.size()] == strip.east
+  require is_permutation(reached, all), are_in_order(reached), all.all(r => has_area(r))
+  require problems.size == parts.size()
+  require every part in 0..problems.size {
+    is_of_part(problems[part].census, parts, part, reached)
+      and problems[part].runs.size == 1
+      and problems[part].runs[0].bytes % runs.record_bytes == 0
+      and runs.rectangles_in(problems[part].runs[0].contents) == problems[part].census.added
+  }
+
+  claim every part in 0..problems.size { problems[part].is_right() } by {
+    ends_are_in_order(parts, part, reached)
+    prove runs.contents(problems[part].runs) == problems[part].census.added
+  }
+
+  claim every parcel: Rectangle {
+    every work: Rectangle {
+      settled(parts, reached).count_of((parcel, work)) + still_due(problems, parcel, work)
+        == times_due(all, strip, parcel, work)
+    }
+  } by {
+    settled_once(parts, reached, parcel, work)
+    left_once(parts, reached, problems, parcel, work)
+    prove reached.count_of(parcel) == all.count_of(parcel)
+      and reached.count_of(work) == all.count_of(work)
+    if all.has(parcel) and all.has(work) { settled_or_left(parts, strip, parcel, work) }
+  }
+}
