@@ -37,6 +37,11 @@ pub data Account {
   is_faithful: ProofOnly<Bool> = proof_only(true),
 }
 
+pub fn Account.add(edit self, more: Account) {
+  @reported = proof_only(@reported + more.reported)
+  @is_faithful = proof_only(@is_faithful and more.is_faithful)
+}
+
 pub data Subdivided { parts: List<Subproblem>, spilled_bytes: Size, account: Account }
 
 // Calls `report(parcel_id, work_id)` for the pairs that the sweep settles, and returns the rest of

@@ -17,7 +17,7 @@ const tiny = Plan { capacity: 4, fan_in: 2, parts: 3, block_records: 1, list_blo
 fn joined(survey: Survey, plan: Plan) -> (List<(Int, Int)>, Stats) {
   var join = Join(plan, "."), pairs = List<(Int, Int)>()
   for rectangle in survey.rectangles() { join.add(rectangle) }
-  stats = join.finish((parcel, work) => pairs.push((parcel, work)))
+  (stats, _) = join.finish((parcel, work) => pairs.push((parcel, work)))
   (pairs.sorted(), stats)
 }
 

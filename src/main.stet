@@ -44,7 +44,7 @@ fn print_pairs(parcels: Path, works: Path, memory: Memory, folder: Path) -> (Sta
   input.read(works, :work, rectangle => join.add(rectangle))
 
   var output = Printer()
-  stats = join.finish((parcel_id, work_id) => output.add_pair(parcel_id, work_id))
+  (stats, _) = join.finish((parcel_id, work_id) => output.add_pair(parcel_id, work_id))
   output.flush()
   (stats, output.pairs)
 }

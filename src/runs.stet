@@ -96,6 +96,7 @@ pub fn Writer.finish(take self, edit file: BlockFile) -> Queue {
 
 // Sorts the rectangles and writes them as a run.
 pub fn write_sorted(edit file: BlockFile, edit rectangles: [Rectangle]) -> Queue {
+  claim is_permutation(rectangles, old rectangles) and file.block_bytes == old file.block_bytes
   claim if succeeds {
     is_run(result) and is_permutation(rectangles_in(result.contents), old rectangles)
   }
