@@ -49,6 +49,8 @@ pub fn deal(
   block_bytes: BlockBytes,
   max_large: Size,
 ) -> List<Dealt> {
+  proved require inputs.are_cut_into(pieces)
+
   by_lane = with Shared = Stock { large_room: max_large } {
     cores.map(List.filled_by(temporaries.size, lane => lane), lane => {
       run_lane(inputs, pieces, lane, temporaries[lane], layout, block_bytes)

@@ -29,6 +29,7 @@ pub type Join {
   claim @census.strip == strips.whole_map and @file.block_bytes % runs.record_bytes == 0
   claim @runs.all(run => runs.is_run(run))
   claim is_permutation(runs.contents(@runs) + @held, @census.added)
+  claim @held.size <= @plan.capacity
 
 pub spec fn Join.added(self) -> [Rectangle] { @census.added }
 

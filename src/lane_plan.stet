@@ -1,9 +1,11 @@
 // Shares out the memory among the lanes of the parallel join. Nothing here depends on the number of
 // cores, so neither does the order of the pairs.
+import ./active_lists
 import ./chains { BlockBytes }
 import ./layout { StripCount, max_strips }
 import ./packing { packed_bytes, shifted_bytes }
 import ./plan { Memory, Plan }
+import ./runs
 
 const least_memory = 2 << 20
 
@@ -41,6 +43,8 @@ pub data LanePlan {
 
 // Returns none if there's too little memory for lanes.
 pub fn LanePlan.new(memory: Memory) -> LanePlan? {
+  claim if result is some(made) { made.capacity == memory / 128 }
+
   if memory < least_memory { return none }
 
   lanes = lane_count(memory)
@@ -60,6 +64,11 @@ pub fn LanePlan.new(memory: Memory) -> LanePlan? {
 // The plan for the general join. Its disk buffers leave half of the memory for the freed blocks
 // that the runtime keeps, which include the lanes' if they've given up.
 pub fn general_plan(memory: Memory) -> Plan {
+  claim result.capacity == memory / 128
+  claim (result.fan_in + result.parts) * result.block_records * runs.record_bytes
+      + plan.list_count(result.parts) * 2 * result.list_block_entries * active_lists.entry_bytes
+    <= memory
+
   Plan { ..Plan(max(memory / 2, plan.min_memory)), capacity: Plan(memory).capacity }
 }
 

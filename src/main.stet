@@ -6,6 +6,8 @@ import io
 import settings
 import system
 import ./block_file
+import ./dealing
+import ./distribution
 import ./heap
 import ./input
 import ./join { Join, Stats }
@@ -13,6 +15,7 @@ import ./lane_plan { LanePlan }
 import ./parallel_join
 import ./plan { Memory }
 import ./printer { OutputLost, Printer }
+import ./sampling
 import ./turns
 
 // Prints "PARCEL WORK" for each parcel and work that overlap. Both files have a line
@@ -33,6 +36,13 @@ fn parse_memory(text: Str) -> Memory? { Memory.of(try settings.SizeBase.binary.p
 
 // Prints the pairs, and returns how many there were.
 fn print_pairs(parcels: Path, works: Path, memory: Memory, folder: Path) -> (Stats, Int) {
+  // Neither join cuts anything that fits in the memory, at 128 bytes for each rectangle.
+  claim before distribution.subdivide(_, problem, _, _) { problem.census.size() * 128 > memory }
+  claim before parallel_join.CutMap.finish(map) { map.rectangles() * 128 > memory }
+  claim before dealing.deal(_, _, _, _, _, _) {
+    any sampling.has_more_than(_, _, limit) returned true { (limit + 1) * 128 > memory }
+  }
+
   if LanePlan(memory) is some(plan)
       and parallel_join.cut(parcels, works, plan, folder) is some(map) {
     return map.finish()

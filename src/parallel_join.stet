@@ -42,10 +42,17 @@ pub type CutMap {
   pieces: List<Dealt>,
   large: Large,
 }
+  claim @pieces.sum(dealt => dealt.rectangles) > @plan.capacity
+
+pub spec fn CutMap.plan(self) -> LanePlan { @plan }
+
+pub spec fn CutMap.rectangles(self) -> Int { @pieces.sum(dealt => dealt.rectangles) }
 
 // Returns none if the map may fit in memory or doesn't suit this join. It also does if anything
 // fails. Nothing has been printed, so the general join starts afresh and reports the first failure.
 pub fn cut(parcels: Path, works: Path, plan: LanePlan, folder: Path) -> CutMap? {
+  claim if result is some(map) { map.plan() == plan }
+
   {
     cut_inputs(Inputs(try open_regular(parcels), try open_regular(works)), plan, folder)
   } catch _ {
@@ -69,6 +76,8 @@ fn cut_inputs(inputs: Inputs, plan: LanePlan, folder: Path) -> CutMap? {
   var large: Large = [[], []]
   for edit dealt in pieces { large[Int(dealt.piece.side)].append(dealt.large.take()) }
   for edit side in large { side.sort_by_int(r => r.south) }
+
+  if pieces.sum(dealt => dealt.rectangles) <= plan.capacity { return none }
 
   map = CutMap { plan, layout, block_bytes, temporaries, pieces, large }
   for strip in 0..map.layout.size() {

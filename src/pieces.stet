@@ -24,13 +24,33 @@ pub data Piece { side: Side, start: Size, end: Size } where start <= end
 
 pub fn Piece.size(self) -> Size { @end - @start }
 
+// Whether each byte of the two files is in exactly one of the pieces, and no other byte is in any.
+pub spec fn Inputs.are_cut_into(self, pieces: [Piece]) -> Bool {
+  every side: Side {
+    every at: Size { pieces_with(pieces, side, at) == Int(at < @sizes[Int(side)]) }
+  }
+}
+
+spec fn pieces_with(pieces: [Piece], side: Side, at: Int) -> Int {
+  pieces.count(piece => piece.side == side and piece.start <= at < piece.end)
+}
+
 // Cuts the parcels into pieces, and then the works. `size_for` is given the bytes that are left.
 fn Inputs.cut(self, size_for: fn(Size) -> Int) -> List<Piece> {
+  claim if succeeds { @are_cut_into(result) }
+
   var pieces = List<Piece>(), left = @size(), buffer = [u8(0); max_line_bytes]
   for side in Side.all {
     (file, size) = (@files[Int(side)], @sizes[Int(side)])
     var start = 0
     while start < size {
+      invariant 0 <= start <= size and every other: Side {
+        every at: Size {
+          pieces_with(pieces, other, at)
+            == Int(if other == side { at < start } else { other is :parcel and at < @sizes[0] })
+        }
+      }
+
       middle = min(start + size_for(left), size)
       following = buffer[..file.read_at(middle, edit buffer)]
 

@@ -35,6 +35,7 @@ pub fn list_count(parts: PartCount) -> Size { parts * (parts + 3) }
 // A distribution sweep gives a quarter to the runs that it reads, at most a quarter to those that
 // it writes, and half to its active lists.
 pub fn Plan.new(memory: Memory) -> Plan {
+  claim result.capacity == memory / 128
   claim (result.fan_in + result.parts) * result.block_records * record_bytes
       + list_count(result.parts) * 2 * result.list_block_entries * entry_bytes
     <= memory

@@ -97,6 +97,8 @@ pub fn has_both_sides(inputs: Inputs) -> Bool {
 // Returns true only if the pieces have more than `limit` rectangles. It counts no more than a share
 // from each, so it may return false when they're spread very unevenly.
 pub fn has_more_than(inputs: Inputs, pieces: [Piece], limit: Size) -> Bool {
+  proved require inputs.are_cut_into(pieces)
+
   counts = cores.map(pieces, piece => {
     count_past(inputs, piece, Int(i128(limit) * piece.size() / inputs.size()))
   })
