@@ -66,7 +66,11 @@ pub type BandSweep {
 }
 
 pub fn BandSweep.new(packing: Packing, capacity: Size) -> BandSweep {
-  BandSweep { packing, records: List.filled(capacity + step, Packed { x: 0, y: 0 }) }
+  claim result.records.size <= capacity + 32
+
+  var sweep = BandSweep { packing, records: List.filled(capacity + step, Packed { x: 0, y: 0 }) }
+  for edit bands in sweep.sides { bands.starts.reserve_exact(capacity / 4 + 1) }
+  sweep
 }
 
 pub spec fn BandSweep.is_sorted(self, side: Side) -> Bool {
@@ -90,6 +94,9 @@ pub simd fn BandSweep.sort(edit self, side: Side, bytes: [u8]) {
 
   claim @is_sorted(side) and is_permutation(@records_of(side), records_in(bytes))
   claim @packing == old @packing
+
+  // The bands keep to the room that `new` gave them.
+  claim @sides[Int(side)].starts.size <= bytes.size / packed_bytes / 4 + 3
   claim if side is :work {
     @is_sorted(:parcel) and @records_of(:parcel) == (old self).records_of(:parcel)
   }

@@ -35,6 +35,10 @@ pub type ChainWriter {
 pub fn ChainWriter.new(count: Size, block_bytes: BlockBytes) -> ChainWriter {
   require count * block_bytes < 1 << 32
 
+  claim result.blocks.size == count * block_bytes
+    and result.chains.size == count
+    and result.ends.size == count
+
   var writer = ChainWriter {
     block_bytes,
     chains: List.filled(count, Chain {}),

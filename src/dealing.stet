@@ -71,6 +71,8 @@ fn run_lane(
   layout: Layout,
   block_bytes: BlockBytes,
 ) -> List<Dealt> {
+  claim before ChainWriter.new(count, size) { count == layout.size() and size == block_bytes }
+
   var parser = Parser(), buffer = List.filled(read_bytes, u8(0)), batch = Batch {}
   var writer = ChainWriter(layout.size(), block_bytes), all = List<Dealt>()
   while pieces.get(Shared.take_piece()) is some(piece) {

@@ -43,6 +43,27 @@ fn print_pairs(parcels: Path, works: Path, memory: Memory, folder: Path) -> (Sta
     any sampling.has_more_than(_, _, limit) returned true { (limit + 1) * 128 > memory }
   }
 
+  // The sample fits in the memory, and so do the lanes' buffers, as they deal and as they sweep.
+  claim before sampling.sample(inputs, _, spacing, edges) {
+    inputs.size() / spacing * edges * 4 <= memory / 3
+  }
+
+  claim before dealing.deal(_, pieces, temporaries, layout, block_bytes, max_large) {
+    lane_plan.dealing_bytes(temporaries.size, pieces.size, layout.size(), block_bytes, max_large)
+      <= memory
+  }
+
+  claim before parallel_join.CutMap.run_lanes(map, lanes, capacity, buffers, buffer_bytes) {
+    lane_plan.sweeping_bytes(
+      lanes,
+      capacity,
+      buffers,
+      buffer_bytes,
+      map.chain_count(),
+      map.large_count(),
+    ) <= memory
+  }
+
   if LanePlan(memory) is some(plan)
       and parallel_join.cut(parcels, works, plan, folder) is some(map) {
     return map.finish()

@@ -43,6 +43,8 @@ pub type CutMap {
   large: Large,
 }
   claim @pieces.sum(dealt => dealt.rectangles) > @plan.capacity
+  claim @temporaries.size <= @plan.lanes
+  claim @plan.can_hold(@large[0].size + @large[1].size, @pieces.size * @layout.size())
 
 pub spec fn CutMap.plan(self) -> LanePlan { @plan }
 
@@ -66,11 +68,21 @@ fn open_regular(path: Path) -> io.File? {
 }
 
 fn cut_inputs(inputs: Inputs, plan: LanePlan, folder: Path) -> CutMap? {
+  claim before dealing.deal(_, _, _, _, _, _) {
+    any sampling.has_more_than(_, _, limit) returned true { limit == plan.capacity }
+  }
+
+  claim before dealing.deal(_, pieces, temporaries, layout, block_bytes, max_large) {
+    lane_plan.dealing_bytes(temporaries.size, pieces.size, layout.size(), block_bytes, max_large)
+      <= plan.dealing_room()
+  }
+
   layout = try choose_layout(inputs, plan)
-  block_bytes = plan.block_bytes(layout.size())
+  shrinking = inputs.shrinking(plan.lanes)
+  block_bytes = try plan.block_bytes(layout.size(), shrinking.size)
   lanes = min(cores.count(), plan.lanes)
   temporaries = List.filled_by(lanes, _ => file_changes.create_unnamed(folder))
-  shrinking = inputs.shrinking(plan.lanes)
+  proof lane_plan.dealing_fits(plan, lanes, shrinking.size, layout.size(), block_bytes)
   var pieces = dealing.deal(inputs, shrinking, temporaries, layout, block_bytes, plan.max_large)
 
   var large: Large = [[], []]
@@ -78,6 +90,8 @@ fn cut_inputs(inputs: Inputs, plan: LanePlan, folder: Path) -> CutMap? {
   for edit side in large { side.sort_by_int(r => r.south) }
 
   if pieces.sum(dealt => dealt.rectangles) <= plan.capacity { return none }
+
+  if not plan.can_hold(large[0].size + large[1].size, pieces.size * layout.size()) { return none }
 
   map = CutMap { plan, layout, block_bytes, temporaries, pieces, large }
   for strip in 0..map.layout.size() {
@@ -114,10 +128,12 @@ fn CutMap.records_in(self, strip: Size) -> Size {
   @side_records(strip, :parcel) + @side_records(strip, :work)
 }
 
+pub fn CutMap.large_count(self) -> Size { @large[0].size + @large[1].size }
+
+pub fn CutMap.chain_count(self) -> Size { @pieces.size * @layout.size() }
+
 // Counts every large rectangle, though some may not reach the strip.
-fn CutMap.most_rectangles_in(self, strip: Size) -> Size {
-  @records_in(strip) + @large[0].size + @large[1].size
-}
+fn CutMap.most_rectangles_in(self, strip: Size) -> Size { @records_in(strip) + @large_count() }
 
 // Reads one side of a strip into `buffer`. Its records begin at `link_bytes`, and this returns
 // where they end.
@@ -158,19 +174,38 @@ pub fn CutMap.finish(take self) -> (Stats, Int) {
 }
 
 fn CutMap.sweep_in_lanes(self) -> List<Swept> {
-  limit = @plan.lane_capacity(@large[0].size + @large[1].size)
-  var capacity = 0
+  limit = @plan.lane_capacity(@large_count(), @chain_count())
+  var capacity: Size = 0
   for strip in 0..@layout.size() {
+    invariant capacity <= limit
+
     if @records_in(strip) <= limit { capacity = max(capacity, @records_in(strip)) }
   }
 
   // A strip is read into its turn's buffer, which holds its text once it has been sorted.
   lanes = @temporaries.size
   buffer_bytes = max(link_bytes + capacity * packed_bytes, 4 * batch_bytes)
+  proof lane_plan.sweeping_fits(
+    @plan,
+    lanes,
+    capacity,
+    buffer_bytes,
+    @chain_count(),
+    @large_count(),
+  )
+  @run_lanes(lanes, capacity, text_buffers(lanes), buffer_bytes)
+}
 
+fn CutMap.run_lanes(
+  self,
+  lanes: Size,
+  capacity: Size,
+  buffers: Size,
+  buffer_bytes: Size,
+) -> List<Swept> {
   // The dealers' blocks are larger than these buffers, which would otherwise take them over.
   heap.release_freed()
-  spare = List.filled_by(text_buffers(lanes), _ => List.filled(buffer_bytes, u8(0)))
+  spare = List.filled_by(buffers, _ => List.filled(buffer_bytes, u8(0)))
   with Turns = Rota(spare) {
     cores.map(List.filled(lanes, capacity), records => @run_lane(records))
   }
@@ -240,7 +275,7 @@ fn Workspace.sweep(edit self, strip: Strip, edit output: Printer) {
 // Finds the pairs that the lanes didn't.
 fn CutMap.sweep_rest(self, left_over: [Size], edit output: Printer) {
   records = left_over.map(strip => @records_in(strip)).max() else 0
-  var space = Workspace { room: records + @large[0].size + @large[1].size }
+  var space = Workspace { room: records + @large_count() }
   space.rectangles.reserve_exact(space.room)
   space.buffer = List.filled(link_bytes + records * packed_bytes, u8(0))
   for strip in left_over { @sweep_alone(strip, edit space, edit output) }
