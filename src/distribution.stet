@@ -42,7 +42,22 @@ pub fn Account.add(edit self, more: Account) {
   @is_faithful = proof_only(@is_faithful and more.is_faithful)
 }
 
-pub data Subdivided { parts: List<Subproblem>, spilled_bytes: Size, account: Account }
+pub data Subdivided {
+  parts: List<Subproblem> = [],
+  spilled_bytes: Size = 0,
+  account: Account = Account {},
+}
+
+// Whether each pair that the strip owns was either reported or left to one part, and no other was.
+pub spec fn Subdivided.accounts_for(self, all: [Rectangle], strip: Strip) -> Bool {
+  not @account.is_faithful
+    or (@parts.all(part => part.is_right()) and every parcel: Rectangle {
+      every work: Rectangle {
+        @account.reported.count_of((parcel, work)) + still_due(@parts, parcel, work)
+          == times_due(all, strip, parcel, work)
+      }
+    })
+}
 
 // Calls `report(parcel_id, work_id)` for the pairs that the sweep settles, and returns the rest of
 // the problem. The parts' runs take over the blocks of the problem's own.
@@ -58,16 +73,7 @@ pub fn subdivide<E>(
   spec strip = old problem.census.strip
   spec is_right = (old problem).is_right()
   claim runs.is_sound(old file) or not runs.is_sound(file)
-
-  // Each pair that the strip owns is either reported or left to one part, and no other is.
-  claim if succeeds and is_right and runs.is_sound(file) and result.account.is_faithful {
-    result.parts.all(part => part.is_right()) and every parcel: Rectangle {
-      every work: Rectangle {
-        result.account.reported.count_of((parcel, work)) + still_due(result.parts, parcel, work)
-          == times_due(all, strip, parcel, work)
-      }
-    }
-  }
+  claim if succeeds and is_right and runs.is_sound(file) { result.accounts_for(all, strip) }
 
   parts = problem.census.choose_parts()
   var sources = take problem.runs

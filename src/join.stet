@@ -1,7 +1,7 @@
 // Finds the overlapping pairs among any number of rectangles, in the memory that a plan allows.
 import ./block_file { BlockFile, Queue }
 import ./census { Census }
-import ./distribution { Account, Subproblem, still_due }
+import ./distribution { Account, Subdivided, Subproblem, still_due }
 import ./memory_sweep { times_due }
 import ./plan { Plan }
 import ./rectangle { Rectangle, has_area }
@@ -24,20 +24,26 @@ pub type Join {
   census: Census,
   held: List<Rectangle>,
   runs: List<Queue> = [],
+  has_failed: ProofOnly<Bool> = proof_only(false),
 }
   // Each rectangle that was added is either held or in one run.
   claim @census.strip == strips.whole_map and @file.block_bytes % runs.record_bytes == 0
-  claim @runs.all(run => runs.is_run(run))
-  claim is_permutation(runs.contents(@runs) + @held, @census.added)
-  claim @held.size <= @plan.capacity
+  claim if not @has_failed and runs.is_sound(@file) {
+    @runs.all(run => runs.is_run(run))
+      and is_permutation(runs.contents(@runs) + @held, @census.added)
+  }
+
+  claim @held.size <= min(@plan.capacity, @census.added.size)
 
 pub spec fn Join.added(self) -> [Rectangle] { @census.added }
+
+pub spec fn Join.is_whole(self) -> Bool { not @has_failed }
 
 pub spec fn Join.capacity(self) -> Int { @plan.capacity }
 
 // Temporary files go in `folder`, if any are needed.
 pub fn Join.new(plan: Plan, folder: Path) -> Join {
-  claim result.added() == [] and result.capacity() == plan.capacity
+  claim result.is_whole() and result.added() == [] and result.capacity() == plan.capacity
 
   var held = List<Rectangle>()
   held.reserve_exact(min(plan.capacity, max_first_room))
@@ -51,7 +57,9 @@ pub fn Join.new(plan: Plan, folder: Path) -> Join {
 
 pub fn Join.add(edit self, rectangle: Rectangle) {
   claim @capacity() == (old self).capacity()
-  claim if succeeds { @added() == (old self).added() + [rectangle] }
+  claim if succeeds {
+    @added() == (old self).added() + [rectangle] and @is_whole() == (old self).is_whole()
+  }
 
   // A map that fits uses no temporary files.
   claim before Join.spill(_) { (old self).added().size >= old @plan.capacity }
@@ -63,18 +71,23 @@ pub fn Join.add(edit self, rectangle: Rectangle) {
 
 fn Join.spill(edit self) {
   claim @plan == old @plan and @census.added == old @census.added
-  claim if succeeds { @held == [] and @runs.size > 0 }
+  claim if succeeds { @held == [] and @has_failed == old @has_failed }
 
   @runs.push(runs.write_sorted(edit @file, edit @held))
   @held.clear()
+  spec had_failed = @has_failed
+  @has_failed = proof_only(true)
+  runs.keep_few(edit @file, edit @runs, @plan.fan_in)
+  @has_failed = proof_only(had_failed)
 }
 
 // Calls `report(parcel_id, work_id)` once for each pair that overlaps.
 pub fn Join.finish<E>(take self, report: fn(Int, Int) fails E) -> (Stats, Account) {
   spec all = (old self).added()
+  spec is_right = (old self).is_whole() and all.all(r => has_area(r))
 
   // Each parcel and work that share a cell are reported once, and no others are.
-  claim if succeeds and result.1.is_faithful and all.all(r => has_area(r)) {
+  claim if succeeds and result.1.is_faithful and is_right {
     every parcel: Rectangle {
       every work: Rectangle {
         result.1.reported.count_of((parcel, work))
@@ -96,11 +109,11 @@ pub fn Join.finish<E>(take self, report: fn(Int, Int) fails E) -> (Stats, Accoun
   var stats = Stats { rectangles: @census.size() }
   if @runs.is_empty() {
     runs.sort(edit @held)
-    prove if all.all(r => has_area(r)) { memory_sweep.can_be_swept(@held) }
-    Join { held, .. } = take self
-    var rectangles = take held
+    spec is_faithful = runs.is_sound(@file)
+    prove if is_right and is_faithful { memory_sweep.can_be_swept(@held) }
+    var rectangles = take @held
     reported = memory_sweep.sweep(edit rectangles, strips.whole_map, stats.rectangles, report)
-    return (stats, Account { reported })
+    return (stats, Account { reported, is_faithful: proof_only(is_faithful) })
   }
 
   @spill()
@@ -112,7 +125,7 @@ pub fn Join.finish<E>(take self, report: fn(Int, Int) fails E) -> (Stats, Accoun
   var waiting: List<Subproblem> = [Subproblem { census: take @census, runs: take @runs }]
   stats.temporary_bytes = file.size
   while waiting.pop() is some(problem) {
-    invariant if runs.is_sound(file) and account.is_faithful and all.all(r => has_area(r)) {
+    invariant if runs.is_sound(file) and account.is_faithful and is_right {
       waiting.all(other => other.is_right()) and every parcel: Rectangle {
         every work: Rectangle {
           account.reported.count_of((parcel, work)) + still_due(waiting, parcel, work)
@@ -121,29 +134,63 @@ pub fn Join.finish<E>(take self, report: fn(Int, Int) fails E) -> (Stats, Accoun
       }
     }
 
-    spec before = file
-    if not problem.census.has_both_sides() {
-      for run in take problem.runs {
-        invariant runs.is_sound(before) or not runs.is_sound(file)
-
-        file.discard(run)
+    spec others = waiting
+    prove every parcel: Rectangle {
+      every work: Rectangle {
+        still_due(others + [problem], parcel, work)
+          == still_due(others, parcel, work)
+            + times_due(problem.census.added, problem.census.strip, parcel, work)
       }
-    } else if problem.census.size() <= plan.capacity {
-      strip = problem.census.strip
-      var rectangles = load(edit file, problem, plan.capacity)
-      reported = memory_sweep.sweep(edit rectangles, strip, plan.capacity, report)
-      account.add(Account { reported })
-    } else {
-      subdivided = distribution.subdivide(edit file, problem, plan, report)
-      stats.subdivided += 1
-      stats.temporary_bytes = max(stats.temporary_bytes, file.size + subdivided.spilled_bytes)
-      account.add(subdivided.account)
-      waiting.append(take subdivided.parts)
     }
+
+    outcome = work_on(edit file, problem, plan, report)
+    stats.subdivided += Int(not outcome.parts.is_empty())
+    stats.temporary_bytes = max(stats.temporary_bytes, file.size + outcome.spilled_bytes)
+    account.add(outcome.account)
+    prove every parcel: Rectangle {
+      every work: Rectangle {
+        still_due(others + outcome.parts, parcel, work)
+          == still_due(others, parcel, work) + still_due(outcome.parts, parcel, work)
+      }
+    }
+
+    waiting.append(take outcome.parts)
   }
 
   account.is_faithful = proof_only(account.is_faithful and runs.is_sound(file))
   (stats, account)
+}
+
+// Drops a strip, sweeps it or subdivides it. Only the last leaves any parts.
+fn work_on<E>(
+  edit file: BlockFile,
+  take problem: Subproblem,
+  plan: Plan,
+  report: fn(Int, Int) fails E,
+) -> Subdivided {
+  spec census = old problem.census
+  spec is_right = (old problem).is_right()
+  claim runs.is_sound(old file) or not runs.is_sound(file)
+  claim if succeeds and is_right and runs.is_sound(file) {
+    result.accounts_for(census.added, census.strip)
+  }
+
+  if not problem.census.has_both_sides() {
+    for run in take problem.runs {
+      invariant runs.is_sound(old file) or not runs.is_sound(file)
+
+      file.discard(run)
+    }
+
+    Subdivided {}
+  } else if problem.census.size() <= plan.capacity {
+    strip = problem.census.strip
+    var rectangles = load(edit file, problem, plan.capacity)
+    reported = memory_sweep.sweep(edit rectangles, strip, plan.capacity, report)
+    Subdivided { account: Account { reported } }
+  } else {
+    distribution.subdivide(edit file, problem, plan, report)
+  }
 }
 
 // Every strip's list has the same room, so that the runtime can give each the same block.

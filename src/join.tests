@@ -98,3 +98,16 @@ test "whichever call on the disk fails, the answer is never wrong" {
     expect pairs == survey.pairs()
   }
 }
+
+test "the list of runs doesn't grow with the input" {
+  survey = model.random_survey(6, 400, 8, 40, 40)
+  var join = Join(Plan { ..tiny, capacity: 1 }, ".")
+  for rectangle in survey.rectangles() {
+    join.add(rectangle)
+    expect join.runs.size <= 2 * 2 + 9  // one more each time that the input doubles
+  }
+
+  var pairs = List<(Int, Int)>()
+  _ = join.finish((parcel, work) => pairs.push((parcel, work)))
+  expect pairs.sorted() == survey.pairs()
+}

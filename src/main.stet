@@ -45,7 +45,7 @@ fn print_pairs(parcels: Path, works: Path, memory: Memory, folder: Path) -> (Sta
 
   // The sample fits in the memory, and so do the lanes' buffers, as they deal and as they sweep.
   claim before sampling.sample(inputs, _, spacing, edges) {
-    inputs.size() / spacing * edges * 4 <= memory / 3
+    (inputs.sizes[0] + inputs.sizes[1]) / spacing * edges * 4 <= memory / 3
   }
 
   claim before dealing.deal(_, pieces, temporaries, layout, block_bytes, max_large) {

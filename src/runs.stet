@@ -259,6 +259,36 @@ pub fn reduce(edit file: BlockFile, edit runs: List<Queue>, fan_in: Size) {
   }
 }
 
+// Keeps the list of runs from growing with the input. Beyond the first `fan_in * fan_in`, each
+// `fan_in` of one size are merged as soon as they're there.
+pub fn keep_few(edit file: BlockFile, edit runs: List<Queue>, fan_in: Size) {
+  require fan_in >= 2
+
+  spec were_runs = (old runs).all(run => is_run(run))
+  claim file.block_bytes == old file.block_bytes and (is_sound(old file) or not is_sound(file))
+  claim if succeeds and is_sound(file) and were_runs {
+    runs.all(run => is_run(run)) and is_permutation(contents(runs), contents(old runs))
+  }
+
+  while runs.size / fan_in > fan_in
+      and runs[runs.size - fan_in].bytes == runs[runs.size - 1].bytes {
+    invariant file.block_bytes == old file.block_bytes
+      and (is_sound(old file) or not is_sound(file))
+    invariant if is_sound(file) and were_runs {
+      runs.all(run => is_run(run)) and is_permutation(contents(runs), contents(old runs))
+    }
+
+    spec earlier = runs
+    newest = runs.split_off(runs.size - fan_in)
+    prove contents(earlier) == contents(runs) + contents(newest) by {
+      prove earlier == runs + newest
+    }
+
+    merged = merge_all(edit file, newest)
+    runs.push(merged)
+  }
+}
+
 fn merge_all(edit file: BlockFile, take runs: List<Queue>) -> Queue {
   spec are_runs = (old runs).all(run => is_run(run))
   claim is_sound(old file) or not is_sound(file)

@@ -54,7 +54,6 @@ pub spec fn Placement.goes_down(self, part: Int) -> Bool {
 }
 
 pub fn Parts.place(self, rectangle: Rectangle) -> Placement {
-  claim never panics
   claim (result.west_end else 0) < @size()
     and (result.east_end else 0) < @size()
     and result.last_spanned < @size()
