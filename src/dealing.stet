@@ -98,7 +98,7 @@ spec fn shifted(layout: Layout, line: Line) -> Shifted {
   layout.packing.shift(line.id(), line.west(), line.south(), line.east(), line.north())
 }
 
-spec fn is_small(layout: Layout, r: Shifted) -> Bool {
+pub spec fn is_small(layout: Layout, r: Shifted) -> Bool {
   layout.packing.has_room_for(r) and not layout.reach_of(r).spans_strip
 }
 

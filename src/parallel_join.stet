@@ -8,13 +8,13 @@ import file_changes
 import io
 import ./band_sweep { BandSweep, Large }
 import ./chains { BlockBytes, link_bytes }
-import ./dealing { Dealt }
+import ./dealing { Dealt, is_small }
 import ./heap
 import ./join { Stats }
 import ./lane_plan { LanePlan, text_buffers }
-import ./layout { Layout }
+import ./layout { Layout, each_pair_has_one_strip, is_in, owns }
 import ./memory_sweep
-import ./packing { Packed, packed_bytes }
+import ./packing { Packed, Shifted, overlap, packed_bytes }
 import ./pair_text { Pairs }
 import ./pieces { Inputs }
 import ./printer { Printer, batch_bytes }
@@ -54,6 +54,7 @@ pub spec fn CutMap.rectangles(self) -> Int { @pieces.sum(dealt => dealt.rectangl
 // fails. Nothing has been printed, so the general join starts afresh and reports the first failure.
 pub fn cut(parcels: Path, works: Path, plan: LanePlan, folder: Path) -> CutMap? {
   claim if result is some(map) { map.plan() == plan }
+  claim never uses Stdout
 
   {
     cut_inputs(Inputs(try open_regular(parcels), try open_regular(works)), plan, folder)
@@ -130,7 +131,7 @@ fn CutMap.records_in(self, strip: Size) -> Size {
 
 pub fn CutMap.large_count(self) -> Size { @large[0].size + @large[1].size }
 
-pub fn CutMap.chain_count(self) -> Size { @pieces.size * @layout.size() }
+pub fn CutMap.chain_count(self) -> Int { @pieces.size * @layout.size() }
 
 // Counts every large rectangle, though some may not reach the strip.
 fn CutMap.most_rectangles_in(self, strip: Size) -> Size { @records_in(strip) + @large_count() }
@@ -233,6 +234,10 @@ fn CutMap.run_lane(self, capacity: Size) -> Swept {
 
 // Writes the strip's pairs and returns their number, or none if its shapes would take too long.
 fn CutMap.sweep_strip(self, edit sweep: BandSweep, edit turn: Turn) -> Int? {
+  claim before BandSweep.sweep(_, strip, large, _, _) {
+    strip == @layout.strip(old turn.strip) and large == @large
+  }
+
   for side in Side.all {
     end = @load(turn.strip, side, edit turn.buffer)
     sweep.sort(side, turn.buffer[link_bytes..end])
@@ -284,6 +289,10 @@ fn CutMap.sweep_rest(self, left_over: [Size], edit output: Printer) {
 
 // Sweeps a strip that was too full or too awkward for a lane.
 fn CutMap.sweep_alone(self, number: Size, edit space: Workspace, edit output: Printer) {
+  claim before Workspace.sweep(_, strip, _) {
+    strip == layout.on_fine_grid(@layout.packing, @layout.strip(number))
+  }
+
   (strip, packing) = (@layout.strip(number), @layout.packing)
 
   // Leaving out one side's large rectangles, and then the other's, skips the pairs of two of them.
@@ -314,4 +323,28 @@ fn CutMap.sweep_large(self, edit space: Workspace, edit output: Printer) {
   }
 
   space.sweep(strips.whole_map, edit output)
+}
+
+// Whether a strip's sweep has the rectangle, either from its chains or from memory.
+spec fn is_given(layout: Layout, number: Size, r: Shifted) -> Bool {
+  number < layout.size() and (not is_small(layout, r) or is_in(r, layout.strip(number)))
+}
+
+spec fn is_found_in(layout: Layout, number: Size, parcel: Shifted, work: Shifted) -> Bool {
+  is_given(layout, number, parcel)
+    and is_given(layout, number, work)
+    and (is_small(layout, parcel) or is_small(layout, work))
+    and overlap(parcel, work)
+    and owns(layout.strip(number), parcel, work)
+}
+
+// Given what dealing and the sweeps claim, a pair that overlaps is found just once: by one strip,
+// or by the last sweep if both are large. No other pair is found.
+pub proof fn each_pair_is_found_once(layout: Layout, parcel: Shifted, work: Shifted) {
+  spec are_large = not is_small(layout, parcel) and not is_small(layout, work)
+  claim range_list(0, layout.size()).count(number => is_found_in(layout, number, parcel, work))
+      + Int(are_large and overlap(parcel, work))
+    == Int(overlap(parcel, work))
+
+  if overlap(parcel, work) { each_pair_has_one_strip(layout, parcel, work) }
 }

@@ -74,6 +74,27 @@ test "so it does with any shapes, if it takes them on" (recipe: Recipe, lanes: L
   }
 }
 
+type Scale = Int where 1 <= it <= 12_000_000
+type Offset = Int where -999_999_990_000_000_000 <= it <= 999_999_990_000_000_000
+
+test "and wherever the map is, up to the widest that it takes" (
+  seed: u32,
+  scale: Scale,
+  offset: Offset,
+) {
+  small = town(seed, 200, 60)
+  [parcels, works] = [small.parcels, small.works].map(all => all.map(b => Bounds {
+    west: offset + b.west * scale,
+    south: b.south * scale - offset,
+    east: offset + b.east * scale,
+    north: b.north * scale - offset,
+  })) else panic("two sides")
+
+  // With no room to sweep, every strip is swept alone.
+  plan = LanePlan { ..tiny, capacity: 230, sweep_bytes: if seed % 2 == 0 { 32 << 10 } else { 0 } }
+  expect_right_pairs(Survey { parcels, works }, plan)
+}
+
 test "strips that are too full for a lane are swept alone" {
   survey = town(1, 200, 200)
   map = cut_survey(survey, tiny) else panic("the map wasn't cut")
