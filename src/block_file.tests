@@ -55,3 +55,10 @@ test "a full disk is reported" {
   Fs.free_bytes = 0
   expect file.push(edit queue, "abc") fails Failure { cause: io.Error { reason: :full, .. } }
 }
+
+test "a file that's cut short is reported" {
+  var file = BlockFile(".", 3), queue = Queue()
+  file.push(edit queue, "abc")
+  (file.file else panic("no file")).resize(10)
+  expect file.pop(edit queue) fails Failure { cause: io.Error { reason: :changed, .. } }
+}

@@ -117,11 +117,11 @@ test "a rectangle or an id far beyond the sample is still found" {
 test "lanes that run at once print in one order, even when their buffers fill" {
   set_time_limit(120s)
 
-  // Two piles, of 3,600 pairs each.
+  // Two piles, of 5,625 pairs each. That's more text than a buffer holds.
   pile =
-    List.filled_by(120, i => Bounds { west: i % 2 * 9, south: 0, east: i % 2 * 9 + 1, north: 1 })
+    List.filled_by(150, i => Bounds { west: i % 2 * 9, south: 0, east: i % 2 * 9 + 1, north: 1 })
   survey = Survey { parcels: pile, works: pile }
-  plan = LanePlan { ..tiny, lanes: 4, sweep_bytes: 20 << 10 }
+  plan = LanePlan { ..tiny, lanes: 4, sweep_bytes: 32 << 10 }
   first = printed_by(cut_survey(survey, plan) else panic("the map wasn't cut"))
   expect sorted_lines(first) == survey.lines()
   simulate(only: [], () => {
@@ -132,6 +132,16 @@ test "lanes that run at once print in one order, even when their buffers fill" {
 test "a map that fits isn't cut, and takes no temporary files" {
   survey = town(3, 200, 100)
   save(survey)
+  changes = Fs.changes_tried
+  expect cut("parcels", "works", LanePlan { ..tiny, capacity: 300 }, ".") is none
+  expect Fs.changes_tried == changes
+}
+
+test "nor is one whose sample makes it seem too large" {
+  // The probes see only short lines, and take the long comments for more of them.
+  survey = town(6, 200, 100)
+  save(survey)
+  io.save("works", listing(survey.works) + "#{"-".repeat(4000)}\n".repeat(3))
   changes = Fs.changes_tried
   expect cut("parcels", "works", LanePlan { ..tiny, capacity: 300 }, ".") is none
   expect Fs.changes_tried == changes

@@ -39,3 +39,19 @@ test ! -s found
 shapes '0, i, 9, i + 1' > works
 cp works parcels
 check 500000
+
+# Tall plots, each of which overlaps one road. Bands are no help here, so the parallel join sweeps
+# each strip alone. Each side has a canal too, which stays in memory and crosses one in a hundred.
+shapes '4 * i, i % 1000, 4 * i + 2, 2000' > works
+shapes '4 * i + 1, i % 1000, 4 * i + 3, 2000' > parcels
+echo '500000 0 9 2000000 10' >> works
+echo '500000 0 9 2000000 10' >> parcels
+awk 'BEGIN {
+  for (i = 0; i <= 500000; i++) {
+    print i, i
+    if (i < 500000 && i % 1000 < 10) { print i, 500000; print 500000, i }
+  }
+}' | sort > expected
+"$PROGRAM" parcels works --memory 8M --temp . --stats > found 2> stats
+sort found | cmp - expected
+test "$(sed -n 's/^temporary bytes: //p' stats)" -lt 20000000
