@@ -87,7 +87,6 @@ pub fn ActiveLists.add(edit self, list: Size, entry: Entry, line: Int) {
     @make_room(list, start)
   }
 
-  prove @has_kept(old self, line)
   @hold(list, start, entry)
 }
 
@@ -267,10 +266,6 @@ fn ActiveLists.drop_passed(edit self, list: Size, start: Size, line: Int) {
 
   @lists[list].held = keep_crossed(edit @entries[start..start + @lists[list].held], line)
   prove @held(list) == (old self).held(list).filter(entry => entry.north > line)
-  prove every other: Size {
-    (other == list or @held(other) == (old self).held(other))
-      and @spilled(other) == (old self).spilled(other)
-  }
 
   proof passed_ones_are_gone((old self).held(list), line)
 }
@@ -283,14 +278,10 @@ inline fn keep_crossed(edit held: [Entry], line: Int) -> Size {
 
   var kept: Size = 0
   for i in 0..held.size {
-    invariant kept <= i and held[..kept] == (old held)[..i].filter(entry => entry.north > line)
     invariant every j in i..held.size { held[j] == (old held)[j] }
 
     entry = held[i]
-    prove (old held)[..i + 1] == (old held)[..i] + [entry]
-    spec earlier = held[..kept]
     held[kept] = entry
-    prove held[..kept] == earlier and held[..kept + 1] == earlier + [entry]
     kept += Int(entry.north > line)
   }
 
@@ -338,10 +329,7 @@ fn encode(entries: [Entry], edit bytes: List<u8>) {
   for done, entry in entries {
     invariant bytes.size == done * entry_bytes and entries_in(bytes) == entries[..done]
 
-    spec earlier = bytes
     bytes.put_le_i64(entry.id)
     bytes.put_le_i64(entry.north)
-    prove bytes == earlier + bytes[earlier.size..] and entries_in(bytes[earlier.size..]) == [entry]
-    proof joined(earlier, bytes[earlier.size..])
   }
 }

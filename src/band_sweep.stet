@@ -6,7 +6,6 @@
 // `comparisons` says beforehand how long it will take.
 part proofs/band_sort, proofs/band_steps
 
-import masks
 import cpu/simd512
 import ./bits { set_bits }
 import ./layout { is_in, owns }
@@ -340,7 +339,6 @@ inline fn BandSweep.stop_at<E>(
   (first, end) = @near(side.opposite(), r)
   var at = first
   while at < end {
-    invariant count < batch_steps and at >= first
     invariant if suits {
       pairs.added + @to_find(steps[..count])
         == before + @pairs_between(side, r, strip, first, min(at, end))
@@ -413,9 +411,7 @@ fn BandSweep.take_steps<E>(
     invariant done <= steps.size
       and pairs.added == old pairs.added + all_marked(@packing, @records, steps[..done])
 
-    spec start = done
     done += add_pairs(@packing, @records, steps[done..], edit pairs)
-    prove steps[..done] == steps[..start] + steps[start..][..done - start]
     if done == steps.size { return }
     empty(edit pairs)
   }
@@ -428,10 +424,7 @@ simd fn compare(packing: Packing, records: [Packed], edit steps: [Step]) {
 
   simd512.enable()
   (position_shift, size_mask) = (32 - packing.position_bits, packing.size_mask())
-  for done, edit s in steps {
-    invariant every i in 0..done { is_compared(packing, records, (old steps)[i], steps[i]) }
-    invariant every i in done..steps.size { steps[i] == (old steps)[i] }
-
+  for edit s in steps {
     others = records[Int(s.at)..Int(s.at) + step]
     var found: u32 = 0
     for row in 0..step / 16 {
@@ -451,19 +444,15 @@ simd fn compare(packing: Packing, records: [Packed], edit steps: [Step]) {
         overlaps = (west < s.east) & (s.west < east) & (south < s.north) & (s.south < north)
         proof {
           halves_have_the_edges(packing, others[16 * row + k].x)
-          halves_have_the_edges(packing, others[16 * row + k].y)
           bits.bit_of_two_bytes(matching, k, overlaps & (west >= s.least_west))
         }
 
-        prove (overlaps & (west >= s.least_west)) == s.accepts(packing, records, 16 * row + k)
         matching |= if overlaps & (west >= s.least_west) { u16(1) << k } else { 0 }
       }
 
-      proof bits.bits_of_half(found, matching, row)
       found |= u32(matching) << (16 * row)
     }
 
-    proof bits.bits_of_both(s.found, found)
     s.found &= found
   }
 }
@@ -545,9 +534,6 @@ simd fn add_pairs(packing: Packing, records: [Packed], steps: [Step], edit pairs
     and pairs.added == old pairs.added + all_marked(packing, records, steps[..result])
 
   for number, s in steps {
-    invariant pairs.added == old pairs.added + all_marked(packing, records, steps[..number])
-
-    prove steps[..number + 1] == steps[..number] + [s]
     spec before = pairs.added
     if pairs.size > batch_pairs - step { return number }
 

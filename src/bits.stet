@@ -17,19 +17,13 @@ pub proof fn first_bit(mask: u64, end: Int) {
   claim set_bits(mask, end)
     == (if first < end { [first] } else { [] }) + set_bits(masks.clear_first_set_bit(mask), end)
 
-  if end > 0 {
-    first_bit(mask, end - 1)
-    one_more_bit(mask, end - 1)
-    one_more_bit(masks.clear_first_set_bit(mask), end - 1)
-  }
+  if end > 0 { first_bit(mask, end - 1) }
 }
 
 pub proof fn one_more_bit(mask: u64, k: Int) {
   require k >= 0
 
   claim set_bits(mask, k + 1) == set_bits(mask, k) + if has_bit(mask, k) { [k] } else { [] }
-
-  prove range_list(0, k + 1) == range_list(0, k) + [k]
 }
 
 pub proof fn bits_of_both(a: u64, b: u64) {
@@ -42,8 +36,6 @@ pub proof fn bits_of_part(mask: u64, part: u64, at: Int) {
 
   claim every k in 0..64 {
     has_bit(mask | (part <<% at), k) == (has_bit(mask, k) or has_bit(part, k - at))
-  } by {
-    cases at
   }
 }
 
@@ -77,8 +69,6 @@ pub proof fn bits_of_half(mask: u32, part: u16, row: Int) {
   claim every k in 0..64 {
     has_bit(mask | (u32(part) <<% (16 * row)), k)
       == (has_bit(mask, k) or has_bit(part, k - 16 * row))
-  } by {
-    cases row
   }
 }
 

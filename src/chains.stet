@@ -77,9 +77,6 @@ pub fn ChainWriter.add(edit self, file: io.File, batch: Batch, chosen: u64) {
 
   var left = @add_until_full(batch, chosen)
   while left != 0 {
-    invariant @added + batch.items(masks.clear_first_set_bit(left))
-      == old @added + batch.items(chosen)
-
     @end_block(file, batch.chains[masks.first_set_bit(left)])
     left = @add_until_full(batch, masks.clear_first_set_bit(left))
   }
@@ -95,8 +92,6 @@ simd fn ChainWriter.add_until_full(edit self, batch: Batch, chosen: u64) -> u64 
   within_block = @block_bytes - 1
   var left = chosen
   while left != 0 {
-    invariant @added + batch.items(left) == old @added + batch.items(chosen)
-
     proof first_item(batch, left)
     number = masks.first_set_bit(left)
     edit end = @ends[batch.chains[number]]

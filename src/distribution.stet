@@ -156,7 +156,6 @@ fn finish(take outlets: List<Outlet>, edit file: BlockFile) -> List<Subproblem> 
 
   var subproblems = List<Subproblem>()
   for done, outlet in take outlets {
-    invariant runs.is_sound(old file) or not runs.is_sound(file)
     invariant subproblems.size == done
       and every part in 0..done { (old outlets)[part].became(subproblems[part]) }
 

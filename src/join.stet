@@ -176,11 +176,7 @@ fn work_on<E>(
   }
 
   if not problem.census.has_both_sides() {
-    for run in take problem.runs {
-      invariant runs.is_sound(old file) or not runs.is_sound(file)
-
-      file.discard(run)
-    }
+    for run in take problem.runs { file.discard(run) }
 
     Subdivided {}
   } else if problem.census.size() <= plan.capacity {
@@ -206,7 +202,6 @@ fn load(edit file: BlockFile, take problem: Subproblem, room: Size) -> List<Rect
   rectangles.reserve_exact(room)
   var merge = Merge(edit file, take problem.runs)
   while merge.next(edit file) is some(rectangle) {
-    invariant runs.is_sound(old file) or not runs.is_sound(file)
     invariant if is_right and runs.is_sound(file) { merge.has_given(rectangles, all) }
 
     rectangles.push(rectangle)

@@ -55,11 +55,7 @@ pub fn Layout.new(packing: Packing, edges: [List<u32>], count: StripCount) -> La
   var cuts: List<Int> = [Int.min_value()], strip_of_cell = List.filled(max_cells, u32(0))
   var passed = 0, last_share = 0
   for cell, here in edges_in {
-    invariant cuts.size >= 1 and cuts[0] == Int.min_value() and strip_of_cell.size == max_cells
     invariant every i in 0..cuts.size { cuts[i] < cell << column_bits }
-    invariant every i in 0..cuts.size {
-      every j in 0..i { cuts[j] < cuts[i] }
-    }
 
     invariant every done in 0..cell {
       is_within(

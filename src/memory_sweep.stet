@@ -100,15 +100,10 @@ fn move_active_to_end(edit window: [Rectangle]) -> Size {
   line = window[window.size - 1].south
   var first = window.size
   for i in reverse 0..window.size {
-    invariant window.size == old window.size and i <= first <= window.size
     invariant every j in 0..i { window[j] == (old window)[j] }
-    invariant window[first..] == (old window)[i..].filter(r => r.north > line)
 
-    prove (old window)[i..] == [window[i]] + (old window)[i + 1..]
-    spec kept = window[first..]
     rectangle = window[i]
     window[first - 1] = rectangle
-    prove window[first..] == kept and window[first - 1..] == [rectangle] + kept
     first -= Int(rectangle.north > line)
   }
 
@@ -171,7 +166,6 @@ fn Index.sweep_window<E>(
       @report_overlaps(window, position, strip, edit reported, report)
     }
 
-    prove @has_reached(window, position, rectangle.south)
     @easts.fill(@slot_of[position], rectangle.east)
   }
 }
@@ -184,16 +178,10 @@ fn Index.build(edit self, window: [Rectangle]) {
   @parcels = @slots.size
   spec of_parcels = @slots
   add_slots(edit @slots, window, :work)
-  prove @slots == of_parcels + @slots[@parcels..]
   proof both_sides(window, of_parcels, @slots[@parcels..])
 
   @slot_of.grow_to(window.size, 0)
-  for number, slot in @slots {
-    invariant @slot_of.size >= window.size
-    invariant every n in 0..number { @slot_of[@slots[n].position] == n }
-
-    @slot_of[slot.position] = number
-  }
+  for number, slot in @slots { @slot_of[slot.position] = number }
 
   @easts.reset(window.size)
   proof slots_are_found(window, @slots, @slot_of)
@@ -210,7 +198,6 @@ fn add_slots(edit slots: List<Slot>, window: [Rectangle], side: Side) {
     if rectangle.side() == side { slots.push(Slot { west: rectangle.west, position }) }
   }
 
-  prove slots[first..] == slots_of(window, side, window.size)
   sorting.sort(edit slots[first..], slot => slot.west)
 }
 

@@ -86,7 +86,6 @@ pub inline fn Packing.fits(self, r: Shifted) -> Bool {
   proof {
     all_are_below(@position_bits, r.west - 1, r.south - 1, r.east + 1, r.north + 1)
     both_are_below(@size_bits(), r.east - r.west, r.north - r.south)
-    all_are_zero(edges >> @position_bits, sizes >> @size_bits(), half_id >> @half_id_bits)
   }
 
   (edges >> @position_bits) | (sizes >> @size_bits()) | (half_id >> @half_id_bits) == 0

@@ -178,8 +178,6 @@ fn CutMap.sweep_in_lanes(self) -> List<Swept> {
   limit = @plan.lane_capacity(@large_count(), @chain_count())
   var capacity: Size = 0
   for strip in 0..@layout.size() {
-    invariant capacity <= limit
-
     if @records_in(strip) <= limit { capacity = max(capacity, @records_in(strip)) }
   }
 

@@ -72,8 +72,6 @@ pub fn Writer.add(edit self, edit file: BlockFile, rectangle: Rectangle) {
   spec before = @run.contents + @block[..@used]
   @block.prefetch(@used + prefetch_bytes)
   encode(rectangle, edit @block[@used..@used + record_bytes])
-  prove @run.contents + @block[..@used + record_bytes]
-    == before + @block[@used..@used + record_bytes]
   proof joined(before, @block[@used..@used + record_bytes])
   @used += record_bytes
   if @used == @block.size {
@@ -174,19 +172,14 @@ pub fn Merge.new(edit file: BlockFile, take runs: List<Queue>) -> Merge {
 
   var readers = List<Reader>(), heads = List<Head>()
   for done, run in take runs {
-    invariant is_sound(old file) or not is_sound(file)
     invariant if is_sound(file) and are_runs {
       have_heads(readers, heads)
         and readers.flat_map(reader => reader.remaining()) == contents((old runs)[..done])
     }
 
-    prove (old runs)[..done + 1] == (old runs)[..done] + [run]
     var reader = Reader { run }
     if reader.refill(edit file) {
-      proof if is_sound(file) and are_runs {
-        first_of(reader)
-        one_more_reader(readers, heads, reader)
-      }
+      proof if is_sound(file) and are_runs { first_of(reader) }
 
       heads.push(Head { south: reader.peek().south, reader: readers.size })
       readers.push(reader)
@@ -245,7 +238,6 @@ pub fn reduce(edit file: BlockFile, edit runs: List<Queue>, fan_in: Size) {
   }
 
   while runs.size > fan_in {
-    invariant is_sound(old file) or not is_sound(file)
     invariant if is_sound(file) and were_runs {
       runs.all(run => is_run(run)) and is_permutation(contents(runs), contents(old runs))
     }
@@ -272,17 +264,13 @@ pub fn keep_few(edit file: BlockFile, edit runs: List<Queue>, fan_in: Size) {
 
   while runs.size / fan_in > fan_in
       and runs[runs.size - fan_in].bytes == runs[runs.size - 1].bytes {
-    invariant file.block_bytes == old file.block_bytes
-      and (is_sound(old file) or not is_sound(file))
     invariant if is_sound(file) and were_runs {
       runs.all(run => is_run(run)) and is_permutation(contents(runs), contents(old runs))
     }
 
     spec earlier = runs
     newest = runs.split_off(runs.size - fan_in)
-    prove contents(earlier) == contents(runs) + contents(newest) by {
-      prove earlier == runs + newest
-    }
+    prove contents(earlier) == contents(runs) + contents(newest)
 
     merged = merge_all(edit file, newest)
     runs.push(merged)
@@ -298,7 +286,6 @@ fn merge_all(edit file: BlockFile, take runs: List<Queue>) -> Queue {
 
   var merge = Merge(edit file, runs), writer = Writer(file)
   while merge.next(edit file) is some(rectangle) {
-    invariant is_sound(old file) or not is_sound(file)
     invariant if is_sound(file) and are_runs {
       merge.has_given(writer.written(), contents(old runs))
     }

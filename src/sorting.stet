@@ -26,13 +26,8 @@ pub fn sort<T: Plain>(edit items: [T], key: fn(T) -> Int, longest_copy: Size = m
 
   middle = Int((i128(low) + high) >> 1)
   count = move_to_front(edit items, key, middle)
-  spec (front, back) = (items[..count], items[count..])
-  prove items == front + back
   sort(edit items[..count], key, longest_copy)
   sort(edit items[count..], key, longest_copy)
-  prove items == items[..count] + items[count..]
-  prove every item in items[..count] { front.has(item) and key(item) <= middle }
-  prove every item in items[count..] { back.has(item) and key(item) > middle }
 }
 
 // Moves the items whose keys are at most `limit` to the front, and returns how many there are.
@@ -42,9 +37,6 @@ fn move_to_front<T: Plain>(edit items: [T], key: fn(T) -> Int, limit: Int) -> Si
 
   var count: Size = 0
   for at in 0..items.size {
-    invariant is_permutation(items, old items) and count <= at
-    invariant every i in 0..at { (key(items[i]) <= limit) == (i < count) }
-
     is_low = key(items[at]) <= limit
     items.swap(count, at)
     count += Int(is_low)

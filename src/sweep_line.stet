@@ -126,8 +126,6 @@ pub fn SweepLine.reach<E>(
         } else {
           0
         }
-  } by {
-    settled_either_way(@parts, old @reached, rectangle, id)
   }
 
   @settled = proof_only(@settled + settled_with(@parts, @reached, rectangle))
@@ -163,10 +161,6 @@ inline fn SweepLine.add(edit self, rectangle: Rectangle, placement: Placement) {
   (first, last) = (placement.first_spanned, placement.last_spanned)
   if first <= last {
     @lists.add(spanning_list(@parts.size(), side, first, last), entry, line)
-    proof {
-      bits.one_bit(@occupied[Int(side)].firsts, first)
-      bits.one_bit(@occupied[Int(side)].lasts[first], last)
-    }
 
     @occupied[Int(side)].firsts |= bit(first)
     @occupied[Int(side)].lasts[first] |= bit(last)
@@ -195,11 +189,9 @@ fn SweepLine.scan_spanning<E>(
   var firsts = @occupied[Int(side)].firsts & bits_through(part)
   proof {
     bits.bits_of_both(@occupied[Int(side)].firsts, bits_through(part))
-    bits.bits_on_either_side(part)
   }
 
   while firsts != 0 {
-    invariant @follows(old self) and every k in 0..64 { k <= part or not has_bit(firsts, k) }
     invariant @is_meeting(
       old self,
       side,

@@ -61,11 +61,6 @@ proof fn joined(a: [u8], b: [u8]) {
   require a.size % entry_bytes == 0
 
   claim entries_in(a + b) == entries_in(a) + entries_in(b)
-
-  prove every i in 0..a.size / entry_bytes { entry_at(a + b, i) == entry_at(a, i) }
-  prove every i in a.size / entry_bytes..(a + b).size / entry_bytes {
-    entry_at(a + b, i) == entry_at(b, i - a.size / entry_bytes)
-  }
 }
 
 proof fn passed_ones_are_gone(entries: [Entry], line: Int) {

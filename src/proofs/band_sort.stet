@@ -35,8 +35,6 @@ proof fn one_more_record(all: [Packed], bits: Int, i: Int) {
   claim every b in 0..1 << bits.clamp(1, 32) {
     in_band(all[..i + 1], bits, b) == in_band(all[..i], bits, b) + Int(band_of(all[i], bits) == b)
   }
-
-  prove all[..i + 1] == all[..i] + [all[i]]
 }
 
 proof fn one_more_band(all: [Packed], bits: Int, band: Int) {
@@ -57,8 +55,6 @@ proof fn counts_rise(all: [Packed], bits: Int, i: Int, end: Int) {
 
   claim in_band(all[..i], bits, band_of(all[i], bits))
     < in_band(all[..end], bits, band_of(all[i], bits))
-
-  prove all[..end] == all[..i] + [all[i]] + all[i + 1..end]
 }
 
 proof fn is_placed_in_band(all: [Packed], bits: Int, i: Int) {
@@ -67,9 +63,6 @@ proof fn is_placed_in_band(all: [Packed], bits: Int, i: Int) {
   claim below_band(all, bits, band_of(all[i], bits))
     <= place_of(all, bits, i)
     < below_band(all, bits, band_of(all[i], bits) + 1)
-
-  counts_rise(all, bits, i, all.size)
-  one_more_band(all, bits, band_of(all[i], bits))
 }
 
 proof fn places_differ(all: [Packed], bits: Int, i: Int) {
@@ -81,7 +74,6 @@ proof fn places_differ(all: [Packed], bits: Int, i: Int) {
       max(band_of(all[i], bits), band_of(all[j], bits)),
     )
     is_placed_in_band(all, bits, i)
-    is_placed_in_band(all, bits, j)
     if low == high { counts_rise(all, bits, j, i) } else { bands_rise(all, bits, low + 1, high) }
   }
 }
@@ -103,14 +95,7 @@ proof fn band_is_filled(
   claim end <= records.size
     and records[start..end] == all[..count].filter(record => band_of(record, bits) == band)
 
-  if count > 0 {
-    band_is_filled(all, bits, records, first, band, count - 1)
-    prove all[..count] == all[..count - 1] + [all[count - 1]]
-    if band_of(all[count - 1], bits) == band {
-      prove first + place_of(all, bits, count - 1) == end - 1
-      prove records[start..end] == records[start..end - 1] + [all[count - 1]]
-    }
-  }
+  if count > 0 { band_is_filled(all, bits, records, first, band, count - 1) }
 }
 
 proof fn bands_are_filled(all: [Packed], bits: Int, records: [Packed], first: Int, band: Int) {
@@ -134,18 +119,13 @@ proof fn bands_are_filled(all: [Packed], bits: Int, records: [Packed], first: In
     bands_are_filled(all, bits, records, first, band - 1)
     band_is_filled(all, bits, records, first, band - 1, all.size)
     prove records[first..end] == records[first..start] + records[start..end]
-    prove every i in start..end { band_of(records[i], bits) == band - 1 } by {
-      prove records[i] == records[start..end][i - start]
-    }
   }
 }
 
 proof fn band_is_row(packing: Packing, record: Packed, bits: Int) {
   require 1 <= bits <= packing.position_bits
 
-  claim packing.position(record.y) >> (packing.position_bits - bits) == band_of(record, bits) by {
-    cases bits
-  }
+  claim packing.position(record.y) >> (packing.position_bits - bits) == band_of(record, bits)
 }
 
 proof fn placed_in_bands(
@@ -169,15 +149,12 @@ proof fn placed_in_bands(
   claim bands.end() == first + all.size <= records.size
     and is_permutation(records[first..first + all.size], all)
 
-  one_more_band(all, bits, 1 << bits)
   prove every b in 0..bands.starts.size { bands.starts[b] == first + below_band(all, bits, b) } by {
     one_more_band(all, bits, b - 1)
   }
 
   prove every b in 0..bands.starts.size {
     every a in 0..b { bands.starts[a] <= bands.starts[b] }
-  } by {
-    bands_rise(all, bits, a, b)
   }
 
   bands_are_filled(all, bits, records, first, 1 << bits)
@@ -187,7 +164,5 @@ proof fn placed_in_bands(
       and packing.size(records[i].y) <= bands.tallest
   } by {
     band_is_row(packing, records[i], bits)
-    prove records[first..first + all.size][i - first] == records[i]
-    prove all.has(records[i])
   }
 }

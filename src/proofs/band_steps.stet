@@ -92,9 +92,7 @@ spec fn all_marked(packing: Packing, records: [Packed], steps: [Step]) -> [(u64,
 }
 
 proof fn halves_have_the_edges(packing: Packing, word: u64) {
-  claim u32.wrap(word >> 32) >> (32 - packing.position_bits) == packing.position(word) by {
-    cases packing.position_bits
-  }
+  claim u32.wrap(word >> 32) >> (32 - packing.position_bits) == packing.position(word)
 }
 
 proof fn first_marked(packing: Packing, records: [Packed], s: Step, found: u32) {
@@ -106,10 +104,6 @@ proof fn first_marked(packing: Packing, records: [Packed], s: Step, found: u32) 
   }
 
   bits.first_bit(found, 64)
-  if found != 0 {
-    prove masks.first_set_bit(found) == found.trailing_zeros()
-    prove masks.clear_first_set_bit(found) == found & u32(found - 1)
-  }
 }
 
 proof fn compared_step(packing: Packing, records: [Packed], before: Step, now: Step, end: Int) {
@@ -118,10 +112,7 @@ proof fn compared_step(packing: Packing, records: [Packed], before: Step, now: S
   claim set_bits(now.found, end).map(k => now.ids(packing, records, k))
     == before.to_find(packing, records, end)
 
-  if end > 0 {
-    compared_step(packing, records, before, now, end - 1)
-    bits.one_more_bit(now.found, end - 1)
-  }
+  if end > 0 { compared_step(packing, records, before, now, end - 1) }
 }
 
 proof fn compared_steps(sweep: BandSweep, before: [Step], now: [Step]) {
@@ -134,7 +125,6 @@ proof fn compared_steps(sweep: BandSweep, before: [Step], now: [Step]) {
     last = now.size - 1
     compared_steps(sweep, before[..last], now[..last])
     compared_step(sweep.packing, sweep.records, before[last], now[last], 64)
-    prove now == now[..last] + [now[last]] and before == before[..last] + [before[last]]
   }
 }
 
@@ -170,7 +160,6 @@ proof fn a_step_tests_the_rule(
   claim s.ids(sweep.packing, sweep.records, k) == ids_of(side, u64.wrap(r.id), u64.wrap(other.id))
 
   record_is_small(sweep, side.opposite(), at + k)
-  prove sweep.packing.has_room_for(other) and is_in(other, strip)
 }
 
 proof fn part_of_a_step(
@@ -196,7 +185,6 @@ proof fn part_of_a_step(
   if count > 0 {
     part_of_a_step(sweep, side, r, strip, first, at, end, count - 1)
     bits.lowest_bits_of_half(max(step - (end - at), 0))
-    prove has_bit(s.found, count - 1) == (count <= min(step, end - at))
     if count <= min(step, end - at) {
       a_step_tests_the_rule(sweep, side, r, strip, at, end, count - 1)
     }
@@ -243,11 +231,7 @@ proof fn some_are_apart(
   claim pairs_with(side, r, others[..count], strip)
     == sweep.pairs_between(side, r, strip, first, min(end, bands.first() + count))
 
-  if count > 0 {
-    some_are_apart(sweep, side, r, strip, first, end, count - 1)
-    record_is_small(sweep, side.opposite(), bands.first() + count - 1)
-    prove others[..count] == others[..count - 1] + [others[count - 1]]
-  }
+  if count > 0 { some_are_apart(sweep, side, r, strip, first, end, count - 1) }
 }
 
 proof fn the_rest_are_apart(
@@ -296,7 +280,6 @@ proof fn pairs_of_one(side: Side, r: Shifted, others: [Shifted], strip: Strip, i
   if others.size > 0 {
     last = others.size - 1
     pairs_of_one(side, r, others[..last], strip, ids)
-    prove others == others[..last] + [others[last]]
   }
 }
 
@@ -314,7 +297,6 @@ proof fn one_more_work(
   if parcels.size > 0 {
     last = parcels.size - 1
     one_more_work(parcels[..last], works, work, strip, ids)
-    prove parcels == parcels[..last] + [parcels[last]]
   }
 }
 

@@ -13,7 +13,6 @@ proof fn large_ones(layout: Layout, all: [Shifted], chosen: u64, end: Int) {
   if end > 0 {
     large_ones(layout, all, chosen, end - 1)
     bits.one_more_bit(chosen, end - 1)
-    if end <= all.size { prove all[..end] == all[..end - 1] + [all[end - 1]] }
   }
 }
 

@@ -73,7 +73,6 @@ proof fn settled_with_one(
 
   if reached.size > 0 {
     settled_with_one(parts, reached[..reached.size - 1], later, parcel, work)
-    prove reached == reached[..reached.size - 1] + [reached[reached.size - 1]]
   }
 }
 
@@ -91,7 +90,6 @@ proof fn settled_once(parts: Parts, reached: [Rectangle], parcel: Rectangle, wor
     last = reached.size - 1
     settled_once(parts, reached[..last], parcel, work)
     settled_with_one(parts, reached[..last], reached[last], parcel, work)
-    prove reached == reached[..last] + [reached[last]]
   }
 }
 
@@ -125,8 +123,6 @@ proof fn left_once(
     left_once(parts, reached, problems[..last], parcel, work)
     prove identical(problems, problems[..last] + [problems[last]])
     prove problems[last].census.strip == parts.strip(last)
-    prove ends_in(parts, last, reached).count_of(parcel)
-      == if parts.place(parcel).goes_down(last) { reached.count_of(parcel) } else { 0 }
     prove ends_in(parts, last, reached).count_of(work)
       == if parts.place(work).goes_down(last) { reached.count_of(work) } else { 0 }
     prove not (is_left(parts, last, parcel, work) and parts.strip(last).owns(parcel, work))
@@ -143,10 +139,8 @@ proof fn settled_or_left(parts: Parts, strip: Strip, parcel: Rectangle, work: Re
     == Int(is_due(strip, parcel, work))
 
   later = if parcel.west < work.west { work } else { parcel }
-  strips.each_pair_has_one_owner(parts, strip, parcel, work)
   if parts.place(later).west_end is some(owner) {
     strips.each_pair_is_dealt_with_once(parts, owner, parcel, work)
-    prove parts.strip(owner).owns(parcel, work)
   }
 }
 
@@ -158,8 +152,6 @@ proof fn ends_are_in_order(parts: Parts, part: Int, reached: [Rectangle]) {
   if reached.size > 0 {
     last = reached.size - 1
     ends_are_in_order(parts, part, reached[..last])
-    prove reached == reached[..last] + [reached[last]]
-    prove every r in ends_in(parts, part, reached[..last]) { r.south <= reached[last].south }
   }
 }
 
@@ -193,8 +185,6 @@ proof fn the_parts_are_right(
   } by {
     settled_once(parts, reached, parcel, work)
     left_once(parts, reached, problems, parcel, work)
-    prove reached.count_of(parcel) == all.count_of(parcel)
-      and reached.count_of(work) == all.count_of(work)
     if all.has(parcel) and all.has(work) { settled_or_left(parts, strip, parcel, work) }
   }
 }

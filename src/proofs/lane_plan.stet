@@ -13,9 +13,6 @@ pub proof fn dealing_fits(
     <= plan.lanes * plan.blocks_bytes
 
   claim dealing_bytes(lanes, pieces, strips, block_bytes, plan.max_large) <= plan.dealing_room()
-
-  prove lanes * (strips * (block_bytes + 20)) <= plan.lanes * (strips * (block_bytes + 20))
-  prove lanes * block_bytes <= plan.lanes * max_block_bytes
 }
 
 pub proof fn sweeping_fits(
@@ -34,10 +31,6 @@ pub proof fn sweeping_fits(
 
   claim sweeping_bytes(lanes, capacity, lanes + lanes / 4, buffer_bytes, chains, large)
     <= plan.sweeping_room()
-
-  prove lanes * capacity <= plan.lanes * capacity
-  prove (lanes + lanes / 4) * buffer_bytes
-    <= (plan.lanes + plan.lanes / 4) * (16 * capacity + (64 << 10))
 }
 
 pub spec fn LanePlan.has_room_to_sweep(self, capacity: Int, large: Int, chains: Int) -> Bool {

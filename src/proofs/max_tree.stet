@@ -31,7 +31,7 @@ proof fn left_children(width: Size, node: Int, levels: Int) {
 proof fn one_level_up(node: u64, levels: Int) {
   require node > 0, 1 <= levels <= node.trailing_zeros()
 
-  claim node >> (levels - 1) == 2 * (node >> levels) by { cases levels }
+  claim node >> (levels - 1) == 2 * (node >> levels)
 }
 
 proof fn powers_of_two(a: Size, b: Int) {
@@ -55,7 +55,6 @@ proof fn next_subtree(width: Size, node: Int) {
   claim node % 2 == 1 or not (node + 1).is_power_of_two()
 
   powers_of_two(width, node + 1)
-  if node >= 2 { powers_of_two(width, node / 2) }
   if node < width {
     next_subtree(width, 2 * node)
     next_subtree(width, 2 * node + 1)

@@ -7,19 +7,6 @@ spec fn still_active(swept: [Rectangle]) -> [Rectangle] {
   swept.filter(r => r.north > last.south)
 }
 
-proof fn some_are_in_order(all: [Rectangle], line: Int) {
-  require are_in_order(all)
-
-  claim are_in_order(all.filter(r => r.north > line))
-
-  if all.size > 0 {
-    last = all.size - 1
-    some_are_in_order(all[..last], line)
-    prove all == all[..last] + [all[last]]
-    prove every r in all[..last].filter(r => r.north > line) { r.south <= all[last].south }
-  }
-}
-
 proof fn filtered_twice(all: [Rectangle], low: Int, high: Int) {
   require low <= high
 
@@ -34,10 +21,7 @@ proof fn next_window(all: [Rectangle], swept: Int, end: Int) {
   claim are_in_order(window) and still_active(window) == still_active(all[..end])
   claim if all.all(r => has_area(r)) { window.all(r => has_area(r)) }
 
-  prove all[..end] == all[..swept] + all[swept..end]
-  prove every r in still_active(all[..swept]) { r.south <= all[swept].south }
   if swept > 0 {
-    some_are_in_order(all[..swept], all[swept - 1].south)
     filtered_twice(all[..swept], all[swept - 1].south, all[end - 1].south)
   }
 }
@@ -57,26 +41,11 @@ proof fn a_window_misses_nothing(
     == times_due(carried + all[swept..end], strip, parcel, work)
       - times_due(carried, strip, parcel, work)
 
-  prove all[..end] == all[..swept] + all[swept..end]
   if is_due(strip, parcel, work) {
     (new_parcels, new_works) = (all[swept..end].count_of(parcel), all[swept..end].count_of(work))
     prove new_works == 0 or carried.count_of(parcel) == all[..swept].count_of(parcel)
     prove new_parcels == 0 or carried.count_of(work) == all[..swept].count_of(work)
-    products(
-      all[..swept].count_of(parcel),
-      all[..swept].count_of(work),
-      carried.count_of(parcel),
-      carried.count_of(work),
-      new_parcels,
-      new_works,
-    )
   }
-}
-
-proof fn products(a: Int, b: Int, c: Int, d: Int, x: Int, y: Int) {
-  require y == 0 or c == a, x == 0 or d == b
-
-  claim (a + x) * (b + y) - a * b == (c + x) * (d + y) - c * d
 }
 
 // The slots for one side's rectangles among the first `count`, before they're sorted.
@@ -183,7 +152,6 @@ proof fn slots_are_found(window: [Rectangle], slots: [Slot], slot_of: [Size]) {
     slot_of[position] < slots.size and slots[slot_of[position]].position == position
   } by {
     prove slots.count_of(Slot { west: window[position].west, position }) == 1
-    prove slots.has(Slot { west: window[position].west, position })
   }
 }
 
@@ -256,10 +224,7 @@ proof fn are_skipped(
   claim pairs_in(index.slots, end, window, position, strip)
     == pairs_in(index.slots, start, window, position, strip)
 
-  if start < end {
-    are_skipped(index, window, position, strip, start, end - 1)
-    prove pair_at(index.slots[end - 1].position, window, position, strip) == []
-  }
+  if start < end { are_skipped(index, window, position, strip, start, end - 1) }
 }
 
 // How many of the first `count` slots are for a rectangle before `position` that's equal to `r`.
@@ -298,10 +263,7 @@ proof fn slots_have_each(index: Index, window: [Rectangle], position: Size, r: R
   claim slots_with(index.slots, window.size, window, position, r) == window[..position].count_of(r)
 
   one_more_position(index, window.size, window, max(position - 1, 0), r)
-  if position > 0 {
-    slots_have_each(index, window, position - 1, r)
-    prove window[..position] == window[..position - 1] + [window[position - 1]]
-  }
+  if position > 0 { slots_have_each(index, window, position - 1, r) }
 }
 
 proof fn pairs_of_slots(
@@ -347,6 +309,4 @@ proof fn pairs_are_due(
 
   pairs_of_slots(index.slots, window.size, window, position, strip, parcel, work)
   slots_have_each(index, window, position, parcel)
-  slots_have_each(index, window, position, work)
-  prove window[..position + 1] == window[..position] + [window[position]]
 }

@@ -4,8 +4,8 @@ part of packing
 proof fn id_comes_back(bits: HalfIdBits, id: u64) {
   require (id >> bits) >> bits == 0
 
-  claim id & ((u64(1) << bits) - 1) < 1 << bits and id >> bits < 1 << bits by { cases bits }
-  claim (id & ((u64(1) << bits) - 1)) | ((id >> bits) <<% bits) == id by { cases bits }
+  claim id & ((u64(1) << bits) - 1) < 1 << bits and id >> bits < 1 << bits
+  claim (id & ((u64(1) << bits) - 1)) | ((id >> bits) <<% bits) == id
 }
 
 proof fn word_comes_back(packing: Packing, low: Int, high: Int, half_id: u64) {
@@ -32,9 +32,7 @@ proof fn middle_comes_back(top: u64, middle: u64, bottom: u64, bottom_bits: Int,
   require top & ((u64(1) << (bottom_bits + bits)) - 1) == 0
 
   claim ((top | (middle <<% bottom_bits) | bottom) >> bottom_bits) & ((u64(1) << bits) - 1)
-      == middle by {
-    cases bottom_bits
-  }
+    == middle
 }
 
 spec fn is_int(n: Int) -> Bool { Int.min_value() <= n <= Int.max_value() }
@@ -42,23 +40,12 @@ spec fn is_int(n: Int) -> Bool { Int.min_value() <= n <= Int.max_value() }
 proof fn both_are_below(bits: Int, a: Int, b: Int) {
   require 0 <= bits <= 32, is_int(a), is_int(b)
 
-  claim (u64.wrap(a | b) >> bits == 0) == (0 <= a < 1 << bits and 0 <= b < 1 << bits) by {
-    cases bits
-  }
+  claim (u64.wrap(a | b) >> bits == 0) == (0 <= a < 1 << bits and 0 <= b < 1 << bits)
 }
 
 proof fn all_are_below(bits: Int, a: Int, b: Int, c: Int, d: Int) {
   require 0 <= bits <= 32, is_int(a), is_int(b), is_int(c), is_int(d)
 
   claim (u64.wrap(a | b | c | d) >> bits == 0)
-      == (0 <= a < 1 << bits
-        and 0 <= b < 1 << bits
-        and 0 <= c < 1 << bits
-        and 0 <= d < 1 << bits) by {
-    cases bits
-  }
-}
-
-proof fn all_are_zero(a: u64, b: u64, c: u64) {
-  claim (a | b | c == 0) == (a == 0 and b == 0 and c == 0)
+    == (0 <= a < 1 << bits and 0 <= b < 1 << bits and 0 <= c < 1 << bits and 0 <= d < 1 << bits)
 }

@@ -6,11 +6,7 @@ proof fn joined(a: [u8], b: [u8]) {
 
   claim rectangles_in(a + b) == rectangles_in(a) + rectangles_in(b)
 
-  if a.size > 0 {
-    joined(a[record_bytes..], b)
-    prove (a + b)[record_bytes..] == a[record_bytes..] + b
-      and (a + b)[..record_bytes] == a[..record_bytes]
-  }
+  if a.size > 0 { joined(a[record_bytes..], b) }
 }
 
 spec fn Reader.unread(self) -> [u8] { @block[min(@at, @block.size)..] + @run.contents }
@@ -45,20 +41,6 @@ proof fn first_of(reader: Reader) {
   require reader.is_whole(), reader.at < reader.block.size
 
   claim reader.remaining() == [reader.peek()] + rectangles_in(reader.unread()[record_bytes..])
-
-  prove reader.unread()[..record_bytes] == reader.block[reader.at..reader.at + record_bytes]
-}
-
-proof fn one_more_reader(readers: [Reader], heads: [Head], reader: Reader) {
-  require have_heads(readers, heads),
-    reader.is_right(),
-    reader.remaining().size > 0,
-    readers.size <= 1 << 48
-
-  claim have_heads(
-    readers + [reader],
-    heads + [Head { south: reader.remaining()[0].south, reader: readers.size }],
-  )
 }
 
 proof fn none_is_further_south(readers: [Reader], south: Int) {

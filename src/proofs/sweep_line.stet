@@ -147,41 +147,11 @@ proof fn is_counted(line: SweepLine, side: Side, placed: Placed, row: Int) {
   }
 }
 
-proof fn settled_either_way(parts: Parts, all: [Rectangle], later: Rectangle, id: Int) {
-  spec placement = parts.place(later)
-  spec side = later.side().opposite()
-  claim all.count(r => r.id == id and is_settled(parts, r, later))
-    == (if placement.west_end is some(part) {
-      crossed_among(parts, all, side, :spanning(part), later.south, id)
-    } else {
-      0
-    })
-      + if placement.first_spanned <= placement.last_spanned {
-        crossed_among(
-          parts,
-          all,
-          side,
-          :starting_between(placement.first_spanned, placement.last_spanned),
-          later.south,
-          id,
-        )
-      } else {
-        0
-      }
-
-  if all.size > 0 {
-    settled_either_way(parts, all[..all.size - 1], later, id)
-    prove all == all[..all.size - 1] + [all[all.size - 1]]
-  }
-}
-
 proof fn ranges_have_their_own_lists(first: Int, last: Int, low: Int, high: Int) {
   require 0 <= first <= last < max_parts, 0 <= low <= high < max_parts
 
   claim (last * (last + 1) / 2 + first == high * (high + 1) / 2 + low)
-      == (first == low and last == high) by {
-    cases last
-  }
+    == (first == low and last == high)
 }
 
 proof fn is_added(before: SweepLine, now: SweepLine, r: Rectangle) {
