@@ -8,6 +8,7 @@ part proofs/band_sort, proofs/band_steps
 
 import cpu/simd512
 import ./bits { set_bits }
+import ./heap
 import ./layout { is_in, owns }
 import ./packing { Packed, Packing, Shifted, overlap, packed_bytes }
 import ./pair_text { Pairs, batch_pairs }
@@ -67,7 +68,11 @@ pub type BandSweep {
 pub fn BandSweep.new(packing: Packing, capacity: Size) -> BandSweep {
   claim result.records.size <= capacity + 32
 
-  var sweep = BandSweep { packing, records: List.filled(capacity + step, Packed { x: 0, y: 0 }) }
+  var sweep = BandSweep {
+    packing,
+    records: heap.releasable(capacity + step, Packed { x: 0, y: 0 }, packed_bytes),
+  }
+
   for edit bands in sweep.sides { bands.starts.reserve_exact(capacity / 4 + 1) }
   sweep
 }

@@ -15,3 +15,18 @@ fn ask_for(bytes: Size) {
   var probe = List<u8>()
   probe.reserve_exact(bytes)
 }
+
+// The runtime never gives back a block much smaller than this on request.
+const least_released_bytes = 1 << 20
+
+// Returns a filled list whose block `release_freed` can give back. The extra room isn't touched.
+pub fn releasable<T: Plain>(size: Size, item: T, item_bytes: Size) -> List<T> {
+  require item_bytes > 0
+
+  claim result.size == size
+
+  var list = List<T>()
+  list.reserve_exact(max(size, least_released_bytes / item_bytes))
+  list.grow_to(size, item)
+  list
+}

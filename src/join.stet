@@ -8,9 +8,9 @@ import ./rectangle { Rectangle, has_area }
 import ./runs { Merge }
 import ./strips
 
-// The list of rectangles starts with up to this much room, since the runtime would keep the small
-// blocks that it grew through.
-const max_first_room = 1 << 17
+// The list of rectangles starts with up to this much room, which costs nothing until it's used. If
+// it grew, the runtime would keep the blocks that it grew through, and others besides.
+const max_first_room = 1 << 23
 
 pub data Stats {
   rectangles: Size,

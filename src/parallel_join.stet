@@ -86,10 +86,7 @@ fn cut_inputs(inputs: Inputs, plan: LanePlan, folder: Path) -> CutMap? {
   proof lane_plan.dealing_fits(plan, lanes, shrinking.size, layout.size(), block_bytes)
   var pieces = dealing.deal(inputs, shrinking, temporaries, layout, block_bytes, plan.max_large)
 
-  var large: Large = [[], []]
-  for edit dealt in pieces { large[Int(dealt.piece.side)].append(dealt.large.take()) }
-  for edit side in large { side.sort_by_int(r => r.south) }
-
+  large = [take_large(edit pieces, :parcel), take_large(edit pieces, :work)]
   if pieces.sum(dealt => dealt.rectangles) <= plan.capacity { return none }
 
   if not plan.can_hold(large[0].size + large[1].size, pieces.size * layout.size()) { return none }
@@ -100,6 +97,23 @@ fn cut_inputs(inputs: Inputs, plan: LanePlan, folder: Path) -> CutMap? {
   }
 
   map
+}
+
+// Joins one side's large rectangles from south to north, with as few copies as it can.
+fn take_large(edit pieces: [Dealt], side: Side) -> List<Shifted> {
+  var all = List<Shifted>()
+  all.reserve_exact(pieces.sum(dealt => if dealt.piece.side == side {
+    dealt.large.size
+  } else {
+    0
+  }))
+
+  for edit dealt in pieces {
+    if dealt.piece.side == side { all.extend(dealt.large.take()) }
+  }
+
+  sorting.sort(edit all, r => r.south)
+  all
 }
 
 // Returns none unless the map is sure not to fit in memory, and its strips are likely to.
@@ -204,7 +218,7 @@ fn CutMap.run_lanes(
 ) -> List<Swept> {
   // The dealers' blocks are larger than these buffers, which would otherwise take them over.
   heap.release_freed()
-  spare = List.filled_by(buffers, _ => List.filled(buffer_bytes, u8(0)))
+  spare = List.filled_by(buffers, _ => heap.releasable(buffer_bytes, u8(0), 1))
   with Turns = Rota(spare) {
     cores.map(List.filled(lanes, capacity), records => @run_lane(records))
   }

@@ -3,6 +3,7 @@ part proofs/runs
 
 import ./block_file { BlockFile, Queue }
 import ./rectangle { Rectangle, are_in_order }
+import ./sorting
 
 // The file's blocks have to hold a whole number of these.
 pub const record_bytes = 40
@@ -92,7 +93,8 @@ pub fn Writer.finish(take self, edit file: BlockFile) -> Queue {
   run
 }
 
-// Sorts the rectangles and writes them as a run.
+// Sorts the rectangles and writes them as a run. It makes no copy of them, since the runtime may
+// still have the blocks of lanes that gave up.
 pub fn write_sorted(edit file: BlockFile, edit rectangles: [Rectangle]) -> Queue {
   claim is_permutation(rectangles, old rectangles) and file.block_bytes == old file.block_bytes
   claim if succeeds {
@@ -101,7 +103,7 @@ pub fn write_sorted(edit file: BlockFile, edit rectangles: [Rectangle]) -> Queue
 
   claim is_sound(old file) or not is_sound(file)
 
-  sort(edit rectangles)
+  sorting.sort(edit rectangles, rectangle => rectangle.south)
   var writer = Writer(file)
   for done, rectangle in rectangles {
     invariant writer.written() == rectangles[..done]

@@ -7,12 +7,14 @@ if ! /usr/bin/time -f %M -o peak true 2> /dev/null; then
   exit 0
 fi
 
-# Joins the two files in $1 megabytes, and checks the peak. $2 names the map.
-run() {
-  /usr/bin/time -f %M -o peak "$PROGRAM" parcels works --memory "$1M" --temp . --stats \
+# Joins the two files in $1 kilobytes, and checks the peak. $2 names the map.
+run_in_kb() {
+  /usr/bin/time -f %M -o peak "$PROGRAM" parcels works --memory "$1K" --temp . --stats \
     > found 2> stats
-  test "$(cat peak)" -le $((($1 + 4) * 1024)) || { echo "$2: $(cat peak) KB in $1M"; exit 1; }
+  test "$(cat peak)" -le $(($1 + 4096)) || { echo "$2: $(cat peak) KB in $1K"; exit 1; }
 }
+
+run() { run_in_kb $(($1 * 1024)) "$2"; }
 
 stat() { sed -n "s/^$1: //p" stats; }
 
@@ -59,12 +61,12 @@ was_parallel
 # join starts again while the runtime still has the lanes' blocks.
 awk 'BEGIN {
   srand(1)
-  for (i = 0; i < 600000; i++) {
+  for (i = 0; i < 1500000; i++) {
     west = int(rand() * 10000)
     print i, west, 20010 + i % 100, west + int(rand() * 10000), 20200
   }
 }' > works
-for memory in 2 3 4 6 8 14; do
+for memory in 2 3 4 6 9 13 17 33; do
   run $memory 'given up'
   test ! -s found
   if was_parallel; then echo "the lanes didn't give up in ${memory}M"; exit 1; fi
@@ -94,6 +96,24 @@ for memory in 6 9 18 33; do
     }
   }'
   run $memory 'full strips'
+  test ! -s found
+  was_parallel
+done
+
+# The same with nearly as many canals as may stay in memory, on both sides. The lanes try these
+# strips first. Just above 8M, the index has to round up the most.
+for kb in 2816 8448 8960 18432; do
+  awk -v strip=$((kb * 8 * 4 / 5 - 64)) 'BEGIN {
+    for (i = 0; i < 8 * strip; i++) {
+      row = int(i / 8); x = i % 8 * 1000 + row % 2
+      print i, x, row % 1000, x + 1, 2000 > (row % 2 ? "works" : "parcels")
+    }
+
+    for (i = 0; i < strip / 4 - 20; i++) {
+      print i, 0, 3000 + i % 2 * 500, 9000, 3400 + i % 2 * 500 > (i % 2 ? "works" : "parcels")
+    }
+  }'
+  run_in_kb $kb 'full strips and canals'
   test ! -s found
   was_parallel
 done
