@@ -143,6 +143,9 @@ pub simd fn BandSweep.sort(edit self, side: Side, bytes: [u8]) {
     }
 
     proof one_more_band(all, band_bits, at - 1)
+
+    // This step only makes the proof quicker.
+    prove item == in_band(all, band_bits, at - 1)
     start += replace(edit item, start)
   }
 

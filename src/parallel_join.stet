@@ -69,6 +69,7 @@ fn open_regular(path: Path) -> io.File? {
 }
 
 fn cut_inputs(inputs: Inputs, plan: LanePlan, folder: Path) -> CutMap? {
+  claim if succeeds and result is some(map) { map.plan() == plan }
   claim before dealing.deal(_, _, _, _, _, _) {
     any sampling.has_more_than(_, _, limit) returned true { limit == plan.capacity }
   }
