@@ -20,7 +20,7 @@
 3. Rectangles that are apart, or that merely share an edge or a corner, are never reported.
 4. Long canals and roads don't blow up the temporary files.
 5. A strip is subdivided only when its contents don't fit in memory.
-6. The memory that's used doesn't grow with the files.
+6. The memory that's used doesn't grow with the files. It's at most `--memory` and 4 MB more.
 7. A list that's incomplete never passes for a complete one.
 
 ## Other rules

@@ -18,7 +18,7 @@ Each line of the output is a parcel's id and a work's, in no particular order.
 
 | Option | |
 |-|-|
-| `--memory SIZE` | How much memory to work in, from `1M` up. The default is `256M`. The program itself takes about 3 MB more, and about 5 MB on the hardest maps |
+| `--memory SIZE` | How much memory to work in, from `1M` up. The default is `256M`. The program takes at most 4 MB more |
 | `--temp FOLDER` | Where temporary files go. The default is `$TMPDIR`, or else /tmp. Choose a real disk if that's in memory |
 | `--stats` | Prints the numbers of rectangles, pairs, subdivided strips and temporary bytes on standard error |
 
@@ -36,6 +36,8 @@ There are two joins, which find the same pairs.
    strips that have its ends (src/dealing.stet). Those that span a strip stay in memory.
 3. It sorts both sets in each strip from south to north and sweeps them, settling the spanning
    rectangles there too (src/band_sweep.stet). The strips print in order (src/turns.stet).
+4. A strip that's too full or too awkward for one core's share of the memory is swept alone, by the
+   general join's in-memory sweep. So are the pairs in which both rectangles stayed in memory.
 
 It needs regular files, at least `2M` of memory, and a map up to about 3.8 billion units across. Every
 strip has to fit in memory, and so do the rectangles that span a strip or don't pack into 16 bytes:
@@ -48,8 +50,8 @@ nothing has been printed, and this one starts again from the files.
 2. A strip that doesn't fit in memory, starting with the whole map, is cut into up to 64 parts at
    sampled edges (src/census.stet, src/strips.stet).
 3. One sweep settles each rectangle in the parts that it spans, and passes only its two ends down
-   (src/distribution.stet). The sweep's active lists spill to disk when they're long. A canal is in
-   one list for the whole range that it spans.
+   (src/distribution.stet, src/sweep_line.stet). The sweep's active lists spill to disk when they're
+   long. A canal is in one list for the whole range that it spans.
 4. A strip that fits is finished by a plane sweep in memory (src/memory_sweep.stet).
 
 In the parallel join, the temporary files take about 16 bytes for a rectangle, or 32 if it crosses a
@@ -61,30 +63,72 @@ with AVX-512 and with the files in the system's cache. slow/register.sh makes su
 
 | | Time | Memory | Temporary files |
 |-|-|-|-|
-| The default memory | 0.56 s | 17 MB | 0.56 GB |
-| `--memory 16M` | 0.55 s | 16 MB | 0.56 GB |
-| The default memory, on one core | 2.1 s | 7 MB | 0.56 GB |
-| The parcels from a pipe (the general join) | 15 s | 167 MB | 1.3 GB |
-| `--memory 1M` (the general join) | 35 s | 4 MB | 1.3 GB |
+| The default memory | 0.23 s | 17 MB | 0.56 GB |
+| `--memory 16M` | 0.23 s | 16 MB | 0.56 GB |
+| The default memory, on one core | 1.1 s | 7 MB | 0.56 GB |
+| The parcels from a pipe (the general join) | 7 s | 83 MB | 1.3 GB |
+| `--memory 4M` (the parallel join gives up) | 15 s | 6.4 MB | 1.3 GB |
+| `--memory 1M` (the general join) | 23 s | 4.2 MB | 1.4 GB |
 
 ## What's proved
-These are all about the general join. Nothing is proved about the parallel join.
-- Its rule for overlapping never counts rectangles that only share an edge or a corner, and always
-  counts a work that has a point inside a parcel.
-- However a strip is cut, the rules for placing rectangles give each pair whose columns overlap to
-  exactly one part, which either settles it or takes it down, and not both.
-- Those rules only send a rectangle down into a part that has its western or its eastern edge.
-- A strip is subdivided only if its count of rectangles is more than the memory is planned to hold.
-- The planned sizes of a sweep's disk buffers add up to no more than the memory that the plan is given.
+The claims stand beside the code that runs, and their longer lemmas are in src/proofs/. They're about
+calls that return, and start from the numbers that the parser gives. They end at the pairs of ids that
+are handed over to be written.
+
+**Both joins**
+- They have one rule for overlapping. It never counts rectangles that only share an edge or a corner,
+  and always counts one that has a point inside the other.
+- Given rectangles from south to north, the in-memory sweep reports each overlapping pair that its
+  strip owns exactly once, and no other.
+- A map or a strip is only cut if its count of rectangles, at 128 bytes each, is more than `--memory`.
+  The parallel join checks that on every run: by a partial count before it writes anything, and by the
+  full count before it prints. That those two counts are right is only tested.
+
+**The parallel join** is proved a stage at a time.
+- Each byte of the files is in exactly one of the pieces that the cores read.
+- A rectangle that's said to fit comes back unchanged from its 16 bytes.
+- The table of cells agrees with the cuts. Each pair belongs to exactly one strip, and if the two
+  overlap, both are in that strip.
+- Dealing a batch of lines adds each small rectangle once to the block of each strip that it's in, and
+  to no other. It keeps each of the rest in memory, once.
+- Sorting a strip loses and repeats nothing, and the bands near a rectangle hold all that could overlap
+  it.
+- Given what was dealt to it, a strip's sweep finds each overlapping pair that the strip owns exactly
+  once, and no other, leaving out those in which both stayed in memory. This is about the vector code.
+- If the stages are joined as above, every overlapping pair is found exactly once. The code that joins
+  them is only tested.
+- It prints nothing before it gives up.
+
+**The general join** is proved as a whole, on one condition: that each block is read back from the
+temporary files as it was written.
+- Each parcel and work that overlap are reported exactly once, and no others are, however often the map
+  is subdivided. That covers the sort, the merges, the active lists in memory and on disk, the
+  distribution sweep, the placement rules, and dropping a strip that lacks one side.
+- A rectangle only goes down into a part that has its western or its eastern edge.
+
+**The planned buffers fit in `--memory`,** in each phase taken alone.
+- In the general join, those are a sweep's disk buffers.
+- In the parallel join, they're the sampled edges; the blocks, the tables of chains and the buffers for
+  reading and writing as it deals; and the records, bands and text as it sweeps. The last two include
+  the rectangles that stay in memory, whose number is checked on every run.
+- This leaves out the parsers, the table of cells, the stacks and what the runtime keeps, and that 128
+  bytes are enough for a rectangle in the in-memory sweep.
 
 ## What's only tested
-- That the general join's sweeps, sort and lists carry out those rules, so that each pair is printed
-  exactly once. They're compared with trying every pair, on generated maps with room for as little as
-  one rectangle, and with known answers on a million parcels.
-- All of the parallel join, in the same two ways: its own rules for overlapping and placing, its
-  packing and its sweep. So are its order on any number of cores, its plan for memory, and that it
-  leaves a map that fits uncut.
-- The counts, the real peak of memory and the size of the temporary files, including on maps that are
-  nothing but canals or roads.
+- That the temporary files give back what was written (src/block_file.stet, src/chains.stet). They're
+  compared with plain lists, on disks that fill and fail.
+- The code that joins the parallel join's stages: sharing out the pieces and the strips among the cores,
+  collecting the rectangles that stay in memory, loading a strip, and gathering the rectangles for a
+  strip that's swept alone and for the last sweep. So is its order on any number of cores.
+- The calls that hand each parsed line to a join, and those that pass a pair's two ids on to be written.
+  The proofs follow a record of the pairs that's kept beside those calls.
+- Both joins are compared with trying every pair, on generated maps with room for as little as one
+  rectangle, and with known answers on a million parcels.
+- The real peak of memory, which is at most `--memory` and 4 MB more. test/memory.sh tries the maps and
+  sizes where that was tightest, including after the parallel join has given up and on strips that are
+  swept alone, and slow/register.sh tries the map above. The most seen is 3.7 MB more, on 4 cores under
+  Linux. It depends on when the runtime gives freed blocks back (src/heap.stet).
+- The size of the temporary files, including on maps that are nothing but canals or roads, and the
+  counts that `--stats` prints.
 - Reading the input and writing the pairs, which are compared with plain versions, and that a bad line
   or a failing disk ends the run with an error.

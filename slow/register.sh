@@ -1,6 +1,6 @@
 #!/bin/sh
 # Times the built program, $PROGRAM, on a country's register, and checks the parallel join against
-# the general one, and the peak against --memory and 4 MB more. It takes about four minutes, and 4 GB
+# the general one, and the peak against --memory and 4 MB more. It takes about three minutes, and 4 GB
 # in the current folder.
 set -eu
 
