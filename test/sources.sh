@@ -1,0 +1,22 @@
+#!/bin/sh
+# Runs the built program, $PROGRAM, on real pipes and links, and on files that others are using.
+set -eu
+
+printf '1 0 0 10 10\n2 10 0 20 10\n3 0 10 10 20\n' > parcels
+printf '100 -5 4 25 6\n200 20 0 30 20\n' > works
+
+# Runs the program on the two files, and checks that it prints no pairs and gives the reason $3.
+refuses() {
+  code=0
+  timeout 60 "$PROGRAM" "$1" "$2" > found 2> err || code=$?
+  test $code = 2 || { echo "$1 $2: exit code $code"; exit 1; }
+  test ! -s found
+  grep -q "$3" err
+}
+
+# A new export has begun by emptying the works, while the parcels are still being read.
+cp works exported
+mkfifo slow
+{ cat parcels; : > exported; } > slow &
+refuses slow exported 'exported: .*changed'
+wait
