@@ -12,6 +12,7 @@ import ./heap
 import ./input
 import ./join { Join, Stats }
 import ./lane_plan { LanePlan }
+import ./originals { Originals }
 import ./parallel_join
 import ./plan { Memory }
 import ./printer { OutputLost, Printer }
@@ -36,6 +37,10 @@ fn parse_memory(text: Str) -> Memory? { Memory.of(try settings.SizeBase.binary.p
 
 // Prints the pairs, and returns how many there were.
 fn print_pairs(parcels: Path, works: Path, memory: Memory, folder: Path) -> (Stats, Int) {
+  // The files are found unchanged after they've been read, and before any pair is printed.
+  claim before printer.print(_) { Originals.confirm returned _ }
+  claim before input.Parser.parse(_, _, _, _, _) { Originals.confirm never called }
+
   // Neither join cuts anything that fits in the memory, at 128 bytes for each rectangle.
   claim before distribution.subdivide(_, problem, _, _) { problem.census.size() * 128 > memory }
   claim before parallel_join.CutMap.finish(map) { map.rectangles() * 128 > memory }
@@ -64,6 +69,7 @@ fn print_pairs(parcels: Path, works: Path, memory: Memory, folder: Path) -> (Sta
     ) <= memory
   }
 
+  _ = Originals(parcels, works)
   if LanePlan(memory) is some(plan)
       and parallel_join.cut(parcels, works, plan, folder) is some(map) {
     return map.finish()

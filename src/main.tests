@@ -1,4 +1,5 @@
 // These tests run the real main on a simulated machine.
+import sim
 import server/scenarios { CommandResult, run_command, start_command, write_file }
 import ./model { Recipe, Survey, listing, sorted_lines }
 import ./rectangle { Bounds }
@@ -50,6 +51,35 @@ test "bad input prints no pairs" with scenarios {
       exit_code: 1,
       stderr: "overlaps: works:4: expected ID WEST SOUTH EAST NORTH\n",
     }
+  })
+}
+
+test "whenever a file is rewritten, the list is for the files as they were, or there's none"
+    with scenarios {
+  (name, text) = each(("parcels", plots), ("works", projects))
+  rewritten = each("", text.first_bytes(text.size - 2), text.replace("0 ", "1 "), text + text)
+  with_tool(() => {
+    // The first two operations are the command's first look at each file.
+    operation = each(3..=24)
+    (outcome, rewrite) = sim.pause_at_file_operation(
+      operation,
+      1m,
+      () => run_command("parcels works"),
+      _ => {
+        scenarios.wait(1s)
+        write_file(name, rewritten)
+      },
+    )
+
+    if operation == 24 { expect rewrite is none }  // So no operation was left out.
+
+    refusal = CommandResult {
+      exit_code: 2,
+      stderr: "overlaps: {name}: it has changed since it was read\n",
+    }
+
+    expect outcome == CommandResult { stdout: "1 100\n2 100\n" }
+      or (rewrite is not none and outcome == refusal)
   })
 }
 
