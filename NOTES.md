@@ -36,7 +36,8 @@
 - A strip that has no parcels, or no works, is dropped without being subdivided.
 - The same files and `--memory` always give the pairs in the same order, on any number of cores. The
   same text from a pipe may give another order.
-- A regular file may be read more than once, so it mustn't change while the command runs.
+- If a regular file is written, replaced or removed before both files have been read, the command
+  prints no pairs. It goes by the file's size, its time of change and which file the name leads to.
 - `--stats` describes only the join that printed the pairs, and not an attempt that was given up.
 - Temporary files have no names, so their space is freed even if the command is killed.
 - If whoever reads the output goes away, the command ends quietly with 141.

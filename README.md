@@ -22,8 +22,9 @@ Each line of the output is a parcel's id and a work's, in no particular order.
 | `--temp FOLDER` | Where temporary files go. The default is `$TMPDIR`, or else /tmp. Choose a real disk if that's in memory |
 | `--stats` | Prints the numbers of rectangles, pairs, subdivided strips and temporary bytes on standard error |
 
-The exit code is 1 for a malformed line, 2 for a bad option, an unreadable file or a line that's too
-long, and 3 if the temporary files or the output failed. Only 0 means that the list is complete.
+The exit code is 1 for a malformed line, 2 for a bad option, a line that's too long, or a file that's
+unreadable or that changed during the run, and 3 if the temporary files or the output failed. Only 0
+means that the list is complete.
 
 ## How it works
 A map that doesn't fit in memory is cut into vertical strips at sampled edges, and each strip is swept
@@ -83,6 +84,8 @@ are handed over to be written.
 - A map or a strip is only cut if its count of rectangles, at 128 bytes each, is more than `--memory`.
   The parallel join checks that on every run: by a partial count before it writes anything, and by the
   full count before it prints. That those two counts are right is only tested.
+- No pair is printed until both files have been read, and then checked for changes. That the check
+  notices a change is only tested.
 
 **The parallel join** is proved a stage at a time.
 - Each byte of the files is in exactly one of the pieces that the cores read.

@@ -69,17 +69,25 @@ fn print_pairs(parcels: Path, works: Path, memory: Memory, folder: Path) -> (Sta
     ) <= memory
   }
 
-  _ = Originals(parcels, works)
+  sources = Originals(parcels, works)
   if LanePlan(memory) is some(plan)
       and parallel_join.cut(parcels, works, plan, folder) is some(map) {
+    sources.confirm()
     return map.finish()
   }
 
   heap.release_small_lanes()
   var join = Join(lane_plan.general_plan(memory), folder)
-  input.read(parcels, :parcel, rectangle => join.add(rectangle))
-  input.read(works, :work, rectangle => join.add(rectangle))
+  {
+    input.read(parcels, :parcel, rectangle => join.add(rectangle))
+    input.read(works, :work, rectangle => join.add(rectangle))
+  } catch failure {
+    // A file that's being written may end in half a line, and then the line isn't to blame.
+    sources.confirm()
+    fail failure
+  }
 
+  sources.confirm()
   var output = Printer()
   (stats, _) = join.finish((parcel_id, work_id) => output.add_pair(parcel_id, work_id))
   output.flush()
