@@ -20,3 +20,6 @@ mkfifo slow
 { cat parcels; : > exported; } > slow &
 refuses slow exported 'exported: .*changed'
 wait
+
+# A pipe can be read only once, so the works would come out empty.
+cat parcels | refuses /dev/stdin /dev/stdin 'same pipe'
