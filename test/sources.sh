@@ -23,3 +23,23 @@ wait
 
 # A pipe can be read only once, so the works would come out empty.
 cat parcels | refuses /dev/stdin /dev/stdin 'same pipe'
+
+# So it is by any two names.
+for first in /dev/stdin /dev/fd/0 /dev/fd/3; do
+  for second in /dev/stdin /dev/fd/0 /dev/fd/3; do
+    cat parcels | refuses $first $second 'same pipe' 3<&0
+  done
+done
+
+ln -s slow alias
+for second in slow ./slow alias; do refuses slow $second 'same pipe'; done
+
+# Every other way to give the parcels as both sides finds that each overlaps itself.
+printf '1 1\n2 2\n3 3\n' > expected
+ln -s parcels link
+for first in parcels link /dev/fd/3 /dev/fd/4; do
+  for second in parcels link /dev/fd/3 /dev/stdin; do
+    cat parcels | { cat parcels | "$PROGRAM" $first $second 3< parcels > found; } 4<&0
+    sort found | cmp - expected
+  done
+done
