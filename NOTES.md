@@ -30,7 +30,8 @@
 - Blank lines and lines that begin with `#` are skipped. A line may be up to 4,096 bytes.
 - A rectangle whose west is beyond its east, or whose south is beyond its north, is refused.
 - Both files are read to their ends before anything is printed, so bad input prints no pairs.
-- Either file may be a pipe, such as /dev/stdin.
+- Either file may be a pipe, such as /dev/stdin. One file may be both sides, but one pipe is refused,
+  with exit code 2.
 - A strip fits in memory if there are 128 bytes for each of its rectangles, which covers sorting and
   indexing them. A map that fits uses no temporary files.
 - A strip that has no parcels, or no works, is dropped without being subdivided.

@@ -121,6 +121,8 @@ fn main() -> u8 {
     return match failure {
       input.BadLine(bad) => report_error(1, "{bad.file}:{bad.line_number}: {bad.problem.message}")
       io.Error(cause) => report_error(2, cause.unquoted())
+      originals.SamePipe(_) =>
+        report_error(2, "PARCELS and WORKS are the same pipe, which can be read only once")
       OutputLost(lost) => report_error(3, "the list is incomplete: {lost.cause.unquoted()}")
       turns.Abandoned(_) => report_error(3, "the list is incomplete")
       block_file.Failure(temporary) =>

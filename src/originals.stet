@@ -1,5 +1,8 @@
-// Tells whether the input is still what it was when the command began.
+// Makes sure that each side is read whole, as it was when the command began.
 import io
+
+// The parcels would use up the pipe, and leave no works.
+pub data SamePipe {}
 
 // A file that others may be writing. A pipe has no `stat`, as there's nothing to compare.
 type Original { path: Path, stat: io.Stat? }
@@ -7,8 +10,13 @@ type Original { path: Path, stat: io.Stat? }
 pub type Originals { files: List<Original> }
 
 pub fn Originals.new(parcels: Path, works: Path) -> Originals {
-  Originals { files: [parcels, works].map(path => Original { path, stat: regular_stat(path) }) }
+  files = [parcels, works].map(path => Original { path, stat: regular_stat(path) })
+  if is_pipe(parcels) and io.is_same_file(parcels, works) { fail SamePipe {} }
+
+  Originals { files }
 }
+
+fn is_pipe(path: Path) -> Bool { io.stat(path) is some(stat) and stat.kind is :pipe | :socket }
 
 fn regular_stat(path: Path) -> io.Stat? {
   stat = try io.stat(path)
