@@ -55,6 +55,10 @@ test "a bad line is refused, with its number" {
     and bad == BadLine { file: "in", line_number: 3, problem }
 }
 
+test "a file whose lines end in CR alone isn't taken for one comment" {
+  expect read_text("# roads\r1 0 0 1 1\r2 0 0 1 1\r") fails BadLine(bad) and bad.line_number == 1
+}
+
 test "a line that never ends is refused" {
   expect read_text("1".repeat(5000)) fails io.Error { reason: :too_large, line_number: 1, .. }
 }
