@@ -59,6 +59,29 @@ test "a file whose lines end in CR alone isn't taken for one comment" {
   expect read_text("# roads\r1 0 0 1 1\r2 0 0 1 1\r") fails BadLine(bad) and bad.line_number == 1
 }
 
+table Content | line: Str {
+  rectangle   | "1 0 0 1 1"
+  comment     | "# 2 0 0 1 1"
+  blank       | " "
+}
+
+table Ending | bytes: Str {
+  lf         | "\n"
+  cr_lf      | "\r\n"
+  cr         | "\r"
+}
+
+test "however lines end, no rectangle is left out without a word" (lines: List<(Content, Ending)>) {
+  text = lines.map(((content, ending)) => "{content.line}{ending.bytes}").join("")
+  found = read_text(text) catch _ {
+    expect lines.any(((_, ending)) => ending is :cr)
+    return
+  }
+
+  expect found
+    == List.filled(lines.count(((content, _)) => content is :rectangle), work(1, 0, 0, 1, 1))
+}
+
 test "a line that never ends is refused" {
   expect read_text("1".repeat(5000)) fails io.Error { reason: :too_large, line_number: 1, .. }
 }
