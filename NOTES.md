@@ -27,7 +27,9 @@
 - An id is a whole number from 0 to 2^63 - 1, and is printed without leading zeros.
 - Ids aren't checked for repeats. Each line is a rectangle of its own, so two lines with one id can
   print the same pair of ids twice.
-- Blank lines and lines that begin with `#` are skipped. A line may be up to 4,096 bytes.
+- Blank lines and lines that begin with `#` are skipped.
+- A line ends with LF or CR LF, and may be up to 4,096 bytes with its ending. A CR in the middle of
+  one is refused, even in a comment.
 - A rectangle whose west is beyond its east, or whose south is beyond its north, is refused.
 - Both files are read to their ends before anything is printed, so bad input prints no pairs.
 - Either file may be a pipe, such as /dev/stdin. One file may be both sides, but one pipe is refused,

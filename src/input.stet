@@ -13,6 +13,7 @@ pub const batch_lines = 64
 const byte_order_mark = "\u{feff}"
 
 pub table Problem | message: Str {
+  line_ending     | "a line has to end with LF or CR LF, and not CR alone"
   field_count     | "expected ID WEST SOUTH EAST NORTH"
   bad_id          | "an id has to be a whole number from 0 to 9223372036854775807"
   bad_coordinate  | "a coordinate has to be a whole number of at most 18 digits"
@@ -118,6 +119,9 @@ pub fn Parser.parse<E>(
 
 // Returns none for a blank line or a comment.
 fn parse_line(line: [u8]) -> Line? {
+  // That would be several lines, and a comment would hide those after it.
+  if line.trim().has('\r') { fail Problem.line_ending }
+
   var words = line.words()
   id_word = try words.next()
   if id_word.starts_with("#") { return none }

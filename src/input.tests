@@ -42,6 +42,7 @@ test "a bad line is refused, with its number" {
     ("1 0 0 1", Problem.field_count),
     ("1 0 0 1 1 1", :field_count),
     ("1,0,0,1,1", :field_count),
+    ("1 0 0 1 1\r3 0 0 1 1", :line_ending),
     ("-1 0 0 1 1", :bad_id),
     ("9223372036854775808 0 0 1 1", :bad_id),
     ("1 0 0 1.5 2", :bad_coordinate),
