@@ -46,6 +46,10 @@ pub type CutMap {
   claim @temporaries.size <= @plan.lanes
   claim @plan.can_hold(@large[0].size + @large[1].size, @pieces.size * @layout.size())
 
+  // Each strip goes through all the large rectangles. That work grows no faster than the map.
+  claim @layout.size() * (@large[0].size + @large[1].size)
+    <= 2 * @pieces.sum(dealt => dealt.rectangles)
+
 pub spec fn CutMap.plan(self) -> LanePlan { @plan }
 
 pub spec fn CutMap.rectangles(self) -> Int { @pieces.sum(dealt => dealt.rectangles) }
