@@ -34,7 +34,8 @@ There are two joins, which find the same pairs.
 **The parallel join** (src/parallel_join.stet) is tried first, and uses up to 8 cores.
 1. It samples both files, and cuts the map into hundreds of strips (src/sampling.stet, src/layout.stet).
 2. It reads pieces of the files at once, and writes each small rectangle as 16 bytes to the one or two
-   strips that have its ends (src/dealing.stet). Those that span a strip stay in memory.
+   strips that have its ends (src/dealing.stet). Those that span a strip stay in memory. Every strip
+   has to go through those, so if there are very many, it starts again with fewer strips.
 3. It sorts both sets in each strip from south to north and sweeps them, settling the spanning
    rectangles there too (src/band_sweep.stet). The strips print in order (src/turns.stet).
 4. A strip that's too full or too awkward for one core's share of the memory is swept alone, by the

@@ -12,7 +12,7 @@ import ./dealing { Dealt, is_small }
 import ./heap
 import ./join { Stats }
 import ./lane_plan { LanePlan, text_buffers }
-import ./layout { Layout, each_pair_has_one_strip, is_in, owns }
+import ./layout { Layout, StripCount, each_pair_has_one_strip, is_in, max_strips, owns }
 import ./memory_sweep
 import ./packing { Packed, Shifted, overlap, packed_bytes }
 import ./pair_text { Pairs }
@@ -72,7 +72,23 @@ fn open_regular(path: Path) -> io.File? {
   if (try io.stat(path)).kind is :file { io.open(path) } else { none }
 }
 
+// There are so many large rectangles that the map should have at most this many strips. That's
+// under half as many as were tried, so it can happen only a few times.
+data TooManyStrips { most: StripCount }
+
 fn cut_inputs(inputs: Inputs, plan: LanePlan, folder: Path) -> CutMap? {
+  claim if succeeds and result is some(map) { map.plan() == plan }
+
+  var most_strips: StripCount = max_strips
+  loop {
+    return cut_into(inputs, most_strips, plan, folder) catch TooManyStrips { most } {
+      most_strips = most
+      continue
+    }
+  }
+}
+
+fn cut_into(inputs: Inputs, most_strips: StripCount, plan: LanePlan, folder: Path) -> CutMap? {
   claim if succeeds and result is some(map) { map.plan() == plan }
   claim before dealing.deal(_, _, _, _, _, _) {
     any sampling.has_more_than(_, _, limit) returned true { limit == plan.capacity }
@@ -83,7 +99,7 @@ fn cut_inputs(inputs: Inputs, plan: LanePlan, folder: Path) -> CutMap? {
       <= plan.dealing_room()
   }
 
-  layout = try choose_layout(inputs, plan)
+  layout = try choose_layout(inputs, plan, most_strips)
   shrinking = inputs.shrinking(plan.lanes)
   block_bytes = try plan.block_bytes(layout.size(), shrinking.size)
   lanes = min(cores.count(), plan.lanes)
@@ -92,9 +108,14 @@ fn cut_inputs(inputs: Inputs, plan: LanePlan, folder: Path) -> CutMap? {
   var pieces = dealing.deal(inputs, shrinking, temporaries, layout, block_bytes, plan.max_large)
 
   large = [take_large(edit pieces, :parcel), take_large(edit pieces, :work)]
-  if pieces.sum(dealt => dealt.rectangles) <= plan.capacity { return none }
+  (rectangles, large_count) = (pieces.sum(dealt => dealt.rectangles), large[0].size + large[1].size)
+  if rectangles <= plan.capacity { return none }
 
-  if not plan.can_hold(large[0].size + large[1].size, pieces.size * layout.size()) { return none }
+  if not plan.can_hold(large_count, pieces.size * layout.size()) { return none }
+
+  if layout.size() * large_count > 2 * rectangles {
+    fail TooManyStrips { most: try StripCount.of(rectangles / large_count) }
+  }
 
   map = CutMap { plan, layout, block_bytes, temporaries, pieces, large }
   for strip in 0..map.layout.size() {
@@ -122,14 +143,14 @@ fn take_large(edit pieces: [Dealt], side: Side) -> List<Shifted> {
 }
 
 // Returns none unless the map is sure not to fit in memory, and its strips are likely to.
-fn choose_layout(inputs: Inputs, plan: LanePlan) -> Layout? {
+fn choose_layout(inputs: Inputs, plan: LanePlan, most_strips: StripCount) -> Layout? {
   if inputs.size() / min_line_bytes < plan.capacity { return none }
 
   cores.at_most(plan.lanes)
   pieces = inputs.even(plan.lanes)
   probes = probes_per_strip * plan.strips(inputs.size() / usual_line_bytes)
   sample = sampling.sample(inputs, pieces, inputs.size() / probes + 1, plan.max_edges / probes)
-  strips = plan.strips(sample.rectangles)
+  strips = min(plan.strips(sample.rectangles), most_strips)
   if sample.rectangles <= plan.capacity or sample.rectangles / strips > plan.capacity {
     return none
   }

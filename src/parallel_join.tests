@@ -102,6 +102,17 @@ test "strips that are too full for a lane are swept alone" {
   expect sorted_lines(printed_by(crowded)) == survey.lines()
 }
 
+test "a map with many canals is cut again, into fewer strips" {
+  survey = town(7, 400, 20)
+  plan = LanePlan { ..tiny, capacity: 400 }
+  canals = List.filled_by(80, y => Bounds { west: -60, south: y, east: 60, north: y + 1 })
+  with_canals = Survey { ..survey, works: survey.works + canals }
+  without = cut_survey(survey, plan) else panic("the map wasn't cut")
+  map = cut_survey(with_canals, plan) else panic("the map wasn't cut")
+  expect without.layout.size() == 11 and map.layout.size() == 5
+  expect sorted_lines(printed_by(map)) == with_canals.lines()
+}
+
 test "a rectangle or an id far beyond the sample is still found" {
   most = rectangle.max_coordinate
   survey = town(2, 300, 100)
