@@ -8,7 +8,14 @@
   command read those itself?
 - Does a rectangle with no width or no height overlap anything? A borehole or a dead straight road
   has one. Missing a candidate is the worse mistake, so it overlaps a rectangle whose inside it
-  enters, and not one whose edge it only lies on.
+  enters, and not one whose edge it only lies on. So a borehole on the boundary between two parcels is
+  listed for neither. Two lines that cross are listed, and two that coincide aren't.
+- Should a repeated id be refused? A parcel that's listed twice has each of its pairs printed twice,
+  and `007` and `7` are printed alike. Finding repeats would take a second sort of each file.
+- Should a file have to show that it's complete? One that was cut short before the run, or a pipe
+  whose writer died, looks finished, and the command exits with 0. If a north of 2000 is cut to 20, the
+  line may even still be valid. Requiring the last line break would catch most such cuts, but would
+  refuse some files that were typed by hand. A closing line with a count would catch them all.
 - SPEC.md has the command sort both sets and then cut the map. For speed, the parallel join makes its
   cut first and sorts each strip. It keeps the few spanning rectangles whole in memory, and settles
   them in each strip's sweep. The general join follows SPEC.md's order, with spilled active lists, and

@@ -74,8 +74,9 @@ with AVX-512 and with the files in the system's cache. slow/register.sh makes su
 
 ## What's proved
 The claims stand beside the code that runs, and their longer lemmas are in src/proofs/. They're about
-calls that return, and start from the numbers that the parser gives. They end at the pairs of ids that
-are handed over to be written.
+calls that return, so they don't rule out a crash or a hang. They start from the numbers that the
+parser gives, and end at a record of the pairs that were found. That those same pairs are printed is
+only tested.
 
 **Both joins**
 - They have one rule for overlapping. It never counts rectangles that only share an edge or a corner,
@@ -85,8 +86,8 @@ are handed over to be written.
 - A map or a strip is only cut if its count of rectangles, at 128 bytes each, is more than `--memory`.
   The parallel join checks that on every run: by a partial count before it writes anything, and by the
   full count before it prints. That those two counts are right is only tested.
-- No pair is printed until both files have been read, and then checked for changes. That the check
-  notices a change is only tested.
+- No pair is printed until the files have been checked for changes, and no line is read after that.
+  That the check notices a change is only tested.
 
 **The parallel join** is proved a stage at a time.
 - Each byte of the files is in exactly one of the pieces that the cores read.
@@ -102,9 +103,12 @@ are handed over to be written.
 - If the stages are joined as above, every overlapping pair is found exactly once. The code that joins
   them is only tested.
 - It prints nothing before it gives up.
+- Its number of strips, times the rectangles that stay in memory, is at most twice the map's
+  rectangles. That's checked on every run. The time that it takes is only tested.
 
 **The general join** is proved as a whole, on one condition: that each block is read back from the
-temporary files as it was written.
+temporary files as it was written. The code keeps its own note of whether that held, which the proof
+takes on trust.
 - Each parcel and work that overlap are reported exactly once, and no others are, however often the map
   is subdivided. That covers the sort, the merges, the active lists in memory and on disk, the
   distribution sweep, the placement rules, and dropping a strip that lacks one side.
@@ -115,6 +119,7 @@ temporary files as it was written.
 - In the parallel join, they're the sampled edges; the blocks, the tables of chains and the buffers for
   reading and writing as it deals; and the records, bands and text as it sweeps. The last two include
   the rectangles that stay in memory, whose number is checked on every run.
+- For the sample, what's proved is the size that's asked for, and not that the sampler keeps to it.
 - This leaves out the parsers, the table of cells, the stacks and what the runtime keeps, and that 128
   bytes are enough for a rectangle in the in-memory sweep.
 
@@ -134,5 +139,5 @@ temporary files as it was written.
   Linux. It depends on when the runtime gives freed blocks back (src/heap.stet).
 - The size of the temporary files, including on maps that are nothing but canals or roads, and the
   counts that `--stats` prints.
-- Reading the input and writing the pairs, which are compared with plain versions, and that a bad line
-  or a failing disk ends the run with an error.
+- Reading the input and writing the pairs, which are compared with plain versions, and that a bad line,
+  one pipe as both sides or a failing disk ends the run with an error.
