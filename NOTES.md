@@ -1,25 +1,9 @@
 # Notes
 
 ## Open questions
-- SPEC.md speaks of "a file" and of "both sets". The command takes two files, one of parcels and one
-  of works, and reports only pairs of a parcel and a work.
-- SPEC.md gives no format. Ids and coordinates are whole numbers, so that a shared edge is compared
-  exactly. A registry that has decimals or lettered ids has to scale or number them first. Should the
-  command read those itself?
-- Does a rectangle with no width or no height overlap anything? A borehole or a dead straight road
-  has one. Missing a candidate is the worse mistake, so it overlaps a rectangle whose inside it
-  enters, and not one whose edge it only lies on. So a borehole on the boundary between two parcels is
-  listed for neither. Two lines that cross are listed, and two that coincide aren't.
-- Should a repeated id be refused? A parcel that's listed twice has each of its pairs printed twice,
-  and `007` and `7` are printed alike. Finding repeats would take a second sort of each file.
-- Should a file have to show that it's complete? One that was cut short before the run, or a pipe
-  whose writer died, looks finished, and the command exits with 0. If a north of 2000 is cut to 20, the
-  line may even still be valid. Requiring the last line break would catch most such cuts, but would
-  refuse some files that were typed by hand. A closing line with a count would catch them all.
-- SPEC.md has the command sort both sets and then cut the map. For speed, the parallel join makes its
-  cut first and sorts each strip. It keeps the few spanning rectangles whole in memory, and settles
-  them in each strip's sweep. The general join follows SPEC.md's order, with spilled active lists, and
-  takes over when there are too many of those. Is that close enough to the method?
+- A CSV id is "any 1 to 64 bytes", but CR LF is "taken as before", and before, a CR in the middle of a
+  line was refused. So is it in CSV, even inside quotes or in a column that's ignored. The output has no
+  way to quote one. Does any export have them?
 
 ## Rules that must always hold
 1. No parcel that a work overlaps is missed.
@@ -27,22 +11,35 @@
 3. Rectangles that are apart, or that merely share an edge or a corner, are never reported.
 4. Long canals and roads don't blow up the temporary files.
 5. A strip is subdivided only when its contents don't fit in memory.
-6. The memory that's used doesn't grow with the files. It's at most `--memory` and 4 MB more.
-7. A list that's incomplete never passes for a complete one.
+6. The memory that's used doesn't grow with the files. It's at most `--memory` and 4 MB more,
+   however many and however long the ids are, and also from a pipe.
+7. A list that's incomplete never passes for a complete one. The owner accepts one exception: a file
+   that was cut short before the run, or a pipe whose writer died, can't always be noticed.
+8. Each pair is printed with its own two rows' ids, byte for byte in CSV, however large the files are.
+9. A map gives the same pairs as CSV as it does scaled to whole numbers in plain files.
 
 ## Other rules
-- An id is a whole number from 0 to 2^63 - 1, and is printed without leading zeros.
+- There are two files, and only pairs of a parcel and a work are reported.
+- A rectangle with no width or no height overlaps one whose inside it enters, and not one whose edge it
+  only lies on. So a borehole on the boundary between two parcels is listed for neither. Two lines that
+  cross are listed, and two that coincide aren't.
+- The map may be cut before it's sorted, so long as maps with many long shapes still get spilled active
+  lists.
+- In a plain file, an id is a whole number from 0 to 2^63 - 1, and is printed without leading zeros.
 - Ids aren't checked for repeats. Each line is a rectangle of its own, so two lines with one id can
   print the same pair of ids twice.
-- Blank lines and lines that begin with `#` are skipped.
+- In a plain file, blank lines and lines that begin with `#` are skipped, and the last line needs no
+  line break. No file needs a count.
 - A line ends with LF or CR LF, and may be up to 4,096 bytes with its ending. A CR in the middle of
-  one is refused, even in a comment.
+  one is refused, even in a comment. A byte-order mark at the start of a file is skipped.
 - A rectangle whose west is beyond its east, or whose south is beyond its north, is refused.
 - Both files are read to their ends before anything is printed, so bad input prints no pairs.
 - Either file may be a pipe, such as /dev/stdin. One file may be both sides, but one pipe is refused,
   with exit code 2.
 - A strip fits in memory if there are 128 bytes for each of its rectangles, which covers sorting and
-  indexing them. A map that fits uses no temporary files.
+  indexing them. With `--csv` it's 208, whatever the ids' lengths: 64 more for the longest id, and 16 for
+  a pair whose ids are still to be looked up. A map that fits uses no temporary files.
+- The temporary files grow with the rectangles and their ids, and never with the pairs.
 - A strip that has no parcels, or no works, is dropped without being subdivided.
 - The same files and `--memory` always give the pairs in the same order, on any number of cores. The
   same text from a pipe may give another order.
@@ -51,3 +48,24 @@
 - `--stats` describes only the join that printed the pairs, and not an attempt that was given up.
 - Temporary files have no names, so their space is freed even if the command is killed.
 - If whoever reads the output goes away, the command ends quietly with 141.
+
+## Rules for `--csv`
+- Both files and the output are CSV. The first line that isn't empty is the heading. A file with none is
+  malformed at line 1, and a heading alone is an empty set.
+- The columns `id`, `west`, `south`, `east` and `north` are found by name, ignoring ASCII case, and others
+  are ignored. A heading that lacks one or has it twice is malformed. The message names the first such
+  column. An ignored column may be repeated, or have no name.
+- `--parcel-columns` and `--work-columns` each give five other names, in that order, with commas between.
+  They have to be nonempty, and differ by more than ASCII case. Otherwise, or without `--csv`, the exit
+  code is 2. They're taken as they are, so a name can't hold a comma.
+- A row is one line, with as many fields as the heading. Empty lines are skipped. A line of spaces isn't
+  empty, spaces belong to their field, and `#` starts no comment.
+- A field that begins with `"` may hold commas, and `""` for a quote. It has to close just before a comma
+  or its line's end, even in a column that's ignored. In any other field a quote is ordinary text.
+- The last line has to end with a line break, even if it's the heading.
+- An id is any 1 to 64 bytes once unquoted, and needn't be UTF-8. `007` and `7` are different.
+- A coordinate is an optional sign, one to nine digits, and optionally a point and one to nine more. It's
+  never rounded, so `10.5` and `10.50` are one edge.
+- The output begins with `parcel,work`, even with no pairs, but not if the input is refused. An id is
+  quoted only if it holds a comma or a quote, and its quotes are doubled. Lines end with LF.
+- `--stats` counts no heading as a rectangle or a pair. Its temporary bytes include the ids.
