@@ -10,7 +10,7 @@ pub const max_line_bytes = 4096
 // depend on how much each read returns.
 pub const batch_lines = 64
 
-const byte_order_mark = "\u{feff}"
+pub const byte_order_mark = "\u{feff}"
 
 pub table Problem | message: Str {
   line_ending     | "a line has to end with LF or CR LF, and not CR alone"
