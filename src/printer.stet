@@ -2,7 +2,7 @@
 import io
 import ./pair_text { Pairs, batch_pairs, max_line_bytes }
 
-const buffer_bytes = 32 << 10
+pub const buffer_bytes = 32 << 10
 
 // The most text that one batch of pairs makes.
 pub const batch_bytes = batch_pairs * max_line_bytes
