@@ -13,6 +13,8 @@ pub data Row { id: Id, bounds: Bounds }
 // What a file calls its columns for the id, west, south, east and north.
 pub type Columns = List<Text> where it.size == 5
 
+pub const usual_columns = "id,west,south,east,north"
+
 // Returns the names in an option such as "ref,x0,y0,x1,y1", if they're five different ones.
 pub fn parse_columns(option: Str) -> Columns? {
   names: List<Text> = option.split(',').map(name => "{name}")

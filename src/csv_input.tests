@@ -2,7 +2,7 @@ import system { FakeDisk }
 
 with Fs, Disk, FileInfo, FileControl = FakeDisk.new()
 
-const usual = "id,west,south,east,north"
+const usual = usual_columns
 
 fn read_text(text: [u8], option: Str = usual) -> List<Row> {
   io.save("in", text)

@@ -9,6 +9,9 @@ import ./csv_input { Id, max_id_bytes }
 import ./csv_printer { CsvPrinter }
 import ./sorting
 
+// The memory for each id that there's room for: its bytes, and a `Pair`.
+pub const bytes_per_id = max_id_bytes + 16
+
 // The room that costs nothing until it's used, as in src/join.stet.
 const max_first_ids = 1 << 23
 

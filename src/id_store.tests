@@ -1,6 +1,5 @@
 import random
 import system { FakeDisk, FakeStdout }
-import ./csv_field
 import ./model { sorted_lines }
 
 with Fs, Disk, FileInfo, FileControl = FakeDisk.new(), Stdout, Console = FakeStdout.new()

@@ -1,4 +1,5 @@
 // overlaps PARCELS WORKS [--memory SIZE] [--temp FOLDER] [--stats]
+//   [--csv [--parcel-columns NAMES] [--work-columns NAMES]]
 //
 // Prints the ids of each parcel and work whose bounding rectangles overlap.
 import cli
@@ -6,9 +7,12 @@ import io
 import settings
 import system
 import ./block_file
+import ./csv_input { Columns }
+import ./csv_printer { CsvPrinter }
 import ./dealing
 import ./distribution
 import ./heap
+import ./id_store { IdStore }
 import ./input
 import ./join { Join, Stats }
 import ./lane_plan { LanePlan }
@@ -16,6 +20,7 @@ import ./originals { Originals }
 import ./parallel_join
 import ./plan { Memory }
 import ./printer { OutputLost, Printer }
+import ./rectangle { Rectangle, Side }
 import ./sampling
 import ./turns
 
@@ -27,13 +32,45 @@ data Options {
   memory: Text = "256M",  // how much memory to work in, at least 1M
   temp: cli.File?,        // where temporary files go, in place of $TMPDIR or /tmp
   stats: Bool,            // print a summary on standard error
+  csv: Bool,              // read and print CSV, with any ids and with decimals
+  parcel_columns: Text?,  // the parcels' names for the columns id,west,south,east,north
+  work_columns: Text?,    // the works' names for them
 }
 
 Options is cli.Cli {
-  parcels as "PARCELS", works as "WORKS", memory as "--memory SIZE", temp as "--temp FOLDER"
+  parcels as "PARCELS",
+  works as "WORKS",
+  memory as "--memory SIZE",
+  temp as "--temp FOLDER",
+  parcel_columns as "--parcel-columns NAMES",
+  work_columns as "--work-columns NAMES"
 }
 
 fn parse_memory(text: Str) -> Memory? { Memory.of(try settings.SizeBase.binary.parse_size(text)) }
+
+type Format = plain | csv(parcels: Columns, works: Columns)
+
+fn Options.format(self) -> Format {
+  if @csv {
+    return :csv(
+      columns_for(@parcel_columns, "--parcel-columns"),
+      columns_for(@work_columns, "--work-columns"),
+    )
+  }
+
+  if @parcel_columns is not none or @work_columns is not none {
+    fail cli.invalid("overlaps", "--parcel-columns and --work-columns need --csv")
+  }
+
+  :plain
+}
+
+fn columns_for(names: Text?, option: Literal) -> Columns {
+  csv_input.parse_columns(names else csv_input.usual_columns) else fail cli.invalid(
+    "overlaps",
+    "{option} has to be five different names, with commas between",
+  )
+}
 
 // Prints the pairs, and returns how many there were.
 fn print_pairs(parcels: Path, works: Path, memory: Memory, folder: Path) -> (Stats, Int) {
@@ -94,9 +131,50 @@ fn print_pairs(parcels: Path, works: Path, memory: Memory, folder: Path) -> (Sta
   (stats, output.pairs)
 }
 
-fn run(options: Options, memory: Memory) {
+// The same for CSV files. The general join is given a key in place of each id.
+fn print_csv_pairs(
+  parcels: Path,
+  works: Path,
+  columns: [Columns; 2],
+  memory: Memory,
+  folder: Path,
+) -> (Stats, Int) {
+  sources = Originals(parcels, works)
+  join_plan = lane_plan.general_plan(plan.csv_share(memory))
+  var join = Join(join_plan, folder), ids = IdStore(folder, join_plan.capacity)
+  {
+    for (side, path) in [(Side.parcel, parcels), (Side.work, works)] {
+      csv_input.read(
+        path,
+        columns[Int(side)],
+        row => join.add(Rectangle(side, ids.add(row.id), row.bounds)),
+      )
+    }
+  } catch failure {
+    sources.confirm()
+    fail failure
+  }
+
+  sources.confirm()
+  var lookup = ids.finish(), output = CsvPrinter()
+  (stats, _) = join.finish((parcel, work) => lookup.add_pair(parcel, work, edit output))
+  lookup.flush(edit output)
+  output.flush()
+  (
+    Stats { ..stats, temporary_bytes: stats.temporary_bytes + lookup.temporary_bytes() },
+    output.pairs,
+  )
+}
+
+fn run(options: Options, memory: Memory, format: Format) {
   folder = if options.temp is some(named) { named.path() } else { io.temp_folder() }
-  (stats, pairs) = print_pairs(options.parcels.path(), options.works.path(), memory, folder)
+  (parcels, works) = (options.parcels.path(), options.works.path())
+  (stats, pairs) = match format {
+    :plain => print_pairs(parcels, works, memory, folder)
+    :csv(of_parcels, of_works) =>
+      print_csv_pairs(parcels, works, [of_parcels, of_works], memory, folder)
+  }
+
   if options.stats {
     io.print_error("""
       rectangles: {stats.rectangles}
@@ -117,9 +195,12 @@ fn main() -> u8 {
     cli.invalid("overlaps", "--memory has to be a size such as 512M, at least 1M")
   )
 
-  run(options, memory) catch failure {
+  format = options.format() catch e { return cli.report(e) }
+  run(options, memory, format) catch failure {
     return match failure {
       input.BadLine(bad) => report_error(1, "{bad.file}:{bad.line_number}: {bad.problem.message}")
+      csv_input.BadLine(bad) =>
+        report_error(1, "{bad.file}:{bad.line_number}: {bad.problem.message()}")
       io.Error(cause) => report_error(2, cause.unquoted())
       originals.SamePipe(_) =>
         report_error(2, "PARCELS and WORKS are the same pipe, which can be read only once")

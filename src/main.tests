@@ -134,3 +134,90 @@ test "a reader that goes away ends the tool with 141" with scenarios {
     expect process.wait_for_exit(1m) == 141
   })
 }
+
+const heading = "id,west,south,east,north\n"
+const one_plot = heading + "NK1,0,0,10,10\n"
+
+fn run_csv(parcels: Str, works: Str, options: Str = "") -> CommandResult {
+  write_file("parcels.csv", parcels)
+  write_file("works.csv", works)
+  run_command("parcels.csv works.csv --csv {options}")
+}
+
+test "an export is read as it comes" with scenarios {
+  parcels = "\u{feff}Title_No,Address,XMin,XMax,YMin,YMax\r\n"
+    + "NK123456,\"1, Mill Lane\",530000.25,530010.5,180000,180020.125\r\n\r\n"
+    + "NK123457,\"\"\"The Forge\"\", Mill Lane\",530010.5,530030,180000,180020.125\r\n"
+  works = "north,east,south,west,note,ID\n"
+    + "180006,530010.50,180004.75,529990,12\" water main,27/00042/FUL\n"
+  with_tool(() => {
+    expect run_csv(parcels, works, "--parcel-columns title_no,xmin,ymin,xmax,ymax")
+      == CommandResult { stdout: "parcel,work\nNK123456,27/00042/FUL\n" }
+  })
+}
+
+test "coordinates are never rounded, and ids are kept as they are" with scenarios {
+  parcels = heading
+    + "7,999999999.999999990,-1,999999999.999999997,1\n"
+    + "007,999999999.999999997,-0.5,999999999.999999999,-0.25\n"
+    + "07,999999999.999999997,0.25,999999999.999999999,0.5\n"
+  longest = "W012345678901234567890123456789012345678901234567890123456789end"
+  works = heading + "{longest},999999999.999999997,-0.250000001,999999999.999999998,-0\n"
+  with_tool(() => {
+    expect run_csv(parcels, works) == CommandResult { stdout: "parcel,work\n007,{longest}\n" }
+  })
+}
+
+// The simulated machine has no /dev/stdin, so test/sources.sh tries this from a pipe.
+test "every field may be quoted" with scenarios {
+  parcels = heading + "#12 Église ,0,0,10,10\n\"B\",10,0,20,10\n"
+  works = `"ref","x0","y0","x1","y1"` + "\n" + `"Main, 12"" bore","2.5","+5","2.5","5"` + "\n"
+  with_tool(() => {
+    expect run_csv(parcels, works, "--work-columns ref,x0,y0,x1,y1")
+      == CommandResult { stdout: "parcel,work\n#12 Église ,\"Main, 12\"\" bore\"\n" }
+  })
+}
+
+test "a heading alone is an empty set, and the output still has its own" with scenarios {
+  (parcels, works) = each((one_plot, heading), (heading, one_plot), (heading, heading))
+  with_tool(() => {
+    expect run_csv(parcels, works) == CommandResult { stdout: "parcel,work\n" }
+  })
+}
+
+test "malformed CSV prints nothing" with scenarios {
+  (parcels, works, message) = each(
+    (
+      one_plot,
+      "id,west,south,east,top\nW1,1,1,2,2\n",
+      "works.csv:1: the heading has no column north",
+    ),
+    (
+      one_plot + "\nNK2,10,0,20.0000000001,10\n",
+      heading + "W1,1,1,2,2\n",
+      "parcels.csv:4: east has to be a number such as -12.5, with 1 to 9 digits on each side of any point",
+    ),
+    (
+      one_plot,
+      "west,south,east,north,id\n1,1,2,2,27/00041/FUL\n3,3,4,4,27/000",
+      "works.csv:3: the last line has no line break, so it may have been cut off",
+    ),
+    (one_plot, "", "works.csv:1: expected a heading that names the columns"),
+  )
+  with_tool(() => {
+    expect run_csv(parcels, works)
+      == CommandResult { exit_code: 1, stderr: "overlaps: {message}\n" }
+  })
+}
+
+test "bad names for the columns are refused, and so are any without --csv" with scenarios {
+  option = each("--parcel-columns", "--work-columns")
+  with_tool(() => {
+    repeated = run_csv(one_plot, heading + "W1,1,1,2,2\n", "{option} id,west,south,WEST,north")
+    expect repeated.exit_code == 2 and repeated.stdout == ""
+    expect repeated.stderr.contains("{option} has to be five different names")
+
+    plain = run_command("parcels works {option} id,west,south,east,north")
+    expect plain.exit_code == 2 and plain.stdout == "" and plain.stderr.contains("need --csv")
+  })
+}

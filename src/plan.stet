@@ -1,5 +1,6 @@
 // Shares out the memory that the user allows.
 import ./active_lists { entry_bytes }
+import ./id_store
 import ./runs { record_bytes }
 
 pub const min_memory = 1 << 20
@@ -11,6 +12,9 @@ pub const max_parts = 64
 // is left for buffers and for the strips that are waiting.
 const bytes_per_rectangle = 128
 
+// With --csv, a rectangle also has room for its id, and for a pair whose ids are to be looked up.
+const csv_bytes_per_rectangle = bytes_per_rectangle + id_store.bytes_per_id
+
 // Larger blocks than these are no faster.
 const max_block_bytes = 256 << 10
 const max_list_block_entries = 4096
@@ -19,6 +23,9 @@ const max_list_block_entries = 4096
 const min_list_block_entries = 128
 
 pub type Memory = Int where min_memory <= it <= 1 << 56
+
+// What a join may use. That's less than all of the memory if there are ids to keep.
+pub type Share = Int where min_memory / 2 <= it <= 1 << 56
 pub type PartCount = Int where 2 <= it <= max_parts
 
 pub data Plan {
@@ -34,7 +41,7 @@ pub fn list_count(parts: PartCount) -> Size { parts * (parts + 3) }
 
 // A distribution sweep gives a quarter to the runs that it reads, at most a quarter to those that
 // it writes, and half to its active lists.
-pub fn Plan.new(memory: Memory) -> Plan {
+pub fn Plan.new(memory: Share) -> Plan {
   claim result.capacity == memory / 128
   claim (result.fan_in + result.parts) * result.block_records * record_bytes
       + list_count(result.parts) * 2 * result.list_block_entries * entry_bytes
@@ -51,3 +58,6 @@ pub fn Plan.new(memory: Memory) -> Plan {
     list_block_entries: min(list_entries / 2 / list_count(parts), max_list_block_entries),
   }
 }
+
+// Returns the join's share with --csv. The rest is for as many ids as that has rectangles.
+pub fn csv_share(memory: Memory) -> Share { memory / csv_bytes_per_rectangle * bytes_per_rectangle }

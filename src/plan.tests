@@ -10,6 +10,6 @@ test "the smallest plan, and a usual one" {
   }
 }
 
-test "any memory has a plan, with blocks that are worth writing" (memory: Memory) {
+test "any memory has a plan, with blocks that are worth writing" (memory: Share) {
   expect Plan(memory).list_block_entries >= min_list_block_entries
 }

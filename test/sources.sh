@@ -6,9 +6,10 @@ printf '1 0 0 10 10\n2 10 0 20 10\n3 0 10 10 20\n' > parcels
 printf '100 -5 4 25 6\n200 20 0 30 20\n' > works
 
 # Runs the program on the two files, and checks that it prints no pairs and gives the reason $3.
+# $4 is an option, if any.
 refuses() {
   code=0
-  timeout 60 "$PROGRAM" "$1" "$2" > found 2> err || code=$?
+  timeout 60 "$PROGRAM" "$1" "$2" ${4-} > found 2> err || code=$?
   test $code = 2 || { echo "$1 $2: exit code $code"; exit 1; }
   test ! -s found
   grep -q "$3" err
@@ -43,3 +44,16 @@ for first in parcels link /dev/fd/3 /dev/fd/4; do
     sort found | cmp - expected
   done
 done
+
+# CSV may come from a pipe too.
+printf 'id,west,south,east,north\n#12 Église ,0,0,10,10\n"B",10,0,20,10\n' > parcels.csv
+printf '"ref","x0","y0","x1","y1"\n"Main, 12"" bore","2.5","+5","2.5","5"\n' \
+  | "$PROGRAM" parcels.csv /dev/stdin --csv --work-columns ref,x0,y0,x1,y1 > found
+printf 'parcel,work\n#12 Église ,"Main, 12"" bore"\n' | cmp - found
+
+cat parcels.csv | refuses /dev/stdin /dev/stdin 'same pipe' --csv
+
+cp parcels.csv exported
+{ cat parcels.csv; : > exported; } > slow &
+refuses slow exported 'exported: .*changed' --csv
+wait
