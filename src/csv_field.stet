@@ -8,12 +8,16 @@ const scales = [
   1_000_000_000, 100_000_000, 10_000_000, 1_000_000, 100_000, 10_000, 1000, 100, 10, 1,
 ]
 
+// A list with room for this many seldom has to grow.
+const usual_fields = 16
+
 const comma_or_quote = ascii_set(",\"")
 
 // Returns the fields with their quotes, or none if a quoted one doesn't close just before a comma
 // or the line's end.
 pub fn split(line: [u8]) -> List<[u8]>? {
   var fields = List<[u8]>(), start: Size = 0
+  fields.reserve(usual_fields)
   while start <= line.size {
     end = try end_of(line, start)
     fields.push(line[start..end])

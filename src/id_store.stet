@@ -18,6 +18,9 @@ const max_first_ids = 1 << 23
 // Reading a page costs little more than reading one id.
 const window_bytes = 4096
 
+// The works' ids are read from memory at random, so each is fetched this many pairs ahead.
+const prefetch_pairs = 16
+
 // A key says where an id's bytes are, so no two rows have the same one.
 fn key_for(start: Size, id: [u8]) -> Int { start * max_id_bytes + id.size - 1 }
 
@@ -91,7 +94,8 @@ pub fn Lookup.flush(edit self, edit output: CsvPrinter) {
   }
 
   sorting.sort(edit @waiting, pair => pair.parcel)
-  for pair in @waiting {
+  for done, pair in @waiting {
+    if @waiting.get(done + prefetch_pairs) is some(later) { @held.prefetch(start_of(later.work)) }
     file.move_to(pair.parcel)
     output.add_pair(file.id(pair.parcel), id_in(@held, pair.work))
   }
