@@ -1,7 +1,8 @@
 // These tests run the real main on a simulated machine.
+import arrays
 import sim
 import server/scenarios { CommandResult, run_command, start_command, write_file }
-import ./model { Recipe, Survey, listing, sorted_lines }
+import ./model { Recipe, Survey, csv_listing, listing, sorted_lines }
 import ./rectangle { Bounds }
 
 // Four plots in a block, a road through the southern two, and a yard beside the eastern two.
@@ -56,15 +57,26 @@ test "bad input prints no pairs" with scenarios {
 
 test "whenever a file is rewritten, the list is for the files as they were, or there's none"
     with scenarios {
-  (name, text) = each(("parcels", plots), ("works", projects))
-  rewritten = each("", text.first_bytes(text.size - 2), text.replace("0 ", "1 "), text + text)
+  is_csv = each(false, true)
+  (parcels, works, command, pairs) = if is_csv {
+    (as_csv(plots), as_csv(projects), "parcels works --csv", "parcel,work\n1,100\n2,100\n")
+  } else {
+    ("{plots}", "{projects}", "parcels works", "1 100\n2 100\n")
+  }
+
+  (name, text) = each(("parcels", parcels), ("works", works))
+  edited = text.replace("0 ", "1 ").replace("0,", "1,")
+  rewritten = each("", text.first_bytes(text.size - 2), edited, text + text)
   with_tool(() => {
+    write_file("parcels", parcels)
+    write_file("works", works)
+
     // The first two operations are the command's first look at each file.
     operation = each(3..=24)
     (outcome, rewrite) = sim.pause_at_file_operation(
       operation,
       1m,
-      () => run_command("parcels works"),
+      () => run_command(command),
       _ => {
         scenarios.wait(1s)
         write_file(name, rewritten)
@@ -78,7 +90,7 @@ test "whenever a file is rewritten, the list is for the files as they were, or t
       stderr: "overlaps: {name}: it has changed since it was read\n",
     }
 
-    expect outcome == CommandResult { stdout: "1 100\n2 100\n" }
+    expect outcome == CommandResult { stdout: pairs }
       or (rewrite is not none and outcome == refusal)
   })
 }
@@ -219,5 +231,60 @@ test "bad names for the columns are refused, and so are any without --csv" with 
 
     plain = run_command("parcels works {option} id,west,south,east,north")
     expect plain.exit_code == 2 and plain.stdout == "" and plain.stderr.contains("need --csv")
+  })
+}
+
+fn as_csv(plain: Str) -> Text {
+  heading + plain.trim_prefix("# id west south east north\n").replace(" ", ",")
+}
+
+// A survey's grid is small, so this spreads it over both sides of the point.
+type Stretch = Int where 1 <= it <= 999_999_999
+
+test "a map gives the same pairs as CSV as it does in whole numbers" (recipe: Recipe, by: Stretch)
+    with scenarios {
+  small = recipe.survey()
+  [parcels, works] = arrays.map([small.parcels, small.works], all => all.map(b => Bounds {
+    west: b.west * by,
+    south: b.south * by,
+    east: b.east * by,
+    north: b.north * by,
+  }))
+
+  with_tool(() => {
+    write_survey(Survey { parcels, works })
+    plain = run_command("parcels works")
+    outcome = run_csv(csv_listing(parcels, "NK"), csv_listing(works, "27/"))
+    expect outcome.exit_code == 0 and outcome.stdout.starts_with("parcel,work\n")
+    numbers = outcome.stdout.trim_prefix("parcel,work\n").replace("NK", "").replace(",27/", " ")
+    expect sorted_lines(numbers) == sorted_lines(plain.stdout)
+    expect sorted_lines(numbers) == small.lines()
+  })
+}
+
+// The least memory has room for 5,041 rectangles with ids. These all have the longest.
+fn run_row_of_plots(rectangles: Size, options: Str) -> CommandResult {
+  var parcels = "{heading}"
+  for i in 1..rectangles { parcels.add("{i.zero_pad(64)},{i},0,{i + 1},1\n") }
+  run_csv(parcels, heading + "{0.zero_pad(64)},1,0,2,9\n", "--memory 1M {options}")
+}
+
+test "a CSV map that fits needs no temporary files" with scenarios {
+  set_time_limit(120s)
+  with_tool(() => {
+    expect run_row_of_plots(5041, "--stats --temp missing") == CommandResult {
+      stdout: "parcel,work\n{1.zero_pad(64)},{0.zero_pad(64)}\n",
+      stderr: "rectangles: 5041\npairs: 1\nstrips subdivided: 0\ntemporary bytes: 0\n",
+    }
+  })
+}
+
+test "a larger one does, and says so if it can't have them" with scenarios {
+  set_time_limit(120s)
+  with_tool(() => {
+    expect run_row_of_plots(5042, "--temp missing") == CommandResult {
+      exit_code: 3,
+      stderr: "overlaps: the list is incomplete: temporary file: missing: no such file or folder\n",
+    }
   })
 }

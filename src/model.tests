@@ -35,6 +35,22 @@ pub fn listing(all: [Bounds]) -> Text {
   text
 }
 
+// The same as CSV, in hundredths, with a prefix before each id. Some rows have a place to spare.
+pub fn csv_listing(all: [Bounds], prefix: Str) -> Text {
+  var text = "id,west,south,east,north\n"
+  for id, b in all {
+    text.add("{prefix}{id}")
+    for n in [b.west, b.south, b.east, b.north] {
+      text.add(",{if n < 0 { "-" } else { "" }}{n.abs() / 100}.{(n.abs() % 100).zero_pad(2)}")
+      text.add("0".repeat(id % 3))
+    }
+
+    text.add("\n")
+  }
+
+  text
+}
+
 pub fn inputs_with(parcels: [u8], works: [u8]) -> Inputs {
   io.save("parcels", parcels)
   io.save("works", works)
