@@ -7,7 +7,7 @@ import ./chains { BlockBytes, write_bytes }
 import ./layout { StripCount, max_strips }
 import ./packing { packed_bytes, shifted_bytes }
 import ./pieces { read_bytes }
-import ./plan { Memory, Plan, Share }
+import ./plan { Memory, Plan }
 import ./runs
 
 const least_memory = 2 << 20
@@ -86,14 +86,13 @@ pub fn LanePlan.new(memory: Memory) -> LanePlan? {
 
 // The plan for the general join. Its disk buffers leave half of the memory for the freed blocks
 // that the runtime keeps, which include the lanes' if they've given up.
-pub fn general_plan(memory: Share) -> Plan {
+pub fn general_plan(memory: Memory) -> Plan {
   claim result.capacity == memory / 128
   claim (result.fan_in + result.parts) * result.block_records * runs.record_bytes
       + plan.list_count(result.parts) * 2 * result.list_block_entries * active_lists.entry_bytes
     <= memory
 
-  for_buffers = max(memory / 2, min(memory, plan.min_memory))
-  Plan { ..Plan(for_buffers), capacity: Plan(memory).capacity }
+  Plan { ..Plan(max(memory / 2, plan.min_memory)), capacity: Plan(memory).capacity }
 }
 
 // Spare buffers let a lane go on while its text waits to be printed.

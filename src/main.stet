@@ -140,7 +140,7 @@ fn print_csv_pairs(
   folder: Path,
 ) -> (Stats, Int) {
   sources = Originals(parcels, works)
-  join_plan = lane_plan.general_plan(plan.csv_share(memory))
+  join_plan = plan.csv_plan(memory)
   var join = Join(join_plan, folder), ids = IdStore(folder, join_plan.capacity)
   {
     for (side, path) in [(Side.parcel, parcels), (Side.work, works)] {

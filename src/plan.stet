@@ -24,7 +24,7 @@ const min_list_block_entries = 128
 
 pub type Memory = Int where min_memory <= it <= 1 << 56
 
-// What a join may use. That's less than all of the memory if there are ids to keep.
+// What a plan shares out, which may be only a part of the memory.
 pub type Share = Int where min_memory / 2 <= it <= 1 << 56
 pub type PartCount = Int where 2 <= it <= max_parts
 
@@ -59,5 +59,15 @@ pub fn Plan.new(memory: Share) -> Plan {
   }
 }
 
-// Returns the join's share with --csv. The rest is for as many ids as that has rectangles.
-pub fn csv_share(memory: Memory) -> Share { memory / csv_bytes_per_rectangle * bytes_per_rectangle }
+// The general join's plan with --csv, which leaves room for `capacity` ids. The runtime keeps the
+// disk buffers while a strip is swept in memory, so they get a small share.
+pub fn csv_plan(memory: Memory) -> Plan {
+  claim result.capacity == memory / 208
+  claim (result.fan_in + result.parts) * result.block_records * record_bytes
+      + list_count(result.parts) * 2 * result.list_block_entries * entry_bytes
+      + result.capacity * id_store.bytes_per_id
+    <= memory
+
+  for_buffers = max(memory / 8, min(memory / 2, min_memory))
+  Plan { ..Plan(for_buffers), capacity: memory / csv_bytes_per_rectangle }
+}
