@@ -67,6 +67,11 @@ pub fn write(edit text: List<u8>, value: [u8]) {
 
 // Returns a number such as -12.5 in billionths, which is exact.
 pub fn parse_coordinate(value: [u8]) -> Coordinate? {
+  claim (result is not none) == is_decimal(unsigned(value))
+  claim if result is some(n) {
+    n == billionths_in(unsigned(value)) * if value.first() == '-' { -1 } else { 1 }
+  }
+
   is_negative = value.first() == '-'
   (whole, fraction) = value[Int(is_negative or value.first() == '+')..].cut('.')
   var billionths = (try parse_digits(whole)) * scales[0]
@@ -79,4 +84,28 @@ pub fn parse_coordinate(value: [u8]) -> Coordinate? {
 
 inline fn parse_digits(digits: [u8]) -> Int? {
   if digits.size <= max_digits { digits.parse_digits(10) } else { none }
+}
+
+spec fn unsigned(value: [u8]) -> [u8] {
+  if value.size > 0 and value[0] is '+' | '-' { value[1..] } else { value }
+}
+
+spec fn are_digits(text: [u8]) -> Bool { 1 <= text.size <= 9 and text.all(c => '0' <= c <= '9') }
+
+spec fn is_decimal(text: [u8]) -> Bool {
+  match text.cut('.') {
+    (whole, none) => are_digits(whole)
+    (whole, some(fraction)) => are_digits(whole) and are_digits(fraction)
+  }
+}
+
+spec fn billionths_in(text: [u8]) -> Int {
+  (whole, fraction) = text.cut('.')
+  digits = fraction else []
+  value_of_digits(whole, 10) * 1_000_000_000
+    + value_of_digits(digits, 10) * power_of_ten(9 - digits.size)
+}
+
+spec fn power_of_ten(n: Int) -> Int {
+  if n <= 0 { 1 } else { 10 * power_of_ten(n - 1) }
 }

@@ -139,6 +139,10 @@ fn print_csv_pairs(
   memory: Memory,
   folder: Path,
 ) -> (Stats, Int) {
+  claim before printer.print(_) { Originals.confirm returned _ }
+  claim before csv_input.read(_, _, _) { Originals.confirm never called }
+  claim before distribution.subdivide(_, problem, _, _) { problem.census.size() * 208 > memory }
+
   sources = Originals(parcels, works)
   join_plan = plan.csv_plan(memory)
   var join = Join(join_plan, folder), ids = IdStore(folder, join_plan.capacity)
