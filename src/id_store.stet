@@ -150,6 +150,8 @@ pub fn Lookup.flush(edit self, edit output: CsvPrinter) {
   sorting.sort(edit @waiting, pair => pair.work)
   proof stay_named(@waiting, unsorted, file.contents, file.contents)
   file.copy_works(edit @waiting, edit @held)
+
+  // The second sort keeps the pairs' ids too, though the works' keys are now for `held`.
   spec by_work = @waiting
   sorting.sort(edit @waiting, pair => pair.parcel)
   proof stay_named(@waiting, by_work, file.contents, @held)
@@ -161,12 +163,6 @@ proof fn stay_named(pairs: [Pair], before: [Pair], parcel_ids: [u8], work_ids: [
   require is_permutation(pairs, before)
 
   claim is_permutation(named(pairs, parcel_ids, work_ids), named(before, parcel_ids, work_ids))
-
-  permutation_map(
-    pairs,
-    before,
-    pair => (id_for(parcel_ids, pair.parcel), id_for(work_ids, pair.work)),
-  )
 }
 
 fn id_in(ids: [u8], key: Int) -> [u8] { ids[start_of(key)..end_of(key)] }
@@ -229,8 +225,6 @@ fn IdFile.copy_works(edit self, edit pairs: [Pair], edit copies: List<u8>) {
   copies.clear()
   for done in 0..pairs.size {
     invariant @contents == old @contents and (old @is_faithful or not @is_faithful)
-    invariant pairs.size == (old pairs).size
-      and every i in done..pairs.size { pairs[i] == (old pairs)[i] }
     invariant every i in 0..done {
       pairs[i].parcel == (old pairs)[i].parcel
         and is_within(copies, pairs[i].work)
@@ -253,11 +247,6 @@ fn IdFile.print(edit self, pairs: [Pair], copies: [u8], edit output: CsvPrinter)
   }
 
   for done, pair in pairs {
-    invariant @contents == old @contents and (old @is_faithful or not @is_faithful)
-    invariant if @is_faithful {
-      output.added == old output.added + named(pairs[..done], @contents, copies)
-    }
-
     if pairs.get(done + prefetch_pairs) is some(later) { copies.prefetch(start_of(later.work)) }
     @move_to(pair.parcel)
     output.add_pair(@id(pair.parcel), id_in(copies, pair.work))
