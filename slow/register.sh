@@ -1,7 +1,7 @@
 #!/bin/sh
 # Times the built program, $PROGRAM, on a country's register, and checks the parallel join against
-# the general one, and the peak against --memory and 4 MB more. It takes about three minutes, and 4 GB
-# in the current folder.
+# the general one, and the peak against --memory and 4 MB more. Then it does the same as CSV. It
+# takes about ten minutes, and 10 GB in the current folder.
 set -eu
 
 # 30 million parcels of 40 m tile the map in scrambled order, and reach into their neighbors. Half of
@@ -46,3 +46,30 @@ for memory in 256 16 6 4 3 2; do
   test "$peak" -le $(((memory + 4) * 1024))
   sort found | cmp - expected
 done
+
+# The same map as an export, in meters, with $2 before each id.
+as_csv() {
+  awk -v prefix="$2" 'BEGIN { print "id,address,west,south,east,north" } {
+    printf "%s%s,\"%d, Mill Lane\",", prefix, $1, NR % 200
+    printf "%.3f,%.3f,%.3f,%.3f\n", $2 / 1000, $3 / 1000, $4 / 1000, $5 / 1000
+  }' "$1"
+}
+
+# Joins the parcels from $2 with works.csv in $1 megabytes.
+check_csv() {
+  /usr/bin/time -f '%e %M' -o used \
+    "$PROGRAM" "$2" works.csv --csv --memory "$1M" --temp . --stats > found
+  read -r seconds peak < used
+  echo "--csv --memory $1M: $seconds s, $peak KB"
+  test "$peak" -le $((($1 + 4) * 1024))
+  tail -n +2 found | sed 's|^NK0*||; s|,27/FUL/| |' | sort | cmp - expected
+}
+
+as_csv works 27/FUL/ > works.csv
+as_csv parcels NK > parcels.csv
+check_csv 256 parcels.csv
+test "${seconds%.*}" -lt 60
+check_csv 16 parcels.csv
+
+# Ids of 64 bytes, from a pipe, in the least memory.
+sed "s/^NK/NK$(printf %054d 0)/" parcels.csv | check_csv 1 /dev/stdin
