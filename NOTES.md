@@ -1,6 +1,11 @@
 # Notes
 
 ## Open questions
+- May the plain general join change, to keep rule 6? It was found up to 5.1 MB over `--memory 33230K`, and
+  was before `--csv` too. The map came from a pipe, and had 8 million shapes of random widths that the
+  sweep line crosses in two halves. The runtime keeps the disk buffers while a full strip is swept. CSV
+  gives those less room, and stays within the bound. The same for plain files would change their order of
+  pairs, `--stats` and speed, which the CSV ticket rules out.
 - A CSV id is "any 1 to 64 bytes", but CR LF is "taken as before", and before, a CR in the middle of a
   line was refused. So is it in CSV, even inside quotes or in a column that's ignored. The output has no
   way to quote one. Does any export have them?

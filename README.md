@@ -21,10 +21,29 @@ Each line of the output is a parcel's id and a work's, in no particular order.
 | `--memory SIZE` | How much memory to work in, from `1M` up. The default is `256M`. The program takes at most 4 MB more |
 | `--temp FOLDER` | Where temporary files go. The default is `$TMPDIR`, or else /tmp. Choose a real disk if that's in memory |
 | `--stats` | Prints the numbers of rectangles, pairs, subdivided strips and temporary bytes on standard error |
+| `--csv` | Both files and the output are CSV, as below |
+| `--parcel-columns NAMES`, `--work-columns NAMES` | With `--csv`, that file's names for `id,west,south,east,north`, in that order |
 
 The exit code is 1 for a malformed line, 2 for a bad option, a line that's too long, or a file that's
 unreadable or that changed during the run, and 3 if the temporary files or the output failed. Only 0
 means that the list is complete.
+
+A file that was cut short before the run can't always be noticed, and nor can a pipe whose writer died.
+`--stats` gives a count to check: `rectangles` should be the two files' rows added together.
+
+## CSV
+
+    printf 'Title_No,Address,XMin,XMax,YMin,YMax\nNK123456,"1, Mill Lane",0.25,10.5,0,20\n' > tmp/parcels.csv
+    printf 'id,west,south,east,north\n27/00042/FUL,-5,4.75,10.50,6\n' > tmp/works.csv
+    tmp/overlaps tmp/parcels.csv tmp/works.csv --csv --parcel-columns title_no,xmin,ymin,xmax,ymax
+
+That prints the heading `parcel,work`, and then `NK123456,27/00042/FUL`.
+
+Each file begins with a heading. The five columns are found by name, in any order and ignoring ASCII
+case, and others are ignored. A row is one line, and even the last has to end with a line break. A field
+in quotes may hold commas, and `""` for a quote. An id is any 1 to 64 bytes, and is printed as it is, in
+quotes if it has a comma or a quote. A coordinate has up to nine digits on each side of its point, and is
+never rounded. NOTES.md has the full rules.
 
 ## How it works
 A map that doesn't fit in memory is cut into vertical strips at sampled edges, and each strip is swept
@@ -56,9 +75,15 @@ nothing has been printed, and this one starts again from the files.
    long. A canal is in one list for the whole range that it spans.
 4. A strip that fits is finished by a plane sweep in memory (src/memory_sweep.stet).
 
+**CSV** always takes the general join, with coordinates in billionths (src/csv_input.stet). The ids are kept
+apart, in memory or else in a temporary file, and the join carries a key that says where each one is
+(src/id_store.stet). The pairs that it finds wait in memory, and their ids are read back a batch at a time,
+in the file's order. That's quick while the system can cache that file. Each batch may go through all of
+it, so if it can't, more `--memory` helps.
+
 In the parallel join, the temporary files take about 16 bytes for a rectangle, or 32 if it crosses a
 cut. In the general join they take about 40 for a small one and at most about 112 for a long one, plus
-a partly filled block for each run or strip that's waiting.
+a partly filled block for each run or strip that's waiting. CSV adds each id's bytes, once.
 
 These times are for 30 million parcels and 2 million works (1.6 GB, with 19 million pairs), on 4 cores
 with AVX-512 and with the files in the system's cache. slow/register.sh makes such a map.
@@ -71,6 +96,15 @@ with AVX-512 and with the files in the system's cache. slow/register.sh makes su
 | The parcels from a pipe (the general join) | 7 s | 83 MB | 1.3 GB |
 | `--memory 4M` (the parallel join gives up) | 15 s | 6.4 MB | 1.3 GB |
 | `--memory 1M` (the general join) | 23 s | 4.2 MB | 1.4 GB |
+
+These are for the same map as CSV, with title numbers (2.3 GB). They're from a slower machine, on which
+the plain parcels take 15 s from a pipe.
+
+| | Time | Memory | Temporary files |
+|-|-|-|-|
+| The default memory | 25 s | 137 MB | 1.6 GB |
+| `--memory 16M` | 49 s | 14 MB | 1.7 GB |
+| `--memory 1M`, with 64-byte ids from a pipe | 115 s | 4.1 MB | 3.4 GB |
 
 ## What's proved
 The claims stand beside the code that runs, and their longer lemmas are in src/proofs/. They're about
@@ -114,8 +148,20 @@ takes on trust.
   distribution sweep, the placement rules, and dropping a strip that lacks one side.
 - A rectangle only goes down into a part that has its western or its eastern edge.
 
+**With `--csv`,** the general join's claims hold of the keys. Beyond those:
+- A coordinate is accepted exactly when it has the form above, and is read as its exact value. Finding its
+  field, and handing it to the join, are only tested.
+- The key that's given for an id stands for those bytes, however many ids follow. Each pair of keys that's
+  looked up reaches the printer once, as those two ids. That's on the condition that the file of ids gives
+  back what was written, of which the code keeps its own note. The calls that pass keys to and from the
+  join, and the printer's text, are only tested.
+- A strip is only cut if its count of rectangles, at 208 bytes each, is more than `--memory`.
+- No pair is printed until the files have been checked for changes, and no file is opened for its rows
+  after that.
+
 **The planned buffers fit in `--memory`,** in each phase taken alone.
-- In the general join, those are a sweep's disk buffers.
+- In the general join, those are a sweep's disk buffers. With `--csv` they include the room that's planned
+  for ids and waiting pairs, but that the lookup keeps to it is only tested.
 - In the parallel join, they're the sampled edges; the blocks, the tables of chains and the buffers for
   reading and writing as it deals; and the records, bands and text as it sweeps. The last two include
   the rectangles that stay in memory, whose number is checked on every run.
@@ -124,8 +170,8 @@ takes on trust.
   bytes are enough for a rectangle in the in-memory sweep.
 
 ## What's only tested
-- That the temporary files give back what was written (src/block_file.stet, src/chains.stet). They're
-  compared with plain lists, on disks that fill and fail.
+- That the temporary files give back what was written (src/block_file.stet, src/chains.stet,
+  src/id_store.stet). They're compared with plain lists, on disks that fill and fail.
 - The code that joins the parallel join's stages: sharing out the pieces and the strips among the cores,
   collecting the rectangles that stay in memory, loading a strip, and gathering the rectangles for a
   strip that's swept alone and for the last sweep. So is its order on any number of cores.
@@ -135,9 +181,13 @@ takes on trust.
   rectangle, and with known answers on a million parcels.
 - The real peak of memory, which is at most `--memory` and 4 MB more. test/memory.sh tries the maps and
   sizes where that was tightest, including after the parallel join has given up and on strips that are
-  swept alone, and slow/register.sh tries the map above. The most seen is 3.7 MB more, on 4 cores under
-  Linux. It depends on when the runtime gives freed blocks back (src/heap.stet).
+  swept alone, and slow/register.sh tries the map above. test/csv.sh does the same for CSV, with the
+  longest ids and from pipes. On 4 cores under Linux, the most seen is 3.1 MB more for CSV. For plain files
+  it's 3.7 MB, except on one map that went 5.1 MB over, which NOTES.md puts to the owner. It depends on
+  when the runtime gives freed blocks back (src/heap.stet).
 - The size of the temporary files, including on maps that are nothing but canals or roads, and the
   counts that `--stats` prints.
+- CSV's headings, fields and quotes, and that a map gives the same pairs as CSV as it does in whole numbers.
+  That's tried on generated maps and on the map above.
 - Reading the input and writing the pairs, which are compared with plain versions, and that a bad line,
   one pipe as both sides or a failing disk ends the run with an error.
