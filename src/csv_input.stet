@@ -1,9 +1,8 @@
 // Reads CSV files that have a heading, and then a row for each rectangle.
-import arrays
 import io
 import ./csv_field
 import ./input { byte_order_mark, max_line_bytes }
-import ./rectangle { Bounds }
+import ./rectangle { Bounds, Coordinate }
 
 pub const max_id_bytes = 64
 
@@ -128,11 +127,14 @@ fn Heading.row(self, fields: [[u8]], columns: Columns) -> Row {
   if fields.size != @field_count { fail Problem.field_count(@field_count) }
 
   id = Id.of(csv_field.unquote(fields[@positions[0]])) else fail Problem.bad_id
-  [west, south, east, north] = arrays.map([1, 2, 3, 4], column => {
-    csv_field.parse_coordinate(csv_field.inside(fields[@positions[column]]))
-      else fail Problem.bad_coordinate(columns[column])
-  })
-
+  (west, south) = (@coordinate(1, fields, columns), @coordinate(2, fields, columns))
+  (east, north) = (@coordinate(3, fields, columns), @coordinate(4, fields, columns))
   if west > east or south > north { fail Problem.inside_out }
+
   Row { id, bounds: Bounds { west, south, east, north } }
+}
+
+fn Heading.coordinate(self, column: Size, fields: [[u8]], columns: Columns) -> Coordinate {
+  csv_field.parse_coordinate(csv_field.inside(fields[@positions[column]]))
+    else fail Problem.bad_coordinate(columns[column])
 }

@@ -1,4 +1,5 @@
 import system { FakeDisk }
+import ./model
 
 with Fs, Disk, FileInfo, FileControl = FakeDisk.new()
 
@@ -13,8 +14,7 @@ fn read_text(text: [u8], option: Str = usual) -> List<Row> {
 
 // Takes whole meters.
 fn plot(id: [u8], west: Int, south: Int, east: Int, north: Int) -> Row {
-  [w, s, e, n] = arrays.map([west, south, east, north], meters => meters * 1_000_000_000)
-  Row { id: copy id, bounds: Bounds { west: w, south: s, east: e, north: n } }
+  Row { id: copy id, bounds: model.stretched(Bounds { west, south, east, north }, 1_000_000_000) }
 }
 
 fn expect_refused(text: [u8], line_number: Int, problem: Problem) {

@@ -1,5 +1,4 @@
 // These tests run the real main on a simulated machine.
-import arrays
 import sim
 import server/scenarios { CommandResult, run_command, start_command, write_file }
 import ./model { Recipe, Survey, csv_listing, listing, sorted_lines }
@@ -244,13 +243,8 @@ type Stretch = Int where 1 <= it <= 999_999_999
 test "a map gives the same pairs as CSV as it does in whole numbers" (recipe: Recipe, by: Stretch)
     with scenarios {
   small = recipe.survey()
-  [parcels, works] = arrays.map([small.parcels, small.works], all => all.map(b => Bounds {
-    west: b.west * by,
-    south: b.south * by,
-    east: b.east * by,
-    north: b.north * by,
-  }))
-
+  parcels = small.parcels.map(b => model.stretched(b, by))
+  works = small.works.map(b => model.stretched(b, by))
   with_tool(() => {
     write_survey(Survey { parcels, works })
     plain = run_command("parcels works")

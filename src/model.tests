@@ -35,7 +35,12 @@ pub fn listing(all: [Bounds]) -> Text {
   text
 }
 
-// The same as CSV, in hundredths, with a prefix before each id. Some rows have a place to spare.
+pub fn stretched(b: Bounds, by: Size) -> Bounds {
+  Bounds { west: b.west * by, south: b.south * by, east: b.east * by, north: b.north * by }
+}
+
+// An input file as CSV, in hundredths, with a prefix before each id. Some rows have a place to
+// spare.
 pub fn csv_listing(all: [Bounds], prefix: Str) -> Text {
   var text = "id,west,south,east,north\n"
   for id, b in all {
