@@ -1,14 +1,7 @@
 # Notes
 
 ## Open questions
-- May the plain general join change, to keep rule 6? It was found up to 5.1 MB over `--memory 33230K`, and
-  was before `--csv` too. The map came from a pipe, and had 8 million shapes of random widths that the
-  sweep line crosses in two halves. The runtime keeps the disk buffers while a full strip is swept. CSV
-  gives those less room, and stays within the bound. The same for plain files would change their order of
-  pairs, `--stats` and speed, which the CSV ticket rules out.
-- A CSV id is "any 1 to 64 bytes", but CR LF is "taken as before", and before, a CR in the middle of a
-  line was refused. So is it in CSV, even inside quotes or in a column that's ignored. The output has no
-  way to quote one. Does any export have them?
+None.
 
 ## Rules that must always hold
 1. No parcel that a work overlaps is missed.
@@ -22,6 +15,13 @@
    that was cut short before the run, or a pipe whose writer died, can't always be noticed.
 8. Each pair is printed with its own two rows' ids, byte for byte in CSV, however large the files are.
 9. A map gives the same pairs as CSV as it does scaled to whole numbers in plain files.
+10. `--unmatched` lists a row of the works file exactly when a run without it gives that row no pair.
+11. `--unmatched` changes nothing, and slows nothing, in a run without it.
+
+**A known fault against rule 6,** whose mend will get its own ticket: when it lists pairs from plain files,
+the general join was found up to 5.1 MB over `--memory 33230K`. The map came from a pipe, and had 8 million
+shapes of random widths that the sweep line crosses in two halves. The runtime keeps the disk buffers
+while a full strip is swept. `--csv` and `--unmatched` give those less room.
 
 ## Other rules
 - There are two files, and only pairs of a parcel and a work are reported.
@@ -36,7 +36,8 @@
 - In a plain file, blank lines and lines that begin with `#` are skipped, and the last line needs no
   line break. No file needs a count.
 - A line ends with LF or CR LF, and may be up to 4,096 bytes with its ending. A CR in the middle of
-  one is refused, even in a comment. A byte-order mark at the start of a file is skipped.
+  one is refused, even in a comment, in CSV's quotes or in a column that's ignored. A byte-order mark at
+  the start of a file is skipped.
 - A rectangle whose west is beyond its east, or whose south is beyond its north, is refused.
 - Both files are read to their ends before anything is printed, so bad input prints no pairs.
 - Either file may be a pipe, such as /dev/stdin. One file may be both sides, but one pipe is refused,
@@ -47,7 +48,8 @@
 - The temporary files grow with the rectangles and their ids, and never with the pairs.
 - A strip that has no parcels, or no works, is dropped without being subdivided.
 - The same files and `--memory` always give the pairs in the same order, on any number of cores. The
-  same text from a pipe may give another order.
+  same text from a pipe may give another order. That order, and the counts of strips and temporary bytes,
+  may differ between versions.
 - If a regular file is written, replaced or removed before both files have been read, the command
   prints no pairs. It goes by the file's size, its time of change and which file the name leads to.
 - `--stats` describes only the join that printed the pairs, and not an attempt that was given up.
@@ -74,3 +76,13 @@
 - The output begins with `parcel,work`, even with no pairs, but not if the input is refused. An id is
   quoted only if it holds a comma or a quote, and its quotes are doubled. Lines end with LF.
 - `--stats` counts no heading as a rectangle or a pair. Its temporary bytes include the ids.
+
+## Rules for `--unmatched`
+- In place of the pairs, there's a line for each work that overlaps no parcel, in the works file's order.
+  It has only the id, printed as it is in pairs. With no parcels, every work is listed.
+- With `--csv`, the output begins with `work`, even if none follows, but not if the input is refused.
+- Each row is judged alone, so an id is listed once for each of its rows that overlaps nothing.
+- The exit code is 0 whether or not any are listed.
+- `--stats` adds a fifth line, `unmatched: N`. `pairs` still counts the pairs that overlap. The temporary
+  bytes include the works' ids and a bit for each work, if those went to disk.
+- As many rectangles fit in memory as do without it.
