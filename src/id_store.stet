@@ -22,12 +22,12 @@ const window_bytes = 4096
 const prefetch_pairs = 16
 
 // A key says where an id's bytes are, so no two rows have the same one.
-fn key_for(start: Size, id: [u8]) -> Int {
-  require 1 <= id.size <= max_id_bytes
+fn key_for(start: Size, size: Size) -> Int {
+  require 1 <= size <= max_id_bytes
 
-  claim start_of(result) == start and end_of(result) == start + id.size
+  claim start_of(result) == start and end_of(result) == start + size
 
-  start * max_id_bytes + id.size - 1
+  start * max_id_bytes + size - 1
 }
 
 fn start_of(key: Int) -> Int { key / max_id_bytes }
@@ -73,7 +73,7 @@ pub fn IdStore.add(edit self, id: Id) -> Int {
     @spill()
   }
 
-  key = key_for((@file?.size else 0) + @held.size, id)
+  key = key_for((@file?.size else 0) + @held.size, id.size)
   @held.extend(id)
   key
 }
@@ -117,6 +117,14 @@ spec fn named(pairs: [Pair], parcel_ids: [u8], work_ids: [u8]) -> [([u8], [u8])]
 }
 
 pub fn Lookup.temporary_bytes(self) -> Size { @file?.size else 0 }
+
+// Returns the id of this size that follows the first `start` bytes of ids.
+pub fn Lookup.id_at(edit self, start: Size, size: Size) -> Id {
+  key = key_for(start, size)
+  edit file = @file else return id_in(@held, key)
+  file.move_to(key)
+  file.id(key)
+}
 
 pub fn Lookup.add_pair(edit self, parcel: Int, work: Int, edit output: CsvPrinter) {
   claim @ids() == (old self).ids()
@@ -234,7 +242,7 @@ fn IdFile.copy_works(edit self, edit pairs: [Pair], edit copies: List<u8>) {
 
     @move_to(pairs[done].work)
     id = @id(pairs[done].work)
-    pairs[done].work = key_for(copies.size, id)
+    pairs[done].work = key_for(copies.size, id.size)
     copies.extend(id)
   }
 }

@@ -54,7 +54,7 @@ test "so it is with many windows of ids and many buffers of output" {
 }
 
 test "a key is right however far into the file its id is" (start: Size, id: Id) {
-  key = key_for(start, id)
+  key = key_for(start, id.size)
   expect start_of(key) == start and end_of(key) == start + id.size
 }
 
@@ -83,5 +83,7 @@ test "a file that's cut short is reported" {
   var file = IdFile(".")
   file.add("abcdef")
   file.file.resize(5)
-  expect file.move_to(key_for(3, "def")) fails Failure { cause: io.Error { reason: :changed, .. } }
+  expect file.move_to(key_for(3, "def".size)) fails Failure {
+    cause: io.Error { reason: :changed, .. },
+  }
 }
