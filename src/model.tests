@@ -21,6 +21,12 @@ pub fn Survey.pairs(self) -> List<(Int, Int)> {
   pairs
 }
 
+// The ids of the works that are in no pair, in order.
+pub fn Survey.unmatched(self) -> List<Int> {
+  matched = Set.of(@pairs().map(((_, work)) => work))
+  List.filled_by(@works.size, id => id).filter(id => not matched.has(id))
+}
+
 // The lines that the command should print, in order.
 pub fn Survey.lines(self) -> List<Text> {
   @pairs().map(((parcel, work)) => "{parcel} {work}").sorted()

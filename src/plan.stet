@@ -15,6 +15,9 @@ const bytes_per_rectangle = 128
 // With --csv, a rectangle also has room for its id, and for a pair whose ids are to be looked up.
 const csv_bytes_per_rectangle = bytes_per_rectangle + id_store.bytes_per_id
 
+// With --unmatched, each rectangle that fits gives this much to the marks of the works.
+pub const mark_bytes = 4
+
 // Larger blocks than these are no faster.
 const max_block_bytes = 256 << 10
 const max_list_block_entries = 4096

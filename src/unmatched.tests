@@ -1,0 +1,58 @@
+import system { FakeDisk, FakeStdout }
+import ./block_file { Failure }
+import ./model { Recipe, Survey }
+
+with Fs, Disk, FileInfo, FileControl = FakeDisk.new(), Stdout, Console = FakeStdout.new()
+
+const tiny = Plan { capacity: 1, fan_in: 4, parts: 4, block_records: 4, list_block_entries: 3 }
+
+// The ids repeat, and are in no order.
+fn id_of(row: Int) -> Int { Int.max_value() >> (row * 27 % 64 / 4 * 4) }
+
+fn searched(survey: Survey, capacity: Size, folder: Path = ".") -> (Text, Stats, Int) {
+  Stdout.out.clear()
+  var search = Search(Plan { ..tiny, capacity }, folder, :number), output = WorkPrinter(:number)
+  for bounds in survey.parcels { search.add_parcel(bounds) }
+  for row, bounds in survey.works { search.add_work(work_printer.number_id(id_of(row)), bounds) }
+  (stats, pairs) = search.finish(edit output)
+  output.flush()
+  expect output.works == Stdout.out.count(byte => byte == '\n')
+  (Stdout.out.utf8_lossy(), stats, pairs)
+}
+
+fn expect_right_list(survey: Survey, capacity: Size, folder: Path = ".") -> Stats {
+  (printed, stats, pairs) = searched(survey, capacity, folder)
+  expect printed == survey.unmatched().map(row => "{id_of(row)}\n").join("")
+  expect pairs == survey.pairs().size
+  stats
+}
+
+type Capacity = Int where 1 <= it <= 128
+
+test "the list agrees with trying every pair" (recipe: Recipe, capacity: Capacity) {
+  _ = expect_right_list(recipe.survey(), capacity)
+}
+
+test "so it does with coordinates of any size" (survey: Survey, capacity: Capacity) {
+  _ = expect_right_list(survey, capacity)
+}
+
+test "and when not even the marks fit in memory" {
+  _ = expect_right_list(model.random_survey(1, each(0, 30), 300, 60, 60), 4)
+}
+
+test "a map that fits needs no temporary files, even if it's all works" {
+  parcels = each(0, 30)
+  survey = model.random_survey(2, parcels, 100 - parcels, 40, 40)
+  expect expect_right_list(survey, 100, "missing") == Stats { rectangles: 100 }
+}
+
+test "whichever call on the disk fails, the list is never wrong" {
+  survey = model.random_survey(5, 3, 10, 8, 4)
+  var failing = 0
+  while Fs.failing_calls.is_empty() {
+    Fs.failing_calls = [failing]
+    failing += 1
+    _ = expect_right_list(survey, 4) catch Failure(_) { continue }
+  }
+}
