@@ -24,8 +24,13 @@ pub data BadLine { file: Text, line_number: Int, problem: Problem }
 
 // Calls `visit` with each of the file's rectangles, in the file's order.
 pub fn read<E>(path: Path, side: Side, visit: fn(Rectangle) fails E) {
+  read_rows(path, (id, bounds) => visit(Rectangle(side, id, bounds)))
+}
+
+// The same with each one's id and bounds.
+pub fn read_rows<E>(path: Path, visit: fn(Int, Bounds) fails E) {
   read_batches(io.reader(path), lines => {
-    for line in lines { visit(Rectangle(side, line.id(), bounds_of(line))) }
+    for line in lines { visit(line.id(), bounds_of(line)) }
   })
 }
 

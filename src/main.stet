@@ -1,7 +1,8 @@
-// overlaps PARCELS WORKS [--memory SIZE] [--temp FOLDER] [--stats]
+// overlaps PARCELS WORKS [--memory SIZE] [--temp FOLDER] [--stats] [--unmatched]
 //   [--csv [--parcel-columns NAMES] [--work-columns NAMES]]
 //
-// Prints the ids of each parcel and work whose bounding rectangles overlap.
+// Prints the ids of each parcel and work whose bounding rectangles overlap, or else those of the
+// works that overlap no parcel.
 import cli
 import io
 import settings
@@ -23,6 +24,8 @@ import ./printer { OutputLost, Printer }
 import ./rectangle { Rectangle, Side }
 import ./sampling
 import ./turns
+import ./unmatched { Search }
+import ./work_printer { IdKind, WorkPrinter, number_id }
 
 // Prints "PARCEL WORK" for each parcel and work that overlap. Both files have a line
 // "ID WEST SOUTH EAST NORTH" for each rectangle, in whole numbers.
@@ -32,6 +35,7 @@ data Options {
   memory: Text = "256M",  // how much memory to work in, at least 1M
   temp: cli.File?,        // where temporary files go, in place of $TMPDIR or /tmp
   stats: Bool,            // print a summary on standard error
+  unmatched: Bool,        // print the works that overlap no parcel, in place of the pairs
   csv: Bool,              // read and print CSV, with any ids and with decimals
   parcel_columns: Text?,  // the parcels' names for the columns id,west,south,east,north
   work_columns: Text?,    // the works' names for them
@@ -170,23 +174,74 @@ fn print_csv_pairs(
   )
 }
 
+// Prints the works that overlap no parcel. Returns the number of pairs, and then of those works.
+fn print_unmatched(
+  parcels: Path,
+  works: Path,
+  format: Format,
+  memory: Memory,
+  folder: Path,
+) -> (Stats, Int, Int) {
+  sources = Originals(parcels, works)
+  (join_plan, kind) = match format {
+    :plain => (plan.plain_unmatched_plan(memory), IdKind.number)
+    :csv(_, _) => (plan.csv_plan(memory), IdKind.csv)
+  }
+
+  var search = Search(join_plan, folder, kind)
+  read_into(edit search, parcels, works, format) catch failure {
+    sources.confirm()
+    fail failure
+  }
+
+  sources.confirm()
+  var output = WorkPrinter(kind)
+  (stats, pairs) = search.finish(edit output)
+  output.flush()
+  (stats, pairs, output.works)
+}
+
+fn read_into(edit search: Search, parcels: Path, works: Path, format: Format) {
+  match format {
+    :plain => {
+      input.read_rows(parcels, (_, bounds) => search.add_parcel(bounds))
+      input.read_rows(works, (id, bounds) => search.add_work(number_id(id), bounds))
+    }
+    :csv(of_parcels, of_works) => {
+      csv_input.read(parcels, of_parcels, row => search.add_parcel(row.bounds))
+      csv_input.read(works, of_works, row => search.add_work(row.id, row.bounds))
+    }
+  }
+}
+
 fn run(options: Options, memory: Memory, format: Format) {
   folder = if options.temp is some(named) { named.path() } else { io.temp_folder() }
   (parcels, works) = (options.parcels.path(), options.works.path())
+  if options.unmatched {
+    (stats, pairs, listed) = print_unmatched(parcels, works, format, memory, folder)
+    if options.stats {
+      io.print_error("{summary(stats, pairs)}\nunmatched: {listed}")
+    }
+
+    return
+  }
+
   (stats, pairs) = match format {
     :plain => print_pairs(parcels, works, memory, folder)
     :csv(of_parcels, of_works) =>
       print_csv_pairs(parcels, works, [of_parcels, of_works], memory, folder)
   }
 
-  if options.stats {
-    io.print_error("""
-      rectangles: {stats.rectangles}
-      pairs: {pairs}
-      strips subdivided: {stats.subdivided}
-      temporary bytes: {stats.temporary_bytes}
-      """)
-  }
+  if options.stats { io.print_error(summary(stats, pairs)) }
+}
+
+fn summary(stats: Stats, pairs: Int) -> Text {
+  """
+    rectangles: {stats.rectangles}
+    pairs: {pairs}
+    strips subdivided: {stats.subdivided}
+    temporary bytes: {stats.temporary_bytes}
+    """
 }
 
 fn report_error(exit_code: u8, message: Str) -> u8 {

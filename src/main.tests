@@ -56,11 +56,16 @@ test "bad input prints no pairs" with scenarios {
 
 test "whenever a file is rewritten, the list is for the files as they were, or there's none"
     with scenarios {
-  is_csv = each(false, true)
-  (parcels, works, command, pairs) = if is_csv {
-    (as_csv(plots), as_csv(projects), "parcels works --csv", "parcel,work\n1,100\n2,100\n")
+  (command, list) = each(
+    ("parcels works", "1 100\n2 100\n"),
+    ("parcels works --csv", "parcel,work\n1,100\n2,100\n"),
+    ("parcels works --unmatched", "200\n"),
+    ("parcels works --csv --unmatched", "work\n200\n"),
+  )
+  (parcels, works) = if command.contains("--csv") {
+    (as_csv(plots), as_csv(projects))
   } else {
-    ("{plots}", "{projects}", "parcels works", "1 100\n2 100\n")
+    ("{plots}", "{projects}")
   }
 
   (name, text) = each(("parcels", parcels), ("works", works))
@@ -89,8 +94,7 @@ test "whenever a file is rewritten, the list is for the files as they were, or t
       stderr: "overlaps: {name}: it has changed since it was read\n",
     }
 
-    expect outcome == CommandResult { stdout: pairs }
-      or (rewrite is not none and outcome == refusal)
+    expect outcome == CommandResult { stdout: list } or (rewrite is not none and outcome == refusal)
   })
 }
 
@@ -280,5 +284,104 @@ test "a larger one does, and says so if it can't have them" with scenarios {
       exit_code: 3,
       stderr: "overlaps: the list is incomplete: temporary file: missing: no such file or folder\n",
     }
+  })
+}
+
+const three_plots = "1 0 0 10 10\n2 10 0 20 10\n3 0 10 10 20\n"
+
+fn run_unmatched(parcels: Str, works: Str, options: Str = "") -> CommandResult {
+  write_file("parcels", parcels)
+  write_file("works", works)
+  run_command("parcels works --unmatched {options}")
+}
+
+test "works that overlap no parcel are listed in their file's order" with scenarios {
+  works = "900 50 50 60 60\n100 -5 4 25 6\n# on an edge, and on a corner\n"
+    + "200 20 0 30 10\n0050 -5 -5 0 0\n300 9 19 11 21\n"
+  with_tool(() => {
+    expect run_unmatched(three_plots, works) == CommandResult { stdout: "900\n200\n50\n" }
+  })
+}
+
+test "with none to list, it succeeds and still counts the pairs" with scenarios {
+  works = "100 -5 4 25 6\n200 -100 -100 100 100\n"
+  with_tool(() => {
+    expect run_unmatched(three_plots, works, "--stats") == CommandResult {
+      stderr: "rectangles: 5\npairs: 5\nstrips subdivided: 0\ntemporary bytes: 0\nunmatched: 0\n",
+    }
+  })
+}
+
+test "rows that share an id are each judged alone" with scenarios {
+  works = "8 40 40 41 41\n7 1 1 2 2\n7 12 12 18 18\n9 1 1 2 2\n8 40 40 41 41\n9 11 1 12 2\n"
+  with_tool(() => {
+    expect run_unmatched(three_plots, works) == CommandResult { stdout: "8\n7\n8\n" }
+  })
+}
+
+test "a line or a point on a boundary is listed" with scenarios {
+  works = "4 10 5 10 5\n3 5 5 5 5\n2 10 2 10 8\n1 -3 5 3 5\n"
+  with_tool(() => {
+    expect run_unmatched(three_plots, works) == CommandResult { stdout: "4\n2\n" }
+  })
+}
+
+test "with no parcels every work is listed, and with no works none is" with scenarios {
+  works = "9223372036854775807 0 30 1 31\n0 0 10 1 11\n5 0 20 1 21\n"
+  with_tool(() => {
+    expect run_unmatched("# none yet\n", works, "--memory 1M")
+      == CommandResult { stdout: "9223372036854775807\n0\n5\n" }
+    expect run_unmatched(three_plots, "") == CommandResult {}
+  })
+}
+
+test "unmatched CSV ids are quoted as they are in pairs" with scenarios {
+  parcels = heading + "NK123456,530000.25,180000,530010.5,180020.125\n"
+  works = "ref,x0,y0,x1,y1\r\n"
+    + "27/00043/FUL,180004,530002,180006,530004\r\n"
+    + "27/00042/FUL,530002,180004,530004,180006\r\n"
+    + "\"Main, 12\"\" bore\",530010.50,180004,530020,180006\r\n"
+    + "008,530010.499999999,180004,530020,180006\r\n"
+    + "\"007\",530002,180020.125,530004,180030\r\n"
+  with_tool(() => {
+    expect run_csv(parcels, works, "--unmatched --work-columns ref,x0,y0,x1,y1")
+      == CommandResult { stdout: "work\n27/00043/FUL\n\"Main, 12\"\" bore\"\n007\n" }
+  })
+}
+
+test "the heading is printed even if no work follows" with scenarios {
+  with_tool(() => {
+    expect run_csv(one_plot, heading + each("W1,1,1,2,2\n", ""), "--unmatched")
+      == CommandResult { stdout: "work\n" }
+  })
+}
+
+test "bad input lists no works" with scenarios {
+  with_tool(() => {
+    expect run_csv(one_plot, heading + "W1,50,50,60,60\nW2,5,5,4,6\n", "--unmatched")
+      == CommandResult {
+        exit_code: 1,
+        stderr: "overlaps: works.csv:3: WEST is beyond EAST, or SOUTH is beyond NORTH\n",
+      }
+
+    expect run_unmatched(plots, projects + "300 1 2 3\n") == CommandResult {
+      exit_code: 1,
+      stderr: "overlaps: works:4: expected ID WEST SOUTH EAST NORTH\n",
+    }
+  })
+}
+
+test "a work is listed exactly when it gets no pair" (recipe: Recipe) with scenarios {
+  survey = recipe.survey()
+  with_tool(() => {
+    write_survey(survey)
+    pairs = run_command("parcels works").stdout
+    expected = List
+      .filled_by(survey.works.size, id => "{id}\n")
+      .filter(line => not pairs.contains(" {line}"))
+      .join("")
+    expect run_command("parcels works --unmatched") == CommandResult { stdout: expected }
+    expect run_csv(csv_listing(survey.parcels, "NK"), csv_listing(survey.works, ""), "--unmatched")
+      == CommandResult { stdout: "work\n" + expected }
   })
 }

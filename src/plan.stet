@@ -74,3 +74,9 @@ pub fn csv_plan(memory: Memory) -> Plan {
   for_buffers = max(memory / 8, min(memory / 2, min_memory))
   Plan { ..Plan(for_buffers), capacity: memory / csv_bytes_per_rectangle }
 }
+
+// The plan for --unmatched on plain files. As many rectangles fit as without it, since the small
+// buffers leave room for the works' ids and marks. With --csv, those take the room for ids.
+pub fn plain_unmatched_plan(memory: Memory) -> Plan {
+  Plan { ..csv_plan(memory), capacity: memory / bytes_per_rectangle }
+}
