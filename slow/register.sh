@@ -1,7 +1,7 @@
 #!/bin/sh
 # Times the built program, $PROGRAM, on a country's register, and checks the parallel join against
-# the general one, and the peak against --memory and 4 MB more. Then it does the same as CSV. It
-# takes about ten minutes, and 10 GB in the current folder.
+# the general one, and the peak against --memory and 4 MB more. Then it does the same as CSV, and
+# with --unmatched. It takes about ten minutes, and 10 GB in the current folder.
 set -eu
 
 # 30 million parcels of 40 m tile the map in scrambled order, and reach into their neighbors. Half of
@@ -73,3 +73,21 @@ check_csv 16 parcels.csv
 
 # Ids of 64 bytes, from a pipe, in the least memory.
 sed "s/^NK/NK$(printf %054d 0)/" parcels.csv | check_csv 1 /dev/stdin
+
+# Lists the unmatched works in $1 megabytes, with the other arguments.
+awk 'NR == FNR { has_pair[$2]; next } !($1 in has_pair) { print $1 }' expected works > unpaired
+check_unmatched() {
+  memory=$1
+  shift
+  /usr/bin/time -f '%e %M' -o used "$PROGRAM" "$@" --unmatched --memory "${memory}M" --temp . > found
+  read -r seconds peak < used
+  echo "$* --unmatched --memory ${memory}M: $seconds s, $peak KB"
+  test "$peak" -le $(((memory + 4) * 1024))
+  sed '/^work$/d; s|^27/FUL/||' found | cmp - unpaired
+}
+
+check_unmatched 256 parcels works
+test "${seconds%.*}" -lt 60
+check_unmatched 256 parcels.csv works.csv --csv
+test "${seconds%.*}" -lt 60
+check_unmatched 1 parcels works

@@ -57,3 +57,11 @@ cp parcels.csv exported
 { cat parcels.csv; : > exported; } > slow &
 refuses slow exported 'exported: .*changed' --csv
 wait
+
+# The same goes for --unmatched.
+echo '# none yet' > empty
+printf '9223372036854775807 0 30 1 31\n0 0 10 1 11\n5 0 20 1 21\n' \
+  | "$PROGRAM" empty /dev/stdin --unmatched --memory 1M > found
+printf '9223372036854775807\n0\n5\n' | cmp - found
+
+cat parcels | refuses /dev/stdin /dev/stdin 'same pipe' --unmatched
