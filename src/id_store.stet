@@ -188,7 +188,7 @@ type IdFile {
   claim @contents.size == @size
   claim if @is_faithful { is_copy(@window, @contents, @window_start) }
 
-spec fn is_copy(window: [u8], contents: [u8], start: Int) -> Bool {
+pub spec fn is_copy(window: [u8], contents: [u8], start: Int) -> Bool {
   0 <= start <= contents.size - window.size and window == contents[start..start + window.size]
 }
 

@@ -4,80 +4,166 @@
 // they're in a temporary file, and rows wait in a batch so that its pages are visited in order.
 import file_changes
 import io
+import ./bits
 import ./block_file { Failure }
+import ./id_store { is_copy }
 import ./sorting
 
 // The memory for each unit of room: a row that's waiting, or else the marks of 64.
 pub const unit_bytes = 8
 
-// `window` has the bytes from `window_start` on, which is all of them if there's no file.
 pub type Marks {
   room: Size,
-  window: List<u8>,
-  window_start: Size = 0,
-  has_changed: Bool = false,  // since the window was read
+  bitmap: Bitmap,
   waiting: List<Size> = [],
-  file: io.File? = none,
-  pub readonly temporary_bytes: Size = 0,
+  pub readonly added: ProofOnly<List<Int>> = proof_only([]),
 }
+  claim if @bitmap.is_faithful {
+    every row: Size { @added.has(row) == (@bitmap.holds(row) or @waiting.has(row)) }
+  }
+
+pub spec fn Marks.is_faithful(self) -> Bool { @bitmap.is_faithful }
 
 // There's no temporary file unless there are more than `64 * room` rows.
 pub fn Marks.new(folder: Path, rows: Size, room: Size, page_bytes: Size = 4096) -> Marks {
   require room > 0, page_bytes > 0
 
-  bytes = rows.ceil_div(8)
-  if bytes <= room * unit_bytes { return Marks { room, window: List.filled(bytes, u8(0)) } }
+  claim if succeeds { result.added == [] and result.is_faithful() }
 
-  temporary_bytes = bytes.round_up(page_bytes)
-  file = file_changes.create_unnamed(folder) catch cause { fail Failure { cause } }
-  file.resize(temporary_bytes) catch cause { fail Failure { cause } }
+  bytes = rows.ceil_div(8)
+  if bytes <= room * unit_bytes { return Marks { room, bitmap: bitmap_in_memory(bytes) } }
+
   var waiting = List<Size>()
   waiting.reserve_exact(room)
-  Marks { room, window: List.filled(page_bytes, u8(0)), waiting, file, temporary_bytes }
+  Marks { room, bitmap: bitmap_on_disk(folder, bytes, page_bytes), waiting }
 }
 
-pub fn Marks.add(edit self, row: Size) {
-  if @is_in_window(row) { return @set(row) }
+pub fn Marks.temporary_bytes(self) -> Size { @bitmap.file_size }
 
-  @waiting.push(row)
+pub fn Marks.add(edit self, row: Size) {
+  claim if succeeds { @added == old @added + [row] }
+
+  if @bitmap.is_in_window(row) { @bitmap.set(row) } else { @waiting.push(row) }
+  @added = proof_only(@added + [row])
   if @waiting.size == @room { @flush() }
 }
 
 // This is quick if the rows are asked for in order.
 pub fn Marks.has(edit self, row: Size) -> Bool {
+  claim @added == old @added and ((old self).is_faithful() or not @is_faithful())
+  claim if succeeds and @is_faithful() { result == @added.has(row) }
+
   if not @waiting.is_empty() { @flush() }
-  @move_to(row)
-  (@window[row / 8 - @window_start] & bit_for(row)) != 0
-}
-
-fn bit_for(row: Size) -> u8 { u8(1) << (row % 8) }
-
-fn Marks.is_in_window(self, row: Size) -> Bool { 0 <= row / 8 - @window_start < @window.size }
-
-fn Marks.set(edit self, row: Size) {
-  @window[row / 8 - @window_start] |= bit_for(row)
-  @has_changed = true
+  @bitmap.get(row)
 }
 
 fn Marks.flush(edit self) {
-  sorting.sort(edit @waiting, row => -row)
-  while @waiting.pop() is some(row) {
-    @move_to(row)
-    @set(row)
+  claim @added == old @added and ((old self).is_faithful() or not @is_faithful())
+  claim if succeeds { @waiting == [] }
+
+  sorting.sort(edit @waiting, row => row)
+  for done, row in @waiting {
+    invariant (old self).is_faithful() or not @bitmap.is_faithful
+    invariant if @bitmap.is_faithful {
+      every other: Size {
+        @bitmap.holds(other) == ((old @bitmap).holds(other) or @waiting[..done].has(other))
+      }
+    }
+
+    @bitmap.set(row)
+  }
+
+  @waiting.clear()
+}
+
+// `window` has the bytes from `window_start` on, which is all of them if there's no file.
+// `is_faithful` says that every read so far has returned what was `saved`, which is only tested.
+type Bitmap {
+  window: List<u8>,
+  window_start: Size = 0,
+  has_changed: Bool = false,  // since the window was read
+  file: io.File? = none,
+  file_size: Size = 0,
+  saved: ProofOnly<List<u8>>,
+  is_faithful: ProofOnly<Bool> = proof_only(true),
+}
+  claim if @is_faithful {
+    @window_start + @window.size <= @saved.size
+      and (@has_changed or @window == @saved[@window_start..@window_start + @window.size])
+  }
+
+spec fn Bitmap.bytes(self) -> [u8] { overlaid(@saved, @window, @window_start) }
+
+spec fn overlaid(bytes: [u8], window: [u8], start: Size) -> [u8] {
+  end = start + window.size
+  if end <= bytes.size { bytes[..start] + window + bytes[end..] } else { bytes }
+}
+
+spec fn Bitmap.holds(self, row: Size) -> Bool {
+  row / 8 < @bytes().size and has_bit(@bytes()[row / 8], row % 8)
+}
+
+spec fn zeros(size: Int) -> [u8] { range_list(0, size).map(_ => u8(0)) }
+
+fn bitmap_in_memory(bytes: Size) -> Bitmap {
+  Bitmap { window: List.filled(bytes, u8(0)), saved: proof_only(zeros(bytes)) }
+}
+
+fn bitmap_on_disk(folder: Path, bytes: Size, page_bytes: Size) -> Bitmap {
+  require bytes > 0, page_bytes > 0
+
+  file_size = bytes.round_up(page_bytes)
+  file = file_changes.create_unnamed(folder) catch cause { fail Failure { cause } }
+  file.resize(file_size) catch cause { fail Failure { cause } }
+  Bitmap {
+    window: List.filled(page_bytes, u8(0)),
+    file,
+    file_size,
+    saved: proof_only(zeros(file_size)),
   }
 }
 
-// Makes sure that the window has the row's mark.
-fn Marks.move_to(edit self, row: Size) {
+fn Bitmap.is_in_window(self, row: Size) -> Bool { 0 <= row / 8 - @window_start < @window.size }
+
+fn Bitmap.get(edit self, row: Size) -> Bool {
+  claim if @is_faithful { old @is_faithful and @bytes() == (old self).bytes() }
+  claim if succeeds and @is_faithful { result == @holds(row) }
+
+  @move_to(row)
+  (@window[row / 8 - @window_start] & (u8(1) << (row % 8))) != 0
+}
+
+fn Bitmap.set(edit self, row: Size) {
+  claim if @is_faithful {
+    old @is_faithful and every other: Size {
+      @holds(other) == ((old self).holds(other) or (succeeds and other == row))
+    }
+  }
+
+  @move_to(row)
+  proof bits.bit_of_byte(@window[row / 8 - @window_start], row % 8, true)
+  @window[row / 8 - @window_start] |= u8(1) << (row % 8)
+  @has_changed = true
+}
+
+// Makes sure that the window has the row's bit.
+fn Bitmap.move_to(edit self, row: Size) {
+  claim if @is_faithful { old @is_faithful and @bytes() == (old self).bytes() }
+  claim if succeeds { @is_in_window(row) }
+
   if @is_in_window(row) { return }
 
   file = @file else panic("a row is beyond the last")
+  spec was_faithful = @is_faithful
+  @is_faithful = proof_only(false)
   if @has_changed {
     file.write_at(@window_start, @window) catch cause { fail Failure { cause } }
+    @saved = proof_only(overlaid(@saved, @window, @window_start))
     @has_changed = false
   }
 
   @window_start = row / 8 - row / 8 % @window.size
   got = file.read_at(@window_start, edit @window) catch cause { fail Failure { cause } }
   if got < @window.size { fail Failure { cause: file.error(:changed) } }
+  @is_faithful = proof_only(was_faithful and is_copy(@window, @saved, @window_start))
 }

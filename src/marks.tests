@@ -8,7 +8,7 @@ fn marked(rows: Size, chosen: [Int], room: Size, page_bytes: Size) -> List<Int> 
   var marks = Marks(".", rows, room, page_bytes), found = List<Int>()
   for row in chosen {
     marks.add(row)
-    expect marks.window.size + marks.waiting.size * 8 <= room * 8 + page_bytes
+    expect marks.bitmap.window.size + marks.waiting.size * 8 <= room * 8 + page_bytes
   }
 
   for row in 0..rows {
@@ -40,7 +40,7 @@ test "marking rows again takes no more of the disk" {
 }
 
 test "marks that fit need no file" {
-  expect Marks("missing", each(0, 128), 2).temporary_bytes == 0
+  expect Marks("missing", each(0, 128), 2).temporary_bytes() == 0
   expect Marks("missing", 129, 2) fails Failure { cause: io.Error { reason: :missing, .. } }
 }
 
@@ -56,6 +56,6 @@ test "whichever call on the disk fails, the marks are never wrong" {
 
 test "a file that's cut short is reported" {
   var marks = Marks(".", 200, 1, 4)
-  if marks.file is some(file) { file.resize(26) }
+  if marks.bitmap.file is some(file) { file.resize(26) }
   expect marks.has(199) fails Failure { cause: io.Error { reason: :changed, .. } }
 }

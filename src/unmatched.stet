@@ -44,6 +44,6 @@ pub fn Search.finish(take self, edit output: WorkPrinter) -> (Stats, Int) {
     if not matched.has(row) { output.add(id) }
   }
 
-  temporary_bytes = stats.temporary_bytes + ids.temporary_bytes() + matched.temporary_bytes
+  temporary_bytes = stats.temporary_bytes + ids.temporary_bytes() + matched.temporary_bytes()
   (Stats { ..stats, temporary_bytes }, pairs)
 }
