@@ -58,6 +58,8 @@ pub fn IdStore.new(folder: Path, room: Size) -> IdStore {
 
 // Returns the id's key.
 pub fn IdStore.add(edit self, id: Id) -> Int {
+  claim if succeeds { @ids() == (old self).ids() + id }
+
   // The key stands for this id, and all the earlier keys still stand for theirs.
   claim if succeeds { is_within(@ids(), result) and id_for(@ids(), result) == id }
   claim if succeeds {
@@ -120,6 +122,9 @@ pub fn Lookup.temporary_bytes(self) -> Size { @file?.size else 0 }
 
 // Returns the id of this size that follows the first `start` bytes of ids.
 pub fn Lookup.id_at(edit self, start: Size, size: Size) -> Id {
+  claim @ids() == (old self).ids() and ((old self).is_faithful() or not @is_faithful())
+  claim if succeeds and @is_faithful() { result.size == size and is_copy(result, @ids(), start) }
+
   key = key_for(start, size)
   edit file = @file else return id_in(@held, key)
   file.move_to(key)

@@ -182,6 +182,14 @@ fn print_unmatched(
   memory: Memory,
   folder: Path,
 ) -> (Stats, Int, Int) {
+  // Nothing is printed unless both files were read to their ends, and then found unchanged.
+  claim before printer.print(_) { read_into returned _ and Originals.confirm returned _ }
+  claim before read_into(_, _, _, _) { Originals.confirm never called }
+  claim before Search.finish(finished, _) { finished.is_whole() }
+  claim before distribution.subdivide(_, problem, _, _) {
+    problem.census.size() * (if format is :plain { 128 } else { 208 }) > memory
+  }
+
   sources = Originals(parcels, works)
   (join_plan, kind) = match format {
     :plain => (plan.plain_unmatched_plan(memory), IdKind.number)
@@ -196,12 +204,15 @@ fn print_unmatched(
 
   sources.confirm()
   var output = WorkPrinter(kind)
-  (stats, pairs) = search.finish(edit output)
+  outcome = search.finish(edit output)
   output.flush()
-  (stats, pairs, output.works)
+  (outcome.stats, outcome.pairs, output.works)
 }
 
 fn read_into(edit search: Search, parcels: Path, works: Path, format: Format) {
+  claim search.room() == (old search).room()
+  claim if succeeds and (old search).is_whole() { search.is_whole() }
+
   match format {
     :plain => {
       input.read_rows(parcels, (_, bounds) => search.add_parcel(bounds))

@@ -78,5 +78,13 @@ pub fn csv_plan(memory: Memory) -> Plan {
 // The plan for --unmatched on plain files. As many rectangles fit as without it, since the small
 // buffers leave room for the works' ids and marks. With --csv, those take the room for ids.
 pub fn plain_unmatched_plan(memory: Memory) -> Plan {
+  claim result.capacity == memory / 128
+
+  // An id takes 9 bytes, with its size.
+  claim (result.fan_in + result.parts) * result.block_records * record_bytes
+      + list_count(result.parts) * 2 * result.list_block_entries * entry_bytes
+      + result.capacity * (9 + mark_bytes)
+    <= memory
+
   Plan { ..csv_plan(memory), capacity: memory / bytes_per_rectangle }
 }

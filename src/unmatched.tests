@@ -14,7 +14,7 @@ fn searched(survey: Survey, capacity: Size, folder: Path = ".") -> (Text, Stats,
   var search = Search(Plan { ..tiny, capacity }, folder, :number), output = WorkPrinter(:number)
   for bounds in survey.parcels { search.add_parcel(bounds) }
   for row, bounds in survey.works { search.add_work(work_printer.number_id(id_of(row)), bounds) }
-  (stats, pairs) = search.finish(edit output)
+  Outcome { stats, pairs, .. } = search.finish(edit output)
   output.flush()
   expect output.works == Stdout.out.count(byte => byte == '\n')
   (Stdout.out.utf8_lossy(), stats, pairs)

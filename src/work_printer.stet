@@ -11,13 +11,21 @@ pub table IdKind | max_bytes: Size | heading: Str {
 // A plain file's id is kept as 8 bytes, since there's no room for up to 19 digits.
 pub fn number_id(number: Int) -> Id { copy u64(number).le_bytes()[..] }
 
-pub type WorkPrinter { kind: IdKind, text: List<u8>, pub readonly works: Int = 0 }
+pub type WorkPrinter {
+  kind: IdKind,
+  text: List<u8>,
+  pub readonly works: Int = 0,
+  pub readonly added: ProofOnly<List<Id>> = proof_only([]),
+}
 
 pub fn WorkPrinter.new(kind: IdKind) -> WorkPrinter {
   WorkPrinter { kind, text: copy kind.heading.bytes }
 }
 
-pub fn WorkPrinter.add(edit self, id: [u8]) {
+pub fn WorkPrinter.add(edit self, id: Id) {
+  claim @added == old @added + [id]
+
+  @added = proof_only(@added + [id])
   match @kind {
     :number => @text.extend("{id.load_le64(0)}")
     :csv => csv_field.write(edit @text, id)
