@@ -4,7 +4,6 @@
 // they're in a temporary file, and rows wait in a batch so that its pages are visited in order.
 import file_changes
 import io
-import ./bits
 import ./block_file { Failure }
 import ./id_store { is_copy }
 import ./sorting
@@ -63,7 +62,6 @@ fn Marks.flush(edit self) {
 
   sorting.sort(edit @waiting, row => row)
   for done, row in @waiting {
-    invariant (old self).is_faithful() or not @bitmap.is_faithful
     invariant if @bitmap.is_faithful {
       every other: Size {
         @bitmap.holds(other) == ((old @bitmap).holds(other) or @waiting[..done].has(other))
@@ -141,7 +139,6 @@ fn Bitmap.set(edit self, row: Size) {
   }
 
   @move_to(row)
-  proof bits.bit_of_byte(@window[row / 8 - @window_start], row % 8, true)
   @window[row / 8 - @window_start] |= u8(1) << (row % 8)
   @has_changed = true
 }

@@ -61,7 +61,6 @@ pub fn Reader.next_id(edit self) -> Id {
   }
 
   size = @lookup.id_at(@at, 1)[0]
-  prove if had_one and @is_faithful() { size == @left[0].size }
   id = @lookup.id_at(@at + 1, size)
   @at += 1 + id.size
   @left = proof_only(@left[min(1, @left.size)..])

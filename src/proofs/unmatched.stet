@@ -42,20 +42,12 @@ proof fn is_reported_if_it_overlaps(
   prove every bounds in parcels {
     reported.has((Rectangle(:parcel, 0, bounds), own)) == overlap(bounds, works[row])
   } by {
-    prove all.count_of(Rectangle(:parcel, 0, bounds)) > 0 and all.count_of(own) > 0
     prove share_a_cell(Rectangle(:parcel, 0, bounds), own) == overlap(bounds, works[row])
-    prove (reported.count_of((Rectangle(:parcel, 0, bounds), own)) > 0)
-      == overlap(bounds, works[row])
   }
 
   prove every pair in reported {
     if pair.1.id == row { parcels.any(parcel => overlap(parcel, works[row])) }
   } by {
     prove reported.count_of((pair.0, pair.1)) > 0
-    prove all.has(pair.0)
-      and all.has(pair.1)
-      and pair.0.side() is :parcel
-      and pair.1.side() is :work
-    prove is_one_of(pair.0, parcels, works) and is_one_of(pair.1, parcels, works)
   }
 }
