@@ -21,6 +21,7 @@ Each line of the output is a parcel's id and a work's, in no particular order.
 | `--memory SIZE` | How much memory to work in, from `1M` up. The default is `256M`. The program takes at most 4 MB more |
 | `--temp FOLDER` | Where temporary files go. The default is `$TMPDIR`, or else /tmp. Choose a real disk if that's in memory |
 | `--stats` | Prints the numbers of rectangles, pairs, subdivided strips and temporary bytes on standard error |
+| `--unmatched` | Prints the works that overlap no parcel in place of the pairs, as below |
 | `--csv` | Both files and the output are CSV, as below |
 | `--parcel-columns NAMES`, `--work-columns NAMES` | With `--csv`, that file's names for `id,west,south,east,north`, in that order |
 
@@ -44,6 +45,14 @@ case, and others are ignored. A row is one line, and even the last has to end wi
 in quotes may hold commas, and `""` for a quote. An id is any 1 to 64 bytes, and is printed as it is, in
 quotes if it has a comma or a quote. A coordinate has up to nine digits on each side of its point, and is
 never rounded. NOTES.md has the full rules.
+
+## Works that overlap no parcel
+
+    tmp/overlaps tmp/parcels tmp/works --unmatched
+
+That prints `200`. Each such work gets a line with its id, in the order of the works file. Rows that share
+an id are each judged alone. With `--csv` the heading `work` comes first, and `--stats` adds the line
+`unmatched: N`. The exit code is 0 whether or not any are listed.
 
 ## How it works
 A map that doesn't fit in memory is cut into vertical strips at sampled edges, and each strip is swept
@@ -81,9 +90,15 @@ apart, in memory or else in a temporary file, and the join carries a key that sa
 in the file's order. That's quick while the system can cache that file. Each batch may go through all of
 it, so if it can't, more `--memory` helps.
 
+**`--unmatched`** takes the general join too, with each work's row number in place of its id
+(src/unmatched.stet). Each pair sets a bit for its work's row (src/marks.stet). The works' ids are then read
+back in order (src/roster.stet), and those whose bit isn't set are printed. The bits and the ids each go to a
+temporary file if they don't fit in memory. Every pair is still found, so the time grows with the pairs.
+
 In the parallel join, the temporary files take about 16 bytes for a rectangle, or 32 if it crosses a
 cut. In the general join they take about 40 for a small one and at most about 112 for a long one, plus
-a partly filled block for each run or strip that's waiting. CSV adds each id's bytes, once.
+a partly filled block for each run or strip that's waiting. CSV adds each id's bytes, once. `--unmatched`
+keeps only the works' ids, at 8 bytes for a plain one, and adds a byte and a bit to each.
 
 These times are for 30 million parcels and 2 million works (1.6 GB, with 19 million pairs), on 4 cores
 with AVX-512 and with the files in the system's cache. slow/register.sh makes such a map.
@@ -105,6 +120,14 @@ the plain parcels take 15 s from a pipe.
 | The default memory | 25 s | 137 MB | 1.6 GB |
 | `--memory 16M` | 49 s | 14 MB | 1.7 GB |
 | `--memory 1M`, with 64-byte ids from a pipe | 115 s | 4.1 MB | 3.4 GB |
+
+These are for the same map with `--unmatched`, on a machine where its pairs take 9 s from a pipe.
+
+| | Time | Memory | Temporary files |
+|-|-|-|-|
+| The default memory | 9 s | 101 MB | 1.3 GB |
+| The default memory, as CSV | 12 s | 81 MB | 1.3 GB |
+| `--memory 1M` | 33 s | 3.9 MB | 1.5 GB |
 
 ## What's proved
 The claims stand beside the code that runs, and their longer lemmas are in src/proofs/. They're about
@@ -159,9 +182,19 @@ takes on trust.
 - No pair is printed until the files have been checked for changes, and no file is opened for its rows
   after that.
 
+**With `--unmatched`**
+- The printer is given the id of each row that overlaps no parcel, once and in order, and nothing else. So a
+  work that's apart from every parcel, or only touches some, is never left out. That's on two conditions,
+  which are only tested: the temporary files give back what was written, and the rows that are marked are
+  those in the join's record of its pairs. Handing the parsed rows over, turning a plain id into 8 bytes, and
+  the printer's text are only tested too.
+- A strip is only cut if its count of rectangles, at 128 bytes each or 208 with `--csv`, is more than
+  `--memory`.
+- Nothing is printed until both files have been read without an error, and then checked for changes.
+
 **The planned buffers fit in `--memory`,** in each phase taken alone.
 - In the general join, those are a sweep's disk buffers. With `--csv` they include the room that's planned
-  for ids and waiting pairs, but that the lookup keeps to it is only tested.
+  for ids and waiting pairs, and with `--unmatched` for ids and marks. That those keep to it is only tested.
 - In the parallel join, they're the sampled edges; the blocks, the tables of chains and the buffers for
   reading and writing as it deals; and the records, bands and text as it sweeps. The last two include
   the rectangles that stay in memory, whose number is checked on every run.
@@ -171,7 +204,7 @@ takes on trust.
 
 ## What's only tested
 - That the temporary files give back what was written (src/block_file.stet, src/chains.stet,
-  src/id_store.stet). They're compared with plain lists, on disks that fill and fail.
+  src/id_store.stet, src/marks.stet). They're compared with plain lists, on disks that fill and fail.
 - The code that joins the parallel join's stages: sharing out the pieces and the strips among the cores,
   collecting the rectangles that stay in memory, loading a strip, and gathering the rectangles for a
   strip that's swept alone and for the last sweep. So is its order on any number of cores.
@@ -182,12 +215,15 @@ takes on trust.
 - The real peak of memory, which is at most `--memory` and 4 MB more. test/memory.sh tries the maps and
   sizes where that was tightest, including after the parallel join has given up and on strips that are
   swept alone, and slow/register.sh tries the map above. test/csv.sh does the same for CSV, with the
-  longest ids and from pipes. On 4 cores under Linux, the most seen is 3.1 MB more for CSV. For plain files
-  it's 3.7 MB, except on one map that went 5.1 MB over, which NOTES.md puts to the owner. It depends on
-  when the runtime gives freed blocks back (src/heap.stet).
+  longest ids and from pipes, and test/unmatched.sh for `--unmatched`. On 4 cores under Linux, the most seen
+  is 3.1 MB more for CSV, and 2.9 MB for `--unmatched`. For pairs from plain files it's 3.7 MB, except on one
+  map that went 5.1 MB over, which is a known fault in NOTES.md. It depends on when the runtime gives freed
+  blocks back (src/heap.stet).
 - The size of the temporary files, including on maps that are nothing but canals or roads, and the
   counts that `--stats` prints.
 - CSV's headings, fields and quotes, and that a map gives the same pairs as CSV as it does in whole numbers.
   That's tried on generated maps and on the map above.
+- That `--unmatched` lists just the rows that get no pair in a run without it. That's tried in both formats,
+  on generated maps, on more works than there's memory to mark, and on the map above.
 - Reading the input and writing the pairs, which are compared with plain versions, and that a bad line,
   one pipe as both sides or a failing disk ends the run with an error.
