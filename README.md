@@ -132,22 +132,27 @@ These are for the same map with `--unmatched`, on a machine where its pairs take
 ## What's proved
 The claims stand beside the code that runs, and their longer lemmas are in src/proofs/. They're about
 calls that return, so they don't rule out a crash or a hang. They start from the numbers that the
-parser gives, and end at a record of the pairs that were found. That those same pairs are printed is
-only tested.
+parser gives, and end at a record of the pairs or works that were found. So it's only tested that every
+row of both files reaches a join, that a bad line stops the run, and that what was found is printed.
+
+The proofs of what the general join, `--csv` and `--unmatched` find have one condition: that the temporary
+files give back what was written. The code keeps its own note of whether that held, and the proofs take
+that note on trust.
 
 **Both joins**
 - They have one rule for overlapping. It never counts rectangles that only share an edge or a corner,
   and always counts one that has a point inside the other.
 - Given rectangles from south to north, the in-memory sweep reports each overlapping pair that its
   strip owns exactly once, and no other.
-- A map or a strip is only cut if its count of rectangles, at 128 bytes each, is more than `--memory`.
-  The parallel join checks that on every run: by a partial count before it writes anything, and by the
-  full count before it prints. That those two counts are right is only tested.
-- No pair is printed until the files have been checked for changes, and no line is read after that.
+- A map or a strip is only cut if its count of rectangles, at 128 bytes each or 208 with `--csv`, is more
+  than `--memory`. The parallel join checks that on every run: by a partial count before it writes anything,
+  and by the full count before it prints. That those two counts are right is only tested.
+- No pair or work is printed until the files have been checked for changes, and reading never starts again.
   That the check notices a change is only tested.
 
 **The parallel join** is proved a stage at a time.
-- Each byte of the files is in exactly one of the pieces that the cores read.
+- Each byte of the files is in exactly one of the pieces that the cores read. That the pieces end at
+  line breaks is only tested.
 - A rectangle that's said to fit comes back unchanged from its 16 bytes.
 - The table of cells agrees with the cuts. Each pair belongs to exactly one strip, and if the two
   overlap, both are in that strip.
@@ -163,38 +168,28 @@ only tested.
 - Its number of strips, times the rectangles that stay in memory, is at most twice the map's
   rectangles. That's checked on every run. The time that it takes is only tested.
 
-**The general join** is proved as a whole, on one condition: that each block is read back from the
-temporary files as it was written. The code keeps its own note of whether that held, which the proof
-takes on trust.
+**The general join** is proved as a whole.
 - Each parcel and work that overlap are reported exactly once, and no others are, however often the map
   is subdivided. That covers the sort, the merges, the active lists in memory and on disk, the
   distribution sweep, the placement rules, and dropping a strip that lacks one side.
 - A rectangle only goes down into a part that has its western or its eastern edge.
 
-**With `--csv`,** the general join's claims hold of the keys. Beyond those:
-- A coordinate is accepted exactly when it has the form above, and is read as its exact value. Finding its
-  field, and handing it to the join, are only tested.
-- The key that's given for an id stands for those bytes, however many ids follow. Each pair of keys that's
-  looked up reaches the printer once, as those two ids. That's on the condition that the file of ids gives
-  back what was written, of which the code keeps its own note. The calls that pass keys to and from the
-  join, and the printer's text, are only tested.
-- A strip is only cut if its count of rectangles, at 208 bytes each, is more than `--memory`.
-- No pair is printed until the files have been checked for changes, and no file is opened for its rows
-  after that.
+**With `--csv`,** the general join finds pairs of keys, which stand for the ids.
+- A coordinate is accepted exactly when it has the form in NOTES.md, and is read as its exact value.
+  Finding its field is only tested.
+- A key always stands for its own id, however many ids follow. Each pair of keys that's looked up reaches
+  the printer once, as those two ids. Passing the keys to and from the join is only tested.
 
 **With `--unmatched`**
-- The printer is given the id of each row that overlaps no parcel, once and in order, and nothing else. So a
-  work that's apart from every parcel, or only touches some, is never left out. That's on two conditions,
-  which are only tested: the temporary files give back what was written, and the rows that are marked are
-  those in the join's record of its pairs. Handing the parsed rows over, turning a plain id into 8 bytes, and
-  the printer's text are only tested too.
-- A strip is only cut if its count of rectangles, at 128 bytes each or 208 with `--csv`, is more than
-  `--memory`.
-- Nothing is printed until both files have been read without an error, and then checked for changes.
+- Each work that overlaps no parcel reaches the printer once, in order and by its own id, and no other
+  does. So a work that's apart from every parcel, or only touches some, is never left out.
+- Two steps in that are only tested: that the works which get marked are those in the join's pairs, and
+  that a plain id comes back unchanged from its 8 bytes.
 
 **The planned buffers fit in `--memory`,** in each phase taken alone.
 - In the general join, those are a sweep's disk buffers. With `--csv` they include the room that's planned
-  for ids and waiting pairs, and with `--unmatched` for ids and marks. That those keep to it is only tested.
+  for ids and waiting pairs, and with `--unmatched` for ids and marks. That a run uses that plan, and keeps
+  to it, is only tested.
 - In the parallel join, they're the sampled edges; the blocks, the tables of chains and the buffers for
   reading and writing as it deals; and the records, bands and text as it sweeps. The last two include
   the rectangles that stay in memory, whose number is checked on every run.
