@@ -385,3 +385,26 @@ test "a work is listed exactly when it gets no pair" (recipe: Recipe) with scena
       == CommandResult { stdout: "work\n" + expected }
   })
 }
+
+fn refusal_of_empty(name: Str) -> CommandResult {
+  CommandResult {
+    exit_code: 1,
+    stderr: "overlaps: {name}:1: it's empty. For no rectangles, give a comment or a blank line\n",
+  }
+}
+
+// test/sources.sh tries these from pipes.
+test "a file with no bytes isn't taken for an empty set" with scenarios {
+  with_tool(() => {
+    expect run_unmatched("", "100 -5 4 25 6\n200 20 0 30 20\n") == refusal_of_empty("parcels")
+    expect run_unmatched(three_plots, "") == refusal_of_empty("works")
+    expect run_command("parcels works") == refusal_of_empty("works")
+  })
+}
+
+test "one with only a blank line or a comment is" with scenarios {
+  with_tool(() => {
+    expect run_unmatched(three_plots, each("\n", "# none today")) == CommandResult {}
+    expect run_command("parcels works") == CommandResult {}
+  })
+}

@@ -65,3 +65,13 @@ printf '9223372036854775807 0 30 1 31\n0 0 10 1 11\n5 0 20 1 21\n' \
 printf '9223372036854775807\n0\n5\n' | cmp - found
 
 cat parcels | refuses /dev/stdin /dev/stdin 'same pipe' --unmatched
+
+# A pipe whose writer died before its first byte is malformed. One with a blank line has no works.
+code=0
+true | "$PROGRAM" parcels /dev/stdin --unmatched > found 2> err || code=$?
+test $code = 1
+test ! -s found
+grep -q "/dev/stdin:1: it's empty" err
+
+echo | "$PROGRAM" parcels /dev/stdin --unmatched > found
+test ! -s found
