@@ -408,3 +408,24 @@ test "one with only a blank line or a comment is" with scenarios {
     expect run_command("parcels works") == CommandResult {}
   })
 }
+
+test "wherever a source stops, it's taken for whole only if it gave something" with scenarios {
+  set_time_limit(120s)
+  (is_csv, listed) = (each(false, true), each("", "--unmatched"))
+  (name, other) = each(("parcels", "works"), ("works", "parcels"))
+  (whole, format) = if is_csv { (as_csv(plots), "--csv") } else { ("\n# a\n{plots}", "") }
+  with_tool(() => {
+    write_file(other, whole)
+    for size in 0..=16 {
+      write_file(name, whole.first_bytes(size))
+      outcome = run_command("parcels works {format} {listed}")
+      if outcome.exit_code == 0 {
+        expect size > 0
+      } else {
+        expect outcome.exit_code == 1 and outcome.stdout == ""
+        expect outcome.stderr.starts_with("overlaps: {name}:")
+        expect outcome.stderr.contains("it's empty") == (size == 0 and not is_csv)
+      }
+    }
+  })
+}

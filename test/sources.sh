@@ -66,12 +66,24 @@ printf '9223372036854775807\n0\n5\n' | cmp - found
 
 cat parcels | refuses /dev/stdin /dev/stdin 'same pipe' --unmatched
 
-# A pipe whose writer died before its first byte is malformed. One with a blank line has no works.
-code=0
-true | "$PROGRAM" parcels /dev/stdin --unmatched > found 2> err || code=$?
-test $code = 1
-test ! -s found
-grep -q "/dev/stdin:1: it's empty" err
+# No source that gives no bytes is taken for an empty set, whichever join the other side calls for.
+# Standard input is a pipe whose writer has died.
+: > nothing
+awk 'BEGIN { for (i = 0; i < 50000; i++) print i, i, 0, i + 1, 1 }' > many
+for source in nothing /dev/null /dev/stdin slow; do
+  for files in "$source works" "parcels $source" "$source many" "many $source"; do
+    for option in '' --unmatched; do
+      if [ $source = slow ]; then : > slow & fi
+      code=0
+      true | "$PROGRAM" $files $option --memory 2M --temp . > found 2> err || code=$?
+      test $code = 1 || { echo "$files $option: exit code $code"; exit 1; }
+      test ! -s found
+      grep -q "$source:1: it's empty" err
+      wait
+    done
+  done
+done
 
+# A blank line is enough.
 echo | "$PROGRAM" parcels /dev/stdin --unmatched > found
 test ! -s found
