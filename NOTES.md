@@ -12,7 +12,8 @@ None.
 6. The memory that's used doesn't grow with the files. It's at most `--memory` and 4 MB more,
    however many and however long the ids are, and also from a pipe.
 7. A list that's incomplete never passes for a complete one. The owner accepts one exception: a file
-   that was cut short before the run, or a pipe whose writer died, can't always be noticed.
+   that was cut short before the run, or a pipe whose writer died, can't always be noticed once it has
+   given a byte.
 8. Each pair is printed with its own two rows' ids, byte for byte in CSV, however large the files are.
 9. A map gives the same pairs as CSV as it does scaled to whole numbers in plain files.
 10. `--unmatched` lists a row of the works file exactly when a run without it gives that row no pair.
@@ -35,6 +36,8 @@ while a full strip is swept. `--csv` and `--unmatched` give those less room.
   print the same pair of ids twice.
 - In a plain file, blank lines and lines that begin with `#` are skipped, and the last line needs no
   line break. No file needs a count.
+- A plain file or pipe with no bytes is malformed at line 1. One with only a byte-order mark is an
+  empty set. A file that's emptied during the run counts as changed, and not as malformed.
 - A line ends with LF or CR LF, and may be up to 4,096 bytes with its ending. A CR in the middle of
   one is refused, even in a comment, in CSV's quotes or in a column that's ignored. A byte-order mark at
   the start of a file is skipped.

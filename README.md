@@ -29,8 +29,12 @@ The exit code is 1 for a malformed line, 2 for a bad option, a line that's too l
 unreadable or that changed during the run, and 3 if the temporary files or the output failed. Only 0
 means that the list is complete.
 
-A file that was cut short before the run can't always be noticed, and nor can a pipe whose writer died.
-`--stats` gives a count to check: `rectangles` should be the two files' rows added together.
+A file or a pipe with no bytes at all is malformed, since that's what a failed export leaves. To give an
+empty set, write a comment or a blank line, as `echo '# none today'` does, or in CSV just the heading.
+
+A pipe whose writer dies after its first byte can still pass unnoticed, and so can a file that was cut
+short before the run. `--stats` gives a count to check: `rectangles` should be the two files' rows
+added together.
 
 ## CSV
 

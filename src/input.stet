@@ -13,6 +13,7 @@ pub const batch_lines = 64
 pub const byte_order_mark = "\u{feff}"
 
 pub table Problem | message: Str {
+  empty           | "it's empty. For no rectangles, give a comment or a blank line"
   line_ending     | "a line has to end with LF or CR LF, and not CR alone"
   field_count     | "expected ID WEST SOUTH EAST NORTH"
   bad_id          | "an id has to be a whole number from 0 to 9223372036854775807"
@@ -36,6 +37,12 @@ pub fn read_rows<E>(path: Path, visit: fn(Int, Bounds) fails E) {
 
 fn read_batches<E>(take reader: io.Reader, visit: fn([Line]) fails E) {
   var source = take reader, parser = Parser()
+
+  // That's all that a pipe gives if its writer couldn't start.
+  if source.fill(1) == 0 {
+    fail BadLine { file: source.name, line_number: 1, problem: :empty }
+  }
+
   parser.restart(0)
   loop {
     left = source.buffered().size

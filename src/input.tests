@@ -28,8 +28,10 @@ test "what's written is read back" (id: Size, bounds: Bounds) {
 test "comments, blank lines, tabs, CR LF and a last line with no ending" {
   expect read_text("# roads\n\n 1\t-2  -3 +4 5 \r\n  \n007 0 0 0 0")
     == [work(1, -2, -3, 4, 5), work(7, 0, 0, 0, 0)]
-  expect read_text("") == []
+  expect read_text("\n") == []
 }
+
+expect read_text("") fails BadLine { line_number: 1, problem: :empty, .. }
 
 test "the largest numbers" {
   most = 999_999_999_999_999_999
@@ -75,7 +77,7 @@ table Ending | bytes: Str {
 test "however lines end, no rectangle is left out without a word" (lines: List<(Content, Ending)>) {
   text = lines.map(((content, ending)) => "{content.line}{ending.bytes}").join("")
   found = read_text(text) catch _ {
-    expect lines.any(((_, ending)) => ending is :cr)
+    expect lines.is_empty() or lines.any(((_, ending)) => ending is :cr)
     return
   }
 
@@ -102,6 +104,8 @@ fn outcome_of(read_all: fn() -> List<Rectangle> fails BadLine | io.Error) -> Out
 
 // The plain version, which takes a line at a time and knows no shapes.
 fn read_plainly(text: [u8]) -> List<Rectangle> {
+  if text.is_empty() { fail BadLine { file: "in", line_number: 1, problem: :empty } }
+
   io.save("in", text)
   var found = List<Rectangle>(), line_number = 0
   io.reader("in").each_line(max_line_bytes, line => {

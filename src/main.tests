@@ -331,7 +331,7 @@ test "with no parcels every work is listed, and with no works none is" with scen
   with_tool(() => {
     expect run_unmatched("# none yet\n", works, "--memory 1M")
       == CommandResult { stdout: "9223372036854775807\n0\n5\n" }
-    expect run_unmatched(three_plots, "") == CommandResult {}
+    expect run_unmatched(three_plots, "# none yet\n") == CommandResult {}
   })
 }
 

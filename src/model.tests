@@ -36,6 +36,8 @@ pub fn sorted_lines(text: Str) -> List<Text> { text.lines().map(line => "{line}"
 
 // The text of an input file.
 pub fn listing(all: [Bounds]) -> Text {
+  if all.is_empty() { return "# none\n" }
+
   var text = ""
   for id, b in all { text.add("{id} {b.west} {b.south} {b.east} {b.north}\n") }
   text
