@@ -11,9 +11,9 @@ None.
 5. A strip is subdivided only when its contents don't fit in memory.
 6. The memory that's used doesn't grow with the files. It's at most `--memory` and 4 MB more,
    however many and however long the ids are, and also from a pipe.
-7. A list that's incomplete never passes for a complete one. The owner accepts one exception: a file
+7. A list that's incomplete never passes for a complete one. The owner accepts two exceptions. A file
    that was cut short before the run, or a pipe whose writer died, can't always be noticed once it has
-   given a byte.
+   given a byte. Nor is a rewrite during the run that keeps a file's size and modification time.
 8. Each pair is printed with its own two rows' ids, byte for byte in CSV, however large the files are.
 9. A map gives the same pairs as CSV as it does scaled to whole numbers in plain files.
 10. `--unmatched` lists a row of the works file exactly when a run without it gives that row no pair.
@@ -54,7 +54,8 @@ while a full strip is swept. `--csv` and `--unmatched` give those less room.
   same text from a pipe may give another order. That order, and the counts of strips and temporary bytes,
   may differ between versions.
 - If a regular file is written, replaced or removed before both files have been read, the command
-  prints no pairs. It goes by the file's size, its time of change and which file the name leads to.
+  prints no pairs. It goes by the file's size, its modification time (mtime, and not ctime) and which
+  file the name leads to.
 - `--stats` describes only the join that printed the pairs, and not an attempt that was given up.
 - Temporary files have no names, so their space is freed even if the command is killed.
 - If whoever reads the output goes away, the command ends quietly with 141.

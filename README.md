@@ -29,6 +29,10 @@ The exit code is 1 for a malformed line, 2 for a bad option, a line that's too l
 unreadable or that changed during the run, and 3 if the temporary files or the output failed. Only 0
 means that the list is complete.
 
+A file counts as changed if its size or its modification time has, or if its name leads to another file.
+So a rewrite that keeps the size and puts the time back, as `touch -r` or `cp -p` can, passes unnoticed.
+The exit code is then 0, and the list may be for either version of the file, or a mix of the two.
+
 A file or a pipe with no bytes at all is malformed, since that's what a failed export leaves. To give an
 empty set, write a comment or a blank line, as `echo '# none today'` does, or in CSV just the heading.
 

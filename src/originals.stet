@@ -24,7 +24,8 @@ fn regular_stat(path: Path) -> io.Stat? {
 }
 
 // Fails if either file has been written, replaced or removed since. What was read from it may then
-// be a part of one version, or a mix of two.
+// be a part of one version, or a mix of two. A write that keeps the size and the modification time
+// isn't noticed.
 pub fn Originals.confirm(self) {
   for file in @files {
     if regular_stat(file.path) != file.stat { fail io.error(file.path, :changed) }
