@@ -27,6 +27,12 @@ pub fn Survey.unmatched(self) -> List<Int> {
   List.filled_by(@works.size, id => id).filter(id => not matched.has(id))
 }
 
+// Expects that these pairs all overlap, and that each work that overlaps a parcel is in one.
+pub fn Survey.expect_matches(self, found: [(Int, Int)]) {
+  expect Set.of(@pairs()).has_all(Set.of(found))
+  expect Set.of(found.map(((_, work)) => work)) == Set.of(@pairs().map(((_, work)) => work))
+}
+
 // The lines that the command should print, in order.
 pub fn Survey.lines(self) -> List<Text> {
   @pairs().map(((parcel, work)) => "{parcel} {work}").sorted()
