@@ -157,6 +157,21 @@ pub fn ActiveLists.scan<E>(
   @lists[list].held > 0 or @lists[list].spilled.bytes > 0
 }
 
+// The same, but it leaves the list empty. So each entry is visited at most once.
+pub inline fn ActiveLists.drain<E>(
+  edit self,
+  list: Size,
+  line: Int,
+  edit visited: ProofOnly<List<Int>>,
+  visit: fn(Int) fails E,
+) {
+  if @lists[list].held == 0 and @lists[list].spilled.bytes == 0 { return }
+
+  _ = @scan(list, line, edit visited, visit)
+  @lists[list].held = 0
+  @file.discard(replace(edit @lists[list].spilled, Queue()))
+}
+
 // Reads the list's first block, and visits and holds the entries that the line crosses.
 fn ActiveLists.take_back<E>(
   edit self,

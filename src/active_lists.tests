@@ -5,7 +5,7 @@ with Fs, Disk, FileInfo, FileControl = FakeDisk.new()
 type Which = Int where 0 <= it <= 1
 type Few = Int where 1 <= it <= 9
 type BlockEntries = Int where 1 <= it <= 3
-type Step = add(list: Which, count: Few, height: Few) | advance(Few) | scan(Which)
+type Step = add(list: Which, count: Few, height: Few) | advance(Few) | scan(Which) | drain(Which)
 
 test "the lists agree with plain ones" (steps: List<Step>, block_entries: BlockEntries) {
   var lists = ActiveLists(".", 2, block_entries), model = List.filled(2, List<Entry>())
@@ -25,6 +25,13 @@ test "the lists agree with plain ones" (steps: List<Step>, block_entries: BlockE
         expected = model[list].filter(entry => entry.north > line).map(entry => entry.id)
         expect seen.sorted() == expected
         expect has_entries == (expected.size > 0)
+      }
+      :drain(list) => {
+        var seen = List<Int>(), visited: ProofOnly<List<Int>> = proof_only([])
+        lists.drain(list, line, edit visited, id => seen.push(id))
+        expect seen.sorted()
+          == model[list].filter(entry => entry.north > line).map(entry => entry.id)
+        model[list].clear()
       }
     }
 

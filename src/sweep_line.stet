@@ -47,9 +47,9 @@ pub fn SweepLine.new(folder: Path, take parts: Parts, plan: Plan) -> SweepLine {
 }
 
 // The two sides' lists alternate. Those for single parts come first, and then those for ranges.
-fn starting_list(side: Side, part: Size) -> Size { 2 * part + Int(side) }
+pub fn starting_list(side: Side, part: Size) -> Size { 2 * part + Int(side) }
 
-fn spanning_list(parts: Size, side: Side, first: Size, last: Size) -> Size {
+pub fn spanning_list(parts: Size, side: Side, first: Size, last: Size) -> Size {
   2 * (parts + last * (last + 1) / 2 + first) + Int(side)
 }
 
