@@ -90,3 +90,4 @@ while a full strip is swept. `--csv` and `--unmatched` give those less room.
 - `--stats` adds a fifth line, `unmatched: N`. `pairs` still counts the pairs that overlap. The temporary
   bytes include the works' ids and a bit for each work, if those went to disk.
 - As many rectangles fit in memory as do without it.
+- Without `--stats`, the time doesn't grow with the pairs, whichever side has the large shapes.

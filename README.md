@@ -62,6 +62,9 @@ That prints `200`. Each such work gets a line with its id, in the order of the w
 an id are each judged alone. With `--csv` the heading `work` comes first, and `--stats` adds the line
 `unmatched: N`. The exit code is 0 whether or not any are listed.
 
+The time doesn't grow with the number of pairs, however large the shapes are, unless you give `--stats`.
+That finds every pair in order to count it, which takes minutes if there are billions. The list is the same.
+
 ## How it works
 A map that doesn't fit in memory is cut into vertical strips at sampled edges, and each strip is swept
 from south to north. A pair is reported only by the strip that has the western edge of its overlap.
@@ -101,7 +104,8 @@ it, so if it can't, more `--memory` helps.
 **`--unmatched`** takes the general join too, with each work's row number in place of its id
 (src/unmatched.stet). Each pair sets a bit for its work's row (src/marks.stet). The works' ids are then read
 back in order (src/roster.stet), and those whose bit isn't set are printed. The bits and the ids each go to a
-temporary file if they don't fit in memory. Every pair is still found, so the time grows with the pairs.
+temporary file if they don't fit in memory. Without `--stats`, both sweeps stop looking at a work once it has a
+pair (src/match_line.stet, src/memory_match.stet).
 
 In the parallel join, the temporary files take about 16 bytes for a rectangle, or 32 if it crosses a
 cut. In the general join they take about 40 for a small one and at most about 112 for a long one, plus

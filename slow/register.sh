@@ -91,3 +91,16 @@ test "${seconds%.*}" -lt 60
 check_unmatched 256 parcels.csv works.csv --csv
 test "${seconds%.*}" -lt 60
 check_unmatched 1 parcels works
+
+# Large works make billions of pairs: canals that run diagonally, and corners wrongly entered as 0 0.
+awk 'NR > 2e6 { w = $4 - $2; h = $5 - $3; d = int((w > h ? w : h) * 0.707)
+  $4 = $2 + d; $5 = $3 + d } 1' works > diagonal
+check_unmatched 256 parcels diagonal
+test "${seconds%.*}" -lt 60
+
+# Each zeroed work reaches across the register, so it's no longer listed.
+awk 'NR % 200 == 0 { $2 = 0; $3 = 0 } 1' works > zeroed
+awk '($1 + 1) % 200' unpaired > found
+mv found unpaired
+check_unmatched 256 parcels zeroed
+test "${seconds%.*}" -lt 60

@@ -7,12 +7,17 @@ part proofs/distribution
 
 import ./block_file { BlockFile, Queue }
 import ./census { Census }
+import ./match_line { MatchLine }
 import ./memory_sweep { Reported, is_due, times_due }
 import ./plan { Plan }
 import ./rectangle { Rectangle, are_in_order, has_area }
 import ./runs { Merge, Writer }
 import ./strips { Parts, Placement, Strip, edges_in }
 import ./sweep_line { SweepLine, is_settled, settled_with }
+
+// What a join looks for: every pair that overlaps, or just a few for each work that has any. The
+// time for that doesn't grow with the pairs.
+pub type Goal = every_pair | every_work
 
 // The rectangles that have an end in the census's strip.
 pub data Subproblem { census: Census, runs: List<Queue> }
@@ -65,6 +70,7 @@ pub fn subdivide<E>(
   edit file: BlockFile,
   take problem: Subproblem,
   plan: Plan,
+  goal: Goal,
   report: fn(Int, Int) fails E,
 ) -> Subdivided {
   proved require problem.census.size() > plan.capacity
@@ -78,7 +84,7 @@ pub fn subdivide<E>(
   parts = problem.census.choose_parts()
   var sources = take problem.runs
   runs.reduce(edit file, edit sources, plan.fan_in)
-  var merge = Merge(edit file, sources), line = SweepLine(file.folder, parts, plan)
+  var merge = Merge(edit file, sources), line = Line(goal, file.folder, parts, plan)
   var outlets = List.filled_by(parts.size(), part => Outlet {
     census: Census(parts.strip(part), plan.parts),
     writer: Writer(file),
@@ -86,31 +92,62 @@ pub fn subdivide<E>(
 
   while merge.next(edit file) is some(rectangle) {
     invariant runs.is_sound(old file) or not runs.is_sound(file)
-    invariant line.parts == parts and have_the_ends(outlets, parts, line.reached)
-    invariant if is_right and runs.is_sound(file) { merge.has_given(line.reached, all) }
-    invariant if is_right and runs.is_sound(file) and line.lists.is_faithful() {
-      line.is_right(last_row(line.reached)) and line.settled == settled(parts, line.reached)
-    }
+    invariant line.is_for(goal, parts) and have_the_ends(outlets, parts, line.reached())
+    invariant if is_right and runs.is_sound(file) { merge.has_given(line.reached(), all) }
+    invariant if is_right and runs.is_sound(file) { line.is_right() }
 
-    spec reached = line.reached
+    spec reached = line.reached()
     prove if is_right and runs.is_sound(file) { last_row(reached) <= rectangle.south }
-    proof sweep_line.stays_right(line, last_row(reached), rectangle.south)
     placement = parts.place(rectangle)
     line.reach(rectangle, placement, report)
     pass_down(edit outlets, edit file, rectangle, placement)
-    prove line.reached[..reached.size] == reached
-    prove if is_right and runs.is_sound(file) { merge.has_given(line.reached, all) }
+    prove line.reached()[..reached.size] == reached
+    prove if is_right and runs.is_sound(file) { merge.has_given(line.reached(), all) }
   }
 
   subproblems = finish(outlets, edit file)
   proof if is_right and runs.is_sound(file) {
-    the_parts_are_right(parts, strip, all, line.reached, subproblems)
+    the_parts_are_right(parts, strip, all, line.reached(), subproblems)
   }
 
-  Subdivided {
-    parts: subproblems,
-    spilled_bytes: line.lists.file_size(),
-    account: Account { reported: line.settled, is_faithful: proof_only(line.lists.is_faithful()) },
+  Subdivided { parts: subproblems, spilled_bytes: line.spilled_bytes(), account: line.account() }
+}
+
+type Line = every_pair(SweepLine) | every_work(MatchLine)
+
+fn Line.new(goal: Goal, folder: Path, parts: Parts, plan: Plan) -> Line {
+  match goal {
+    :every_pair => :every_pair(SweepLine(folder, parts, plan))
+    :every_work => :every_work(MatchLine(folder, parts, plan))
+  }
+}
+
+inline fn Line.reach<E>(
+  edit self,
+  rectangle: Rectangle,
+  placement: Placement,
+  report: fn(Int, Int) fails E,
+) {
+  match edit self {
+    :every_pair(line) => line.reach(rectangle, placement, report)
+    :every_work(line) => line.reach(rectangle, placement, report)
+  }
+}
+
+fn Line.spilled_bytes(self) -> Size {
+  match self {
+    :every_pair(line) => line.lists.file_size()
+    :every_work(line) => line.lists.file_size()
+  }
+}
+
+fn Line.account(self) -> Account {
+  match self {
+    :every_pair(line) => Account {
+      reported: line.settled,
+      is_faithful: proof_only(line.lists.is_faithful()),
+    }
+    :every_work(line) => Account { is_faithful: proof_only(line.lists.is_faithful()) }
   }
 }
 

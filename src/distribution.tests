@@ -18,7 +18,8 @@ fn subdivide_once(survey: Survey, parts: PartCount) -> Outcome {
   if census.size() <= plan.capacity { return outcome }
 
   problem = Subproblem { census, runs: [runs.write_sorted(edit file, edit rectangles)] }
-  subdivided = subdivide(edit file, problem, plan, (a, b) => outcome.settled.push((a, b)))
+  subdivided =
+    subdivide(edit file, problem, plan, :every_pair, (a, b) => outcome.settled.push((a, b)))
   outcome.spilled_bytes = subdivided.spilled_bytes
   for part in take subdivided.parts {
     var merge = Merge(edit file, take part.runs), pieces = List<Rectangle>()

@@ -1,12 +1,12 @@
 // Finds the overlapping pairs among any number of rectangles, in the memory that a plan allows.
 import ./block_file { BlockFile, Queue }
 import ./census { Census }
-import ./distribution { Account, Subdivided, Subproblem, still_due }
+import ./distribution { Account, Goal, Subdivided, Subproblem, still_due }
 import ./memory_sweep { times_due }
 import ./plan { Plan }
 import ./rectangle { Rectangle, has_area }
 import ./runs { Merge }
-import ./strips
+import ./strips { Strip }
 
 // The list of rectangles starts with up to this much room, which costs nothing until it's used. If
 // it grew, the runtime would keep the blocks that it grew through, and others besides.
@@ -81,13 +81,14 @@ fn Join.spill(edit self) {
   @has_failed = proof_only(had_failed)
 }
 
-// Calls `report(parcel_id, work_id)` once for each pair that overlaps.
-pub fn Join.finish<E>(take self, report: fn(Int, Int) fails E) -> (Stats, Account) {
+// Calls `report(parcel_id, work_id)` once for each pair that overlaps, or for as many of them as
+// the goal needs.
+pub fn Join.finish<E>(take self, goal: Goal, report: fn(Int, Int) fails E) -> (Stats, Account) {
   spec all = (old self).added()
   spec is_right = (old self).is_whole() and all.all(r => has_area(r))
 
   // Each parcel and work that share a cell are reported once, and no others are.
-  claim if succeeds and result.1.is_faithful and is_right {
+  claim if succeeds and result.1.is_faithful and is_right and goal is :every_pair {
     every parcel: Rectangle {
       every work: Rectangle {
         result.1.reported.count_of((parcel, work))
@@ -102,7 +103,7 @@ pub fn Join.finish<E>(take self, report: fn(Int, Int) fails E) -> (Stats, Accoun
     }
   }
 
-  claim before distribution.subdivide(_, problem, _, _) {
+  claim before distribution.subdivide(_, problem, _, _, _) {
     problem.census.size() > (old self).capacity()
   }
 
@@ -112,8 +113,8 @@ pub fn Join.finish<E>(take self, report: fn(Int, Int) fails E) -> (Stats, Accoun
     spec is_faithful = runs.is_sound(@file)
     prove if is_right and is_faithful { memory_sweep.can_be_swept(@held) }
     var rectangles = take @held
-    reported = memory_sweep.sweep(edit rectangles, strips.whole_map, stats.rectangles, report)
-    return (stats, Account { reported, is_faithful: proof_only(is_faithful) })
+    account = sweep(edit rectangles, strips.whole_map, stats.rectangles, goal, report)
+    return (stats, Account { ..account, is_faithful: proof_only(is_faithful) })
   }
 
   @spill()
@@ -143,7 +144,7 @@ pub fn Join.finish<E>(take self, report: fn(Int, Int) fails E) -> (Stats, Accoun
       }
     }
 
-    outcome = work_on(edit file, problem, plan, report)
+    outcome = work_on(edit file, problem, plan, goal, report)
     stats.subdivided += Int(not outcome.parts.is_empty())
     stats.temporary_bytes = max(stats.temporary_bytes, file.size + outcome.spilled_bytes)
     account.add(outcome.account)
@@ -166,6 +167,7 @@ fn work_on<E>(
   edit file: BlockFile,
   take problem: Subproblem,
   plan: Plan,
+  goal: Goal,
   report: fn(Int, Int) fails E,
 ) -> Subdivided {
   spec census = old problem.census
@@ -182,10 +184,25 @@ fn work_on<E>(
   } else if problem.census.size() <= plan.capacity {
     strip = problem.census.strip
     var rectangles = load(edit file, problem, plan.capacity)
-    reported = memory_sweep.sweep(edit rectangles, strip, plan.capacity, report)
-    Subdivided { account: Account { reported } }
+    Subdivided { account: sweep(edit rectangles, strip, plan.capacity, goal, report) }
   } else {
-    distribution.subdivide(edit file, problem, plan, report)
+    distribution.subdivide(edit file, problem, plan, goal, report)
+  }
+}
+
+fn sweep<E>(
+  edit rectangles: [Rectangle],
+  strip: Strip,
+  room: Size,
+  goal: Goal,
+  report: fn(Int, Int) fails E,
+) -> Account {
+  match goal {
+    :every_pair => Account { reported: memory_sweep.sweep(edit rectangles, strip, room, report) }
+    :every_work => {
+      memory_sweep.match_works(edit rectangles, room, report)
+      Account {}
+    }
   }
 }
 

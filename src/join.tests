@@ -14,16 +14,17 @@ type SmallPlan = Plan
 
 const tiny = Plan { capacity: 4, fan_in: 2, parts: 3, block_records: 1, list_block_entries: 1 }
 
-fn joined(survey: Survey, plan: Plan) -> (List<(Int, Int)>, Stats) {
+fn joined(survey: Survey, plan: Plan, goal: Goal = :every_pair) -> (List<(Int, Int)>, Stats) {
   var join = Join(plan, "."), pairs = List<(Int, Int)>()
   for rectangle in survey.rectangles() { join.add(rectangle) }
-  (stats, _) = join.finish((parcel, work) => pairs.push((parcel, work)))
+  (stats, _) = join.finish(goal, (parcel, work) => pairs.push((parcel, work)))
   (pairs.sorted(), stats)
 }
 
 fn expect_right_pairs(survey: Survey, plan: Plan) -> Stats {
   (pairs, stats) = joined(survey, plan)
   expect pairs == survey.pairs()
+  survey.expect_matches(joined(survey, plan, :every_work).0)
   stats
 }
 
@@ -70,20 +71,26 @@ test "a map with no works isn't subdivided" {
 
 // Each rectangle has at most two records of 40 bytes and two entries of 16, at any depth. Here
 // each of those fills a block, which adds a link of 8.
-test "the temporary files are in proportion to the input" (recipe: Recipe, plan: SmallPlan) {
+test "the temporary files are in proportion to the input" (
+  recipe: Recipe,
+  plan: SmallPlan,
+  goal: Goal,
+) {
   room = (recipe.parcels + recipe.works) * (2 * 48 + 2 * 24)
   Fs.free_bytes = room
-  (_, stats) = joined(recipe.survey(), Plan { ..plan, block_records: 1, list_block_entries: 1 })
+  (_, stats) =
+    joined(recipe.survey(), Plan { ..plan, block_records: 1, list_block_entries: 1 }, goal)
   expect stats.temporary_bytes <= room
 }
 
 test "if any write fails, so does the join" {
   survey = model.random_survey(5, 6, 6, 8, 2)
-  _ = expect_right_pairs(survey, tiny)
+  goal = each(Goal.all)
+  _ = joined(survey, tiny, goal)
   changes = Fs.changes_tried
   for failing in 0..changes {
     Fs.failing_changes = [failing]
-    expect joined(survey, tiny) fails block_file.Failure(_)
+    expect joined(survey, tiny, goal) fails block_file.Failure(_)
   }
 }
 
@@ -108,6 +115,6 @@ test "the list of runs doesn't grow with the input" {
   }
 
   var pairs = List<(Int, Int)>()
-  _ = join.finish((parcel, work) => pairs.push((parcel, work)))
+  _ = join.finish(:every_pair, (parcel, work) => pairs.push((parcel, work)))
   expect pairs.sorted() == survey.pairs()
 }

@@ -11,7 +11,7 @@ import ./block_file
 import ./csv_input { Columns }
 import ./csv_printer { CsvPrinter }
 import ./dealing
-import ./distribution
+import ./distribution { Goal }
 import ./heap
 import ./id_store { IdStore }
 import ./input
@@ -83,7 +83,7 @@ fn print_pairs(parcels: Path, works: Path, memory: Memory, folder: Path) -> (Sta
   claim before input.Parser.parse(_, _, _, _, _) { Originals.confirm never called }
 
   // Neither join cuts anything that fits in the memory, at 128 bytes for each rectangle.
-  claim before distribution.subdivide(_, problem, _, _) { problem.census.size() * 128 > memory }
+  claim before distribution.subdivide(_, problem, _, _, _) { problem.census.size() * 128 > memory }
   claim before parallel_join.CutMap.finish(map) { map.rectangles() * 128 > memory }
   claim before dealing.deal(_, _, _, _, _, _) {
     any sampling.has_more_than(_, _, limit) returned true { (limit + 1) * 128 > memory }
@@ -130,7 +130,7 @@ fn print_pairs(parcels: Path, works: Path, memory: Memory, folder: Path) -> (Sta
 
   sources.confirm()
   var output = Printer()
-  (stats, _) = join.finish((parcel_id, work_id) => output.add_pair(parcel_id, work_id))
+  (stats, _) = join.finish(:every_pair, (parcel_id, work_id) => output.add_pair(parcel_id, work_id))
   output.flush()
   (stats, output.pairs)
 }
@@ -145,7 +145,7 @@ fn print_csv_pairs(
 ) -> (Stats, Int) {
   claim before printer.print(_) { Originals.confirm returned _ }
   claim before csv_input.read(_, _, _) { Originals.confirm never called }
-  claim before distribution.subdivide(_, problem, _, _) { problem.census.size() * 208 > memory }
+  claim before distribution.subdivide(_, problem, _, _, _) { problem.census.size() * 208 > memory }
 
   sources = Originals(parcels, works)
   join_plan = plan.csv_plan(memory)
@@ -165,7 +165,8 @@ fn print_csv_pairs(
 
   sources.confirm()
   var lookup = ids.finish(), output = CsvPrinter()
-  (stats, _) = join.finish((parcel, work) => lookup.add_pair(parcel, work, edit output))
+  (stats, _) =
+    join.finish(:every_pair, (parcel, work) => lookup.add_pair(parcel, work, edit output))
   lookup.flush(edit output)
   output.flush()
   (
@@ -174,19 +175,21 @@ fn print_csv_pairs(
   )
 }
 
-// Prints the works that overlap no parcel. Returns the number of pairs, and then of those works.
+// Prints the works that overlap no parcel. Returns the number of pairs, if the goal is to find them
+// all, and then of those works.
 fn print_unmatched(
   parcels: Path,
   works: Path,
   format: Format,
+  goal: Goal,
   memory: Memory,
   folder: Path,
-) -> (Stats, Int, Int) {
+) -> (Stats, Int?, Int) {
   // Nothing is printed unless both files were read to their ends, and then found unchanged.
   claim before printer.print(_) { read_into returned _ and Originals.confirm returned _ }
   claim before read_into(_, _, _, _) { Originals.confirm never called }
-  claim before Search.finish(finished, _) { finished.is_whole() }
-  claim before distribution.subdivide(_, problem, _, _) {
+  claim before Search.finish(finished, _, _) { finished.is_whole() }
+  claim before distribution.subdivide(_, problem, _, _, _) {
     problem.census.size() * (if format is :plain { 128 } else { 208 }) > memory
   }
 
@@ -204,7 +207,7 @@ fn print_unmatched(
 
   sources.confirm()
   var output = WorkPrinter(kind)
-  outcome = search.finish(edit output)
+  outcome = search.finish(goal, edit output)
   output.flush()
   (outcome.stats, outcome.pairs, output.works)
 }
@@ -229,9 +232,10 @@ fn run(options: Options, memory: Memory, format: Format) {
   folder = if options.temp is some(named) { named.path() } else { io.temp_folder() }
   (parcels, works) = (options.parcels.path(), options.works.path())
   if options.unmatched {
-    (stats, pairs, listed) = print_unmatched(parcels, works, format, memory, folder)
-    if options.stats {
-      io.print_error("{summary(stats, pairs)}\nunmatched: {listed}")
+    goal = if options.stats { Goal.every_pair } else { :every_work }
+    (stats, pairs, listed) = print_unmatched(parcels, works, format, goal, memory, folder)
+    if pairs is some(count) {
+      io.print_error("{summary(stats, count)}\nunmatched: {listed}")
     }
 
     return

@@ -312,6 +312,31 @@ test "with none to list, it succeeds and still counts the pairs" with scenarios 
   })
 }
 
+test "large works are judged by what they overlap, and not by what they're near" with scenarios {
+  ring = "1 100 100 130 110\n2 100 120 130 130\n3 100 110 110 120\n4 120 110 130 120\n"
+  works = "9 0 0 1000 1000\n8 110 110 120 120\n7 0 0 100 1000\n6 0 0 101 101\n"
+    + "5 0 0 1000 100\n9 0 0 1000 1000\n4 0 130 1000 1000\n3 110 110 121 120\n"
+  with_tool(() => {
+    expect run_unmatched(ring, works) == CommandResult { stdout: "8\n7\n5\n4\n" }
+    expect run_unmatched(ring, works, "--stats") == CommandResult {
+      stdout: "8\n7\n5\n4\n",
+      stderr: "rectangles: 12\npairs: 10\nstrips subdivided: 0\ntemporary bytes: 0\nunmatched: 4\n",
+    }
+  })
+}
+
+test "so are they where a parcel is a point or a line" with scenarios {
+  parcels = heading + "POST,5.5,5.5,5.5,5.5\nFENCE,20,0,20,10\nESTATE,-900,100,900,900\n"
+  works = heading
+    + "around post,0,0,6,6\npost on corner,0,0,5.5,5.50\nalong fence,20,0,20,10\n"
+    + "across fence,19,3,21,3\non post,5.5,5.5,5.5,5.5\nin estate,0,500,0,500\n"
+    + "below estate,-900,10,900,100\n"
+  with_tool(() => {
+    expect run_csv(parcels, works, "--unmatched")
+      == CommandResult { stdout: "work\npost on corner\nalong fence\non post\nbelow estate\n" }
+  })
+}
+
 test "rows that share an id are each judged alone" with scenarios {
   works = "8 40 40 41 41\n7 1 1 2 2\n7 12 12 18 18\n9 1 1 2 2\n8 40 40 41 41\n9 11 1 12 2\n"
   with_tool(() => {

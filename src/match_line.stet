@@ -19,6 +19,8 @@ pub type MatchLine {
   starting: [Entry; max_parts] = [no_parcel; max_parts],
   spanning: [Entry; max_parts] = [no_parcel; max_parts],
   span_ends: [Size; max_parts] = [0; max_parts],
+  is_spanned: [Bool; max_parts] = [false; max_parts],  // false if no work that waits spans the part
+  pub readonly reached: ProofOnly<List<Rectangle>> = proof_only([]),
   pub readonly matched: ProofOnly<List<Int>> = proof_only([]),
 }
 
@@ -41,6 +43,8 @@ pub fn MatchLine.reach<E>(
   } else {
     @add_work(rectangle, placement)
   }
+
+  @reached = proof_only(@reached + [rectangle])
 }
 
 // Returns the id of a parcel that the line crosses, and that's settled with a work placed like
@@ -63,6 +67,7 @@ fn MatchLine.add_work(edit self, work: Rectangle, placement: Placement) {
   if first <= last {
     @lists.add(spanning_list(@parts.size(), :work, first, last), entry, work.south)
     @span_ends[first] = max(@span_ends[first], last + 1)
+    for part in first..last + 1 { @is_spanned[part] = true }
   }
 }
 
@@ -75,7 +80,7 @@ fn MatchLine.add_parcel<E>(
 ) {
   entry = Entry { id: parcel.id, north: parcel.north }
   if placement.west_end is some(part) {
-    @drain_spanning(part, parcel.south, meet)
+    if @is_spanned[part] { @drain_spanning(part, parcel.south, meet) }
     if entry.north > @starting[part].north { @starting[part] = entry }
   }
 
@@ -94,4 +99,6 @@ fn MatchLine.drain_spanning<E>(edit self, part: Size, line: Int, meet: fn(Int) f
       @span_ends[first] = last
     }
   }
+
+  @is_spanned[part] = false
 }

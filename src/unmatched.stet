@@ -1,11 +1,12 @@
 // Finds the works that overlap no parcel.
 //
 // The general join is given each work's row number in place of its id, and each pair that it finds
-// marks that row. The rows that are left without a mark are then listed in order.
+// marks that row. It needs to find every pair only if they're to be counted. The rows that are left
+// without a mark are then listed in order.
 part proofs/unmatched
 
 import ./csv_input { Id }
-import ./distribution
+import ./distribution { Goal }
 import ./join { Join, Stats }
 import ./marks { Marks }
 import ./plan { Plan }
@@ -86,10 +87,11 @@ pub fn Search.add_work(edit self, id: Id, bounds: Bounds) {
 
 // `is_faithful` says that the temporary files gave back what was written, and that the rows which
 // the join passed on are those in its account. Both are only tested.
-pub data Outcome { stats: Stats, pairs: Int, is_faithful: ProofOnly<Bool> }
+pub data Outcome { stats: Stats, pairs: Int?, is_faithful: ProofOnly<Bool> }
 
-// Passes on the works that overlap no parcel, and counts the pairs that do overlap.
-pub fn Search.finish(take self, edit output: WorkPrinter) -> Outcome {
+// Passes on the works that overlap no parcel, and counts the pairs that do if the goal is all of
+// them.
+pub fn Search.finish(take self, goal: Goal, edit output: WorkPrinter) -> Outcome {
   // Each such row is listed once, in order and by its own id, and no other is.
   claim if succeeds and result.is_faithful and (old self).is_whole() {
     output.added == old output.added + (old self).due(old @works.size)
@@ -104,14 +106,14 @@ pub fn Search.finish(take self, edit output: WorkPrinter) -> Outcome {
     }
   }
 
-  claim before distribution.subdivide(_, problem, _, _) {
+  claim before distribution.subdivide(_, problem, _, _, _) {
     problem.census.size() > (old self).room()
   }
 
   rows = @roster.rows
   var ids = (take @roster).finish(), pairs = 0
   var matched = Marks(@folder, rows, (@capacity * plan.mark_bytes).ceil_div(marks.unit_bytes))
-  (stats, account) = (take @join).finish((_, row) => {
+  (stats, account) = (take @join).finish(goal, (_, row) => {
     pairs += 1
     matched.add(row)
   })
@@ -143,7 +145,7 @@ pub fn Search.finish(take self, edit output: WorkPrinter) -> Outcome {
   temporary_bytes = stats.temporary_bytes + ids.temporary_bytes() + matched.temporary_bytes()
   Outcome {
     stats: Stats { ..stats, temporary_bytes },
-    pairs,
+    pairs: if goal is :every_pair { pairs } else { none },
     is_faithful: proof_only(was_told and ids.is_faithful() and matched.is_faithful()),
   }
 }

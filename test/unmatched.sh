@@ -10,16 +10,20 @@ fi
 
 stat() { sed -n "s/^$1: //p" stats; }
 
-# Runs in $1 kilobytes with the other arguments, and checks the list and the peak.
+# Runs in $1 kilobytes with the other arguments, and checks the list and the peak. It does so without
+# --stats and then with it, since only that finds every pair. Standard input is a pipe from $piped.
 mkdir temp
+piped=/dev/null
 check() {
   kb=$1
   shift
-  /usr/bin/time -f %M -o peak "$PROGRAM" "$@" --unmatched --memory "${kb}K" --temp temp --stats \
-    > found 2> stats
-  cmp found expected
-  test "$(cat peak)" -le $((kb + 4096)) || { echo "$(cat peak) KB in ${kb}K"; exit 1; }
-  test -z "$(ls -A temp)"
+  for option in '' --stats; do
+    cat $piped | /usr/bin/time -f %M -o peak \
+      "$PROGRAM" "$@" --unmatched --memory "${kb}K" --temp temp $option > found 2> stats
+    cmp found expected
+    test "$(cat peak)" -le $((kb + 4096)) || { echo "$(cat peak) KB in ${kb}K $option"; exit 1; }
+    test -z "$(ls -A temp)"
+  done
 }
 
 # Plots cover a quarter of the map. The works are numbered by row, and one in a thousand is a canal.
@@ -57,7 +61,8 @@ for kb in 1024 8192 131072; do
 done
 
 test "$(stat 'temporary bytes')" -eq 0
-cat works | check 1024 parcels /dev/stdin
+piped=works
+check 1024 parcels /dev/stdin
 
 # The same as CSV, where the ids have up to 64 bytes, aren't UTF-8, and have to be quoted.
 as_csv() {
@@ -69,8 +74,9 @@ as_csv() {
 as_csv parcels > parcels.csv
 as_csv rows > works.csv
 as_csv unpaired | cut -d , -f 1 | sed '1s/id/work/' > expected
+piped=works.csv
 for kb in 1024 8192 131072; do
-  cat works.csv | check $kb parcels.csv /dev/stdin --csv
+  check $kb parcels.csv /dev/stdin --csv
   check_counts
 done
 
@@ -109,11 +115,12 @@ shapes() {
 # These make the largest index: first for a map that only just fits, and then for full strips,
 # while the runtime still has the disk buffers.
 shapes 1000 10000000 > parcels
+piped=parcels
 for kb in 2077 33230; do
   for times in 1 10; do
     shapes $((kb * 8 * times - 1000)) 0 > works
     cut -d ' ' -f 1 works > expected
-    cat parcels | check $kb /dev/stdin works
+    check $kb /dev/stdin works
     if [ $times = 1 ]; then test "$(stat 'temporary bytes')" -eq 0; fi
   done
 done

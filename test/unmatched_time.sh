@@ -23,7 +23,7 @@ shapes() {
 shapes plots 'x, y, x + 900, y + 900'
 shapes piled '0, 0, n / 2, n / 2'
 shapes zeroed '0, 0, x, y'
-shapes diagonal 'x, y, x + n / 3, y + n / 3'
+shapes diagonal 'x, y, x + n / 4, y + n / 4'
 shapes canals 'x - n / 2, y, x + n / 2, y + 1'
 shapes roads 'x, y - n / 2, x + 1, y + n / 2'
 

@@ -11,6 +11,29 @@ spec fn settled(parts: Parts, reached: [Rectangle]) -> [(Rectangle, Rectangle)] 
     + settled_with(parts, reached[..reached.size - 1], last)
 }
 
+spec fn Line.is_for(self, goal: Goal, parts: Parts) -> Bool {
+  match self {
+    :every_pair(line) => goal is :every_pair and line.parts == parts
+    :every_work(line) => goal is :every_work and line.parts == parts
+  }
+}
+
+spec fn Line.reached(self) -> [Rectangle] {
+  match self {
+    :every_pair(line) => line.reached
+    :every_work(line) => line.reached
+  }
+}
+
+spec fn Line.is_right(self) -> Bool {
+  match self {
+    :every_pair(line) => not line.lists.is_faithful()
+      or (line.is_right(last_row(line.reached))
+        and line.settled == settled(line.parts, line.reached))
+    :every_work(_) => true
+  }
+}
+
 spec fn ends_in(parts: Parts, part: Int, reached: [Rectangle]) -> [Rectangle] {
   reached.filter(r => parts.place(r).goes_down(part))
 }
