@@ -89,6 +89,9 @@ fn print_pairs(parcels: Path, works: Path, memory: Memory, folder: Path) -> (Sta
     any sampling.has_more_than(_, _, limit) returned true { (limit + 1) * 128 > memory }
   }
 
+  // The general join's buffers fit in the memory together with a full strip.
+  claim before Join.new(join_plan, _) { join_plan.fits(memory, 0) }
+
   // The sample fits in the memory, and so do the lanes' buffers, as they deal and as they sweep.
   claim before sampling.sample(inputs, _, spacing, edges) {
     (inputs.sizes[0] + inputs.sizes[1]) / spacing * edges * 4 <= memory / 3
@@ -146,6 +149,7 @@ fn print_csv_pairs(
   claim before printer.print(_) { Originals.confirm returned _ }
   claim before csv_input.read(_, _, _) { Originals.confirm never called }
   claim before distribution.subdivide(_, problem, _, _, _) { problem.census.size() * 208 > memory }
+  claim before Join.new(given, _) { given.fits(memory, 80) }
 
   sources = Originals(parcels, works)
   join_plan = plan.csv_plan(memory)
@@ -191,6 +195,10 @@ fn print_unmatched(
   claim before Search.finish(finished, _, _) { finished.is_whole() }
   claim before distribution.subdivide(_, problem, _, _, _) {
     problem.census.size() * (if format is :plain { 128 } else { 208 }) > memory
+  }
+
+  claim before Search.new(given, _, _) {
+    given.fits(memory, if format is :plain { 13 } else { 80 })
   }
 
   sources = Originals(parcels, works)

@@ -24,8 +24,8 @@ pub fn MaxTree.new(room: Size) -> MaxTree {
   tree
 }
 
-fn width_for(slots: Size) -> Size {
-  claim result.is_power_of_two() and result >= slots
+pub fn width_for(slots: Size) -> Size {
+  claim result.is_power_of_two() and slots <= result <= max(2 * slots, 1)
 
   1 << max(slots - 1, 0).bit_width()
 }

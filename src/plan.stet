@@ -1,6 +1,7 @@
 // Shares out the memory that the user allows.
 import ./active_lists { entry_bytes }
 import ./id_store
+import ./max_tree
 import ./runs { record_bytes }
 
 pub const min_memory = 1 << 20
@@ -87,4 +88,15 @@ pub fn plain_unmatched_plan(memory: Memory) -> Plan {
     <= memory
 
   Plan { ..csv_plan(memory), capacity: memory / bytes_per_rectangle }
+}
+
+// Whether the disk buffers fit beside `id_bytes` for each rectangle, and beside a full strip too,
+// since the runtime keeps them while that's swept. Under 8M, that takes 1 MB of the program's 4.
+pub spec fn Plan.fits(self, memory: Int, id_bytes: Int) -> Bool {
+  buffers = (@fan_in + @parts) * @block_records * record_bytes
+    + list_count(@parts) * 2 * @list_block_entries * entry_bytes
+  strip = @capacity * (40 + 16 + 8) + 16 * max_tree.width_for(@capacity)
+  buffers + @capacity * id_bytes <= memory
+    and buffers + @capacity * id_bytes + strip
+      <= memory + if memory < 8 << 20 { 1 << 20 } else { 0 }
 }
