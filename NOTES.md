@@ -10,7 +10,7 @@ None.
 4. Long canals and roads don't blow up the temporary files.
 5. A strip is subdivided only when its contents don't fit in memory.
 6. The memory that's used doesn't grow with the files. It's at most `--memory` and 4 MB more,
-   however many and however long the ids are, and also from a pipe.
+   however many and however long the ids are, and on any map or number of cores, also from a pipe.
 7. A list that's incomplete never passes for a complete one. The owner accepts two exceptions. A file
    that was cut short before the run, or a pipe whose writer died, can't always be noticed once it has
    given a byte. Nor is a rewrite during the run that keeps a file's size and modification time.
@@ -18,11 +18,6 @@ None.
 9. A map gives the same pairs as CSV as it does scaled to whole numbers in plain files.
 10. `--unmatched` lists a row of the works file exactly when a run without it gives that row no pair.
 11. `--unmatched` changes nothing, and slows nothing, in a run without it.
-
-**A known fault against rule 6,** whose mend will get its own ticket: when it lists pairs from plain files,
-the general join was found up to 5.1 MB over `--memory 33230K`. The map came from a pipe, and had 8 million
-shapes of random widths that the sweep line crosses in two halves. The runtime keeps the disk buffers
-while a full strip is swept. `--csv` and `--unmatched` give those less room.
 
 ## Other rules
 - There are two files, and only pairs of a parcel and a work are reported.

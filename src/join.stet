@@ -2,7 +2,7 @@
 import ./block_file { BlockFile, Queue }
 import ./census { Census }
 import ./distribution { Account, Goal, Subdivided, Subproblem, still_due }
-import ./memory_sweep { times_due }
+import ./memory_sweep { Index, times_due }
 import ./plan { Plan }
 import ./rectangle { Rectangle, has_area }
 import ./runs { Merge }
@@ -112,16 +112,16 @@ pub fn Join.finish<E>(take self, goal: Goal, report: fn(Int, Int) fails E) -> (S
     runs.sort(edit @held)
     spec is_faithful = runs.is_sound(@file)
     prove if is_right and is_faithful { memory_sweep.can_be_swept(@held) }
-    var rectangles = take @held
-    account = sweep(edit rectangles, strips.whole_map, stats.rectangles, goal, report)
+    var space = Workspace { rectangles: take @held, index: Index(stats.rectangles) }
+    account = space.sweep(strips.whole_map, goal, report)
     return (stats, Account { ..account, is_faithful: proof_only(is_faithful) })
   }
 
   @spill()
-  @held.shrink_to_fit()
 
   // Going depth first keeps few strips waiting.
   plan = @plan
+  var space = Workspace { rectangles: take @held, index: Index(plan.capacity) }
   var file = take @file, account = Account {}
   var waiting: List<Subproblem> = [Subproblem { census: take @census, runs: take @runs }]
   stats.temporary_bytes = file.size
@@ -144,7 +144,7 @@ pub fn Join.finish<E>(take self, goal: Goal, report: fn(Int, Int) fails E) -> (S
       }
     }
 
-    outcome = work_on(edit file, problem, plan, goal, report)
+    outcome = work_on(edit file, edit space, problem, plan, goal, report)
     stats.subdivided += Int(not outcome.parts.is_empty())
     stats.temporary_bytes = max(stats.temporary_bytes, file.size + outcome.spilled_bytes)
     account.add(outcome.account)
@@ -165,6 +165,7 @@ pub fn Join.finish<E>(take self, goal: Goal, report: fn(Int, Int) fails E) -> (S
 // Drops a strip, sweeps it or subdivides it. Only the last leaves any parts.
 fn work_on<E>(
   edit file: BlockFile,
+  edit space: Workspace,
   take problem: Subproblem,
   plan: Plan,
   goal: Goal,
@@ -183,46 +184,47 @@ fn work_on<E>(
     Subdivided {}
   } else if problem.census.size() <= plan.capacity {
     strip = problem.census.strip
-    var rectangles = load(edit file, problem, plan.capacity)
-    Subdivided { account: sweep(edit rectangles, strip, plan.capacity, goal, report) }
+    load(edit file, problem, edit space.rectangles)
+    Subdivided { account: space.sweep(strip, goal, report) }
   } else {
     distribution.subdivide(edit file, problem, plan, goal, report)
   }
 }
 
-fn sweep<E>(
-  edit rectangles: [Rectangle],
+// The lists for sweeping in memory. They last from strip to strip, since the runtime would keep
+// their blocks if they were freed, and fill them with disk buffers or make new ones beside them.
+type Workspace { rectangles: List<Rectangle>, index: Index }
+
+fn Workspace.sweep<E>(
+  edit self,
   strip: Strip,
-  room: Size,
   goal: Goal,
   report: fn(Int, Int) fails E,
 ) -> Account {
   match goal {
-    :every_pair => Account { reported: memory_sweep.sweep(edit rectangles, strip, room, report) }
+    :every_pair => Account {
+      reported: memory_sweep.sweep(edit @rectangles, strip, edit @index, report),
+    }
     :every_work => {
-      memory_sweep.match_works(edit rectangles, room, report)
+      memory_sweep.match_works(edit @rectangles, edit @index, report)
       Account {}
     }
   }
 }
 
-// Every strip's list has the same room, so that the runtime can give each the same block.
-fn load(edit file: BlockFile, take problem: Subproblem, room: Size) -> List<Rectangle> {
+fn load(edit file: BlockFile, take problem: Subproblem, edit rectangles: List<Rectangle>) {
   spec is_right = (old problem).is_right()
   spec all = old problem.census.added
   claim runs.is_sound(old file) or not runs.is_sound(file)
   claim if succeeds and is_right and runs.is_sound(file) {
-    memory_sweep.can_be_swept(result) and is_permutation(result, all)
+    memory_sweep.can_be_swept(rectangles) and is_permutation(rectangles, all)
   }
 
-  var rectangles = List<Rectangle>()
-  rectangles.reserve_exact(room)
+  rectangles.clear()
   var merge = Merge(edit file, take problem.runs)
   while merge.next(edit file) is some(rectangle) {
     invariant if is_right and runs.is_sound(file) { merge.has_given(rectangles, all) }
 
     rectangles.push(rectangle)
   }
-
-  rectangles
 }

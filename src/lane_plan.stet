@@ -2,13 +2,11 @@
 // cores, so neither does the order of the pairs.
 part proofs/lane_plan
 
-import ./active_lists
 import ./chains { BlockBytes, write_bytes }
 import ./layout { StripCount, max_strips }
 import ./packing { packed_bytes, shifted_bytes }
 import ./pieces { read_bytes }
 import ./plan { Memory, Plan }
-import ./runs
 
 const least_memory = 2 << 20
 
@@ -82,17 +80,6 @@ pub fn LanePlan.new(memory: Memory) -> LanePlan? {
     blocks_bytes: lane_bytes - lane_bytes / 4 - lane_overhead_bytes,
     sweep_bytes: memory - lanes * lane_overhead_bytes,
   }
-}
-
-// The plan for the general join. Its disk buffers leave half of the memory for the freed blocks
-// that the runtime keeps, which include the lanes' if they've given up.
-pub fn general_plan(memory: Memory) -> Plan {
-  claim result.capacity == memory / 128
-  claim (result.fan_in + result.parts) * result.block_records * runs.record_bytes
-      + plan.list_count(result.parts) * 2 * result.list_block_entries * active_lists.entry_bytes
-    <= memory
-
-  Plan { ..Plan(max(memory / 2, plan.min_memory)), capacity: Plan(memory).capacity }
 }
 
 // Spare buffers let a lane go on while its text waits to be printed.

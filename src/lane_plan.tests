@@ -17,10 +17,6 @@ test "the lanes' buffers fit in the memory" (memory: Memory, rectangles: Size, s
   expect sweeps + large * large_bytes + overhead <= memory
 }
 
-test "as many rectangles fit in memory as ever, whatever the threads keep" (memory: Memory) {
-  expect general_plan(memory).capacity == memory / 128
-}
-
 test "chains take their room from the blocks and the sweeps" {
   plan = LanePlan(16 << 20) else panic("no plan")
   expect plan.block_bytes(500, 24) == 4096 and plan.block_bytes(2600, 24) == 512

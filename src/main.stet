@@ -114,14 +114,14 @@ fn print_pairs(parcels: Path, works: Path, memory: Memory, folder: Path) -> (Sta
   }
 
   sources = Originals(parcels, works)
-  if LanePlan(memory) is some(plan)
-      and parallel_join.cut(parcels, works, plan, folder) is some(map) {
+  if LanePlan(memory) is some(lanes)
+      and parallel_join.cut(parcels, works, lanes, folder) is some(map) {
     sources.confirm()
     return map.finish()
   }
 
   heap.release_small_lanes()
-  var join = Join(lane_plan.general_plan(memory), folder)
+  var join = Join(plan.plain_plan(memory), folder)
   {
     input.read(parcels, :parcel, rectangle => join.add(rectangle))
     input.read(works, :work, rectangle => join.add(rectangle))

@@ -4,16 +4,16 @@
 part of memory_sweep
 
 // Calls `report(parcel_id, work_id)` with a pair or a few for each work that has any, whichever
-// strip owns them. The rectangles are overwritten, and `room` is as for `sweep`.
+// strip owns them. The rectangles are overwritten.
 pub fn match_works<E>(
   edit rectangles: [Rectangle],
-  room: Size,
+  edit index: Index,
   report: fn(Int, Int) fails E,
   batch: Size = default_batch,
 ) {
   require batch > 0
 
-  var index = Index(room), start: Size = 0, swept: Size = 0
+  var start: Size = 0, swept: Size = 0
   while swept < rectangles.size {
     carried = swept - start
     end = min(swept + max(batch, 3 * carried), rectangles.size)

@@ -26,12 +26,11 @@ pub spec fn is_due(strip: Strip, parcel: Rectangle, work: Rectangle) -> Bool {
 }
 
 // Calls `report(parcel_id, work_id)` for each pair that shares a cell and belongs to the strip. The
-// rectangles are overwritten. The index is made for `room` rectangles, so that the runtime can give
-// one strip after another the same blocks.
+// rectangles are overwritten.
 pub fn sweep<E>(
   edit rectangles: [Rectangle],
   strip: Strip,
-  room: Size,
+  edit index: Index,
   report: fn(Int, Int) fails E,
   batch: Size = default_batch,
 ) -> ignorable Reported {
@@ -47,7 +46,7 @@ pub fn sweep<E>(
     }
   }
 
-  var index = Index(room), reported: Reported = proof_only([])
+  var reported: Reported = proof_only([])
   var start: Size = 0, swept: Size = 0
   while swept < rectangles.size {
     invariant start <= swept <= rectangles.size
@@ -114,14 +113,20 @@ data Slot { west: Int, position: Size }
 
 // A window's parcels from west to east, and then its works. The tree has the `east` of each that
 // the sweep line has reached. One that the line has left behind stays until a search runs into it.
-type Index { slots: List<Slot>, parcels: Size = 0, slot_of: List<Size>, easts: MaxTree }
+pub type Index { slots: List<Slot>, parcels: Size = 0, slot_of: List<Size>, easts: MaxTree }
 
-fn Index.new(room: Size) -> Index {
+// One index serves strip after strip, of up to `room` rectangles, so that its lists are never
+// freed.
+pub fn Index.new(room: Size) -> Index {
   var index = Index { slots: [], slot_of: [], easts: MaxTree(room) }
   index.slots.reserve_exact(room)
   index.slot_of.reserve_exact(room)
   index
 }
+
+// The most that such an index takes: a slot and its number for each rectangle, and the tree's
+// nodes.
+pub fn index_bytes(room: Size) -> Int { room * (16 + 8) + 2 * max_tree.width_for(room) * 8 }
 
 // The first `carried` rectangles have been compared with each other already.
 fn Index.sweep_window<E>(

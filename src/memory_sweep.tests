@@ -4,11 +4,11 @@ type Batch = Int where 1 <= it <= 20
 
 fn swept(survey: Survey, batch: Size) -> List<(Int, Int)> {
   var rectangles = survey.rectangles().sorted_by(rectangle => rectangle.south)
-  var pairs = List<(Int, Int)>()
+  var pairs = List<(Int, Int)>(), index = Index(rectangles.size)
   sweep(
     edit rectangles,
     strips.whole_map,
-    rectangles.size,
+    edit index,
     (parcel, work) => pairs.push((parcel, work)),
     batch,
   )
@@ -31,8 +31,8 @@ test "and with many windows" {
 
 fn matched(survey: Survey, batch: Size) -> List<(Int, Int)> {
   var rectangles = survey.rectangles().sorted_by(rectangle => rectangle.south)
-  var pairs = List<(Int, Int)>()
-  match_works(edit rectangles, rectangles.size, (parcel, work) => pairs.push((parcel, work)), batch)
+  var pairs = List<(Int, Int)>(), index = Index(rectangles.size)
+  match_works(edit rectangles, edit index, (parcel, work) => pairs.push((parcel, work)), batch)
   pairs
 }
 

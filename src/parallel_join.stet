@@ -13,7 +13,7 @@ import ./heap
 import ./join { Stats }
 import ./lane_plan { LanePlan, text_buffers }
 import ./layout { Layout, StripCount, each_pair_has_one_strip, is_in, max_strips, owns }
-import ./memory_sweep
+import ./memory_sweep { Index }
 import ./packing { Packed, Shifted, overlap, packed_bytes }
 import ./pair_text { Pairs }
 import ./pieces { Inputs }
@@ -298,7 +298,7 @@ fn CutMap.sweep_strip(self, edit sweep: BandSweep, edit turn: Turn) -> Int? {
 
 // The lists for the sweeps that have all of the memory. The runtime keeps what's freed by now, so
 // they're made once, with room for the fullest strip.
-type Workspace { room: Size, rectangles: List<Rectangle> = [], buffer: List<u8> = [] }
+type Workspace { index: Index, rectangles: List<Rectangle> = [], buffer: List<u8> = [] }
 
 fn Workspace.sweep(edit self, strip: Strip, edit output: Printer) {
   claim before memory_sweep.sweep(all, _, _, _, _) {
@@ -309,7 +309,7 @@ fn Workspace.sweep(edit self, strip: Strip, edit output: Printer) {
   memory_sweep.sweep(
     edit @rectangles,
     strip,
-    @room,
+    edit @index,
     (parcel_id, work_id) => output.add_pair(parcel_id, work_id),
   )
   @rectangles.clear()
@@ -318,8 +318,9 @@ fn Workspace.sweep(edit self, strip: Strip, edit output: Printer) {
 // Finds the pairs that the lanes didn't.
 fn CutMap.sweep_rest(self, left_over: [Size], edit output: Printer) {
   records = left_over.map(strip => @records_in(strip)).max() else 0
-  var space = Workspace { room: records + @large_count() }
-  space.rectangles.reserve_exact(space.room)
+  room = records + @large_count()
+  var space = Workspace { index: Index(room) }
+  space.rectangles.reserve_exact(room)
   space.buffer = List.filled(link_bytes + records * packed_bytes, u8(0))
   for strip in left_over { @sweep_alone(strip, edit space, edit output) }
   @sweep_large(edit space, edit output)

@@ -2,6 +2,7 @@
 import ./active_lists { entry_bytes }
 import ./id_store
 import ./max_tree
+import ./memory_sweep
 import ./runs { record_bytes }
 
 pub const min_memory = 1 << 20
@@ -11,7 +12,7 @@ pub const max_parts = 64
 
 // In memory, a rectangle takes 40 bytes, and up to 72 more while it's sorted or indexed. The rest
 // is left for buffers and for the strips that are waiting.
-const bytes_per_rectangle = 128
+pub const bytes_per_rectangle = 128
 
 // With --csv, a rectangle also has room for its id, and for a pair whose ids are to be looked up.
 const csv_bytes_per_rectangle = bytes_per_rectangle + id_store.bytes_per_id
@@ -23,8 +24,11 @@ pub const mark_bytes = 4
 const max_block_bytes = 256 << 10
 const max_list_block_entries = 4096
 
+// Smaller blocks are better than merging fewer runs at once than this.
+const least_fan_in = 64
+
 // Fewer parts are better than lists whose blocks are smaller than this.
-const min_list_block_entries = 128
+const min_list_block_entries = 64
 
 pub type Memory = Int where min_memory <= it <= 1 << 56
 
@@ -43,51 +47,55 @@ pub data Plan {
 // Each side has an active list for each part, and one for each range of parts.
 pub fn list_count(parts: PartCount) -> Size { parts * (parts + 3) }
 
-// A distribution sweep gives a quarter to the runs that it reads, at most a quarter to those that
-// it writes, and half to its active lists.
+// A distribution sweep gives half to the runs that it reads and writes, and half to its active
+// lists.
 pub fn Plan.new(memory: Share) -> Plan {
   claim result.capacity == memory / 128
   claim (result.fan_in + result.parts) * result.block_records * record_bytes
       + list_count(result.parts) * 2 * result.list_block_entries * entry_bytes
     <= memory
 
-  block_records = min(memory / 4 / max_parts, max_block_bytes) / record_bytes
   list_entries = memory / 2 / entry_bytes
   parts = min((list_entries / (2 * min_list_block_entries)).isqrt() - 2, max_parts)
+  block_records = min(memory / 2 / (least_fan_in + parts), max_block_bytes) / record_bytes
   Plan {
     capacity: memory / bytes_per_rectangle,
-    fan_in: memory / 4 / (block_records * record_bytes),
+    fan_in: memory / 2 / (block_records * record_bytes) - parts,
     parts,
     block_records,
     list_block_entries: min(list_entries / 2 / list_count(parts), max_list_block_entries),
   }
 }
 
-// The general join's plan with --csv, which leaves room for `capacity` ids. The runtime keeps the
-// disk buffers while a strip is swept in memory, so they get a small share.
-pub fn csv_plan(memory: Memory) -> Plan {
-  claim result.capacity == memory / 208
-  claim (result.fan_in + result.parts) * result.block_records * record_bytes
-      + list_count(result.parts) * 2 * result.list_block_entries * entry_bytes
-      + result.capacity * id_store.bytes_per_id
-    <= memory
+// The plan for pairs from plain files.
+pub fn plain_plan(memory: Memory) -> Plan {
+  claim result.capacity == memory / 128 and result.fits(memory, 0)
 
-  for_buffers = max(memory / 8, min(memory / 2, min_memory))
-  Plan { ..Plan(for_buffers), capacity: memory / csv_bytes_per_rectangle }
+  shared_out(memory, memory / bytes_per_rectangle, 0)
 }
 
-// The plan for --unmatched on plain files. As many rectangles fit as without it, since the small
+// The plan with --csv, which leaves room for `capacity` ids.
+pub fn csv_plan(memory: Memory) -> Plan {
+  claim result.capacity == memory / 208 and result.fits(memory, id_store.bytes_per_id)
+
+  shared_out(memory, memory / csv_bytes_per_rectangle, id_store.bytes_per_id)
+}
+
+// The plan for --unmatched on plain files. As many rectangles fit as without it, since smaller
 // buffers leave room for the works' ids and marks. With --csv, those take the room for ids.
 pub fn plain_unmatched_plan(memory: Memory) -> Plan {
-  claim result.capacity == memory / 128
+  claim result.capacity == memory / 128 and result.fits(memory, 9 + mark_bytes)
 
   // An id takes 9 bytes, with its size.
-  claim (result.fan_in + result.parts) * result.block_records * record_bytes
-      + list_count(result.parts) * 2 * result.list_block_entries * entry_bytes
-      + result.capacity * (9 + mark_bytes)
-    <= memory
+  shared_out(memory, memory / bytes_per_rectangle, 9 + mark_bytes)
+}
 
-  Plan { ..csv_plan(memory), capacity: memory / bytes_per_rectangle }
+// The disk buffers get three quarters of what a full strip and its ids leave. The rest is for the
+// strips that are waiting, and for the ends of the long lists' pages.
+inline fn shared_out(memory: Memory, capacity: Size, id_bytes: Size) -> Plan {
+  beside_ids = memory - capacity * id_bytes
+  left = beside_ids - capacity * record_bytes - memory_sweep.index_bytes(capacity)
+  Plan { ..Plan(max(left / 4 * 3, min(beside_ids, min_memory))), capacity }
 }
 
 // Whether the disk buffers fit beside `id_bytes` for each rectangle, and beside a full strip too,

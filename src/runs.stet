@@ -93,8 +93,8 @@ pub fn Writer.finish(take self, edit file: BlockFile) -> Queue {
   run
 }
 
-// Sorts the rectangles and writes them as a run. It makes no copy of them, since the runtime may
-// still have the blocks of lanes that gave up.
+// Sorts the rectangles and writes them as a run. It makes no copy of them, which the runtime would
+// keep.
 pub fn write_sorted(edit file: BlockFile, edit rectangles: [Rectangle]) -> Queue {
   claim is_permutation(rectangles, old rectangles) and file.block_bytes == old file.block_bytes
   claim if succeeds {
