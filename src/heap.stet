@@ -1,19 +1,50 @@
-// Keeps memory that has been freed from counting towards --memory.
+// Keeps what the runtime holds beyond the program's own lists from counting towards --memory. Its
+// ways were found by measuring, and test/kept_memory.sh and slow/memory.sh check them.
 
-const probe_bytes = 32 << 20
+// A freed block of this size goes straight back to the system.
+const least_probe_bytes = 32 << 20
 
-// The runtime keeps freed blocks for reuse, and gives them back only when a new one would take it
-// past its earlier peak. So this asks for such a block, and never touches it. Each call also lets
-// the runtime keep more from then on, so don't call it in a loop.
-pub fn release_freed() { ask_for(probe_bytes) }
+// The system may refuse one block that's larger than its memory, even if it's never touched.
+const most_probe_bytes = 1 << 30
 
-// The same for a lane's blocks, when there's so little memory that the general join never asks for
-// a larger one. The larger probe would let the runtime keep all that the general join frees.
-pub fn release_small_lanes() { ask_for(2 << 20) }
+// Gives back the large blocks that have been freed, if no more than `memory` was in use before.
+//
+// The runtime keeps them for reuse until new blocks would take it well past its earlier peak. So
+// this asks for that many, and never touches them. That raises the peak, with two results. Each
+// `round`, counting from 1, has to ask for more. And the runtime then keeps all that's freed, so
+// what's allocated before the next round has to fit in the memory all together.
+pub fn release_freed(memory: Size, round: Size) {
+  probe_bytes = (memory / 4).clamp(least_probe_bytes, most_probe_bytes)
+  var probes = List.filled_by(round * (2 * memory / probe_bytes + 2), _ => untouched(probe_bytes))
 
-fn ask_for(bytes: Size) {
-  var probe = List<u8>()
-  probe.reserve_exact(bytes)
+  // It still has up to 4 MB of them, which go if there's a newer freed block to go with them.
+  _ = untouched(8 << 20)
+  probes.push(untouched(probe_bytes))
+}
+
+fn untouched(bytes: Size) -> List<u8> {
+  var list = List<u8>()
+  list.reserve_exact(bytes)
+  list
+}
+
+// A long list is in pages of this size, and takes all of its last one if it needs over half of it.
+const page_bytes = 2 << 20
+
+spec fn taken_by(bytes: Int) -> Int {
+  if bytes > page_bytes and bytes % page_bytes > page_bytes / 2 {
+    bytes.round_up(page_bytes)
+  } else {
+    bytes
+  }
+}
+
+// The most that a list may hold if it's to take no more than `room` bytes.
+pub fn fillable(room: Size) -> Size {
+  claim room / 4 * 3 <= result <= room
+  claim every bytes in 0..result + 1 { taken_by(bytes) <= room }
+
+  if room < page_bytes { room } else { min(room, room - room % page_bytes + page_bytes / 2) }
 }
 
 // The runtime never gives back a block much smaller than this on request.

@@ -2,6 +2,7 @@
 import ./block_file { BlockFile, Queue }
 import ./census { Census }
 import ./distribution { Account, Goal, Subdivided, Subproblem, still_due }
+import ./heap
 import ./memory_sweep { Index, times_due }
 import ./plan { Plan }
 import ./rectangle { Rectangle, has_area }
@@ -110,6 +111,13 @@ pub fn Join.finish<E>(take self, goal: Goal, report: fn(Int, Int) fails E) -> (S
   var stats = Stats { rectangles: @census.size() }
   if @runs.is_empty() {
     runs.sort(edit @held)
+
+    // The sort's copy and the index may not both fit. The parallel join may have had the first
+    // round.
+    if 2 * @held.size > @plan.capacity {
+      heap.release_freed(@plan.capacity * plan.bytes_per_rectangle, round: 2)
+    }
+
     spec is_faithful = runs.is_sound(@file)
     prove if is_right and is_faithful { memory_sweep.can_be_swept(@held) }
     var space = Workspace { rectangles: take @held, index: Index(stats.rectangles) }

@@ -3,6 +3,7 @@
 part proofs/lane_plan
 
 import ./chains { BlockBytes, write_bytes }
+import ./heap
 import ./layout { StripCount, max_strips }
 import ./packing { packed_bytes, shifted_bytes }
 import ./pieces { read_bytes }
@@ -82,6 +83,8 @@ pub fn LanePlan.new(memory: Memory) -> LanePlan? {
   }
 }
 
+pub fn LanePlan.memory(self) -> Size { @capacity * plan.bytes_per_rectangle }
+
 // Spare buffers let a lane go on while its text waits to be printed.
 pub fn text_buffers(lanes: Size) -> Size { lanes + lanes / 4 }
 
@@ -96,7 +99,10 @@ pub fn LanePlan.lane_capacity(self, large: Size, chains: Size) -> Size {
   claim every capacity in 0..result + 1 { @has_room_to_sweep(capacity, large, chains) }
 
   left = max(@sweep_bytes - large * large_bytes - chains * chain_bytes, 0)
-  min(left / @bytes_per_record(), max_lane_capacity)
+  records = min(left / @bytes_per_record(), max_lane_capacity)
+
+  // Each side's bands are a list with a byte for each record.
+  min(heap.fillable(records * packed_bytes) / packed_bytes, heap.fillable(records))
 }
 
 fn LanePlan.bytes_per_record(self) -> Int {
@@ -127,7 +133,12 @@ pub fn LanePlan.block_bytes(self, strips: Size, pieces: Size) -> BlockBytes? {
   if room < 2 * packed_bytes { return none }
 
   // The runtime keeps a lone lane's blocks if it gives up, and there's little memory to spare.
-  wanted = if @lanes == 1 { max(room / 4, min(room, min_block_bytes)) } else { room }
+  wanted = if @lanes == 1 {
+    max(room / 4, min(room, min_block_bytes))
+  } else {
+    heap.fillable(room * strips) / strips
+  }
+
   size = 1 << (min(wanted, max_block_bytes).bit_width() - 1)
   prove size <= room
   prove @lanes * (size + open_chain_bytes) + pieces * chain_bytes

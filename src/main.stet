@@ -12,7 +12,6 @@ import ./csv_input { Columns }
 import ./csv_printer { CsvPrinter }
 import ./dealing
 import ./distribution { Goal }
-import ./heap
 import ./id_store { IdStore }
 import ./input
 import ./join { Join, Stats }
@@ -120,7 +119,6 @@ fn print_pairs(parcels: Path, works: Path, memory: Memory, folder: Path) -> (Sta
     return map.finish()
   }
 
-  heap.release_small_lanes()
   var join = Join(plan.plain_plan(memory), folder)
   {
     input.read(parcels, :parcel, rectangle => join.add(rectangle))

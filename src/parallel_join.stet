@@ -60,11 +60,14 @@ pub fn cut(parcels: Path, works: Path, plan: LanePlan, folder: Path) -> CutMap? 
   claim if result is some(map) { map.plan() == plan }
   claim never uses Stdout
 
-  {
-    cut_inputs(Inputs(try open_regular(parcels), try open_regular(works)), plan, folder)
-  } catch _ {
-    none
-  }
+  inputs = Inputs(try open_regular(parcels), try open_regular(works)) catch _ { return none }
+  if inputs.size() / min_line_bytes < plan.capacity { return none }
+
+  map = cut_inputs(inputs, plan, folder) catch _ { none }
+
+  // Whichever join comes next needs all of the memory.
+  heap.release_freed(plan.memory(), round: 1)
+  map
 }
 
 // A pipe isn't opened, as its writer would see it close.
@@ -144,8 +147,6 @@ fn take_large(edit pieces: [Dealt], side: Side) -> List<Shifted> {
 
 // Returns none unless the map is sure not to fit in memory, and its strips are likely to.
 fn choose_layout(inputs: Inputs, plan: LanePlan, most_strips: StripCount) -> Layout? {
-  if inputs.size() / min_line_bytes < plan.capacity { return none }
-
   cores.at_most(plan.lanes)
   pieces = inputs.even(plan.lanes)
   probes = probes_per_strip * plan.strips(inputs.size() / usual_line_bytes)
@@ -198,7 +199,7 @@ data Swept { pairs: Int = 0, left_over: List<Size> = [] }
 // Prints each pair that overlaps, and returns how many there were.
 pub fn CutMap.finish(take self) -> (Stats, Int) {
   swept = @sweep_in_lanes()
-  heap.release_freed()
+  heap.release_freed(@plan.memory(), round: 2)
   var output = Printer()
   @sweep_rest(swept.flat_map(lane => lane.left_over).sorted(), edit output)
   output.flush()
@@ -242,8 +243,6 @@ fn CutMap.run_lanes(
   buffers: Size,
   buffer_bytes: Size,
 ) -> List<Swept> {
-  // The dealers' blocks are larger than these buffers, which would otherwise take them over.
-  heap.release_freed()
   spare = List.filled_by(buffers, _ => heap.releasable(buffer_bytes, u8(0), 1))
   with Turns = Rota(spare) {
     cores.map(List.filled(lanes, capacity), records => @run_lane(records))
