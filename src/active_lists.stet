@@ -165,9 +165,41 @@ pub inline fn ActiveLists.drain<E>(
   edit visited: ProofOnly<List<Int>>,
   visit: fn(Int) fails E,
 ) {
+  claim (old self).is_faithful() or not @is_faithful()
+  claim if succeeds and @is_faithful() {
+    every other: Size {
+      every row: Int {
+        every id: Int {
+          if row >= line {
+            @crossed(other, row, id)
+              == if other == list { 0 } else { (old self).crossed(other, row, id) }
+          }
+        }
+      }
+    }
+  }
+
+  claim if succeeds and @is_faithful() {
+    every id: Int {
+      visited.count_of(id) == (old visited).count_of(id) + (old self).crossed(list, line, id)
+    }
+  }
+
   if @lists[list].held == 0 and @lists[list].spilled.bytes == 0 { return }
 
   _ = @scan(list, line, edit visited, visit)
+  @clear(list)
+}
+
+fn ActiveLists.clear(edit self, list: Size) {
+  claim (old self).is_faithful() or not @is_faithful()
+  claim if succeeds {
+    every other: Size {
+      @held(other) == (if other == list { [] } else { (old self).held(other) })
+        and @spilled(other) == if other == list { [] } else { (old self).spilled(other) }
+    }
+  }
+
   @lists[list].held = 0
   @file.discard(replace(edit @lists[list].spilled, Queue()))
 }

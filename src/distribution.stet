@@ -8,7 +8,7 @@ part proofs/distribution
 import ./block_file { BlockFile, Queue }
 import ./census { Census }
 import ./match_line { MatchLine }
-import ./memory_sweep { Reported, is_due, times_due }
+import ./memory_sweep { Matched, Reported, all_have_pairs, is_due, is_pair, times_due }
 import ./plan { Plan }
 import ./rectangle { Rectangle, are_in_order, has_area }
 import ./runs { Merge, Writer }
@@ -36,14 +36,17 @@ pub spec fn still_due(problems: [Subproblem], parcel: Rectangle, work: Rectangle
   problems.sum(problem => times_due(problem.census.added, problem.census.strip, parcel, work))
 }
 
-// For proofs: the pairs that were reported, and whether all spilled lists were read as written.
+// For proofs: the pairs that were reported, or just their works if the goal is `every_work`, and
+// whether all spilled lists were read as written.
 pub data Account {
   reported: Reported = proof_only([]),
+  matched: Matched = proof_only([]),
   is_faithful: ProofOnly<Bool> = proof_only(true),
 }
 
 pub fn Account.add(edit self, more: Account) {
   @reported = proof_only(@reported + more.reported)
+  @matched = proof_only(@matched + more.matched)
   @is_faithful = proof_only(@is_faithful and more.is_faithful)
 }
 
@@ -53,14 +56,53 @@ pub data Subdivided {
   account: Account = Account {},
 }
 
-// Whether each pair that the strip owns was either reported or left to one part, and no other was.
-pub spec fn Subdivided.accounts_for(self, all: [Rectangle], strip: Strip) -> Bool {
-  not @account.is_faithful
-    or (@parts.all(part => part.is_right()) and every parcel: Rectangle {
+// Whether each pair that the strip owns was either reported or left to one problem, and no other
+// was.
+pub spec fn has_every_pair(
+  reported: [(Rectangle, Rectangle)],
+  left: [Subproblem],
+  all: [Rectangle],
+  strip: Strip,
+) -> Bool {
+  every parcel: Rectangle {
+    every work: Rectangle {
+      reported.count_of((parcel, work)) + still_due(left, parcel, work)
+        == times_due(all, strip, parcel, work)
+    }
+  }
+}
+
+// Whether each such pair either had its work matched or was left, and only works with pairs can be.
+pub spec fn has_every_work(
+  matched: [Int],
+  left: [Subproblem],
+  all: [Rectangle],
+  strip: Strip,
+) -> Bool {
+  all_have_pairs(matched, all)
+    and (every problem in left {
+      every r in problem.census.added { all.has(r) }
+    })
+    and every parcel: Rectangle {
       every work: Rectangle {
-        @account.reported.count_of((parcel, work)) + still_due(@parts, parcel, work)
-          == times_due(all, strip, parcel, work)
+        times_due(all, strip, parcel, work) == 0
+          or matched.has(work.id)
+          or still_due(left, parcel, work) > 0
       }
+    }
+}
+
+pub spec fn Account.meets(
+  self,
+  goal: Goal,
+  left: [Subproblem],
+  all: [Rectangle],
+  strip: Strip,
+) -> Bool {
+  not @is_faithful
+    or (left.all(problem => problem.is_right()) and match goal {
+      :every_pair => has_every_pair(@reported, left, all, strip)
+      :every_work => has_every_work(@matched, left, all, strip)
     })
 }
 
@@ -79,7 +121,9 @@ pub fn subdivide<E>(
   spec strip = old problem.census.strip
   spec is_right = (old problem).is_right()
   claim runs.is_sound(old file) or not runs.is_sound(file)
-  claim if succeeds and is_right and runs.is_sound(file) { result.accounts_for(all, strip) }
+  claim if succeeds and is_right and runs.is_sound(file) {
+    result.account.meets(goal, result.parts, all, strip)
+  }
 
   parts = problem.census.choose_parts()
   var sources = take problem.runs
@@ -101,13 +145,12 @@ pub fn subdivide<E>(
     placement = parts.place(rectangle)
     line.reach(rectangle, placement, report)
     pass_down(edit outlets, edit file, rectangle, placement)
-    prove line.reached()[..reached.size] == reached
     prove if is_right and runs.is_sound(file) { merge.has_given(line.reached(), all) }
   }
 
   subproblems = finish(outlets, edit file)
   proof if is_right and runs.is_sound(file) {
-    the_parts_are_right(parts, strip, all, line.reached(), subproblems)
+    the_account_is_right(goal, parts, strip, all, line, subproblems)
   }
 
   Subdivided { parts: subproblems, spilled_bytes: line.spilled_bytes(), account: line.account() }
@@ -116,6 +159,8 @@ pub fn subdivide<E>(
 type Line = every_pair(SweepLine) | every_work(MatchLine)
 
 fn Line.new(goal: Goal, folder: Path, parts: Parts, plan: Plan) -> Line {
+  claim result.is_for(goal, parts) and result.reached() == [] and result.is_right()
+
   match goal {
     :every_pair => :every_pair(SweepLine(folder, parts, plan))
     :every_work => :every_work(MatchLine(folder, parts, plan))
@@ -128,10 +173,30 @@ inline fn Line.reach<E>(
   placement: Placement,
   report: fn(Int, Int) fails E,
 ) {
-  match edit self {
-    :every_pair(line) => line.reach(rectangle, placement, report)
-    :every_work(line) => line.reach(rectangle, placement, report)
+  proved require placement == @parts().place(rectangle)
+
+  claim @parts() == (old self).parts() and (self is :every_pair(_)) == (old self is :every_pair(_))
+  claim if succeeds { @reached() == (old self).reached() + [rectangle] }
+  claim if succeeds
+      and (old self).is_right()
+      and last_row((old self).reached()) <= rectangle.south {
+    @is_right()
   }
+
+  spec reached = @reached()
+  match edit self {
+    :every_pair(line) => {
+      proof sweep_line.stays_right(line, last_row(reached), rectangle.south)
+      line.reach(rectangle, placement, report)
+    }
+    :every_work(line) => {
+      proof match_line.stays_right(line, last_row(reached), rectangle.south)
+      line.reach(rectangle, placement, report)
+      proof works_settled_with(line.parts, reached, rectangle)
+    }
+  }
+
+  prove @reached()[..reached.size] == reached
 }
 
 fn Line.spilled_bytes(self) -> Size {
@@ -147,7 +212,10 @@ fn Line.account(self) -> Account {
       reported: line.settled,
       is_faithful: proof_only(line.lists.is_faithful()),
     }
-    :every_work(line) => Account { is_faithful: proof_only(line.lists.is_faithful()) }
+    :every_work(line) => Account {
+      matched: line.matched,
+      is_faithful: proof_only(line.lists.is_faithful()),
+    }
   }
 }
 

@@ -1,9 +1,9 @@
 // Finds the overlapping pairs among any number of rectangles, in the memory that a plan allows.
 import ./block_file { BlockFile, Queue }
 import ./census { Census }
-import ./distribution { Account, Goal, Subdivided, Subproblem, still_due }
+import ./distribution { Account, Goal, Subdivided, Subproblem }
 import ./heap
-import ./memory_sweep { Index, times_due }
+import ./memory_sweep { Index, all_have_pairs, none_is_missed }
 import ./plan { Plan }
 import ./rectangle { Rectangle, has_area }
 import ./runs { Merge }
@@ -104,6 +104,11 @@ pub fn Join.finish<E>(take self, goal: Goal, report: fn(Int, Int) fails E) -> (S
     }
   }
 
+  // Or else each work that shares a cell with a parcel is reported, and no other is.
+  claim if succeeds and result.1.is_faithful and is_right and goal is :every_work {
+    none_is_missed(result.1.matched, all) and all_have_pairs(result.1.matched, all)
+  }
+
   claim before distribution.subdivide(_, problem, _, _, _) {
     problem.census.size() > (old self).capacity()
   }
@@ -121,7 +126,12 @@ pub fn Join.finish<E>(take self, goal: Goal, report: fn(Int, Int) fails E) -> (S
     spec is_faithful = runs.is_sound(@file)
     prove if is_right and is_faithful { memory_sweep.can_be_swept(@held) }
     var space = Workspace { rectangles: take @held, index: Index(stats.rectangles) }
+    spec sorted = space.rectangles
     account = space.sweep(strips.whole_map, goal, report)
+    proof if is_right and is_faithful and goal is :every_work {
+      distribution.nothing_is_left(account.matched, sorted, all)
+    }
+
     return (stats, Account { ..account, is_faithful: proof_only(is_faithful) })
   }
 
@@ -134,39 +144,30 @@ pub fn Join.finish<E>(take self, goal: Goal, report: fn(Int, Int) fails E) -> (S
   var waiting: List<Subproblem> = [Subproblem { census: take @census, runs: take @runs }]
   stats.temporary_bytes = file.size
   while waiting.pop() is some(problem) {
-    invariant if runs.is_sound(file) and account.is_faithful and is_right {
-      waiting.all(other => other.is_right()) and every parcel: Rectangle {
-        every work: Rectangle {
-          account.reported.count_of((parcel, work)) + still_due(waiting, parcel, work)
-            == times_due(all, strips.whole_map, parcel, work)
-        }
-      }
+    invariant if runs.is_sound(file) and is_right {
+      account.meets(goal, waiting, all, strips.whole_map)
     }
 
-    spec others = waiting
-    prove every parcel: Rectangle {
-      every work: Rectangle {
-        still_due(others + [problem], parcel, work)
-          == still_due(others, parcel, work)
-            + times_due(problem.census.added, problem.census.strip, parcel, work)
-      }
-    }
-
+    spec (others, worked_on) = (waiting, problem)
     outcome = work_on(edit file, edit space, problem, plan, goal, report)
     stats.subdivided += Int(not outcome.parts.is_empty())
     stats.temporary_bytes = max(stats.temporary_bytes, file.size + outcome.spilled_bytes)
-    account.add(outcome.account)
-    prove every parcel: Rectangle {
-      every work: Rectangle {
-        still_due(others + outcome.parts, parcel, work)
-          == still_due(others, parcel, work) + still_due(outcome.parts, parcel, work)
-      }
+    proof if runs.is_sound(file)
+        and is_right
+        and account.is_faithful
+        and outcome.account.is_faithful {
+      distribution.one_more_problem(goal, all, account, others, worked_on, outcome)
     }
 
+    account.add(outcome.account)
     waiting.append(take outcome.parts)
   }
 
   account.is_faithful = proof_only(account.is_faithful and runs.is_sound(file))
+  proof if is_right and account.is_faithful and goal is :every_work {
+    distribution.nothing_is_left(account.matched, all, all)
+  }
+
   (stats, account)
 }
 
@@ -183,7 +184,7 @@ fn work_on<E>(
   spec is_right = (old problem).is_right()
   claim runs.is_sound(old file) or not runs.is_sound(file)
   claim if succeeds and is_right and runs.is_sound(file) {
-    result.accounts_for(census.added, census.strip)
+    result.account.meets(goal, result.parts, census.added, census.strip)
   }
 
   if not problem.census.has_both_sides() {
@@ -209,13 +210,16 @@ fn Workspace.sweep<E>(
   goal: Goal,
   report: fn(Int, Int) fails E,
 ) -> Account {
+  spec all = old @rectangles
+  claim if succeeds { result.is_faithful }
+  claim if succeeds and memory_sweep.can_be_swept(all) { result.meets(goal, [], all, strip) }
+
   match goal {
     :every_pair => Account {
       reported: memory_sweep.sweep(edit @rectangles, strip, edit @index, report),
     }
-    :every_work => {
-      memory_sweep.match_works(edit @rectangles, edit @index, report)
-      Account {}
+    :every_work => Account {
+      matched: memory_sweep.match_works(edit @rectangles, edit @index, report),
     }
   }
 }

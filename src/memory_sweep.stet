@@ -1,6 +1,6 @@
 // Finds the overlaps among rectangles that fit in memory, by a plane sweep from south to north. It
 // takes O((rectangles + pairs) log rectangles) steps, whatever their shapes.
-part memory_match, proofs/memory_sweep
+part memory_match, proofs/memory_match, proofs/memory_sweep
 
 import ./max_tree { MaxTree, empty }
 import ./rectangle { Rectangle, Side, are_in_order, has_area, share_a_cell }

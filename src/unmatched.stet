@@ -9,6 +9,7 @@ import ./csv_input { Id }
 import ./distribution { Goal }
 import ./join { Join, Stats }
 import ./marks { Marks }
+import ./memory_sweep { all_have_pairs, is_pair, none_is_missed }
 import ./plan { Plan }
 import ./rectangle { Bounds, Rectangle, has_area, share_a_cell }
 import ./roster { Roster }
@@ -118,10 +119,16 @@ pub fn Search.finish(take self, goal: Goal, edit output: WorkPrinter) -> Outcome
     matched.add(row)
   })
 
-  spec was_told = account.is_faithful and matched.added == account.reported.map(pair => pair.1.id)
+  spec found = if goal is :every_pair {
+    account.reported.map(pair => pair.1.id)
+  } else {
+    account.matched
+  }
+
+  spec was_told = account.is_faithful and is_permutation(matched.added, found)
   spec is_right = was_told and (old self).is_whole()
   for row in 0..rows {
-    invariant if was_told { matched.added == account.reported.map(pair => pair.1.id) }
+    invariant if was_told { is_permutation(matched.added, found) }
     invariant if is_right and ids.is_faithful() and matched.is_faithful() {
       ids.is_whole()
         and ids.left == (old @roster.added)[row..]
@@ -129,13 +136,11 @@ pub fn Search.finish(take self, goal: Goal, edit output: WorkPrinter) -> Outcome
     }
 
     proof if is_right {
-      is_reported_if_it_overlaps(
-        (old @join).added(),
-        old @parcels,
-        old @works,
-        account.reported,
-        row,
-      )
+      if goal is :every_pair {
+        every_pair_has_every_work((old @join).added(), account.reported)
+      }
+
+      is_found_if_it_overlaps((old @join).added(), old @parcels, old @works, found, row)
     }
 
     id = ids.next_id()

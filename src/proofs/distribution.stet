@@ -11,11 +11,19 @@ spec fn settled(parts: Parts, reached: [Rectangle]) -> [(Rectangle, Rectangle)] 
     + settled_with(parts, reached[..reached.size - 1], last)
 }
 
-spec fn Line.is_for(self, goal: Goal, parts: Parts) -> Bool {
+spec fn Line.parts(self) -> Parts {
   match self {
-    :every_pair(line) => goal is :every_pair and line.parts == parts
-    :every_work(line) => goal is :every_work and line.parts == parts
+    :every_pair(line) => line.parts
+    :every_work(line) => line.parts
   }
+}
+
+spec fn Line.is_for(self, goal: Goal, parts: Parts) -> Bool {
+  @parts() == parts and (self is :every_pair(_)) == (goal is :every_pair)
+}
+
+spec fn has_work(pairs: [(Rectangle, Rectangle)], id: Int) -> Bool {
+  any pair in pairs { pair.1.id == id }
 }
 
 spec fn Line.reached(self) -> [Rectangle] {
@@ -26,11 +34,19 @@ spec fn Line.reached(self) -> [Rectangle] {
 }
 
 spec fn Line.is_right(self) -> Bool {
+  @has_right_account() and match self {
+    :every_pair(line) => not line.lists.is_faithful() or line.is_right(last_row(line.reached))
+    :every_work(line) => not line.lists.is_faithful() or line.is_right(last_row(line.reached))
+  }
+}
+
+spec fn Line.has_right_account(self) -> Bool {
   match self {
-    :every_pair(line) => not line.lists.is_faithful()
-      or (line.is_right(last_row(line.reached))
-        and line.settled == settled(line.parts, line.reached))
-    :every_work(_) => true
+    :every_pair(line) =>
+      not line.lists.is_faithful() or line.settled == settled(line.parts, line.reached)
+    :every_work(line) => not line.lists.is_faithful() or every id: Int {
+      line.matched.has(id) == has_work(settled(line.parts, line.reached), id)
+    }
   }
 }
 
@@ -178,6 +194,16 @@ proof fn ends_are_in_order(parts: Parts, part: Int, reached: [Rectangle]) {
   }
 }
 
+// Whether each problem has its part's ends, in one run.
+spec fn have_become(problems: [Subproblem], parts: Parts, reached: [Rectangle]) -> Bool {
+  problems.size == parts.size() and every part in 0..problems.size {
+    is_of_part(problems[part].census, parts, part, reached)
+      and problems[part].runs.size == 1
+      and problems[part].runs[0].bytes % runs.record_bytes == 0
+      and runs.rectangles_in(problems[part].runs[0].contents) == problems[part].census.added
+  }
+}
+
 proof fn the_parts_are_right(
   parts: Parts,
   strip: Strip,
@@ -187,13 +213,7 @@ proof fn the_parts_are_right(
 ) {
   require parts.cuts[0] == strip.west, parts.cuts[parts.size()] == strip.east
   require is_permutation(reached, all), are_in_order(reached), all.all(r => has_area(r))
-  require problems.size == parts.size()
-  require every part in 0..problems.size {
-    is_of_part(problems[part].census, parts, part, reached)
-      and problems[part].runs.size == 1
-      and problems[part].runs[0].bytes % runs.record_bytes == 0
-      and runs.rectangles_in(problems[part].runs[0].contents) == problems[part].census.added
-  }
+  require have_become(problems, parts, reached)
 
   claim every part in 0..problems.size { problems[part].is_right() } by {
     ends_are_in_order(parts, part, reached)
@@ -209,5 +229,164 @@ proof fn the_parts_are_right(
     settled_once(parts, reached, parcel, work)
     left_once(parts, reached, problems, parcel, work)
     if all.has(parcel) and all.has(work) { settled_or_left(parts, strip, parcel, work) }
+  }
+}
+
+proof fn works_settled_with(parts: Parts, reached: [Rectangle], later: Rectangle) {
+  claim every id: Int {
+    has_work(settled(parts, reached + [later]), id)
+      == (has_work(settled(parts, reached), id) or any r in reached {
+        is_settled(parts, r, later) and id == if r.side() is :work { r.id } else { later.id }
+      })
+  }
+
+  prove (reached + [later])[..reached.size] == reached
+  prove settled(parts, reached + [later])
+    == settled(parts, reached) + settled_with(parts, reached, later)
+  prove every id: Int {
+    has_work(settled_with(parts, reached, later), id) == any r in reached {
+      is_settled(parts, r, later) and id == if r.side() is :work { r.id } else { later.id }
+    }
+  }
+}
+
+proof fn none_is_owed(problems: [Subproblem]) {
+  claim every parcel: Rectangle {
+    every work: Rectangle { still_due(problems, parcel, work) >= 0 }
+  }
+}
+
+proof fn settled_ones_are_pairs(parts: Parts, reached: [Rectangle]) {
+  require are_in_order(reached), reached.all(r => has_area(r))
+
+  claim every id: Int {
+    if has_work(settled(parts, reached), id) {
+      any work in reached {
+        work.id == id and any parcel in reached { is_pair(parcel, work) }
+      }
+    }
+  }
+
+  if reached.last() is some(last) {
+    spec earlier = reached[..reached.size - 1]
+    settled_ones_are_pairs(parts, earlier)
+    works_settled_with(parts, earlier, last)
+    prove reached == earlier + [last]
+    prove every r in earlier {
+      not is_settled(parts, r, last) or is_pair(r, last) or is_pair(last, r)
+    }
+  }
+}
+
+proof fn parts_have_no_others(
+  parts: Parts,
+  all: [Rectangle],
+  reached: [Rectangle],
+  problems: [Subproblem],
+) {
+  require is_permutation(reached, all), have_become(problems, parts, reached)
+
+  claim every problem in problems {
+    every r in problem.census.added { all.has(r) }
+  }
+
+  prove every part in 0..problems.size {
+    every r in problems[part].census.added { all.has(r) }
+  } by {
+    prove problems[part].census.added == ends_in(parts, part, reached)
+    prove reached.has(r)
+  }
+}
+
+proof fn the_account_is_right(
+  goal: Goal,
+  parts: Parts,
+  strip: Strip,
+  all: [Rectangle],
+  line: Line,
+  problems: [Subproblem],
+) {
+  spec reached = line.reached()
+
+  require line.is_for(goal, parts), line.has_right_account()
+  require parts.cuts[0] == strip.west, parts.cuts[parts.size()] == strip.east
+  require is_permutation(reached, all), are_in_order(reached), all.all(r => has_area(r))
+  require have_become(problems, parts, reached)
+
+  claim line.account().meets(goal, problems, all, strip)
+
+  the_parts_are_right(parts, strip, all, reached, problems)
+  if line is :every_work(matching) and matching.lists.is_faithful() {
+    parts_have_no_others(parts, all, reached, problems)
+    settled_ones_are_pairs(parts, reached)
+    prove all_have_pairs(matching.matched, reached)
+    memory_sweep.pairs_stay(matching.matched, reached, all)
+  }
+}
+
+// Working on the last problem leaves the account of the whole map right.
+pub proof fn one_more_problem(
+  goal: Goal,
+  all: [Rectangle],
+  account: Account,
+  others: [Subproblem],
+  problem: Subproblem,
+  outcome: Subdivided,
+) {
+  spec census = problem.census
+
+  require account.is_faithful, account.meets(goal, others + [problem], all, strips.whole_map)
+  require outcome.account.is_faithful,
+    outcome.account.meets(goal, outcome.parts, census.added, census.strip)
+
+  claim match goal {
+    :every_pair => has_every_pair(
+      account.reported + outcome.account.reported,
+      others + outcome.parts,
+      all,
+      strips.whole_map,
+    )
+    :every_work => has_every_work(
+      account.matched + outcome.account.matched,
+      others + outcome.parts,
+      all,
+      strips.whole_map,
+    )
+  }
+
+  prove every parcel: Rectangle {
+    every work: Rectangle {
+      still_due(others + [problem], parcel, work)
+          == still_due(others, parcel, work) + times_due(census.added, census.strip, parcel, work)
+        and still_due(others + outcome.parts, parcel, work)
+          == still_due(others, parcel, work) + still_due(outcome.parts, parcel, work)
+    }
+  }
+
+  if goal is :every_work {
+    none_is_owed(others)
+    none_is_owed(outcome.parts)
+    prove every r in census.added { all.has(r) }
+    memory_sweep.pairs_stay(outcome.account.matched, census.added, all)
+  }
+}
+
+// The whole map owns every pair.
+pub proof fn nothing_is_left(matched: [Int], swept: [Rectangle], all: [Rectangle]) {
+  require has_every_work(matched, [], swept, strips.whole_map)
+  require is_permutation(swept, all), all.all(r => has_area(r))
+
+  claim memory_sweep.none_is_missed(matched, all) and all_have_pairs(matched, all)
+
+  prove every r in swept { all.has(r) }
+
+  memory_sweep.pairs_stay(matched, swept, all)
+  prove every parcel in all {
+    every work in all {
+      if is_pair(parcel, work) { matched.has(work.id) }
+    }
+  } by {
+    prove swept.count_of(parcel) > 0 and swept.count_of(work) > 0
+    prove if is_pair(parcel, work) { times_due(swept, strips.whole_map, parcel, work) > 0 }
   }
 }

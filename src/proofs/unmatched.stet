@@ -16,38 +16,50 @@ spec fn is_one_of(r: Rectangle, parcels: [Bounds], works: [Bounds]) -> Bool {
   }
 }
 
-proof fn is_reported_if_it_overlaps(
-  all: [Rectangle],
-  parcels: [Bounds],
-  works: [Bounds],
-  reported: [(Rectangle, Rectangle)],
-  row: Size,
-) {
-  require stand_for(all, parcels, works), row < works.size
+proof fn every_pair_has_every_work(all: [Rectangle], reported: [(Rectangle, Rectangle)]) {
   require every parcel: Rectangle {
     every work: Rectangle {
       reported.count_of((parcel, work))
-        == if parcel.side() is :parcel and work.side() is :work and share_a_cell(parcel, work) {
-          all.count_of(parcel) * all.count_of(work)
-        } else {
-          0
-        }
+        == if is_pair(parcel, work) { all.count_of(parcel) * all.count_of(work) } else { 0 }
     }
   }
 
-  claim reported.map(pair => pair.1.id).has(row)
-    == parcels.any(parcel => overlap(parcel, works[row]))
+  spec rows = reported.map(pair => pair.1.id)
+  claim all_have_pairs(rows, all) and none_is_missed(rows, all)
+
+  prove every pair in reported {
+    all.has(pair.0) and all.has(pair.1) and is_pair(pair.0, pair.1)
+  } by {
+    prove reported.count_of((pair.0, pair.1)) > 0
+  }
+
+  prove every parcel in all {
+    every work in all {
+      if is_pair(parcel, work) { reported.has((parcel, work)) }
+    }
+  }
+}
+
+proof fn is_found_if_it_overlaps(
+  all: [Rectangle],
+  parcels: [Bounds],
+  works: [Bounds],
+  found: [Int],
+  row: Size,
+) {
+  require stand_for(all, parcels, works), row < works.size
+  require all_have_pairs(found, all), none_is_missed(found, all)
+
+  claim found.has(row) == parcels.any(parcel => overlap(parcel, works[row]))
 
   spec own = Rectangle(:work, row, works[row])
   prove every bounds in parcels {
-    reported.has((Rectangle(:parcel, 0, bounds), own)) == overlap(bounds, works[row])
+    is_pair(Rectangle(:parcel, 0, bounds), own) == overlap(bounds, works[row])
   } by {
     prove share_a_cell(Rectangle(:parcel, 0, bounds), own) == overlap(bounds, works[row])
   }
 
-  prove every pair in reported {
-    if pair.1.id == row { parcels.any(parcel => overlap(parcel, works[row])) }
-  } by {
-    prove reported.count_of((pair.0, pair.1)) > 0
+  prove if found.has(row) {
+    any parcel in all { is_pair(parcel, own) }
   }
 }
