@@ -190,13 +190,10 @@ inline fn Line.reach<E>(
       line.reach(rectangle, placement, report)
     }
     :every_work(line) => {
-      proof match_line.stays_right(line, last_row(reached), rectangle.south)
       line.reach(rectangle, placement, report)
       proof works_settled_with(line.parts, reached, rectangle)
     }
   }
-
-  prove @reached()[..reached.size] == reached
 }
 
 fn Line.spilled_bytes(self) -> Size {

@@ -140,7 +140,6 @@ pub fn LanePlan.block_bytes(self, strips: Size, pieces: Size) -> BlockBytes? {
   }
 
   size = 1 << (min(wanted, max_block_bytes).bit_width() - 1)
-  prove size <= room
   prove @lanes * (size + open_chain_bytes) + pieces * chain_bytes
     <= @lanes * (@blocks_bytes / strips)
   size

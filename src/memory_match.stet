@@ -48,15 +48,17 @@ pub fn match_works<E>(
     invariant start <= swept <= rectangles.size
       and rectangles.size == all.size
       and rectangles[swept..] == all[swept..]
-    invariant if can_be_swept(all) { rectangles[start..swept] == still_active(all[..swept]) }
+
+    // What's carried over is all that later rectangles could meet, and the pairs so far are found.
     invariant if can_be_swept(all) {
-      all_have_pairs(matched, all) and none_is_missed(matched, all[..swept])
+      rectangles[start..swept] == still_active(all[..swept])
+        and all_have_pairs(matched, all)
+        and none_is_missed(matched, all[..swept])
     }
 
     carried = swept - start
     end = min(swept + max(batch, 3 * carried), rectangles.size)
     spec window = rectangles[start..end]
-    prove window == rectangles[start..swept] + all[swept..end]
     proof if can_be_swept(all) { next_window(all, swept, end) }
     found = index.match_window(rectangles[start..end], carried, report)
     proof if can_be_swept(all) { one_more_window(all, swept, end, window, matched, found) }

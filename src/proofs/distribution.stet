@@ -160,11 +160,9 @@ proof fn left_once(
   if problems.size > 0 {
     last = problems.size - 1
     left_once(parts, reached, problems[..last], parcel, work)
-    prove identical(problems, problems[..last] + [problems[last]])
     prove problems[last].census.strip == parts.strip(last)
     prove ends_in(parts, last, reached).count_of(work)
       == if parts.place(work).goes_down(last) { reached.count_of(work) } else { 0 }
-    prove not (is_left(parts, last, parcel, work) and parts.strip(last).owns(parcel, work))
   }
 }
 
@@ -240,9 +238,6 @@ proof fn works_settled_with(parts: Parts, reached: [Rectangle], later: Rectangle
       })
   }
 
-  prove (reached + [later])[..reached.size] == reached
-  prove settled(parts, reached + [later])
-    == settled(parts, reached) + settled_with(parts, reached, later)
   prove every id: Int {
     has_work(settled_with(parts, reached, later), id) == any r in reached {
       is_settled(parts, r, later) and id == if r.side() is :work { r.id } else { later.id }
@@ -271,10 +266,6 @@ proof fn settled_ones_are_pairs(parts: Parts, reached: [Rectangle]) {
     spec earlier = reached[..reached.size - 1]
     settled_ones_are_pairs(parts, earlier)
     works_settled_with(parts, earlier, last)
-    prove reached == earlier + [last]
-    prove every r in earlier {
-      not is_settled(parts, r, last) or is_pair(r, last) or is_pair(last, r)
-    }
   }
 }
 
@@ -293,7 +284,6 @@ proof fn parts_have_no_others(
   prove every part in 0..problems.size {
     every r in problems[part].census.added { all.has(r) }
   } by {
-    prove problems[part].census.added == ends_in(parts, part, reached)
     prove reached.has(r)
   }
 }
@@ -366,8 +356,6 @@ pub proof fn one_more_problem(
   if goal is :every_work {
     none_is_owed(others)
     none_is_owed(outcome.parts)
-    prove every r in census.added { all.has(r) }
-    memory_sweep.pairs_stay(outcome.account.matched, census.added, all)
   }
 }
 
@@ -377,16 +365,4 @@ pub proof fn nothing_is_left(matched: [Int], swept: [Rectangle], all: [Rectangle
   require is_permutation(swept, all), all.all(r => has_area(r))
 
   claim memory_sweep.none_is_missed(matched, all) and all_have_pairs(matched, all)
-
-  prove every r in swept { all.has(r) }
-
-  memory_sweep.pairs_stay(matched, swept, all)
-  prove every parcel in all {
-    every work in all {
-      if is_pair(parcel, work) { matched.has(work.id) }
-    }
-  } by {
-    prove swept.count_of(parcel) > 0 and swept.count_of(work) > 0
-    prove if is_pair(parcel, work) { times_due(swept, strips.whole_map, parcel, work) > 0 }
-  }
 }

@@ -141,11 +141,6 @@ proof fn spanning_list_has(parts: Parts, first: Size, last: Size) {
       == (r.side() is :work
         and parts.place(r).first_spanned == first
         and parts.place(r).last_spanned == last)
-  } by {
-    spec (low, high) = (parts.place(r).first_spanned, parts.place(r).last_spanned)
-    if low <= high {
-      sweep_line.ranges_have_their_own_lists(first, last, low, high)
-    }
   }
 }
 

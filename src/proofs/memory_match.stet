@@ -102,23 +102,4 @@ proof fn one_more_window(
   claim all_have_pairs(matched + found, all) and none_is_missed(matched + found, all[..end])
 
   pairs_stay(found, window, all)
-  prove every j in swept..end {
-    every i in 0..j { are_matched(all[i], all[j], found) }
-  } by {
-    prove window[carried.size + j - swept] == all[j]
-    if i >= swept {
-      prove window[carried.size + i - swept] == all[i]
-    } else if all[i].north > all[j].south {
-      prove carried.has(all[i])
-      prove every k in 0..carried.size { are_matched(carried[k], all[j], found) } by {
-        prove window[k] == carried[k]
-      }
-    }
-  }
-
-  prove every j in 0..swept {
-    every i in 0..swept { are_matched(all[i], all[j], matched) }
-  } by {
-    prove all[..swept].has(all[i]) and all[..swept].has(all[j])
-  }
 }

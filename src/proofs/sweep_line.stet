@@ -147,7 +147,7 @@ proof fn is_counted(line: SweepLine, side: Side, placed: Placed, row: Int) {
   }
 }
 
-pub proof fn ranges_have_their_own_lists(first: Int, last: Int, low: Int, high: Int) {
+proof fn ranges_have_their_own_lists(first: Int, last: Int, low: Int, high: Int) {
   require 0 <= first <= last < max_parts, 0 <= low <= high < max_parts
 
   claim (last * (last + 1) / 2 + first == high * (high + 1) / 2 + low)

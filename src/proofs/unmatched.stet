@@ -32,12 +32,6 @@ proof fn every_pair_has_every_work(all: [Rectangle], reported: [(Rectangle, Rect
   } by {
     prove reported.count_of((pair.0, pair.1)) > 0
   }
-
-  prove every parcel in all {
-    every work in all {
-      if is_pair(parcel, work) { reported.has((parcel, work)) }
-    }
-  }
 }
 
 proof fn is_found_if_it_overlaps(
@@ -51,15 +45,4 @@ proof fn is_found_if_it_overlaps(
   require all_have_pairs(found, all), none_is_missed(found, all)
 
   claim found.has(row) == parcels.any(parcel => overlap(parcel, works[row]))
-
-  spec own = Rectangle(:work, row, works[row])
-  prove every bounds in parcels {
-    is_pair(Rectangle(:parcel, 0, bounds), own) == overlap(bounds, works[row])
-  } by {
-    prove share_a_cell(Rectangle(:parcel, 0, bounds), own) == overlap(bounds, works[row])
-  }
-
-  prove if found.has(row) {
-    any parcel in all { is_pair(parcel, own) }
-  }
 }
