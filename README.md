@@ -194,20 +194,21 @@ that note on trust.
 
 **With `--unmatched`**
 - Each work that overlaps no parcel reaches the printer once, in order and by its own id, and no other
-  does. So a work that's apart from every parcel, or only touches some, is never left out.
+  does. So a work that's apart from every parcel, or only touches some, is never left out. That holds
+  with `--stats`, and without it, where the sweeps stop at a work's first pair. Their time is only tested.
 - Two steps in that are only tested: that the works which get marked are those in the join's pairs, and
   that a plain id comes back unchanged from its 8 bytes.
 
-**The planned buffers fit in `--memory`,** in each phase taken alone.
-- In the general join, those are a sweep's disk buffers. With `--csv` they include the room that's planned
-  for ids and waiting pairs, and with `--unmatched` for ids and marks. That a run uses that plan, and keeps
-  to it, is only tested.
-- In the parallel join, they're the sampled edges; the blocks, the tables of chains and the buffers for
+**The planned buffers fit in `--memory`.**
+- In the general join, those are a sweep's disk buffers together with a full strip and its index. Under
+  `8M` they may take 1 MB of the 4 as well. With `--csv` they include the room that's planned for ids and
+  waiting pairs, and with `--unmatched` for ids and marks. That a run keeps to its plan is only tested.
+- In the parallel join, each phase is taken alone. They're the sampled edges; the blocks, the tables of chains and the buffers for
   reading and writing as it deals; and the records, bands and text as it sweeps. The last two include
   the rectangles that stay in memory, whose number is checked on every run.
 - For the sample, what's proved is the size that's asked for, and not that the sampler keeps to it.
-- This leaves out the parsers, the table of cells, the stacks and what the runtime keeps, and that 128
-  bytes are enough for a rectangle in the in-memory sweep.
+- This leaves out the parsers, the table of cells, the stacks, the strips that are waiting, the copies for
+  sorting, a strip that the parallel join sweeps alone, and what the runtime keeps.
 
 ## What's only tested
 - That the temporary files give back what was written (src/block_file.stet, src/chains.stet,
@@ -222,15 +223,15 @@ that note on trust.
 - The real peak of memory, which is at most `--memory` and 4 MB more. test/memory.sh tries the maps and
   sizes where that was tightest, including after the parallel join has given up and on strips that are
   swept alone, and slow/register.sh tries the map above. test/csv.sh does the same for CSV, with the
-  longest ids and from pipes, and test/unmatched.sh for `--unmatched`. On 4 cores under Linux, the most seen
-  is 3.1 MB more for CSV, and 2.9 MB for `--unmatched`. For pairs from plain files it's 3.7 MB, except on one
-  map that went 5.1 MB over, which is a known fault in NOTES.md. It depends on when the runtime gives freed
-  blocks back (src/heap.stet).
+  longest ids and from pipes, and test/unmatched.sh for `--unmatched`. test/kept_memory.sh and slow/memory.sh
+  fill one phase after another, the second at many sizes and on 8 cores. Under Linux, the most seen is 3.6 MB
+  more, with `--memory 1M`. It depends on when the runtime gives freed blocks back (src/heap.stet).
 - The size of the temporary files, including on maps that are nothing but canals or roads, and the
   counts that `--stats` prints.
 - CSV's headings, fields and quotes, and that a map gives the same pairs as CSV as it does in whole numbers.
   That's tried on generated maps and on the map above.
 - That `--unmatched` lists just the rows that get no pair in a run without it. That's tried in both formats,
   on generated maps, on more works than there's memory to mark, and on the map above.
+- That its time doesn't grow with the pairs. test/unmatched_time.sh tries six kinds of shape on each side.
 - Reading the input and writing the pairs, which are compared with plain versions, and that a bad line,
-  one pipe as both sides or a failing disk ends the run with an error.
+  input with no bytes, one pipe as both sides or a failing disk ends the run with an error.
