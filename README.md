@@ -120,26 +120,27 @@ with AVX-512 and with the files in the system's cache. slow/register.sh makes su
 | The default memory | 0.23 s | 17 MB | 0.56 GB |
 | `--memory 16M` | 0.23 s | 16 MB | 0.56 GB |
 | The default memory, on one core | 1.1 s | 7 MB | 0.56 GB |
-| The parcels from a pipe (the general join) | 7 s | 83 MB | 1.3 GB |
-| `--memory 4M` (the parallel join gives up) | 15 s | 6.4 MB | 1.3 GB |
-| `--memory 1M` (the general join) | 23 s | 4.2 MB | 1.4 GB |
+| The parcels from a pipe (the general join) | 7 s | 115 MB | 1.3 GB |
+| `--memory 4M` (the parallel join gives up) | 15 s | 6.9 MB | 1.4 GB |
+| `--memory 1M` (the general join) | 23 s | 4.4 MB | 1.4 GB |
 
 These are for the same map as CSV, with title numbers (2.3 GB). They're from a slower machine, on which
 the plain parcels take 15 s from a pipe.
 
 | | Time | Memory | Temporary files |
 |-|-|-|-|
-| The default memory | 25 s | 137 MB | 1.6 GB |
-| `--memory 16M` | 49 s | 14 MB | 1.7 GB |
-| `--memory 1M`, with 64-byte ids from a pipe | 115 s | 4.1 MB | 3.4 GB |
+| The default memory | 25 s | 172 MB | 1.6 GB |
+| `--memory 16M` | 49 s | 15 MB | 1.7 GB |
+| `--memory 1M`, with 64-byte ids from a pipe | 85 s | 4.3 MB | 3.3 GB |
 
-These are for the same map with `--unmatched`, on a machine where its pairs take 9 s from a pipe.
+These are for the same map with `--unmatched`, on a machine where its pairs take 12 s from a pipe.
 
 | | Time | Memory | Temporary files |
 |-|-|-|-|
-| The default memory | 9 s | 101 MB | 1.3 GB |
-| The default memory, as CSV | 12 s | 81 MB | 1.3 GB |
-| `--memory 1M` | 33 s | 3.9 MB | 1.5 GB |
+| The default memory | 10 s | 120 MB | 1.3 GB |
+| With one work in 200 reaching to `0 0`, which makes 84 billion pairs | 10 s | 122 MB | 1.3 GB |
+| The default memory, as CSV | 16 s | 95 MB | 1.3 GB |
+| `--memory 1M` | 24 s | 4.4 MB | 1.5 GB |
 
 ## What's proved
 The claims stand beside the code that runs, and their longer lemmas are in src/proofs/. They're about
