@@ -454,3 +454,26 @@ test "wherever a source stops, it's taken for whole only if it gave something" w
     }
   })
 }
+
+test "a small map runs in any --memory, however large, and needs no temporary files"
+    with scenarios {
+  with_tool(() => {
+    write_file("parcels", "0 0 0 10 10\n1 10 0 20 10\n2 20 0 30 10\n")
+    write_file("works", "7 10 5 20 6\n")
+    outcome = run_command("parcels works --memory 1000G --stats")
+    expect outcome.exit_code == 0 and outcome.stdout == "1 7\n"
+    expect outcome.stderr.contains("temporary bytes: 0")
+
+    write_file("works", "7 25 5 35 6\n8 30 0 40 10\n")
+    expect run_command("parcels works --memory 2M --temp missing")
+      == CommandResult { stdout: "2 7\n" }
+
+    write_file("works", "9 0 10 30 20\n7 5 5 15 6\n8 30 0 40 10\n")
+    expect run_command("parcels works --unmatched --memory 64G")
+      == CommandResult { stdout: "9\n8\n" }
+
+    parcels = heading + "NK1,0,0,10.5,10\nNK2,10.5,0,20,10\n"
+    expect run_csv(parcels, heading + "W7,10.50,5,15,6\n", "--memory 1G")
+      == CommandResult { stdout: "parcel,work\nNK2,W7\n" }
+  })
+}

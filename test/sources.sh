@@ -87,3 +87,9 @@ done
 # A blank line is enough.
 echo | "$PROGRAM" parcels /dev/stdin --unmatched > found
 test ! -s found
+
+# A small map from a pipe runs in any --memory, however large.
+printf '9 0 10 30 20\n7 5 5 15 6\n8 30 0 40 10\n' > works
+printf '0 0 0 10 10\n1 10 0 20 10\n2 20 0 30 10\n' |
+  "$PROGRAM" /dev/stdin works --unmatched --memory 64G > found
+printf '9\n8\n' | cmp - found
