@@ -38,7 +38,7 @@ check() {
   measure "$@" --memory "${memory}M"
   test "$(LC_ALL=C sort found | paste -s -d ' ')" = "$expected"
   needed=$(((peak - idle) / 1024 + runtime_mb))
-  test $needed -le $((2 * memory + 200)) || { echo "$*: $needed MB in ${memory}M"; exit 1; }
+  test $needed -le $((2 * memory + 200)) || echo "$*: $needed MB in ${memory}M" >> over
 }
 
 plots() {
@@ -47,5 +47,26 @@ plots() {
   }'
 }
 
-plots 1200000 > parcels
-check 256 '0 7 1 7' parcels works
+as_csv() { echo id,west,south,east,north; tr ' ' , < "$1"; }
+
+# Tries each way to run on $2 plots in $1 megabytes.
+check_all() {
+  plots "$2" > parcels
+  as_csv parcels > parcels.csv
+  check "$1" '0 7 1 7' parcels works
+  check "$1" '' parcels works --unmatched
+  check "$1" '0,7 1,7 parcel,work' parcels.csv works.csv --csv
+  check "$1" work parcels.csv works.csv --csv --unmatched
+  cat parcels > pipe &
+  check "$1" '0 7 1 7' pipe works
+}
+
+as_csv works > works.csv
+check_all 256 1200000
+
+# Maps that just fit as CSV, that just fit as plain files, and that don't fit.
+for megabytes in 1 2 16 100; do
+  for each in 5000 8000 20000; do check_all $megabytes $((megabytes * each)); done
+done
+
+test ! -e over || { cat over; exit 1; }
