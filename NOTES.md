@@ -18,6 +18,8 @@ None.
 9. A map gives the same pairs as CSV as it does scaled to whole numbers in plain files.
 10. `--unmatched` lists a row of the works file exactly when a run without it gives that row no pair.
 11. `--unmatched` changes nothing, and slows nothing, in a run without it.
+12. Under `ulimit -v` or `ulimit -d`, twice `--memory` and 200 MB more is enough on any map or number of
+    cores. The output and the exit code are then the same as without a cap.
 
 ## Other rules
 - There are two files, and only pairs of a parcel and a work are reported.

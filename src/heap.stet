@@ -1,5 +1,6 @@
 // Keeps what the runtime holds beyond the program's own lists from counting towards --memory. Its
-// ways were found by measuring, and test/kept_memory.sh and slow/memory.sh check them.
+// ways were found by measuring, and test/kept_memory.sh, test/addresses.sh and slow/memory.sh check
+// them.
 
 // A freed block of this size goes straight back to the system.
 const least_probe_bytes = 32 << 20
@@ -7,19 +8,33 @@ const least_probe_bytes = 32 << 20
 // The system may refuse one block that's larger than its memory, even if it's never touched.
 const most_probe_bytes = 1 << 30
 
-// Gives back the large blocks that have been freed, if no more than `memory` was in use before.
+// Gives back the large blocks that have been freed, if no more than `memory` was in use before, and
+// at least `in_use` still is.
 //
-// The runtime keeps them for reuse until new blocks would take it well past its earlier peak. So
-// this asks for that many, and never touches them. That raises the peak, with two results. Each
-// `round`, counting from 1, has to ask for more. And the runtime then keeps all that's freed, so
-// what's allocated before the next round has to fit in the memory all together.
-pub fn release_freed(memory: Size, round: Size) {
-  probe_bytes = (memory / 4).clamp(least_probe_bytes, most_probe_bytes)
-  var probes = List.filled_by(round * (2 * memory / probe_bytes + 2), _ => untouched(probe_bytes))
+// The runtime keeps them for reuse until new blocks take it past its earlier peak. So this asks for
+// that many, and never touches them. That raises the peak, with two results. Each `round`, counting
+// from 1, has to ask for more. And the runtime then keeps all that's freed, so what's allocated
+// before the next round has to fit in the memory all together.
+pub fn release_freed(memory: Size, round: Size, in_use: Size = 0) {
+  require in_use <= memory
 
-  // It still has up to 4 MB of them, which go if there's a newer freed block to go with them.
-  _ = untouched(8 << 20)
-  probes.push(untouched(probe_bytes))
+  // A cap counts untouched blocks too, so they and what's in use stay close to `memory`.
+  claim before probe(bytes) { in_use + bytes <= memory + (32 << 20) + round * (88 << 20) }
+
+  // The runtime overlooks a step of under a quarter of what it has given back, up to 64 MB.
+  (first_step, last_step) = ((memory / 3).clamp(8 << 20, 64 << 20), 24 << 20)
+  peak = max(memory - in_use, least_probe_bytes) + round * (first_step + last_step)
+  probe(peak - last_step)
+
+  // It still has up to 4 MB, which go if there's more to keep in their place. Longer blocks than
+  // these would have pages of 2 MB, which any list that reused them would fill.
+  _ = List.filled_by(3, _ => untouched(3 << 20))
+  probe(peak)
+}
+
+fn probe(bytes: Size) {
+  blocks = bytes.ceil_div(most_probe_bytes)
+  _ = List.filled_by(blocks, _ => untouched(bytes / blocks))
 }
 
 fn untouched(bytes: Size) -> List<u8> {

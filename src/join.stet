@@ -120,7 +120,8 @@ pub fn Join.finish<E>(take self, goal: Goal, report: fn(Int, Int) fails E) -> (S
     // The sort's copy and the index may not both fit. The parallel join may have had the first
     // round.
     if 2 * @held.size > @plan.capacity {
-      heap.release_freed(@plan.capacity * plan.bytes_per_rectangle, round: 2)
+      held_bytes = @held.size * runs.record_bytes
+      heap.release_freed(@plan.capacity * plan.bytes_per_rectangle, round: 2, in_use: held_bytes)
     }
 
     spec is_faithful = runs.is_sound(@file)
