@@ -1,10 +1,12 @@
 import random
-import system { FakeDisk, FakeStdout }
+import system { FakeDisk, FakeStdout, Threads }
+import unix { FakeProcess, Process, Resource }
 import ./model { Recipe, Survey, listing, sorted_lines }
 import ./rectangle { Bounds }
 import ./block_file
 
 with Fs, Disk, FileInfo, FileControl = FakeDisk.new(), Stdout, Console = FakeStdout.new()
+with Process = FakeProcess.new()
 
 // So small that a few hundred rectangles need many strips, and many blocks in each.
 const tiny = LanePlan {
@@ -187,4 +189,13 @@ test "whichever call on the disk fails, the answer is never wrong" {
     printed = printed_by(map) catch block_file.Failure(_) { continue }
     expect sorted_lines(printed) == survey.lines()
   }
+}
+
+// On 8 cores, the runtime takes half of 800 MB, which leaves too little for --memory 300M.
+test "either kind of cap leaves out the cores that it has no room for" {
+  (megabytes, most) = each((100, 1), (204, 1), (320, 2), (800, 5), (1280, 8), (1 << 20, 8))
+  Process.limits[each(Resource.memory, :heap)] = (megabytes << 20, unix.unlimited)
+  save(town(1, 200, 200))
+  _ = cut("parcels", "works", LanePlan { ..tiny, lanes: 8 }, ".")
+  expect Threads.at_most.calls[0].args.n == most
 }
