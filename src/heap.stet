@@ -1,6 +1,7 @@
 // Keeps what the runtime holds beyond the program's own lists from counting towards --memory. Its
 // ways were found by measuring, and test/kept_memory.sh, test/addresses.sh and slow/memory.sh check
 // them.
+import unix { Process, Resource }
 
 // A freed block of this size goes straight back to the system.
 const least_probe_bytes = 32 << 20
@@ -75,4 +76,21 @@ pub fn releasable<T: Plain>(size: Size, item: T, item_bytes: Size) -> List<T> {
   list.reserve_exact(max(size, least_released_bytes / item_bytes))
   list.grow_to(size, item)
   list
+}
+
+// Under a cap, a core reserves up to about 50 MB for its stacks and its heap. This leaves two
+// thirds of the cap for the rest.
+const cap_bytes_per_core = 160 << 20
+
+// How many cores there's room for under `ulimit -v` and `ulimit -d`. The runtime keeps to about as
+// many by itself, but not if STET_CORES is set.
+pub fn most_cores() -> Int {
+  claim result >= 1
+
+  max(min(cap_on(:memory), cap_on(:heap)) / cap_bytes_per_core, 1)
+}
+
+// A system that can't give this limit doesn't have it.
+fn cap_on(resource: Resource) -> Int {
+  if Process.resource_limit(resource) is :ok(soft, _) { soft } else { unix.unlimited }
 }

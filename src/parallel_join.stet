@@ -147,7 +147,7 @@ fn take_large(edit pieces: [Dealt], side: Side) -> List<Shifted> {
 
 // Returns none unless the map is sure not to fit in memory, and its strips are likely to.
 fn choose_layout(inputs: Inputs, plan: LanePlan, most_strips: StripCount) -> Layout? {
-  cores.at_most(plan.lanes)
+  cores.at_most(min(plan.lanes, heap.most_cores()))
   pieces = inputs.even(plan.lanes)
   probes = probes_per_strip * plan.strips(inputs.size() / usual_line_bytes)
   sample = sampling.sample(inputs, pieces, inputs.size() / probes + 1, plan.max_edges / probes)
