@@ -35,3 +35,14 @@ awk 'BEGIN {
 }' > parcels
 awk 'BEGIN { for (i = 0; i < 1e4; i++) print i, i * 1e5, 3000, i * 1e5 + 9, 3009 }' > works
 run 65 'wide shapes' 0
+
+# Under a cap, a run with nothing to do takes nearly all of the 4 MB. So an ordinary map may add only
+# --memory to that, even where the parallel join gives up and the disk buffers take half.
+echo '7 5 5 15 6' > works
+for try in 1 2 3 4 5; do /usr/bin/time -f %M -a -o idle "$PROGRAM" works works --memory 2M > found; done
+awk 'BEGIN {
+  for (i = 0; i < 3e6; i++) { x = i % 2000 * 10; y = int(i / 2000) * 10; print i, x, y, x + 10, y + 10 }
+}' > parcels
+run 2 plots 2
+added=$(($(cat peak) - $(sort -n idle | tail -n 1)))
+test $added -le 2048 || { echo "plots: $added KB more than with nothing to do, in 2M"; exit 1; }
