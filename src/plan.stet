@@ -98,13 +98,17 @@ inline fn shared_out(memory: Memory, capacity: Size, id_bytes: Size) -> Plan {
   Plan { ..Plan(max(left / 4 * 3, min(beside_ids, min_memory))), capacity }
 }
 
-// Whether the disk buffers fit beside `id_bytes` for each rectangle, and beside a full strip too,
-// since the runtime keeps them while that's swept. Under 8M, that takes 1 MB of the program's 4.
+// Whether the lists for sweeping a strip stay in memory while another is subdivided.
+pub fn Plan.keeps_lists(self) -> Bool { true }
+
+// Whether the disk buffers and a full strip each fit beside `id_bytes` for each rectangle, and both
+// at once if the strip's lists are kept. Even if they aren't, both take at most 1 MB more under 8M.
 pub spec fn Plan.fits(self, memory: Int, id_bytes: Int) -> Bool {
   buffers = (@fan_in + @parts) * @block_records * record_bytes
     + list_count(@parts) * 2 * @list_block_entries * entry_bytes
   strip = @capacity * (40 + 16 + 8) + 16 * max_tree.width_for(@capacity)
-  buffers + @capacity * id_bytes <= memory
+  at_once = if @keeps_lists() { buffers + strip } else { max(buffers, strip) }
+  at_once + @capacity * id_bytes <= memory
     and buffers + @capacity * id_bytes + strip
       <= memory + if memory < 8 << 20 { 1 << 20 } else { 0 }
 }
