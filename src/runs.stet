@@ -120,41 +120,56 @@ pub fn sort(edit rectangles: [Rectangle]) {
   rectangles.sort_by_int(rectangle => rectangle.south)
 }
 
-// The run's next record is at `block[at]`.
-type Reader { run: Queue, block: List<u8> = [], at: Size = 0 }
+// It has the bytes `start..limit` of its merge's `blocks`. The run's next records are at `at..end`,
+// and `held` says what they are.
+type Reader {
+  run: Queue,
+  start: Size,
+  limit: Size,
+  at: Size,
+  end: Size,
+  held: ProofOnly<List<u8>> = proof_only([]),
+}
 
 // Returns false at the end of the run.
-fn Reader.refill(edit self, edit file: BlockFile) -> Bool {
+fn Reader.refill(edit self, edit file: BlockFile, edit blocks: [u8]) -> Bool {
   claim is_sound(old file) or not is_sound(file)
-  claim if succeeds and is_sound(file) and (old self).is_whole() and old @at == old @block.size {
+  claim @start == old @start and @limit == old @limit
+  claim every i in 0..blocks.size { @start <= i < @limit or blocks[i] == (old blocks)[i] }
+  claim if succeeds and (old self).is_in(old blocks) { @is_in(blocks) }
+  claim if succeeds and is_sound(file) and (old self).is_whole() and old @at == old @end {
     @is_whole()
       and @unread() == (old self).unread()
-      and result == (@at < @block.size)
+      and result == (@at < @end)
       and result == (@unread().size > 0)
   }
 
   if @run.bytes == 0 { return false }
-  @block.clear()
   file.pop(edit @run)
-  @block.extend(file.popped())
-  @at = 0
+  block = file.popped()
+  blocks[@start..@limit][..block.size].copy_from(block)
+  (@at, @end) = (@start, @start + block.size)
+  @held = proof_only(block)
   true
 }
 
-fn Reader.peek(self) -> Rectangle { decode(@block[@at..@at + record_bytes]) }
+fn Reader.peek(self, blocks: [u8]) -> Rectangle { decode(blocks[@at..@at + record_bytes]) }
 
 // The `south` of a reader's next rectangle.
 data Head { south: Int, reader: Size }
 
 fn is_further_south(a: Head, b: Head) -> Bool { a.south < b.south }
 
-// Reads several runs as one, and frees their blocks as it goes. It holds a block of each in memory.
-pub type Merge { readers: List<Reader>, heads: Heap<Head> }
+// Reads several runs as one, and frees their blocks as it goes. It holds a block of each in memory,
+// all in one list, since the runtime wouldn't reuse many short ones for a strip's long ones.
+pub type Merge { readers: List<Reader>, blocks: List<u8>, heads: Heap<Head> }
 
 pub spec fn Merge.remaining(self) -> [Rectangle] { @readers.flat_map(reader => reader.remaining()) }
 
 pub spec fn Merge.is_right(self) -> Bool {
-  is_heap(@heads.items(), is_further_south) and have_heads(@readers, @heads.items())
+  is_heap(@heads.items(), is_further_south)
+    and have_heads(@readers, @heads.items())
+    and share(@readers, @blocks)
 }
 
 // Whether it has given out just `given`, in order, of `all` that it began with.
@@ -173,22 +188,25 @@ pub fn Merge.new(edit file: BlockFile, take runs: List<Queue>) -> Merge {
   }
 
   var readers = List<Reader>(), heads = List<Head>()
+  var blocks = List.filled(runs.size * file.block_bytes, u8(0)), start: Size = 0
   for done, run in take runs {
+    invariant share(readers, blocks) and readers.all(reader => reader.limit <= start)
     invariant if is_sound(file) and are_runs {
       have_heads(readers, heads)
         and readers.flat_map(reader => reader.remaining()) == contents((old runs)[..done])
     }
 
-    var reader = Reader { run }
-    if reader.refill(edit file) {
-      proof if is_sound(file) and are_runs { first_of(reader) }
+    var reader = Reader { run, start, limit: start + file.block_bytes, at: start, end: start }
+    start = reader.limit
+    if reader.refill(edit file, edit blocks) {
+      proof if is_sound(file) and are_runs { first_of(reader, blocks) }
 
-      heads.push(Head { south: reader.peek().south, reader: readers.size })
+      heads.push(Head { south: reader.peek(blocks).south, reader: readers.size })
       readers.push(reader)
     }
   }
 
-  Merge { readers, heads: Heap.of(heads, is_further_south) }
+  Merge { readers, blocks, heads: Heap.of(heads, is_further_south) }
 }
 
 pub inline fn Merge.next(edit self, edit file: BlockFile) -> Rectangle? {
@@ -208,20 +226,24 @@ pub inline fn Merge.next(edit self, edit file: BlockFile) -> Rectangle? {
   proof if was_right { first_head(self) }
   number = (try @heads.peek()).reader
   edit reader = @readers[number]
-  rectangle = reader.peek()
-  proof if was_right { first_of(reader) }
+  rectangle = reader.peek(@blocks)
+  proof if was_right { first_of(reader, @blocks) }
   spec rest = reader.unread()[min(record_bytes, reader.unread().size)..]
   reader.at += record_bytes
+  reader.held = proof_only(reader.held[min(record_bytes, reader.held.size)..])
   prove if was_right { reader.unread() == rest and reader.is_whole() }
-  reader.block.prefetch(reader.at + prefetch_bytes)
-  if reader.at < reader.block.size or reader.refill(edit file) {
-    @heads.replace_first(Head { south: reader.peek().south, reader: number }, is_further_south)
+  @blocks.prefetch(reader.at + prefetch_bytes)
+  if reader.at < reader.end or reader.refill(edit file, edit @blocks) {
+    @heads.replace_first(
+      Head { south: reader.peek(@blocks).south, reader: number },
+      is_further_south,
+    )
   } else {
     @heads.pop(is_further_south)
   }
 
-  proof if is_sound(file) and was_right and @readers[number].at < @readers[number].block.size {
-    first_of(@readers[number])
+  proof if is_sound(file) and was_right and @readers[number].at < @readers[number].end {
+    first_of(@readers[number], @blocks)
   }
 
   proof if is_sound(file) and was_right { took_first(old self, self, number, rectangle) }

@@ -9,20 +9,31 @@ proof fn joined(a: [u8], b: [u8]) {
   if a.size > 0 { joined(a[record_bytes..], b) }
 }
 
-spec fn Reader.unread(self) -> [u8] { @block[min(@at, @block.size)..] + @run.contents }
+spec fn Reader.unread(self) -> [u8] { @held + @run.contents }
 
 spec fn Reader.remaining(self) -> [Rectangle] { rectangles_in(@unread()) }
 
 spec fn Reader.is_whole(self) -> Bool {
-  @at <= @block.size
-    and @at % record_bytes == 0
-    and @block.size % record_bytes == 0
-    and @run.bytes % record_bytes == 0
+  @held.size == @end - @at and @held.size % record_bytes == 0 and @run.bytes % record_bytes == 0
+}
+
+spec fn Reader.is_in(self, blocks: [u8]) -> Bool {
+  @start <= @at
+    and @end <= @limit
+    and @held.size == @end - @at
+    and every i in @at..@end { i < blocks.size and blocks[i] == @held[i - @at] }
+}
+
+// Whether each reader has its own part of the blocks, with its next records there.
+spec fn share(readers: [Reader], blocks: [u8]) -> Bool {
+  every n in 0..readers.size {
+    readers[n].is_in(blocks) and every m in 0..n { readers[m].limit <= readers[n].start }
+  }
 }
 
 // Its block is only used up at the end of its run.
 spec fn Reader.is_right(self) -> Bool {
-  @is_whole() and are_in_order(@remaining()) and (@at < @block.size or @unread().size == 0)
+  @is_whole() and are_in_order(@remaining()) and (@at < @end or @unread().size == 0)
 }
 
 spec fn is_head_of(head: Head, readers: [Reader]) -> Bool {
@@ -37,10 +48,10 @@ spec fn have_heads(readers: [Reader], heads: [Head]) -> Bool {
     and every head: Head { heads.count_of(head) == Int(is_head_of(head, readers)) }
 }
 
-proof fn first_of(reader: Reader) {
-  require reader.is_whole(), reader.at < reader.block.size
+proof fn first_of(reader: Reader, blocks: [u8]) {
+  require reader.is_whole(), reader.is_in(blocks), reader.at < reader.end
 
-  claim reader.remaining() == [reader.peek()] + rectangles_in(reader.unread()[record_bytes..])
+  claim reader.remaining() == [reader.peek(blocks)] + rectangles_in(reader.unread()[record_bytes..])
 }
 
 proof fn none_is_further_south(readers: [Reader], south: Int) {
@@ -94,7 +105,7 @@ proof fn took_first(before: Merge, now: Merge, number: Size, taken: Rectangle) {
   spec reader = now.readers[number]
 
   require before.readers[number].remaining() == [taken] + reader.remaining()
-  require reader.is_whole(), reader.at < reader.block.size or reader.unread().size == 0
+  require reader.is_whole(), reader.at < reader.end or reader.unread().size == 0
   require if reader.remaining().size == 0 {
     is_permutation(now.heads.items() + [heads[0]], heads)
   } else {
