@@ -78,6 +78,20 @@ pub fn releasable<T: Plain>(size: Size, item: T, item_bytes: Size) -> List<T> {
   list
 }
 
+// The runtime sets a smaller freed block than this aside for another of the same size.
+const least_reused_bytes = 480 << 10
+
+// Returns an empty list with room for `room` items, whose block any later list can reuse.
+pub fn reusable<T: Plain>(room: Size, item_bytes: Size) -> List<T> {
+  require item_bytes > 0
+
+  claim result.size == 0
+
+  var list = List<T>()
+  list.reserve_exact(max(room, least_reused_bytes / item_bytes))
+  list
+}
+
 // Under a cap, a core reserves up to about 50 MB for its stacks and its heap. This leaves two
 // thirds of the cap for the rest.
 const cap_bytes_per_core = 160 << 20

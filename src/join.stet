@@ -46,11 +46,9 @@ pub spec fn Join.capacity(self) -> Int { @plan.capacity }
 pub fn Join.new(plan: Plan, folder: Path) -> Join {
   claim result.is_whole() and result.added() == [] and result.capacity() == plan.capacity
 
-  var held = List<Rectangle>()
-  held.reserve_exact(min(plan.capacity, max_first_room))
   Join {
     plan,
-    held,
+    held: heap.reusable<Rectangle>(min(plan.capacity, max_first_room), runs.record_bytes),
     file: BlockFile(folder, plan.block_records * runs.record_bytes),
     census: Census(strips.whole_map, plan.parts),
   }
@@ -140,7 +138,7 @@ pub fn Join.finish<E>(take self, goal: Goal, report: fn(Int, Int) fails E) -> (S
 
   // Going depth first keeps few strips waiting.
   plan = @plan
-  var space = Workspace { rectangles: take @held, index: Index(plan.capacity) }
+  var space: Workspace? = Workspace { rectangles: take @held, index: Index(plan.capacity) }
   var file = take @file, account = Account {}
   var waiting: List<Subproblem> = [Subproblem { census: take @census, runs: take @runs }]
   stats.temporary_bytes = file.size
@@ -175,7 +173,7 @@ pub fn Join.finish<E>(take self, goal: Goal, report: fn(Int, Int) fails E) -> (S
 // Drops a strip, sweeps it or subdivides it. Only the last leaves any parts.
 fn work_on<E>(
   edit file: BlockFile,
-  edit space: Workspace,
+  edit kept: Workspace?,
   take problem: Subproblem,
   plan: Plan,
   goal: Goal,
@@ -194,16 +192,23 @@ fn work_on<E>(
     Subdivided {}
   } else if problem.census.size() <= plan.capacity {
     strip = problem.census.strip
+    var space = kept.take() else Workspace(plan.capacity)
     load(edit file, problem, edit space.rectangles)
-    Subdivided { account: space.sweep(strip, goal, report) }
+    account = space.sweep(strip, goal, report)
+    kept = space
+    Subdivided { account }
   } else {
+    if not plan.keeps_lists() { kept = none }
     distribution.subdivide(edit file, problem, plan, goal, report)
   }
 }
 
-// The lists for sweeping in memory. They last from strip to strip, since the runtime would keep
-// their blocks if they were freed, and fill them with disk buffers or make new ones beside them.
+// The lists for sweeping in memory. They last from one such sweep to the next.
 type Workspace { rectangles: List<Rectangle>, index: Index }
+
+fn Workspace.new(room: Size) -> Workspace {
+  Workspace { rectangles: heap.reusable<Rectangle>(room, runs.record_bytes), index: Index(room) }
+}
 
 fn Workspace.sweep<E>(
   edit self,

@@ -98,8 +98,10 @@ inline fn shared_out(memory: Memory, capacity: Size, id_bytes: Size) -> Plan {
   Plan { ..Plan(max(left / 4 * 3, min(beside_ids, min_memory))), capacity }
 }
 
-// Whether the lists for sweeping a strip stay in memory while another is subdivided.
-pub fn Plan.keeps_lists(self) -> Bool { true }
+// Whether the lists for sweeping a strip stay in memory while another is subdivided. The runtime
+// would keep long ones if they were freed, and fill them with disk buffers or make new ones beside
+// them. Short ones take turns with the buffers.
+pub fn Plan.keeps_lists(self) -> Bool { @capacity >= 1 << 16 }
 
 // Whether the disk buffers and a full strip each fit beside `id_bytes` for each rectangle, and both
 // at once if the strip's lists are kept. Even if they aren't, both take at most 1 MB more under 8M.
