@@ -1,7 +1,9 @@
 # Notes
 
 ## Open questions
-None.
+- Under a cap and below `5M`, is it acceptable for the hardest maps to go up to 1.3 MB over rule 6? The runtime
+  takes that much more under any cap. Smaller buffers there would change the order of the pairs or `--stats`, and
+  smaller ones everywhere would be slower. Today the run finishes with the same output, and goes over.
 
 ## Rules that must always hold
 1. No parcel that a work overlaps is missed.
@@ -11,6 +13,7 @@ None.
 5. A strip is subdivided only when its contents don't fit in memory.
 6. The memory that's used doesn't grow with the files. It's at most `--memory` and 4 MB more,
    however many and however long the ids are, and on any map or number of cores, also from a pipe.
+   So it is under a cap, except that below `5M` it may be 1.3 MB more.
 7. A list that's incomplete never passes for a complete one. The owner accepts two exceptions. A file
    that was cut short before the run, or a pipe whose writer died, can't always be noticed once it has
    given a byte. Nor is a rewrite during the run that keeps a file's size and modification time.

@@ -18,7 +18,7 @@ Each line of the output is a parcel's id and a work's, in no particular order.
 
 | Option | |
 |-|-|
-| `--memory SIZE` | How much memory to work in, from `1M` up. The default is `256M`. The program takes at most 4 MB more |
+| `--memory SIZE` | How much memory to work in, from `1M` up. The default is `256M`. The program takes at most 4 MB more, but see "Under a cap" |
 | `--temp FOLDER` | Where temporary files go. The default is `$TMPDIR`, or else /tmp. Choose a real disk if that's in memory |
 | `--stats` | Prints the numbers of rectangles, pairs, subdivided strips and temporary bytes on standard error |
 | `--unmatched` | Prints the works that overlap no parcel in place of the pairs, as below |
@@ -39,6 +39,20 @@ empty set, write a comment or a blank line, as `echo '# none today'` does, or in
 A pipe whose writer dies after its first byte can still pass unnoticed, and so can a file that was cut
 short before the run. `--stats` gives a count to check: `rectangles` should be the two files' rows
 added together.
+
+## Under a cap
+
+Under `ulimit -v` or `ulimit -d`, **twice `--memory` and 200 MB more** is enough, which is 712 MB by default.
+That goes for any map, options and number of cores, from files or pipes. The output and the exit code are then
+the same as without a cap. A cap counts addresses that are reserved and never used, which is why it has to be so
+much more than `--memory`. The run may be slower, since it uses at most one core for each 160 MB of the cap.
+
+Below that figure, a run may still finish. Otherwise it stops with "The program ran out of memory" and the exit
+code 102, perhaps after it has printed part of the list. Then lower `--memory`, or raise the cap.
+
+Real memory still keeps to `--memory` and 4 MB, with one limit. Under any cap, the runtime takes 1.3 MB more from
+the start. With a `--memory` below `5M`, a very large map or one with many long shapes can go over by up to that
+much. Smaller buffers would change the output, so the run carries on.
 
 ## CSV
 
@@ -202,8 +216,9 @@ that note on trust.
 
 **The planned buffers fit in `--memory`.**
 - In the general join, those are a sweep's disk buffers together with a full strip and its index. Under
-  `8M` they may take 1 MB of the 4 as well. With `--csv` they include the room that's planned for ids and
-  waiting pairs, and with `--unmatched` for ids and marks. That a run keeps to its plan is only tested.
+  `8M`, or `13M` with `--csv`, the two take turns, and each fits alone. With `--csv` they include the room that's
+  planned for ids and waiting pairs, and with `--unmatched` for ids and marks. That a run keeps to its plan is
+  only tested.
 - In the parallel join, each phase is taken alone. They're the sampled edges; the blocks, the tables of chains and the buffers for
   reading and writing as it deals; and the records, bands and text as it sweeps. The last two include
   the rectangles that stay in memory, whose number is checked on every run.
@@ -225,8 +240,12 @@ that note on trust.
   sizes where that was tightest, including after the parallel join has given up and on strips that are
   swept alone, and slow/register.sh tries the map above. test/csv.sh does the same for CSV, with the
   longest ids and from pipes, and test/unmatched.sh for `--unmatched`. test/kept_memory.sh and slow/memory.sh
-  fill one phase after another, the second at many sizes and on 8 cores. Under Linux, the most seen is 3.6 MB
-  more, with `--memory 1M`. It depends on when the runtime gives freed blocks back (src/heap.stet).
+  fill one phase after another, the second at many sizes and on 8 cores. Under Linux, the most seen is 3.8 MB
+  more, with `--memory` near `1M`. It depends on when the runtime gives freed blocks back (src/heap.stet).
+- That the cap above is enough. No test sets one, since what the runtime reserves depends on the machine.
+  test/addresses.sh measures the addresses that a run on one core adds to that. The rest was measured by hand, on
+  the maps of the memory scripts, under both kinds of cap, from `1M` to `4000M` and with up to 8 cores. There the
+  most real memory was 4.9 MB more than `--memory`, near `1M`. Measure it again after a change of toolchain.
 - The size of the temporary files, including on maps that are nothing but canals or roads, and the
   counts that `--stats` prints.
 - CSV's headings, fields and quotes, and that a map gives the same pairs as CSV as it does in whole numbers.
