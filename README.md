@@ -47,8 +47,8 @@ That goes for any map, options and number of cores, from files or pipes. The out
 the same as without a cap. A cap counts addresses that are reserved and never used, which is why it has to be so
 much more than `--memory`. The run may be slower, since it uses at most one core for each 160 MB of the cap.
 
-Below that figure, a run may still finish. Otherwise it stops with "The program ran out of memory" and the exit
-code 102, perhaps after it has printed part of the list. Then lower `--memory`, or raise the cap.
+Below that figure, a run may still finish. Otherwise it says `stopped: Memory` and exits with 102, perhaps after
+it has printed part of the list. Then lower `--memory`, or raise the cap.
 
 Real memory still keeps to `--memory` and 4 MB, with one limit. Under any cap, the runtime takes 1.3 MB more from
 the start. With a `--memory` below `5M`, a very large map or one with many long shapes can go over by up to that
