@@ -10,22 +10,25 @@ if ! grep -qs VmPeak /proc/self/status; then
   exit 0
 fi
 
-# Runs the program, and sets $peak to the most kilobytes that it was seen to reserve.
+# Runs the program, and sets $peak to the most kilobytes that it was seen to reserve. Standard input
+# is a pipe of parcels. A run that ends before it's seen is made again.
 measure() {
-  "$PROGRAM" "$@" --temp . > found &
-  pid=$!
-  while line=$(grep -s VmPeak /proc/$pid/status); do
-    set -- $line
-    peak=$2
+  seen=
+  while [ -z "$seen" ]; do
+    cat parcels | "$PROGRAM" "$@" --temp . > found &
+    pid=$!
+    while line=$(grep -s VmPeak /proc/$pid/status); do seen=$line; done
+    wait $pid
   done
 
-  wait $pid
+  peak=$(echo "$seen" | tr -dc 0-9)
 }
 
 # Under a cap, the runtime takes about this much of the 200 MB.
 runtime_mb=64
 
 echo '7 5 5 15 6' > works
+echo > parcels
 mkfifo pipe
 { sleep 1; echo; } > pipe &
 measure pipe works --memory 1M
@@ -57,8 +60,7 @@ check_all() {
   check "$1" '' parcels works --unmatched
   check "$1" '0,7 1,7 parcel,work' parcels.csv works.csv --csv
   check "$1" work parcels.csv works.csv --csv --unmatched
-  cat parcels > pipe &
-  check "$1" '0 7 1 7' pipe works
+  check "$1" '0 7 1 7' /dev/stdin works
 }
 
 as_csv works > works.csv
