@@ -1,28 +1,24 @@
 # Notes
 
-## Open questions
-- Under a cap and below `5M`, is it acceptable for the hardest maps to go up to 1.3 MB over rule 6? The runtime
-  takes that much more under any cap. Smaller buffers there would change the order of the pairs or `--stats`, and
-  smaller ones everywhere would be slower. Today the run finishes with the same output, and goes over.
-
 ## Rules that must always hold
-1. No parcel that a work overlaps is missed.
-2. Each overlapping pair is reported exactly once, however many strips it crosses.
-3. Rectangles that are apart, or that merely share an edge or a corner, are never reported.
-4. Long canals and roads don't blow up the temporary files.
-5. A strip is subdivided only when its contents don't fit in memory.
+1. Each parcel and work that overlap are reported exactly once, however many strips they cross.
+2. Rectangles that are apart, or that merely share an edge or a corner, are never reported.
+3. Each pair is printed with its own two rows' ids, byte for byte in CSV, however large the files are.
+4. A map gives the same pairs as CSV as it does scaled to whole numbers in plain files.
+5. `--unmatched` lists a row of the works file exactly when a run without it gives that row no pair.
 6. The memory that's used doesn't grow with the files. It's at most `--memory` and 4 MB more,
    however many and however long the ids are, and on any map or number of cores, also from a pipe.
    So it is under a cap, except that below `5M` it may be 1.3 MB more.
 7. A list that's incomplete never passes for a complete one. The owner accepts two exceptions. A file
    that was cut short before the run, or a pipe whose writer died, can't always be noticed once it has
    given a byte. Nor is a rewrite during the run that keeps a file's size and modification time.
-8. Each pair is printed with its own two rows' ids, byte for byte in CSV, however large the files are.
-9. A map gives the same pairs as CSV as it does scaled to whole numbers in plain files.
-10. `--unmatched` lists a row of the works file exactly when a run without it gives that row no pair.
-11. `--unmatched` changes nothing, and slows nothing, in a run without it.
-12. Under `ulimit -v` or `ulimit -d`, twice `--memory` and 200 MB more is enough on any map or number of
-    cores. The output and the exit code are then the same as without a cap.
+8. Under `ulimit -v` or `ulimit -d`, twice `--memory` and 200 MB more is enough on any map or number of
+   cores. The output and the exit code are then the same as without a cap.
+9. The temporary files grow with the rectangles and their ids, and never with the pairs. Long canals and
+   roads don't blow them up.
+10. A strip is subdivided only when its contents don't fit in memory, and a map that fits uses no temporary
+    files. Contents fit if `--memory` has 128 bytes for each rectangle, or 208 with `--csv`, whatever the ids'
+    lengths and whichever list is asked for.
 
 ## Other rules
 - There are two files, and only pairs of a parcel and a work are reported.
@@ -45,10 +41,6 @@
 - Both files are read to their ends before anything is printed, so bad input prints no pairs.
 - Either file may be a pipe, such as /dev/stdin. One file may be both sides, but one pipe is refused,
   with exit code 2.
-- A strip fits in memory if there are 128 bytes for each of its rectangles, which covers sorting and
-  indexing them. With `--csv` it's 208, whatever the ids' lengths: 64 more for the longest id, and 16 for
-  a pair whose ids are still to be looked up. A map that fits uses no temporary files.
-- The temporary files grow with the rectangles and their ids, and never with the pairs.
 - A strip that has no parcels, or no works, is dropped without being subdivided.
 - The same files and `--memory` always give the pairs in the same order, on any number of cores. The
   same text from a pipe may give another order. That order, and the counts of strips and temporary bytes,
@@ -89,5 +81,4 @@
 - The exit code is 0 whether or not any are listed.
 - `--stats` adds a fifth line, `unmatched: N`. `pairs` still counts the pairs that overlap. The temporary
   bytes include the works' ids and a bit for each work, if those went to disk.
-- As many rectangles fit in memory as do without it.
 - Without `--stats`, the time doesn't grow with the pairs, whichever side has the large shapes.
