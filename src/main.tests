@@ -477,3 +477,73 @@ test "a small map runs in any --memory, however large, and needs no temporary fi
       == CommandResult { stdout: "parcel,work\nNK2,W7\n" }
   })
 }
+
+fn run_plain(parcels: Str, works: Str, options: Str = "") -> CommandResult {
+  write_file("parcels", parcels)
+  write_file("works", works)
+  run_command("parcels works {options}")
+}
+
+test "a plain file may have a byte-order mark, CR LF, tabs, signs and leading zeros"
+    with scenarios {
+  parcels = "\u{feff}# id west south east north\r\n\r\n007\t+0\t-05\t010\t5\r\n8  10 -5 20 5\r\n"
+  with_tool(() => {
+    expect run_plain(parcels, "0042 5 0\t+10 1") == CommandResult { stdout: "7 42\n" }
+  })
+}
+
+test "the largest ids and coordinates are exact" with scenarios {
+  (most, less) = (999_999_999_999_999_999, 999_999_999_999_999_998)
+  parcels = "1 -{most} -{most} {less} {most}\n9223372036854775807 {less} -{most} {most} {most}\n"
+  with_tool(() => {
+    expect run_plain(parcels, "0 {less} -{most} {most} -{less}\n")
+      == CommandResult { stdout: "9223372036854775807 0\n" }
+  })
+}
+
+test "one file may be both sides, and rows that share an id each have their own pairs"
+    with scenarios {
+  with_tool(() => {
+    write_file("map", "5 0 0 10 10\n5 9 9 20 20\n5 20 0 30 9\n5 40 0 40 10\n")
+    expect run_command("map map") == CommandResult { stdout: "5 5\n".repeat(5) }
+  })
+}
+
+test "a rectangle that's inside out is refused, and so is a CR in a comment" with scenarios {
+  (rest, message) = each(
+    (
+      "# south is beyond north\n\n200 1 9 2 8\n",
+      "works:4: WEST is beyond EAST, or SOUTH is beyond NORTH",
+    ),
+    ("# next week\r200 1 1 2 2\n", "works:2: a line has to end with LF or CR LF, and not CR alone"),
+  )
+  with_tool(() => {
+    expect run_plain(three_plots, "100 -5 4 25 6\n{rest}")
+      == CommandResult { exit_code: 1, stderr: "overlaps: {message}\n" }
+  })
+}
+
+test "a line of over 4,096 bytes is refused, even if it's a comment" with scenarios {
+  with_tool(() => {
+    expect run_plain(three_plots, "100 -5 4 25 6\n#{"x".repeat(4095)}\n")
+      == CommandResult { exit_code: 2, stderr: "overlaps: works: line 2 is too long\n" }
+  })
+}
+
+test "a missing file lists no works" with scenarios {
+  with_tool(() => {
+    write_file("parcels", three_plots)
+    expect run_command("parcels missing --unmatched")
+      == CommandResult { exit_code: 2, stderr: "overlaps: missing: no such file or folder\n" }
+  })
+}
+
+test "a heading may repeat a column that's ignored, but not one of the five" with scenarios {
+  parcels = "note,id,west,south,east,north,note,\na,NK1,0,0,10,10,b,\n"
+  with_tool(() => {
+    expect run_csv(parcels, "id,west,south,east,north,EAST\nW1,1,1,2,2,2\n") == CommandResult {
+      exit_code: 1,
+      stderr: "overlaps: works.csv:1: the heading has the column east more than once\n",
+    }
+  })
+}
