@@ -7,7 +7,7 @@ import ./heap
 import ./layout { StripCount, max_strips }
 import ./packing { packed_bytes, shifted_bytes }
 import ./pieces { read_bytes }
-import ./plan { Memory, Plan }
+import ./plan { Memory }
 
 const least_memory = 2 << 20
 
@@ -74,7 +74,7 @@ pub fn LanePlan.new(memory: Memory) -> LanePlan? {
 
   // The sample gets up to a third. Once that's gone, the large rectangles get up to a quarter.
   LanePlan {
-    capacity: Plan(memory).capacity,
+    capacity: plan.plain_capacity(memory),
     lanes,
     max_edges: memory / 3 / edge_bytes,
     max_large: lanes * (lane_bytes / 4) / large_bytes,

@@ -3,7 +3,9 @@ import ./active_lists { entry_bytes }
 import ./id_store
 import ./max_tree
 import ./memory_sweep
+import ./roster
 import ./runs { record_bytes }
+import ./work_printer { number_id_bytes }
 
 pub const min_memory = 1 << 20
 
@@ -20,6 +22,13 @@ const csv_bytes_per_rectangle = bytes_per_rectangle + id_store.bytes_per_id
 // With --unmatched, each rectangle that fits gives this much to the marks of the works.
 pub const mark_bytes = 4
 
+// On plain files, it also needs room for a work's id in the roster.
+const unmatched_bytes = roster.size_bytes + number_id_bytes + mark_bytes
+
+// The disk buffers get about 1 MB even in the least memory. This is the first power of two from
+// which a full strip, its index and its ids always leave that much.
+const least_kept_capacity = 1 << 16
+
 // Larger blocks than these are no faster.
 const max_block_bytes = 256 << 10
 const max_list_block_entries = 4096
@@ -32,7 +41,7 @@ const min_list_block_entries = 64
 
 pub type Memory = Int where min_memory <= it <= 1 << 56
 
-// What a plan shares out, which may be only a part of the memory.
+// The part of the memory that's for the disk buffers.
 pub type Share = Int where min_memory / 2 <= it <= 1 << 56
 pub type PartCount = Int where 2 <= it <= max_parts
 
@@ -47,20 +56,25 @@ pub data Plan {
 // Each side has an active list for each part, and one for each range of parts.
 pub fn list_count(parts: PartCount) -> Size { parts * (parts + 3) }
 
-// A distribution sweep gives half to the runs that it reads and writes, and half to its active
-// lists.
-pub fn Plan.new(memory: Share) -> Plan {
-  claim result.capacity == memory / 128
+// How many rectangles from plain files fit in memory, in either join.
+pub fn plain_capacity(memory: Memory) -> Size { memory / bytes_per_rectangle }
+
+// A distribution sweep gives half of `buffer_bytes` to the runs that it reads and writes, and half
+// to its active lists.
+fn Plan.new(capacity: Size, buffer_bytes: Share) -> Plan {
+  require capacity >= 1
+
+  claim result.capacity == capacity
   claim (result.fan_in + result.parts) * result.block_records * record_bytes
       + list_count(result.parts) * 2 * result.list_block_entries * entry_bytes
-    <= memory
+    <= buffer_bytes
 
-  list_entries = memory / 2 / entry_bytes
+  list_entries = buffer_bytes / 2 / entry_bytes
   parts = min((list_entries / (2 * min_list_block_entries)).isqrt() - 2, max_parts)
-  block_records = min(memory / 2 / (least_fan_in + parts), max_block_bytes) / record_bytes
+  block_records = min(buffer_bytes / 2 / (least_fan_in + parts), max_block_bytes) / record_bytes
   Plan {
-    capacity: memory / bytes_per_rectangle,
-    fan_in: memory / 2 / (block_records * record_bytes) - parts,
+    capacity,
+    fan_in: buffer_bytes / 2 / (block_records * record_bytes) - parts,
     parts,
     block_records,
     list_block_entries: min(list_entries / 2 / list_count(parts), max_list_block_entries),
@@ -70,13 +84,15 @@ pub fn Plan.new(memory: Share) -> Plan {
 // The plan for pairs from plain files.
 pub fn plain_plan(memory: Memory) -> Plan {
   claim result.capacity == memory / 128 and result.fits(memory, 0)
+  claim result.keeps_lists() == (memory >= 8 << 20)
 
-  shared_out(memory, memory / bytes_per_rectangle, 0)
+  shared_out(memory, plain_capacity(memory), 0)
 }
 
 // The plan with --csv, which leaves room for `capacity` ids.
 pub fn csv_plan(memory: Memory) -> Plan {
-  claim result.capacity == memory / 208 and result.fits(memory, id_store.bytes_per_id)
+  claim result.capacity == memory / 208 and result.fits(memory, 80)
+  claim result.keeps_lists() == (memory >= 13 << 20)
 
   shared_out(memory, memory / csv_bytes_per_rectangle, id_store.bytes_per_id)
 }
@@ -84,10 +100,10 @@ pub fn csv_plan(memory: Memory) -> Plan {
 // The plan for --unmatched on plain files. As many rectangles fit as without it, since smaller
 // buffers leave room for the works' ids and marks. With --csv, those take the room for ids.
 pub fn plain_unmatched_plan(memory: Memory) -> Plan {
-  claim result.capacity == memory / 128 and result.fits(memory, 9 + mark_bytes)
+  claim result.capacity == memory / 128 and result.fits(memory, 13)
+  claim result.keeps_lists() == (memory >= 8 << 20)
 
-  // An id takes 9 bytes, with its size.
-  shared_out(memory, memory / bytes_per_rectangle, 9 + mark_bytes)
+  shared_out(memory, plain_capacity(memory), unmatched_bytes)
 }
 
 // The disk buffers get three quarters of what a full strip and its ids leave. The rest is for the
@@ -95,13 +111,13 @@ pub fn plain_unmatched_plan(memory: Memory) -> Plan {
 inline fn shared_out(memory: Memory, capacity: Size, id_bytes: Size) -> Plan {
   beside_ids = memory - capacity * id_bytes
   left = beside_ids - capacity * record_bytes - memory_sweep.index_bytes(capacity)
-  Plan { ..Plan(max(left / 4 * 3, min(beside_ids, min_memory))), capacity }
+  Plan(capacity, max(left / 4 * 3, min(beside_ids, min_memory)))
 }
 
 // Whether the lists for sweeping a strip stay in memory while another is subdivided. The runtime
 // would keep long ones if they were freed, and fill them with disk buffers or make new ones beside
-// them. Short ones take turns with the buffers.
-pub fn Plan.keeps_lists(self) -> Bool { @capacity >= 1 << 16 }
+// them. Under 8M, or 13M with --csv, there may not be room for both, so they take turns.
+pub fn Plan.keeps_lists(self) -> Bool { @capacity >= least_kept_capacity }
 
 // Whether the disk buffers and a full strip each fit beside `id_bytes` for each rectangle, and both
 // at once if the strip's lists are kept. Even if they aren't, both take at most 1 MB more under 8M.

@@ -3,6 +3,8 @@ import ./csv_input { Id, max_id_bytes }
 import ./id_store { IdStore, Lookup }
 
 // Each id follows a byte that has its size, so there are no keys to keep.
+pub const size_bytes = 1
+
 pub type Roster {
   store: IdStore,
   pub readonly rows: Size = 0,
@@ -19,7 +21,7 @@ spec fn with_sizes(ids: [Id]) -> [u8] { ids.flat_map(id => [u8(id.size)] + id) }
 pub fn Roster.new(folder: Path, room: Size, id_bytes: Size) -> Roster {
   claim result.is_whole() and result.added == []
 
-  Roster { store: IdStore(folder, (room * (1 + id_bytes)).ceil_div(max_id_bytes)) }
+  Roster { store: IdStore(folder, (room * (size_bytes + id_bytes)).ceil_div(max_id_bytes)) }
 }
 
 // Returns the row's number, counting from 0.
@@ -60,9 +62,9 @@ pub fn Reader.next_id(edit self) -> Id {
     @lookup.ids()[@at..] == [u8(@left[0].size)] + @left[0] + with_sizes(@left[1..])
   }
 
-  size = @lookup.id_at(@at, 1)[0]
-  id = @lookup.id_at(@at + 1, size)
-  @at += 1 + id.size
+  size = @lookup.id_at(@at, size_bytes)[0]
+  id = @lookup.id_at(@at + size_bytes, size)
+  @at += size_bytes + id.size
   @left = proof_only(@left[min(1, @left.size)..])
   id
 }

@@ -3,12 +3,14 @@ import ./csv_field
 import ./csv_input { Id, max_id_bytes }
 import ./printer { buffer_bytes }
 
+// A plain file's id is kept in binary, since there's no room for up to 19 digits.
+pub const number_id_bytes = 8
+
 pub table IdKind | max_bytes: Size | heading: Str {
-  number         | 8               | ""
+  number         | number_id_bytes | ""
   csv            | max_id_bytes    | "work\n"
 }
 
-// A plain file's id is kept as 8 bytes, since there's no room for up to 19 digits.
 pub fn number_id(number: Int) -> Id { copy u64(number).le_bytes()[..] }
 
 pub type WorkPrinter {
