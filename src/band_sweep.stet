@@ -68,11 +68,9 @@ pub type BandSweep {
 pub fn BandSweep.new(packing: Packing, capacity: Size) -> BandSweep {
   claim result.records.size <= capacity + 32
 
-  var sweep = BandSweep {
-    packing,
-    records: heap.releasable(capacity + step, Packed { x: 0, y: 0 }, packed_bytes),
-  }
-
+  var records = heap.list_to_be<Packed>(:given_back, capacity + step, packed_bytes)
+  records.grow_to(capacity + step, Packed { x: 0, y: 0 })
+  var sweep = BandSweep { packing, records }
   for edit bands in sweep.sides { bands.starts.reserve_exact(capacity / 4 + 1) }
   sweep
 }

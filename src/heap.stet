@@ -9,22 +9,32 @@ const least_probe_bytes = 32 << 20
 // The system may refuse one block that's larger than its memory, even if it's never touched.
 const most_probe_bytes = 1 << 30
 
+// The phases of a run after which memory is given back. Each time raises the runtime's peak, so a
+// phase needs a higher `round` than any that can come before it. Either join may follow dealing,
+// and only one of them does.
+pub table Phase | round: Size {
+  dealing       | 1
+  lane_sweeps   | 2
+  sort_by_copy  | 2
+}
+
 // Gives back the large blocks that have been freed, if no more than `memory` was in use before, and
 // at least `in_use` still is.
 //
 // The runtime keeps them for reuse until new blocks take it past its earlier peak. So this asks for
-// that many, and never touches them. That raises the peak, with two results. Each `round`, counting
-// from 1, has to ask for more. And the runtime then keeps all that's freed, so what's allocated
+// that many, and never touches them. The runtime then keeps all that's freed, so what's allocated
 // before the next round has to fit in the memory all together.
-pub fn release_freed(memory: Size, round: Size, in_use: Size = 0) {
+pub fn release_freed(memory: Size, ended: Phase, in_use: Size = 0) {
   require in_use <= memory
 
   // A cap counts untouched blocks too, so they and what's in use stay close to `memory`.
-  claim before probe(bytes) { in_use + bytes <= memory + (32 << 20) + round * (88 << 20) }
+  claim before probe(bytes) {
+    in_use + bytes <= memory + if ended is :dealing { 120 << 20 } else { 208 << 20 }
+  }
 
   // The runtime overlooks a step of under a quarter of what it has given back, up to 64 MB.
   (first_step, last_step) = ((memory / 3).clamp(8 << 20, 64 << 20), 24 << 20)
-  peak = max(memory - in_use, least_probe_bytes) + round * (first_step + last_step)
+  peak = max(memory - in_use, least_probe_bytes) + ended.round * (first_step + last_step)
   probe(peak - last_step)
 
   // It still has up to 4 MB, which go if there's more to keep in their place. Longer blocks than
@@ -63,32 +73,22 @@ pub fn fillable(room: Size) -> Size {
   if room < page_bytes { room } else { min(room, room - room % page_bytes + page_bytes / 2) }
 }
 
-// The runtime never gives back a block much smaller than this on request.
-const least_released_bytes = 1 << 20
-
-// Returns a filled list whose block `release_freed` can give back. The extra room isn't touched.
-pub fn releasable<T: Plain>(size: Size, item: T, item_bytes: Size) -> List<T> {
-  require item_bytes > 0
-
-  claim result.size == size
-
-  var list = List<T>()
-  list.reserve_exact(max(size, least_released_bytes / item_bytes))
-  list.grow_to(size, item)
-  list
+// What's to become of a list's block once it's freed, and the least size that the runtime does that
+// for.
+pub table Fate | least_bytes: Size {
+  given_back   | 1 << 20    // to the system, by `release_freed`
+  reused       | 480 << 10  // by any later list, and not only by one of the same size
 }
 
-// The runtime sets a smaller freed block than this aside for another of the same size.
-const least_reused_bytes = 480 << 10
-
-// Returns an empty list with room for `room` items, whose block any later list can reuse.
-pub fn reusable<T: Plain>(room: Size, item_bytes: Size) -> List<T> {
+// Returns an empty list with room for at least `room` items. Any extra costs nothing, as it isn't
+// touched.
+pub fn list_to_be<T: Plain>(fate: Fate, room: Size, item_bytes: Size) -> List<T> {
   require item_bytes > 0
 
   claim result.size == 0
 
   var list = List<T>()
-  list.reserve_exact(max(room, least_reused_bytes / item_bytes))
+  list.reserve_exact(max(room, fate.least_bytes / item_bytes))
   list
 }
 

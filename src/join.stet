@@ -48,10 +48,16 @@ pub fn Join.new(plan: Plan, folder: Path) -> Join {
 
   Join {
     plan,
-    held: heap.reusable<Rectangle>(min(plan.capacity, max_first_room), runs.record_bytes),
+    held: rectangle_list(min(plan.capacity, max_first_room)),
     file: BlockFile(folder, plan.block_records * runs.record_bytes),
     census: Census(strips.whole_map, plan.parts),
   }
+}
+
+fn rectangle_list(room: Size) -> List<Rectangle> {
+  claim result.size == 0
+
+  heap.list_to_be<Rectangle>(:reused, room, runs.record_bytes)
 }
 
 pub fn Join.add(edit self, rectangle: Rectangle) {
@@ -115,11 +121,14 @@ pub fn Join.finish<E>(take self, goal: Goal, report: fn(Int, Int) fails E) -> (S
   if @runs.is_empty() {
     runs.sort(edit @held)
 
-    // The sort's copy and the index may not both fit. The parallel join may have had the first
-    // round.
+    // The sort's copy and the index may not both fit.
     if 2 * @held.size > @plan.capacity {
       held_bytes = @held.size * runs.record_bytes
-      heap.release_freed(@plan.capacity * plan.bytes_per_rectangle, round: 2, in_use: held_bytes)
+      heap.release_freed(
+        @plan.capacity * plan.bytes_per_rectangle,
+        ended: :sort_by_copy,
+        in_use: held_bytes,
+      )
     }
 
     spec is_faithful = runs.is_sound(@file)
@@ -207,7 +216,7 @@ fn work_on<E>(
 type Workspace { rectangles: List<Rectangle>, index: Index }
 
 fn Workspace.new(room: Size) -> Workspace {
-  Workspace { rectangles: heap.reusable<Rectangle>(room, runs.record_bytes), index: Index(room) }
+  Workspace { rectangles: rectangle_list(room), index: Index(room) }
 }
 
 fn Workspace.sweep<E>(

@@ -66,7 +66,7 @@ pub fn cut(parcels: Path, works: Path, plan: LanePlan, folder: Path) -> CutMap? 
   map = cut_inputs(inputs, plan, folder) catch _ { none }
 
   // Whichever join comes next needs all of the memory.
-  heap.release_freed(plan.memory(), round: 1)
+  heap.release_freed(plan.memory(), ended: :dealing)
   map
 }
 
@@ -199,7 +199,7 @@ data Swept { pairs: Int = 0, left_over: List<Size> = [] }
 // Prints each pair that overlaps, and returns how many there were.
 pub fn CutMap.finish(take self) -> (Stats, Int) {
   swept = @sweep_in_lanes()
-  heap.release_freed(@plan.memory(), round: 2)
+  heap.release_freed(@plan.memory(), ended: :lane_sweeps)
   var output = Printer()
   @sweep_rest(swept.flat_map(lane => lane.left_over).sorted(), edit output)
   output.flush()
@@ -243,7 +243,12 @@ fn CutMap.run_lanes(
   buffers: Size,
   buffer_bytes: Size,
 ) -> List<Swept> {
-  spare = List.filled_by(buffers, _ => heap.releasable(buffer_bytes, u8(0), 1))
+  spare = List.filled_by(buffers, _ => {
+    var buffer = heap.list_to_be<u8>(:given_back, buffer_bytes, 1)
+    buffer.grow_to(buffer_bytes, 0)
+    buffer
+  })
+
   with Turns = Rota(spare) {
     cores.map(List.filled(lanes, capacity), records => @run_lane(records))
   }
