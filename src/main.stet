@@ -51,14 +51,15 @@ Options is cli.Cli {
 
 fn parse_memory(text: Str) -> Memory? { Memory.of(try settings.SizeBase.binary.parse_size(text)) }
 
-type Format = plain | csv(parcels: Columns, works: Columns)
+data CsvColumns { parcels: Columns, works: Columns }
+type Format = plain | csv(CsvColumns)
 
 fn Options.format(self) -> Format {
   if @csv {
-    return :csv(
-      columns_for(@parcel_columns, "--parcel-columns"),
-      columns_for(@work_columns, "--work-columns"),
-    )
+    return :csv(CsvColumns {
+      parcels: columns_for(@parcel_columns, "--parcel-columns"),
+      works: columns_for(@work_columns, "--work-columns"),
+    })
   }
 
   if @parcel_columns is not none or @work_columns is not none {
@@ -75,8 +76,19 @@ fn columns_for(names: Text?, option: Literal) -> Columns {
   )
 }
 
-// Prints the pairs, and returns how many there were.
-fn print_pairs(parcels: Path, works: Path, memory: Memory, folder: Path) -> (Stats, Int) {
+// What --stats prints. A count is none if the run didn't make it.
+data Summary { stats: Stats, pairs: Int?, unmatched: Int? = none }
+
+fn Summary.text(self) -> Text {
+  var text = "rectangles: {@stats.rectangles}"
+  if @pairs is some(count) { text.add("\npairs: {count}") }
+  text.add("\nstrips subdivided: {@stats.subdivided}\ntemporary bytes: {@stats.temporary_bytes}")
+  if @unmatched is some(count) { text.add("\nunmatched: {count}") }
+  text
+}
+
+// Prints the pairs in plain files.
+fn print_pairs(parcels: Path, works: Path, memory: Memory, folder: Path) -> Summary {
   // The files are found unchanged after they've been read, and before any pair is printed.
   claim before printer.print(_) { Originals.confirm returned _ }
   claim before input.Parser.parse(_, _, _, _, _) { Originals.confirm never called }
@@ -116,34 +128,30 @@ fn print_pairs(parcels: Path, works: Path, memory: Memory, folder: Path) -> (Sta
   if LanePlan(memory) is some(lanes)
       and parallel_join.cut(parcels, works, lanes, folder) is some(map) {
     sources.confirm()
-    return map.finish()
+    (stats, pairs) = map.finish()
+    return Summary { stats, pairs }
   }
 
   var join = Join(plan.plain_plan(memory), folder)
-  {
+  sources.read_unchanged(() => {
     input.read(parcels, :parcel, rectangle => join.add(rectangle))
     input.read(works, :work, rectangle => join.add(rectangle))
-  } catch failure {
-    // A file that's being written may end in half a line, and then the line isn't to blame.
-    sources.confirm()
-    fail failure
-  }
+  })
 
-  sources.confirm()
   var output = Printer()
   (stats, _) = join.finish(:every_pair, (parcel_id, work_id) => output.add_pair(parcel_id, work_id))
   output.flush()
-  (stats, output.pairs)
+  Summary { stats, pairs: output.pairs }
 }
 
 // The same for CSV files. The general join is given a key in place of each id.
 fn print_csv_pairs(
   parcels: Path,
   works: Path,
-  columns: [Columns; 2],
+  columns: CsvColumns,
   memory: Memory,
   folder: Path,
-) -> (Stats, Int) {
+) -> Summary {
   claim before printer.print(_) { Originals.confirm returned _ }
   claim before csv_input.read(_, _, _) { Originals.confirm never called }
   claim before distribution.subdivide(_, problem, _, _, _) { problem.census.size() * 208 > memory }
@@ -152,33 +160,30 @@ fn print_csv_pairs(
   sources = Originals(parcels, works)
   join_plan = plan.csv_plan(memory)
   var join = Join(join_plan, folder), ids = IdStore(folder, join_plan.capacity)
-  {
-    for (side, path) in [(Side.parcel, parcels), (Side.work, works)] {
-      csv_input.read(
-        path,
-        columns[Int(side)],
-        row => join.add(Rectangle(side, ids.add(row.id), row.bounds)),
-      )
-    }
-  } catch failure {
-    sources.confirm()
-    fail failure
-  }
+  sources.read_unchanged(() => {
+    csv_input.read(
+      parcels,
+      columns.parcels,
+      row => join.add(Rectangle(:parcel, ids.add(row.id), row.bounds)),
+    )
+    csv_input.read(
+      works,
+      columns.works,
+      row => join.add(Rectangle(:work, ids.add(row.id), row.bounds)),
+    )
+  })
 
-  sources.confirm()
   var lookup = ids.finish(), output = CsvPrinter()
   (stats, _) =
     join.finish(:every_pair, (parcel, work) => lookup.add_pair(parcel, work, edit output))
   lookup.flush(edit output)
   output.flush()
-  (
-    Stats { ..stats, temporary_bytes: stats.temporary_bytes + lookup.temporary_bytes() },
-    output.pairs,
-  )
+  temporary_bytes = stats.temporary_bytes + lookup.temporary_bytes()
+  Summary { stats: Stats { ..stats, temporary_bytes }, pairs: output.pairs }
 }
 
-// Prints the works that overlap no parcel. Returns the number of pairs, if the goal is to find them
-// all, and then of those works.
+// Prints the works that overlap no parcel. The pairs are only counted if the goal is to find them
+// all.
 fn print_unmatched(
   parcels: Path,
   works: Path,
@@ -186,7 +191,7 @@ fn print_unmatched(
   goal: Goal,
   memory: Memory,
   folder: Path,
-) -> (Stats, Int?, Int) {
+) -> Summary {
   // Nothing is printed unless both files were read to their ends, and then found unchanged.
   claim before printer.print(_) { read_into returned _ and Originals.confirm returned _ }
   claim before read_into(_, _, _, _) { Originals.confirm never called }
@@ -202,20 +207,15 @@ fn print_unmatched(
   sources = Originals(parcels, works)
   (join_plan, kind) = match format {
     :plain => (plan.plain_unmatched_plan(memory), IdKind.number)
-    :csv(_, _) => (plan.csv_plan(memory), IdKind.csv)
+    :csv(_) => (plan.csv_plan(memory), IdKind.csv)
   }
 
   var search = Search(join_plan, folder, kind)
-  read_into(edit search, parcels, works, format) catch failure {
-    sources.confirm()
-    fail failure
-  }
-
-  sources.confirm()
+  sources.read_unchanged(() => read_into(edit search, parcels, works, format))
   var output = WorkPrinter(kind)
   outcome = search.finish(goal, edit output)
   output.flush()
-  (outcome.stats, outcome.pairs, output.works)
+  Summary { stats: outcome.stats, pairs: outcome.pairs, unmatched: output.works }
 }
 
 fn read_into(edit search: Search, parcels: Path, works: Path, format: Format) {
@@ -227,9 +227,9 @@ fn read_into(edit search: Search, parcels: Path, works: Path, format: Format) {
       input.read_rows(parcels, (_, bounds) => search.add_parcel(bounds))
       input.read_rows(works, (id, bounds) => search.add_work(number_id(id), bounds))
     }
-    :csv(of_parcels, of_works) => {
-      csv_input.read(parcels, of_parcels, row => search.add_parcel(row.bounds))
-      csv_input.read(works, of_works, row => search.add_work(row.id, row.bounds))
+    :csv(columns) => {
+      csv_input.read(parcels, columns.parcels, row => search.add_parcel(row.bounds))
+      csv_input.read(works, columns.works, row => search.add_work(row.id, row.bounds))
     }
   }
 }
@@ -237,32 +237,18 @@ fn read_into(edit search: Search, parcels: Path, works: Path, format: Format) {
 fn run(options: Options, memory: Memory, format: Format) {
   folder = if options.temp is some(named) { named.path() } else { io.temp_folder() }
   (parcels, works) = (options.parcels.path(), options.works.path())
-  if options.unmatched {
+  summary = if options.unmatched {
+    // Finding every pair can take far longer, and only --stats needs their number.
     goal = if options.stats { Goal.every_pair } else { :every_work }
-    (stats, pairs, listed) = print_unmatched(parcels, works, format, goal, memory, folder)
-    if pairs is some(count) {
-      io.print_error("{summary(stats, count)}\nunmatched: {listed}")
+    print_unmatched(parcels, works, format, goal, memory, folder)
+  } else {
+    match format {
+      :plain => print_pairs(parcels, works, memory, folder)
+      :csv(columns) => print_csv_pairs(parcels, works, columns, memory, folder)
     }
-
-    return
   }
 
-  (stats, pairs) = match format {
-    :plain => print_pairs(parcels, works, memory, folder)
-    :csv(of_parcels, of_works) =>
-      print_csv_pairs(parcels, works, [of_parcels, of_works], memory, folder)
-  }
-
-  if options.stats { io.print_error(summary(stats, pairs)) }
-}
-
-fn summary(stats: Stats, pairs: Int) -> Text {
-  """
-    rectangles: {stats.rectangles}
-    pairs: {pairs}
-    strips subdivided: {stats.subdivided}
-    temporary bytes: {stats.temporary_bytes}
-    """
+  if options.stats { io.print_error(summary.text()) }
 }
 
 fn report_error(exit_code: u8, message: Str) -> u8 {

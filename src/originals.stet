@@ -31,3 +31,14 @@ pub fn Originals.confirm(self) {
     if regular_stat(file.path) != file.stat { fail io.error(file.path, :changed) }
   }
 }
+
+// Calls `read_both`, and then confirms the files. It does so even if that fails: a file that's
+// being written may end in half a line, and then the line isn't to blame.
+pub inline fn Originals.read_unchanged<E>(self, read_both: fn() fails E) {
+  read_both() catch failure {
+    @confirm()
+    fail failure
+  }
+
+  @confirm()
+}
