@@ -3,12 +3,9 @@
 // The file is a row of blocks, each an 8-byte link to the next in its queue and then the data. A
 // block that has been read is used again, so the file is only as large as the most that was ever
 // queued at once. The free blocks are linked on disk too, so no table in memory grows with it.
-import file_changes
-import io
+import ./temp_file { TempFile }
 
 const link_bytes = 8
-
-pub data Failure { cause: io.Error }
 
 // It can't be copied, since reading a queue gives its blocks away.
 pub unique type Queue {
@@ -28,7 +25,7 @@ pub type BlockFile {
   pub readonly folder: Path,
   pub readonly block_bytes: Size where it > 0,
   pub readonly size: Size = 0,
-  file: io.File? = none,  // Has no name, so even a kill leaves nothing. Made at the first push.
+  file: TempFile? = none,  // made at the first push
   first_free: Size = 0,
   free_blocks: Size = 0,
   buffer: List<u8> = [],
@@ -101,7 +98,7 @@ fn BlockFile.allocate(edit self) -> Size {
   }
 
   if @file is none {
-    @file = file_changes.create_unnamed(@folder) catch cause { fail Failure { cause } }
+    @file = TempFile(@folder)
     @buffer.grow_to(link_bytes + @block_bytes, 0)
   }
 
@@ -113,9 +110,7 @@ fn BlockFile.allocate(edit self) -> Size {
 // Reads a block's link and `size` bytes of its data into the buffer, and returns the link.
 fn BlockFile.read_block(edit self, at: Size, size: Size) -> Size {
   file = @file else panic("a block was read before any was written")
-  wanted = link_bytes + size
-  got = file.read_at(at, edit @buffer[..wanted]) catch cause { fail Failure { cause } }
-  if got < wanted { fail Failure { cause: file.error(:changed) } }
+  file.read_at(at, edit @buffer[..link_bytes + size])
   Int(@buffer.load_le64(0))
 }
 
@@ -123,5 +118,5 @@ fn BlockFile.write_link(self, at: Size, next: Size) { @write(at, u64(next).le_by
 
 fn BlockFile.write(self, at: Size, bytes: [u8]) {
   file = @file else panic("a block was written before it was allocated")
-  file.write_at(at, bytes) catch cause { fail Failure { cause } }
+  file.write_at(at, bytes)
 }

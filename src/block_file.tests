@@ -1,4 +1,6 @@
+import io
 import system { FakeDisk }
+import ./temp_file { Failure }
 
 with Fs, Disk, FileInfo, FileControl = FakeDisk.new()
 

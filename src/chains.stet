@@ -2,11 +2,10 @@
 //
 // Each list is a chain of blocks, which begin with the place of the block before. So no table in
 // memory grows with the file. Only a chain's last block may be short.
-import io
 import masks
 import ./bits { set_bits }
-import ./block_file { Failure }
 import ./packing { Packed, packed_bytes }
+import ./temp_file { TempFile }
 
 // A link takes the room of a record, so that a block can be a power of two.
 pub const link_bytes = packed_bytes
@@ -72,7 +71,7 @@ proof fn first_item(batch: Batch, chosen: u64) {
 }
 
 // Adds the records that have a bit in `chosen`.
-pub fn ChainWriter.add(edit self, file: io.File, batch: Batch, chosen: u64) {
+pub fn ChainWriter.add(edit self, file: TempFile, batch: Batch, chosen: u64) {
   claim if succeeds { @added == old @added + batch.items(chosen) }
 
   var left = @add_until_full(batch, chosen)
@@ -111,7 +110,7 @@ simd fn ChainWriter.add_until_full(edit self, batch: Batch, chosen: u64) -> u64 
 }
 
 // Writes out the chains and returns them. The writer goes on with empty ones.
-pub fn ChainWriter.finish(edit self, file: io.File) -> List<Chain> {
+pub fn ChainWriter.finish(edit self, file: TempFile) -> List<Chain> {
   for chain in 0..@chains.size { @end_block(file, chain) }
 
   // Later blocks are read faster if they don't straddle the system's pages.
@@ -120,7 +119,7 @@ pub fn ChainWriter.finish(edit self, file: io.File) -> List<Chain> {
   replace(edit @chains, List.filled(@chains.size, Chain {}))
 }
 
-fn ChainWriter.end_block(edit self, file: io.File, number: Size) {
+fn ChainWriter.end_block(edit self, file: TempFile, number: Size) {
   start = number * @block_bytes
   size = Int(replace(edit @ends[number], u32(start + link_bytes))) - start
   if size == link_bytes { return }
@@ -133,15 +132,15 @@ fn ChainWriter.end_block(edit self, file: io.File, number: Size) {
   if @file_size % write_bytes + @unwritten.size >= write_bytes { @write(file) }
 }
 
-fn ChainWriter.write(edit self, file: io.File) {
-  file.write_at(@file_size, @unwritten) catch cause { fail Failure { cause } }
+fn ChainWriter.write(edit self, file: TempFile) {
+  file.write_at(@file_size, @unwritten)
   @file_size += @unwritten.size
   @unwritten.clear()
 }
 
 // Reads the records into the end of `bytes`, in the order that they were added. The `link_bytes`
 // before them are overwritten too.
-pub fn Chain.read(self, file: io.File, block_bytes: BlockBytes, edit bytes: [u8]) {
+pub fn Chain.read(self, file: TempFile, block_bytes: BlockBytes, edit bytes: [u8]) {
   require bytes.size >= link_bytes + @records * packed_bytes
 
   full_size = block_bytes - link_bytes
@@ -149,8 +148,7 @@ pub fn Chain.read(self, file: io.File, block_bytes: BlockBytes, edit bytes: [u8]
   while left > 0 {
     size = (left - 1) % full_size + 1
     edit block = bytes[end - size - link_bytes..end]
-    got = file.read_at(place, edit block) catch cause { fail Failure { cause } }
-    if got < block.size { fail Failure { cause: file.error(:changed) } }
+    file.read_at(place, edit block)
     place = Int(block.load_le64(0))
     left -= size
     end -= size

@@ -2,7 +2,6 @@
 part proofs/dealing
 
 import cores
-import io
 import masks
 import cpu/simd
 import cpu/simd512
@@ -14,6 +13,7 @@ import ./line_shapes { Line }
 import ./packing { Packed, Shifted }
 import ./pieces { Inputs, Piece, read_bytes }
 import ./rectangle { Coordinate }
+import ./temp_file { TempFile }
 
 // What became of one piece of the input. It has a chain for each strip, in its lane's file.
 pub data Dealt {
@@ -44,7 +44,7 @@ fn Stock.has_room_for(edit self, large: Size) -> Bool {
 pub fn deal(
   inputs: Inputs,
   pieces: [Piece],
-  temporaries: [io.File],
+  temporaries: [TempFile],
   layout: Layout,
   block_bytes: BlockBytes,
   max_large: Size,
@@ -67,7 +67,7 @@ fn run_lane(
   inputs: Inputs,
   pieces: [Piece],
   lane: Size,
-  temporary: io.File,
+  temporary: TempFile,
   layout: Layout,
   block_bytes: BlockBytes,
 ) -> List<Dealt> {
@@ -110,7 +110,7 @@ spec fn copies(added: [Added], layout: Layout, strip: Int, r: Shifted) -> Int {
 fn deal_lines(
   lines: [Line],
   layout: Layout,
-  temporary: io.File,
+  temporary: TempFile,
   edit batch: Batch,
   edit writer: ChainWriter,
   edit large: List<Shifted>,

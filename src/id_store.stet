@@ -1,13 +1,15 @@
-// Keeps the ids of CSV rows, so that a join can work with a number for each, its key.
+// Keeps ids of 1 to 64 bytes end to end, in memory or else in a temporary file. It has two users.
 //
-// The ids lie end to end, in memory or else in a temporary file. Pairs are never written there,
-// since long canals can make far more pairs than there are rows.
-import file_changes
-import io
-import ./block_file { Failure }
+// With --csv, the join works with a number for each row's id, its key, and pairs of keys are turned
+// back into ids here. The pairs are never written to the file, since long canals can make far more
+// pairs than there are rows.
+//
+// With --unmatched, src/roster.stet adds each work's id, plain or CSV, after an entry that has its
+// size. It keeps no keys, and reads both back by position.
 import ./csv_input { Id, max_id_bytes }
 import ./csv_printer { CsvPrinter }
 import ./sorting
+import ./temp_file { TempFile, is_copy }
 
 // The memory for each id that there's room for: its bytes, and a `Pair`.
 pub const bytes_per_id = max_id_bytes + 16
@@ -183,7 +185,7 @@ fn id_in(ids: [u8], key: Int) -> [u8] { ids[start_of(key)..end_of(key)] }
 // `window` is a copy of the bytes from `window_start` on. `is_faithful` says that every read so far
 // has returned what was written, which is only tested.
 type IdFile {
-  file: io.File,
+  file: TempFile,
   size: Size = 0,
   window: List<u8> = [],
   window_start: Size = 0,
@@ -193,16 +195,10 @@ type IdFile {
   claim @contents.size == @size
   claim if @is_faithful { is_copy(@window, @contents, @window_start) }
 
-pub spec fn is_copy(window: [u8], contents: [u8], start: Int) -> Bool {
-  0 <= start <= contents.size - window.size and window == contents[start..start + window.size]
-}
-
-fn IdFile.new(folder: Path) -> IdFile {
-  IdFile { file: file_changes.create_unnamed(folder) catch cause { fail Failure { cause } } }
-}
+fn IdFile.new(folder: Path) -> IdFile { IdFile { file: TempFile(folder) } }
 
 fn IdFile.add(edit self, ids: [u8]) {
-  @file.write_at(@size, ids) catch cause { fail Failure { cause } }
+  @file.write_at(@size, ids)
   @size += ids.size
   @contents = proof_only(@contents + ids)
 }
@@ -217,8 +213,7 @@ fn IdFile.move_to(edit self, key: Int) {
   wanted = min(window_bytes, @size - @window_start)
   @window.grow_to(wanted, 0)
   @window.truncate(wanted)
-  got = @file.read_at(@window_start, edit @window) catch cause { fail Failure { cause } }
-  if got < wanted { fail Failure { cause: @file.error(:changed) } }
+  @file.read_at(@window_start, edit @window)
   @is_faithful = proof_only(was_faithful and is_copy(@window, @contents, @window_start))
 }
 

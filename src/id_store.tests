@@ -1,6 +1,8 @@
+import io
 import random
 import system { FakeDisk, FakeStdout }
 import ./model { sorted_lines }
+import ./temp_file { Failure }
 
 with Fs, Disk, FileInfo, FileControl = FakeDisk.new(), Stdout, Console = FakeStdout.new()
 

@@ -1,6 +1,7 @@
 import system { FakeDisk }
 import ./model { Recipe, Survey }
 import ./rectangle { Bounds }
+import ./temp_file { Failure }
 
 with Fs, Disk, FileInfo, FileControl = FakeDisk.new()
 
@@ -90,7 +91,7 @@ test "if any write fails, so does the join" {
   changes = Fs.changes_tried
   for failing in 0..changes {
     Fs.failing_changes = [failing]
-    expect joined(survey, tiny, goal) fails block_file.Failure(_)
+    expect joined(survey, tiny, goal) fails Failure(_)
   }
 }
 
@@ -101,7 +102,7 @@ test "whichever call on the disk fails, the answer is never wrong" {
   while Fs.failing_calls.is_empty() {
     Fs.failing_calls = [failing]
     failing += 1
-    (pairs, _) = joined(survey, tiny) catch block_file.Failure(_) { continue }
+    (pairs, _) = joined(survey, tiny) catch Failure(_) { continue }
     expect pairs == survey.pairs()
   }
 }

@@ -7,7 +7,6 @@ import cli
 import io
 import settings
 import system
-import ./block_file
 import ./csv_input { Columns }
 import ./csv_printer { CsvPrinter }
 import ./dealing
@@ -22,6 +21,7 @@ import ./plan { Memory }
 import ./printer { OutputLost, Printer }
 import ./rectangle { Rectangle, Side }
 import ./sampling
+import ./temp_file
 import ./turns
 import ./unmatched { Search }
 import ./work_printer { IdKind, WorkPrinter, number_id }
@@ -272,7 +272,7 @@ fn main() -> u8 {
         report_error(2, "PARCELS and WORKS are the same pipe, which can be read only once")
       OutputLost(lost) => report_error(3, "the list is incomplete: {lost.cause.unquoted()}")
       turns.Abandoned(_) => report_error(3, "the list is incomplete")
-      block_file.Failure(temporary) =>
+      temp_file.Failure(temporary) =>
         report_error(3, "the list is incomplete: temporary file: {temporary.cause.unquoted()}")
     }
   }

@@ -2,11 +2,8 @@
 //
 // A mark is a bit, so marking a row again takes no more room. If the bits don't fit in memory,
 // they're in a temporary file, and rows wait in a batch so that its pages are visited in order.
-import file_changes
-import io
-import ./block_file { Failure }
-import ./id_store { is_copy }
 import ./sorting
+import ./temp_file { TempFile, is_copy }
 
 // The memory for each unit of room: a row that's waiting, or else the marks of 64.
 pub const unit_bytes = 8
@@ -80,7 +77,7 @@ type Bitmap {
   window: List<u8>,
   window_start: Size = 0,
   has_changed: Bool = false,  // since the window was read
-  file: io.File? = none,
+  file: TempFile? = none,
   file_size: Size = 0,
   saved: ProofOnly<List<u8>>,
   is_faithful: ProofOnly<Bool> = proof_only(true),
@@ -111,8 +108,8 @@ fn bitmap_on_disk(folder: Path, bytes: Size, page_bytes: Size) -> Bitmap {
   require bytes > 0, page_bytes > 0
 
   file_size = bytes.round_up(page_bytes)
-  file = file_changes.create_unnamed(folder) catch cause { fail Failure { cause } }
-  file.resize(file_size) catch cause { fail Failure { cause } }
+  file = TempFile(folder)
+  file.resize(file_size)
   Bitmap {
     window: List.filled(page_bytes, u8(0)),
     file,
@@ -154,13 +151,12 @@ fn Bitmap.move_to(edit self, row: Size) {
   spec was_faithful = @is_faithful
   @is_faithful = proof_only(false)
   if @has_changed {
-    file.write_at(@window_start, @window) catch cause { fail Failure { cause } }
+    file.write_at(@window_start, @window)
     @saved = proof_only(overlaid(@saved, @window, @window_start))
     @has_changed = false
   }
 
   @window_start = row / 8 - row / 8 % @window.size
-  got = file.read_at(@window_start, edit @window) catch cause { fail Failure { cause } }
-  if got < @window.size { fail Failure { cause: file.error(:changed) } }
+  file.read_at(@window_start, edit @window)
   @is_faithful = proof_only(was_faithful and is_copy(@window, @saved, @window_start))
 }

@@ -1,5 +1,7 @@
+import io
 import random
 import system { FakeDisk }
+import ./temp_file { Failure }
 
 with Fs, Disk, FileInfo, FileControl = FakeDisk.new()
 

@@ -4,7 +4,6 @@
 // few that span a strip stay in memory, and are settled in the sweep of each strip that they cross.
 // That takes regular files, and mostly small rectangles. Otherwise it's left to src/join.stet.
 import cores
-import file_changes
 import io
 import ./band_sweep { BandSweep, Large }
 import ./chains { BlockBytes, link_bytes }
@@ -22,6 +21,7 @@ import ./rectangle { Rectangle, Side, are_in_order }
 import ./sampling
 import ./sorting
 import ./strips { Strip }
+import ./temp_file { TempFile }
 import ./turns { Rota, Turn, Turns }
 
 // "1 0 0 1 1" and a line break, which the last line of a file may lack.
@@ -38,7 +38,7 @@ pub type CutMap {
   plan: LanePlan,
   layout: Layout,
   block_bytes: BlockBytes,
-  temporaries: List<io.File>,  // by lane
+  temporaries: List<TempFile>,  // by lane
   pieces: List<Dealt>,
   large: Large,
 }
@@ -106,7 +106,7 @@ fn cut_into(inputs: Inputs, most_strips: StripCount, plan: LanePlan, folder: Pat
   shrinking = inputs.shrinking(plan.lanes)
   block_bytes = try plan.block_bytes(layout.size(), shrinking.size)
   lanes = min(cores.count(), plan.lanes)
-  temporaries = List.filled_by(lanes, _ => file_changes.create_unnamed(folder))
+  temporaries = List.filled_by(lanes, _ => TempFile(folder))
   proof lane_plan.dealing_fits(plan, lanes, shrinking.size, layout.size(), block_bytes)
   var pieces = dealing.deal(inputs, shrinking, temporaries, layout, block_bytes, plan.max_large)
 

@@ -3,7 +3,7 @@ import system { FakeDisk, FakeStdout, Threads }
 import unix { FakeProcess, Process, Resource }
 import ./model { Recipe, Survey, listing, sorted_lines }
 import ./rectangle { Bounds }
-import ./block_file
+import ./temp_file { Failure }
 
 with Fs, Disk, FileInfo, FileControl = FakeDisk.new(), Stdout, Console = FakeStdout.new()
 with Process = FakeProcess.new()
@@ -186,7 +186,7 @@ test "whichever call on the disk fails, the answer is never wrong" {
     Fs.failing_calls = [failing]
     failing += 1
     map = cut("parcels", "works", plan, ".") else continue
-    printed = printed_by(map) catch block_file.Failure(_) { continue }
+    printed = printed_by(map) catch Failure(_) { continue }
     expect sorted_lines(printed) == survey.lines()
   }
 }

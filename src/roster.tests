@@ -1,6 +1,6 @@
 import io
 import system { FakeDisk }
-import ./block_file { Failure }
+import ./temp_file { Failure }
 
 with Fs, Disk, FileInfo, FileControl = FakeDisk.new()
 

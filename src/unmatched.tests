@@ -1,6 +1,6 @@
 import system { FakeDisk, FakeStdout }
-import ./block_file { Failure }
 import ./model { Recipe, Survey }
+import ./temp_file { Failure }
 
 with Fs, Disk, FileInfo, FileControl = FakeDisk.new(), Stdout, Console = FakeStdout.new()
 
