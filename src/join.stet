@@ -5,7 +5,7 @@ import ./distribution { Account, Goal, Subdivided, Subproblem }
 import ./heap
 import ./memory_sweep { Index, all_have_pairs, none_is_missed }
 import ./plan { Plan }
-import ./rectangle { Rectangle, has_area }
+import ./rectangle { Rectangle, are_in_order, has_area }
 import ./runs { Merge }
 import ./strips { Strip }
 
@@ -117,32 +117,71 @@ pub fn Join.finish<E>(take self, goal: Goal, report: fn(Int, Int) fails E) -> (S
     problem.census.size() > (old self).capacity()
   }
 
-  var stats = Stats { rectangles: @census.size() }
   if @runs.is_empty() {
-    runs.sort(edit @held)
+    (take self).sweep_whole_map(goal, report)
+  } else {
+    (take self).sweep_strips(goal, report)
+  }
+}
 
-    // The sort's copy and the index may not both fit.
-    if 2 * @held.size > @plan.capacity {
-      held_bytes = @held.size * runs.record_bytes
-      heap.release_freed(
-        @plan.capacity * plan.bytes_per_rectangle,
-        ended: :sort_by_copy,
-        in_use: held_bytes,
-      )
-    }
+spec fn is_settled(account: Account, goal: Goal, all: [Rectangle]) -> Bool {
+  not account.is_faithful or match goal {
+    :every_pair => account.meets(goal, [], all, strips.whole_map)
+    :every_work => none_is_missed(account.matched, all) and all_have_pairs(account.matched, all)
+  }
+}
 
-    spec is_faithful = runs.is_sound(@file)
-    prove if is_right and is_faithful { memory_sweep.can_be_swept(@held) }
-    var space = Workspace { rectangles: take @held, index: Index(stats.rectangles) }
-    spec sorted = space.rectangles
-    account = space.sweep(strips.whole_map, goal, report)
-    proof if is_right and is_faithful and goal is :every_work {
-      distribution.nothing_is_left(account.matched, sorted, all)
-    }
+// Finishes a map that fits in memory.
+fn Join.sweep_whole_map<E>(
+  take self,
+  goal: Goal,
+  report: fn(Int, Int) fails E,
+) -> (Stats, Account) {
+  proved require @runs.is_empty()
 
-    return (stats, Account { ..account, is_faithful: proof_only(is_faithful) })
+  spec all = (old self).added()
+  spec is_right = (old self).is_whole() and all.all(r => has_area(r))
+  claim if succeeds and is_right { is_settled(result.1, goal, all) }
+
+  stats = Stats { rectangles: @census.size() }
+  sort_by_copy(edit @held)
+
+  // The sort's copy and the index may not both fit.
+  if 2 * @held.size > @plan.capacity {
+    memory = @plan.capacity * plan.bytes_per_rectangle
+    heap.release_freed(memory, ended: :sort_by_copy, in_use: @held.size * runs.record_bytes)
   }
 
+  spec is_faithful = runs.is_sound(@file)
+  prove if is_right and is_faithful { memory_sweep.can_be_swept(@held) }
+  var space = Workspace { rectangles: take @held, index: Index(stats.rectangles) }
+  spec sorted = space.rectangles
+  account = space.sweep(strips.whole_map, goal, report)
+  proof if is_right and is_faithful and goal is :every_work {
+    distribution.nothing_is_left(account.matched, sorted, all)
+  }
+
+  (stats, Account { ..account, is_faithful: proof_only(is_faithful) })
+}
+
+// A map that fits has room for a copy, as there are no disk buffers and no index yet. Unlike
+// `sorting.sort`, this keeps ties in the files' order, so using that would reorder the output.
+fn sort_by_copy(edit rectangles: [Rectangle]) {
+  claim are_in_order(rectangles) and is_permutation(rectangles, old rectangles)
+
+  rectangles.sort_by_int(rectangle => rectangle.south)
+}
+
+// Finishes a map that doesn't fit, a strip at a time.
+fn Join.sweep_strips<E>(take self, goal: Goal, report: fn(Int, Int) fails E) -> (Stats, Account) {
+  spec all = (old self).added()
+  spec is_right = (old self).is_whole() and all.all(r => has_area(r))
+  claim if succeeds and is_right { is_settled(result.1, goal, all) }
+  claim before distribution.subdivide(_, problem, _, _, _) {
+    problem.census.size() > (old self).capacity()
+  }
+
+  var stats = Stats { rectangles: @census.size() }
   @spill()
 
   // Going depth first keeps few strips waiting.

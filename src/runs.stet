@@ -114,12 +114,6 @@ pub fn write_sorted(edit file: BlockFile, edit rectangles: [Rectangle]) -> Queue
   writer.finish(edit file)
 }
 
-pub fn sort(edit rectangles: [Rectangle]) {
-  claim are_in_order(rectangles) and is_permutation(rectangles, old rectangles)
-
-  rectangles.sort_by_int(rectangle => rectangle.south)
-}
-
 // It has the bytes `start..limit` of its merge's `blocks`. The run's next records are at `at..end`,
 // and `held` says what they are.
 type Reader {
