@@ -1,6 +1,6 @@
 import ./model { Recipe, Survey }
 import ./packing
-import ./pair_text { max_line_bytes }
+import ./pair_text { max_pair_bytes }
 import ./rectangle { Bounds }
 
 // It covers part of a recipe's grid, so some rectangles reach off it. Sizes are below 2^26.
@@ -34,7 +34,7 @@ fn loaded(survey: Survey, strip: Strip) -> (BandSweep, Large) {
 
 fn expect_right_pairs(survey: Survey, strip: Strip) {
   (sweep, large) = loaded(survey, strip)
-  var found = List<u8>(), text = List.filled(batch_pairs * max_line_bytes, u8(0))
+  var found = List<u8>(), text = List.filled(batch_pairs * max_pair_bytes, u8(0))
   var batch = Pairs()
   sweep.sweep(strip, large, edit batch, (edit full) => {
     size = full.write(edit text)

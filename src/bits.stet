@@ -63,15 +63,6 @@ pub proof fn bit_of_two_bytes(mask: u16, k: Int, is_set: Bool) {
   }
 }
 
-pub proof fn bits_of_half(mask: u32, part: u16, row: Int) {
-  require 0 <= row < 2
-
-  claim every k in 0..64 {
-    has_bit(mask | (u32(part) <<% (16 * row)), k)
-      == (has_bit(mask, k) or has_bit(part, k - 16 * row))
-  }
-}
-
 pub proof fn lowest_bits_of_half(unset: Int) {
   require 0 <= unset < 32
 

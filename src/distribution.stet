@@ -128,7 +128,7 @@ pub fn subdivide<E>(
   parts = problem.census.choose_parts()
   var sources = take problem.runs
   runs.reduce(edit file, edit sources, plan.fan_in)
-  var merge = Merge(edit file, sources), line = Line(goal, file.folder, parts, plan)
+  var merge = Merge(edit file, sources), line = LineForGoal(goal, file.folder, parts, plan)
   var outlets = List.filled_by(parts.size(), part => Outlet {
     census: Census(parts.strip(part), plan.parts),
     writer: Writer(file),
@@ -156,9 +156,10 @@ pub fn subdivide<E>(
   Subdivided { parts: subproblems, spilled_bytes: line.spilled_bytes(), account: line.account() }
 }
 
-type Line = every_pair(SweepLine) | every_work(MatchLine)
+// The sweep line that suits the goal.
+type LineForGoal = every_pair(SweepLine) | every_work(MatchLine)
 
-fn Line.new(goal: Goal, folder: Path, parts: Parts, plan: Plan) -> Line {
+fn LineForGoal.new(goal: Goal, folder: Path, parts: Parts, plan: Plan) -> LineForGoal {
   claim result.is_for(goal, parts) and result.reached() == [] and result.is_right()
 
   match goal {
@@ -167,7 +168,7 @@ fn Line.new(goal: Goal, folder: Path, parts: Parts, plan: Plan) -> Line {
   }
 }
 
-inline fn Line.reach<E>(
+inline fn LineForGoal.reach<E>(
   edit self,
   rectangle: Rectangle,
   placement: Placement,
@@ -196,14 +197,14 @@ inline fn Line.reach<E>(
   }
 }
 
-fn Line.spilled_bytes(self) -> Size {
+fn LineForGoal.spilled_bytes(self) -> Size {
   match self {
     :every_pair(line) => line.lists.file_size()
     :every_work(line) => line.lists.file_size()
   }
 }
 
-fn Line.account(self) -> Account {
+fn LineForGoal.account(self) -> Account {
   match self {
     :every_pair(line) => Account {
       reported: line.settled,

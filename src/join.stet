@@ -154,9 +154,9 @@ fn Join.sweep_whole_map<E>(
 
   spec is_faithful = runs.is_sound(@file)
   prove if is_right and is_faithful { memory_sweep.can_be_swept(@held) }
-  var space = Workspace { rectangles: take @held, index: Index(stats.rectangles) }
-  spec sorted = space.rectangles
-  account = space.sweep(strips.whole_map, goal, report)
+  var lists = StripLists { rectangles: take @held, index: Index(stats.rectangles) }
+  spec sorted = lists.rectangles
+  account = lists.sweep(strips.whole_map, goal, report)
   proof if is_right and is_faithful and goal is :every_work {
     distribution.nothing_is_left(account.matched, sorted, all)
   }
@@ -186,7 +186,7 @@ fn Join.sweep_strips<E>(take self, goal: Goal, report: fn(Int, Int) fails E) -> 
 
   // Going depth first keeps few strips waiting.
   plan = @plan
-  var space: Workspace? = Workspace { rectangles: take @held, index: Index(plan.capacity) }
+  var kept: StripLists? = StripLists { rectangles: take @held, index: Index(plan.capacity) }
   var file = take @file, account = Account {}
   var waiting: List<Subproblem> = [Subproblem { census: take @census, runs: take @runs }]
   stats.temporary_bytes = file.size
@@ -196,7 +196,7 @@ fn Join.sweep_strips<E>(take self, goal: Goal, report: fn(Int, Int) fails E) -> 
     }
 
     spec (others, worked_on) = (waiting, problem)
-    outcome = work_on(edit file, edit space, problem, plan, goal, report)
+    outcome = work_on(edit file, edit kept, problem, plan, goal, report)
     stats.subdivided += Int(not outcome.parts.is_empty())
     stats.temporary_bytes = max(stats.temporary_bytes, file.size + outcome.spilled_bytes)
     proof if runs.is_sound(file)
@@ -221,7 +221,7 @@ fn Join.sweep_strips<E>(take self, goal: Goal, report: fn(Int, Int) fails E) -> 
 // Drops a strip, sweeps it or subdivides it. Only the last leaves any parts.
 fn work_on<E>(
   edit file: BlockFile,
-  edit kept: Workspace?,
+  edit kept: StripLists?,
   take problem: Subproblem,
   plan: Plan,
   goal: Goal,
@@ -240,10 +240,10 @@ fn work_on<E>(
     Subdivided {}
   } else if problem.census.size() <= plan.capacity {
     strip = problem.census.strip
-    var space = kept.take() else Workspace(plan.capacity)
-    load(edit file, problem, edit space.rectangles)
-    account = space.sweep(strip, goal, report)
-    kept = space
+    var lists = kept.take() else StripLists(plan.capacity)
+    load(edit file, problem, edit lists.rectangles)
+    account = lists.sweep(strip, goal, report)
+    kept = lists
     Subdivided { account }
   } else {
     if not plan.keeps_lists() { kept = none }
@@ -252,13 +252,13 @@ fn work_on<E>(
 }
 
 // The lists for sweeping in memory. They last from one such sweep to the next.
-type Workspace { rectangles: List<Rectangle>, index: Index }
+type StripLists { rectangles: List<Rectangle>, index: Index }
 
-fn Workspace.new(room: Size) -> Workspace {
-  Workspace { rectangles: rectangle_list(room), index: Index(room) }
+fn StripLists.new(room: Size) -> StripLists {
+  StripLists { rectangles: rectangle_list(room), index: Index(room) }
 }
 
-fn Workspace.sweep<E>(
+fn StripLists.sweep<E>(
   edit self,
   strip: Strip,
   goal: Goal,

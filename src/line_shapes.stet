@@ -6,7 +6,7 @@ import masks
 import ./rectangle { Coordinate }
 
 // Longer lines, and lines with longer numbers, have no shape here.
-const max_line_bytes = 64
+const max_shape_bytes = 64
 const max_digits = 12
 
 const slot_bits = 12
@@ -63,7 +63,7 @@ data Shape {
   pattern: [u8; 64] = [0; 64],
   positions: [u8; 64] = [0; 64],
   weights: [i8; 64] = [0; 64],
-  size: Int where 1 <= it <= max_line_bytes,
+  size: Int where 1 <= it <= max_shape_bytes,
   used: u64,  // a bit for each of the line's bytes
 }
 
@@ -91,7 +91,7 @@ pub fn Shapes.learn(edit self, line: [u8]) {
 }
 
 fn shape_of(line: [u8]) -> Shape? {
-  if line.size > max_line_bytes or not line.ends_with("\n") { return none }
+  if line.size > max_shape_bytes or not line.ends_with("\n") { return none }
 
   var shape = Shape { size: line.size, used: ~u64(0) >> (64 - line.size) }
   for at, byte in line {

@@ -2,7 +2,7 @@
 
 // Two ids of 19 digits, a space and a line break. Digits are stored eight at a time, which still
 // stays within this.
-pub const max_line_bytes = 40
+pub const max_pair_bytes = 40
 
 // How many pairs are written at once.
 pub const batch_pairs = 256
@@ -34,7 +34,7 @@ pub inline fn Pairs.add(edit self, parcel_id: u64, work_id: u64) {
 
 // Empties the batch into the start of `text`, and returns the number of bytes.
 pub simd fn Pairs.write(edit self, edit text: [u8]) -> Size {
-  require text.size >= batch_pairs * max_line_bytes
+  require text.size >= batch_pairs * max_pair_bytes
 
   claim @added == old @added and @size == 0
 

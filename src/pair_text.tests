@@ -1,5 +1,5 @@
 fn expect_written_plainly(ids: [(u64, u64)]) {
-  var pairs = Pairs(), text = List.filled(batch_pairs * max_line_bytes, u8(0)), expected = ""
+  var pairs = Pairs(), text = List.filled(batch_pairs * max_pair_bytes, u8(0)), expected = ""
   for (parcel, work) in ids {
     pairs.add(parcel, work)
     expected.add("{parcel} {work}\n")

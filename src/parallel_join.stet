@@ -302,9 +302,9 @@ fn CutMap.sweep_strip(self, edit sweep: BandSweep, edit turn: Turn) -> Int? {
 
 // The lists for the sweeps that have all of the memory. The runtime keeps what's freed by now, so
 // they're made once, with room for the fullest strip.
-type Workspace { index: Index, rectangles: List<Rectangle> = [], buffer: List<u8> = [] }
+type LeftOverLists { index: Index, rectangles: List<Rectangle> = [], buffer: List<u8> = [] }
 
-fn Workspace.sweep(edit self, strip: Strip, edit output: Printer) {
+fn LeftOverLists.sweep(edit self, strip: Strip, edit output: Printer) {
   claim before memory_sweep.sweep(all, _, _, _, _) {
     are_in_order(all) and is_permutation(all, old @rectangles)
   }
@@ -323,16 +323,16 @@ fn Workspace.sweep(edit self, strip: Strip, edit output: Printer) {
 fn CutMap.sweep_rest(self, left_over: [Size], edit output: Printer) {
   records = left_over.map(strip => @records_in(strip)).max() else 0
   room = records + @large_count()
-  var space = Workspace { index: Index(room) }
-  space.rectangles.reserve_exact(room)
-  space.buffer = List.filled(link_bytes + records * packed_bytes, u8(0))
-  for strip in left_over { @sweep_alone(strip, edit space, edit output) }
-  @sweep_large(edit space, edit output)
+  var lists = LeftOverLists { index: Index(room) }
+  lists.rectangles.reserve_exact(room)
+  lists.buffer = List.filled(link_bytes + records * packed_bytes, u8(0))
+  for strip in left_over { @sweep_alone(strip, edit lists, edit output) }
+  @sweep_large(edit lists, edit output)
 }
 
 // Sweeps a strip that was too full or too awkward for a lane.
-fn CutMap.sweep_alone(self, number: Size, edit space: Workspace, edit output: Printer) {
-  claim before Workspace.sweep(_, strip, _) {
+fn CutMap.sweep_alone(self, number: Size, edit lists: LeftOverLists, edit output: Printer) {
+  claim before LeftOverLists.sweep(_, strip, _) {
     strip == layout.on_fine_grid(@layout.packing, @layout.strip(number))
   }
 
@@ -343,29 +343,29 @@ fn CutMap.sweep_alone(self, number: Size, edit space: Workspace, edit output: Pr
     if large_side is :parcel and @large[0].is_empty() { break }
 
     for side in small_sides {
-      end = @load(number, side, edit space.buffer)
-      for bytes in space.buffer[link_bytes..end].chunks(packed_bytes) {
-        space.rectangles.push(packing.rectangle(side, packing.unpack(Packed.load(bytes, 0))))
+      end = @load(number, side, edit lists.buffer)
+      for bytes in lists.buffer[link_bytes..end].chunks(packed_bytes) {
+        lists.rectangles.push(packing.rectangle(side, packing.unpack(Packed.load(bytes, 0))))
       }
     }
 
     for r in @large[Int(large_side)] {
-      if band_sweep.reaches(r, strip) { space.rectangles.push(packing.rectangle(large_side, r)) }
+      if band_sweep.reaches(r, strip) { lists.rectangles.push(packing.rectangle(large_side, r)) }
     }
 
-    space.sweep(layout.on_fine_grid(packing, strip), edit output)
+    lists.sweep(layout.on_fine_grid(packing, strip), edit output)
   }
 }
 
 // Finds the pairs in which both rectangles are large.
-fn CutMap.sweep_large(self, edit space: Workspace, edit output: Printer) {
+fn CutMap.sweep_large(self, edit lists: LeftOverLists, edit output: Printer) {
   if @large[0].is_empty() or @large[1].is_empty() { return }
 
   for side in Side.all {
-    for r in @large[Int(side)] { space.rectangles.push(@layout.packing.rectangle(side, r)) }
+    for r in @large[Int(side)] { lists.rectangles.push(@layout.packing.rectangle(side, r)) }
   }
 
-  space.sweep(strips.whole_map, edit output)
+  lists.sweep(strips.whole_map, edit output)
 }
 
 // Whether a strip's sweep has the rectangle, either from its chains or from memory.

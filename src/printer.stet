@@ -1,11 +1,11 @@
 // Prints pairs on standard output.
 import io
-import ./pair_text { Pairs, batch_pairs, max_line_bytes }
+import ./pair_text { Pairs, batch_pairs, max_pair_bytes }
 
 pub const buffer_bytes = 32 << 10
 
 // The most text that one batch of pairs makes.
-pub const batch_bytes = batch_pairs * max_line_bytes
+pub const batch_bytes = batch_pairs * max_pair_bytes
 
 pub data OutputLost { cause: io.Error }
 

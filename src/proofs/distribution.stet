@@ -11,14 +11,14 @@ spec fn settled(parts: Parts, reached: [Rectangle]) -> [(Rectangle, Rectangle)] 
     + settled_with(parts, reached[..reached.size - 1], last)
 }
 
-spec fn Line.parts(self) -> Parts {
+spec fn LineForGoal.parts(self) -> Parts {
   match self {
     :every_pair(line) => line.parts
     :every_work(line) => line.parts
   }
 }
 
-spec fn Line.is_for(self, goal: Goal, parts: Parts) -> Bool {
+spec fn LineForGoal.is_for(self, goal: Goal, parts: Parts) -> Bool {
   @parts() == parts and (self is :every_pair(_)) == (goal is :every_pair)
 }
 
@@ -26,21 +26,21 @@ spec fn has_work(pairs: [(Rectangle, Rectangle)], id: Int) -> Bool {
   any pair in pairs { pair.1.id == id }
 }
 
-spec fn Line.reached(self) -> [Rectangle] {
+spec fn LineForGoal.reached(self) -> [Rectangle] {
   match self {
     :every_pair(line) => line.reached
     :every_work(line) => line.reached
   }
 }
 
-spec fn Line.is_right(self) -> Bool {
+spec fn LineForGoal.is_right(self) -> Bool {
   @has_right_account() and match self {
     :every_pair(line) => not line.lists.is_faithful() or line.is_right(last_row(line.reached))
     :every_work(line) => not line.lists.is_faithful() or line.is_right(last_row(line.reached))
   }
 }
 
-spec fn Line.has_right_account(self) -> Bool {
+spec fn LineForGoal.has_right_account(self) -> Bool {
   match self {
     :every_pair(line) =>
       not line.lists.is_faithful() or line.settled == settled(line.parts, line.reached)
@@ -293,7 +293,7 @@ proof fn the_account_is_right(
   parts: Parts,
   strip: Strip,
   all: [Rectangle],
-  line: Line,
+  line: LineForGoal,
   problems: [Subproblem],
 ) {
   spec reached = line.reached()
