@@ -3,6 +3,7 @@
 # one phase after another. It goes through many sizes, since blocks round up at some and not at
 # others, and prints each run that's over. It takes about ten minutes.
 set -eu
+. "$(dirname "$0")/../test/helpers.sh"
 export STET_CORES=8
 failures=0
 
@@ -10,11 +11,8 @@ failures=0
 check() {
   name=$1
   shift
-  cat parcels | /usr/bin/time -f %M -o peak "$PROGRAM" "$@" --memory "${kb}K" --temp . > found
-  if [ "$(cat peak)" -gt $((kb + 4096)) ]; then
-    echo "$name, $*: $(cat peak) KB in ${kb}K"
-    failures=$((failures + 1))
-  fi
+  cat parcels | timed_run $kb "$@" --temp .
+  check_peak $kb "$name, $*" || failures=$((failures + 1))
 }
 
 # Makes towns that lie far apart. The first has $1 plots more than would fit in memory, and the rest
@@ -37,18 +35,8 @@ towns() {
   }'
 }
 
-# Prints $1 rectangles of random widths from the row $2 up, which the sweep line crosses all at once.
-shapes() {
-  awk -v n="$1" -v south="$2" 'BEGIN {
-    srand(n + south)
-    for (i = 0; i < n; i++) {
-      a = int(rand() * 1e9); b = int(rand() * 1e9)
-      print i, (a < b ? a : b), south + i, (a < b ? b : a), south + n
-    }
-  }'
-}
-
-as_csv() { awk 'BEGIN { print "id,west,south,east,north"; OFS = "," } { $1 = sprintf("%064d", $1) } 1'; }
+# Each size of map has a seed of its own.
+shapes() { wide_shapes "$1" "$2" $(($1 + $2)); }
 
 # The lanes, and then a strip that's swept alone, or else the general join.
 kb=2048
@@ -71,8 +59,8 @@ for kb in 1024 1100 2200 4400 8800 17600 35200; do
     check 'wide shapes' parcels works
     check 'wide shapes' works /dev/stdin --unmatched
     check 'wide shapes' works parcels --unmatched --stats 2> stats
-    shapes $((kb * 1024 * times / 208 - 1000)) 0 | as_csv > parcels
-    shapes 1000 10000000 | as_csv > works
+    shapes $((kb * 1024 * times / 208 - 1000)) 0 | as_csv_with_longest_ids > parcels
+    shapes 1000 10000000 | as_csv_with_longest_ids > works
     check 'wide shapes' parcels works --csv
   done
 done

@@ -3,6 +3,7 @@
 # the general one, and the peak against --memory and 4 MB more. Then it does the same as CSV, and
 # with --unmatched. It takes about ten minutes, and 10 GB in the current folder.
 set -eu
+. "$(dirname "$0")/../test/helpers.sh"
 
 # 30 million parcels of 40 m tile the map in scrambled order, and reach into their neighbors. Half of
 # the works are in 200 towns, and 3,000 are canals and roads.
@@ -31,6 +32,18 @@ BEGIN {
   }
 }'
 
+# Runs in $1 megabytes with the other arguments, prints what that took, and checks the peak.
+run() {
+  kb=$(($1 * 1024))
+  shift
+  rm -f found
+  timed_run $kb "$@" --temp .
+  echo "$* --memory $((kb / 1024))M: $(used seconds) s, $(used peak) KB"
+  check_peak $kb "$*"
+}
+
+took_under_a_minute() { test "$(used seconds | cut -d . -f 1)" -lt 60; }
+
 # A pipe always takes the general join.
 export LC_ALL=C
 cat parcels | "$PROGRAM" /dev/stdin works --temp . > found
@@ -38,17 +51,12 @@ sort found > expected
 
 # From 6M down, the parallel join gives up.
 for memory in 256 16 6 4 3 2; do
-  rm found
-  /usr/bin/time -f '%e %M' -o used \
-    "$PROGRAM" parcels works --memory ${memory}M --temp . --stats > found
-  read -r seconds peak < used
-  echo "--memory ${memory}M: $seconds s, $peak KB"
-  test "$peak" -le $(((memory + 4) * 1024))
+  run $memory parcels works --stats
   sort found | cmp - expected
 done
 
 # The same map as an export, in meters, with $2 before each id.
-as_csv() {
+as_export() {
   awk -v prefix="$2" 'BEGIN { print "id,address,west,south,east,north" } {
     printf "%s%s,\"%d, Mill Lane\",", prefix, $1, NR % 200
     printf "%.3f,%.3f,%.3f,%.3f\n", $2 / 1000, $3 / 1000, $4 / 1000, $5 / 1000
@@ -57,18 +65,14 @@ as_csv() {
 
 # Joins the parcels from $2 with works.csv in $1 megabytes.
 check_csv() {
-  /usr/bin/time -f '%e %M' -o used \
-    "$PROGRAM" "$2" works.csv --csv --memory "$1M" --temp . --stats > found
-  read -r seconds peak < used
-  echo "--csv --memory $1M: $seconds s, $peak KB"
-  test "$peak" -le $((($1 + 4) * 1024))
+  run "$1" "$2" works.csv --csv --stats
   tail -n +2 found | sed 's|^NK0*||; s|,27/FUL/| |' | sort | cmp - expected
 }
 
-as_csv works 27/FUL/ > works.csv
-as_csv parcels NK > parcels.csv
+as_export works 27/FUL/ > works.csv
+as_export parcels NK > parcels.csv
 check_csv 256 parcels.csv
-test "${seconds%.*}" -lt 60
+took_under_a_minute
 check_csv 16 parcels.csv
 
 # Ids of 64 bytes, from a pipe, in the least memory.
@@ -77,30 +81,25 @@ sed "s/^NK/NK$(printf %054d 0)/" parcels.csv | check_csv 1 /dev/stdin
 # Lists the unmatched works in $1 megabytes, with the other arguments.
 awk 'NR == FNR { has_pair[$2]; next } !($1 in has_pair) { print $1 }' expected works > unpaired
 check_unmatched() {
-  memory=$1
-  shift
-  /usr/bin/time -f '%e %M' -o used "$PROGRAM" "$@" --unmatched --memory "${memory}M" --temp . > found
-  read -r seconds peak < used
-  echo "$* --unmatched --memory ${memory}M: $seconds s, $peak KB"
-  test "$peak" -le $(((memory + 4) * 1024))
+  run "$@" --unmatched
   sed '/^work$/d; s|^27/FUL/||' found | cmp - unpaired
 }
 
 check_unmatched 256 parcels works
-test "${seconds%.*}" -lt 60
+took_under_a_minute
 check_unmatched 256 parcels.csv works.csv --csv
-test "${seconds%.*}" -lt 60
+took_under_a_minute
 check_unmatched 1 parcels works
 
 # Large works make billions of pairs: canals that run diagonally, and corners wrongly entered as 0 0.
 awk 'NR > 2e6 { w = $4 - $2; h = $5 - $3; d = int((w > h ? w : h) * 0.707)
   $4 = $2 + d; $5 = $3 + d } 1' works > diagonal
 check_unmatched 256 parcels diagonal
-test "${seconds%.*}" -lt 60
+took_under_a_minute
 
 # Each zeroed work reaches across the register, so it's no longer listed.
 awk 'NR % 200 == 0 { $2 = 0; $3 = 0 } 1' works > zeroed
 awk '($1 + 1) % 200' unpaired > found
 mv found unpaired
 check_unmatched 256 parcels zeroed
-test "${seconds%.*}" -lt 60
+took_under_a_minute

@@ -3,6 +3,7 @@
 # and 200 MB. It sets no cap, since what the runtime reserves for itself depends on the machine. It
 # measures what a run on one core adds to that.
 set -eu
+. "$(dirname "$0")/helpers.sh"
 export STET_CORES=1
 
 if ! grep -qs VmPeak /proc/self/status; then
@@ -44,18 +45,10 @@ check() {
   test $needed -le $((2 * memory + 200)) || echo "$*: $needed MB in ${memory}M" >> over
 }
 
-plots() {
-  awk -v n="$1" 'BEGIN {
-    for (i = 0; i < n; i++) { x = i % 2000 * 10; y = int(i / 2000) * 10; print i, x, y, x + 10, y + 10 }
-  }'
-}
-
-as_csv() { echo id,west,south,east,north; tr ' ' , < "$1"; }
-
 # Tries each way to run on $2 plots in $1 megabytes.
 check_all() {
-  plots "$2" > parcels
-  as_csv parcels > parcels.csv
+  plots "$2" 2000 > parcels
+  as_csv < parcels > parcels.csv
   check "$1" '0 7 1 7' parcels works
   check "$1" '' parcels works --unmatched
   check "$1" '0,7 1,7 parcel,work' parcels.csv works.csv --csv
@@ -63,7 +56,7 @@ check_all() {
   check "$1" '0 7 1 7' /dev/stdin works
 }
 
-as_csv works > works.csv
+as_csv < works > works.csv
 check_all 256 1200000
 
 # Maps that just fit as CSV, that just fit as plain files, and that don't fit.

@@ -3,13 +3,14 @@
 # and its time. Each map has a million rectangles, and a sweep that compared all those that its line
 # crosses would take hours.
 set -eu
+. "$(dirname "$0")/helpers.sh"
 
 # Checks the number of pairs, and that the temporary files stay under 120 bytes a rectangle.
 check() {
   "$PROGRAM" parcels works --memory 1M --temp . --stats > found 2> stats
   test "$(wc -l < found)" -eq "$1"
   test "$(sort -u found | wc -l)" -eq "$1"
-  test "$(sed -n 's/^temporary bytes: //p' stats)" -lt 120000000
+  test "$(counted 'temporary bytes')" -lt 120000000
 }
 
 # Prints half a million rectangles, whose edges are expressions in their number, i.
@@ -54,4 +55,4 @@ awk 'BEGIN {
 }' | sort > expected
 "$PROGRAM" parcels works --memory 8M --temp . --stats > found 2> stats
 sort found | cmp - expected
-test "$(sed -n 's/^temporary bytes: //p' stats)" -lt 20000000
+test "$(counted 'temporary bytes')" -lt 20000000

@@ -1,28 +1,22 @@
 #!/bin/sh
 # Runs the built program, $PROGRAM, on CSV maps whose ids alone are many times its memory.
 set -eu
+. "$(dirname "$0")/helpers.sh"
 export LC_ALL=C
-
-if ! /usr/bin/time -f %M -o peak true 2> /dev/null; then
-  echo "GNU time isn't installed" > "$SKIP_FILE"
-  exit 0
-fi
+skip_without_gnu_time
 
 # Joins the parcels from $2 with the works in $1 megabytes, and checks the peak.
 mkdir temp
 run() {
-  /usr/bin/time -f %M -o peak "$PROGRAM" "$2" works --csv --memory "$1M" --temp temp --stats \
-    > found 2> stats
-  test "$(cat peak)" -le $((($1 + 4) * 1024)) || { echo "$(cat peak) KB in $1M"; exit 1; }
+  timed_run $(($1 * 1024)) "$2" works --csv --temp temp --stats 2> stats
+  check_peak $(($1 * 1024)) "$2"
   test "$(head -n 1 found)" = parcel,work
   test -z "$(ls -A temp)"
 }
 
-stat() { sed -n "s/^$1: //p" stats; }
-
 check_pairs() {
   tail -n +2 found | sort | cmp - expected
-  test "$(stat pairs)" -eq "$(wc -l < expected)"
+  test "$(counted pairs)" -eq "$(wc -l < expected)"
 }
 
 # Plots of 2.5 by 2.5 tile the map, in scrambled order, and each work crosses a known range of them.
@@ -57,7 +51,7 @@ for memory in 1 2 8 32 50; do
   check_pairs
 done
 
-test "$(stat 'temporary bytes')" -eq 0
+test "$(counted 'temporary bytes')" -eq 0
 cat parcels | run 1 /dev/stdin
 check_pairs
 
@@ -79,18 +73,18 @@ fi
 # Prints $1 rows with the longest ids, whose edges are expressions in their number, i.
 rows() {
   awk -v n="$1" "BEGIN {
-    srand(n); OFS = \",\"; print \"id,west,south,east,north\"
-    for (i = 0; i < n; i++) { a = int(rand() * 1e8); print sprintf(\"%064d\", i), $2 }
-  }"
+    srand(n)
+    for (i = 0; i < n; i++) { a = int(rand() * 1e8); print i, $2 }
+  }" | as_csv_with_longest_ids
 }
 
 # Each of 200 canals crosses each of 6,000 roads. The temporary files don't grow with those pairs.
 rows 6000 'i, 0, i + 1, 200' > parcels
 rows 200 '0, i, 6000, i + 1' > works
 run 1 parcels
-test "$(stat pairs)" -eq 1200000
-test "$(stat 'temporary bytes')" -lt $((6200 * (120 + 64)))
-test "$(stat 'temporary bytes')" -ge $((6200 * (40 + 64)))
+test "$(counted pairs)" -eq 1200000
+test "$(counted 'temporary bytes')" -lt $((6200 * (120 + 64)))
+test "$(counted 'temporary bytes')" -ge $((6200 * (40 + 64)))
 
 # The sweep line crosses all these parcels at once, which is the most for the active lists or the
 # index to hold. One work overlaps them all, so the batches of pairs are full too.
@@ -100,6 +94,6 @@ for memory in 1 3 16 64; do
     rows $count 'a, i, a + 1 + int(rand() * 1e8), n' > parcels
     rows 1 '0, 0, 999999999, 999999999' > works
     cat parcels | run $memory /dev/stdin
-    test "$(stat pairs)" -eq $count
+    test "$(counted pairs)" -eq $count
   done
 done

@@ -1,16 +1,13 @@
 #!/bin/sh
 # Runs the built program, $PROGRAM, on a map that's many times its memory, and checks every pair.
 set -eu
+. "$(dirname "$0")/helpers.sh"
 
 # A million plots of 10 by 10 tile the map, in scrambled order. The works are canals and roads of any
 # length, in both directions. Each overlaps a range of plots that's known by arithmetic, and the
 # wide ones share their edges with the plots on either side.
+plots 1000000 1000 7919 > parcels
 awk -v n=1000 'BEGIN {
-  for (i = 0; i < n * n; i++) {
-    id = (i * 7919) % (n * n); x = id % n * 10; y = int(id / n) * 10
-    print id, x, y, x + 10, y + 10 > "parcels"
-  }
-
   srand(1)
   for (work = 0; work < 3000; work++) {
     lane = int(rand() * n); from = int(rand() * n); to = from + 1 + int(rand() * (n - from))

@@ -2,11 +2,8 @@
 # Checks that the built program, $PROGRAM, does at most a few times as much work from files as the
 # general join does from a pipe, on a map with nearly as many canals as may stay in memory.
 set -eu
-
-if ! /usr/bin/time -f %U -o used true 2> /dev/null; then
-  echo "GNU time isn't installed" > "$SKIP_FILE"
-  exit 0
-fi
+. "$(dirname "$0")/helpers.sh"
+skip_without_gnu_time
 
 # Most parcels are small, but every strip has some tall ones, so its bands are no help. The canals
 # run between the rows of parcels, and only the first of each thousand is wide enough to reach one.
@@ -23,10 +20,10 @@ awk 'BEGIN {
 
 # Joins the works with the parcels from $1, and prints the processor's seconds.
 seconds() {
-  /usr/bin/time -f %U -o used "$PROGRAM" "$1" works --memory 600M --temp . > found
+  timed_run $((600 * 1024)) "$1" works --temp .
   test "$(sort -u found | wc -l)" -eq 4500
   test "$(wc -l < found)" -eq 4500
-  cat used
+  used 'cpu seconds'
 }
 
 general=$(cat parcels | seconds /dev/stdin)

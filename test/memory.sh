@@ -1,42 +1,25 @@
 #!/bin/sh
 # Checks that the built program, $PROGRAM, takes at most --memory and 4 MB more for itself.
 set -eu
-
-if ! /usr/bin/time -f %M -o peak true 2> /dev/null; then
-  echo "GNU time isn't installed" > "$SKIP_FILE"
-  exit 0
-fi
+. "$(dirname "$0")/helpers.sh"
+skip_without_gnu_time
 
 # Joins the two files in $1 kilobytes, and checks the peak. $2 names the map.
 run_in_kb() {
-  /usr/bin/time -f %M -o peak "$PROGRAM" parcels works --memory "$1K" --temp . --stats \
-    > found 2> stats
-  test "$(cat peak)" -le $(($1 + 4096)) || { echo "$2: $(cat peak) KB in $1K"; exit 1; }
+  timed_run "$1" parcels works --temp . --stats 2> stats
+  check_peak "$1" "$2"
 }
 
 run() { run_in_kb $(($1 * 1024)) "$2"; }
 
-stat() { sed -n "s/^$1: //p" stats; }
-
 # The parallel join stores a small rectangle in about 16 bytes, and the general join in 40.
-was_parallel() { test "$(stat 'temporary bytes')" -lt $((20 * $(stat rectangles))); }
+was_parallel() { test "$(counted 'temporary bytes')" -lt $((20 * $(counted rectangles))); }
 
-# Prints rectangles of random widths, which the sweep line crosses all at once. That's the most for
-# the active lists or the index to hold. The two sets are apart, so there are no pairs to wait for.
-shapes() {
-  awk -v n="$1" -v south="$2" 'BEGIN {
-    srand(south)
-    for (i = 0; i < n; i++) {
-      a = int(rand() * 1e9); b = int(rand() * 1e9)
-      print i, (a < b ? a : b), south + i, (a < b ? b : a), south + n
-    }
-  }'
-}
-
-# Takes the number of parcels, the number of works and the memory in megabytes.
+# Takes the number of parcels, the number of works and the memory in megabytes. The two sets are
+# apart, so there are no pairs to wait for.
 check() {
-  shapes "$1" 0 > parcels
-  shapes "$2" 10000000 > works
+  wide_shapes "$1" 0 0 > parcels
+  wide_shapes "$2" 10000000 10000000 > works
   run "$3" 'wide shapes'
   test ! -s found
 }
@@ -46,12 +29,7 @@ check 1000000 1000000 40
 check 1000000 1000000 1
 
 # Small plots take the parallel join.
-awk 'BEGIN {
-  for (i = 0; i < 4000000; i++) {
-    id = (i * 7919) % 4000000; x = id % 2000 * 10; y = int(id / 2000) * 10
-    print id, x, y, x + 11, y + 11
-  }
-}' > parcels
+plots 4000000 2000 7919 11 > parcels
 echo '1 5 5 6 6' > works
 run 16 'small plots'
 test "$(cat found)" = '0 1'

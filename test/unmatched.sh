@@ -1,14 +1,9 @@
 #!/bin/sh
 # Runs the built program, $PROGRAM, with --unmatched on more works than its memory can hold.
 set -eu
+. "$(dirname "$0")/helpers.sh"
 export LC_ALL=C
-
-if ! /usr/bin/time -f %M -o peak true 2> /dev/null; then
-  echo "GNU time isn't installed" > "$SKIP_FILE"
-  exit 0
-fi
-
-stat() { sed -n "s/^$1: //p" stats; }
+skip_without_gnu_time
 
 # Runs in $1 kilobytes with the other arguments, and checks the list and the peak. It does so without
 # --stats and then with it, since only that finds every pair. Standard input is a pipe from $piped.
@@ -18,24 +13,19 @@ check() {
   kb=$1
   shift
   for option in '' --stats; do
-    cat $piped | /usr/bin/time -f %M -o peak \
-      "$PROGRAM" "$@" --unmatched --memory "${kb}K" --temp temp $option > found 2> stats
+    cat $piped | timed_run $kb "$@" --unmatched --temp temp $option 2> stats
     cmp found expected
-    test "$(cat peak)" -le $((kb + 4096)) || { echo "$(cat peak) KB in ${kb}K $option"; exit 1; }
+    check_peak $kb "$* $option"
     test -z "$(ls -A temp)"
   done
 }
 
 # Plots cover a quarter of the map. The works are numbered by row, and one in a thousand is a canal.
 # In 1M not even their marks fit, and in 128M everything does.
+plots 90000 300 1 10 20 > parcels
 awk 'function below(limit) { return int(rand() * limit) }
 BEGIN {
   srand(1)
-  for (i = 0; i < 90000; i++) {
-    x = i % 300 * 20; y = int(i / 300) * 20
-    print i, x, y, x + 10, y + 10 > "parcels"
-  }
-
   for (i = 0; i < 500000; i++) {
     x = below(6000); y = below(6000)
     print i, x, y, x + below(i % 1000 ? 12 : 6000), y + below(12) > "rows"
@@ -45,9 +35,9 @@ BEGIN {
 awk 'NR == FNR { has_pair[$2]; next } !($1 in has_pair)' pairs rows > unpaired
 
 check_counts() {
-  test "$(stat rectangles)" -eq 590000
-  test "$(stat pairs)" -eq "$(wc -l < pairs)"
-  test "$(stat unmatched)" -eq "$(wc -l < unpaired)"
+  test "$(counted rectangles)" -eq 590000
+  test "$(counted pairs)" -eq "$(wc -l < pairs)"
+  test "$(counted unmatched)" -eq "$(wc -l < unpaired)"
 }
 
 # Gives the rows ids that repeat, and are in no order.
@@ -60,27 +50,26 @@ for kb in 1024 8192 131072; do
   check_counts
 done
 
-test "$(stat 'temporary bytes')" -eq 0
+test "$(counted 'temporary bytes')" -eq 0
 piped=works
 check 1024 parcels /dev/stdin
 
 # The same as CSV, where the ids have up to 64 bytes, aren't UTF-8, and have to be quoted.
-as_csv() {
-  echo id,west,south,east,north
-  renumber "$1" | awk 'BEGIN { OFS = ","; padding = sprintf("%064d", 0) }
+with_awkward_ids() {
+  renumber "$1" | awk 'BEGIN { padding = sprintf("%064d", 0) }
     { $1 = "\"\377\"\"" $1 substr(padding, 1, $1 % (63 - length($1))) "\""; print }'
 }
 
-as_csv parcels > parcels.csv
-as_csv rows > works.csv
-as_csv unpaired | cut -d , -f 1 | sed '1s/id/work/' > expected
+with_awkward_ids parcels | as_csv > parcels.csv
+with_awkward_ids rows | as_csv > works.csv
+with_awkward_ids unpaired | as_csv | cut -d , -f 1 | sed '1s/id/work/' > expected
 piped=works.csv
 for kb in 1024 8192 131072; do
   check $kb parcels.csv /dev/stdin --csv
   check_counts
 done
 
-test "$(stat 'temporary bytes')" -eq 0
+test "$(counted 'temporary bytes')" -eq 0
 
 # Temporary files or output that can't be written aren't a success.
 code=0
@@ -98,29 +87,19 @@ awk 'BEGIN { for (i = 0; i < 9000; i++) print i, i, 0, i + 1, 1000 }' > parcels
 awk 'BEGIN { for (i = 0; i <= 1000; i++) print i, 0, i, 9000, i + 1 }' > works
 echo 1000 > expected
 check 1024 parcels works
-test "$(stat pairs)" -eq 9000000
-test "$(stat 'temporary bytes')" -lt $((10001 * 120))
+test "$(counted pairs)" -eq 9000000
+test "$(counted 'temporary bytes')" -lt $((10001 * 120))
 
-# Prints $1 rectangles of random widths from the row $2 up, which the sweep line crosses all at once.
-shapes() {
-  awk -v n="$1" -v south="$2" 'BEGIN {
-    srand(n)
-    for (i = 0; i < n; i++) {
-      a = int(rand() * 1e9); b = int(rand() * 1e9)
-      print i, (a < b ? a : b), south + i, (a < b ? b : a), south + n
-    }
-  }'
-}
-
-# These make the largest index: first for a map that only just fits, and then for full strips,
+# Wide shapes make the largest index: first for a map that only just fits, and then for full strips,
 # while the runtime still has the disk buffers.
-shapes 1000 10000000 > parcels
+wide_shapes 1000 10000000 1000 > parcels
 piped=parcels
 for kb in 2077 33230; do
   for times in 1 10; do
-    shapes $((kb * 8 * times - 1000)) 0 > works
+    count=$((kb * 8 * times - 1000))
+    wide_shapes $count 0 $count > works
     cut -d ' ' -f 1 works > expected
     check $kb /dev/stdin works
-    if [ $times = 1 ]; then test "$(stat 'temporary bytes')" -eq 0; fi
+    if [ $times = 1 ]; then test "$(counted 'temporary bytes')" -eq 0; fi
   done
 done

@@ -2,11 +2,10 @@
 # Checks that the time which the built program, $PROGRAM, takes for --unmatched doesn't grow with
 # the pairs.
 set -eu
+. "$(dirname "$0")/helpers.sh"
 
 # A million plots, under 20,000 works that each cover them all.
-awk 'BEGIN {
-  for (i = 0; i < 1e6; i++) { x = i % 1000 * 10; y = int(i / 1000) * 10; print i, x, y, x + 10, y + 10 }
-}' > parcels
+plots 1000000 1000 > parcels
 awk 'BEGIN { for (i = 0; i < 2e4; i++) print i, 0, 0, 10000, 10000 }' > works
 timeout 30 "$PROGRAM" parcels works --unmatched > found || { echo "covers: exit code $?"; exit 1; }
 test ! -s found
@@ -17,7 +16,7 @@ shapes() {
     srand(${#2}); n = 1e6
     for (i = 0; i < 150000; i++) { x = int(rand() * n); y = int(rand() * n); print i, $2 }
   }" > "$1"
-  { echo id,west,south,east,north; tr ' ' , < "$1"; } > "$1.csv"
+  as_csv < "$1" > "$1.csv"
 }
 
 shapes plots 'x, y, x + 900, y + 900'
