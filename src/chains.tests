@@ -10,7 +10,7 @@ fn ChainWriter.add_one(edit self, file: TempFile, chain: Int, record: Packed) {
   @add(file, Batch { xs: [record.x; 64], ys: [record.y; 64], chains: [u32(chain); 64] }, 1 << 9)
 }
 
-fn records_of(chain: Chain, file: TempFile, block_bytes: BlockBytes) -> List<Packed> {
+pub fn records_of(chain: Chain, file: TempFile, block_bytes: BlockBytes) -> List<Packed> {
   var bytes = List.filled(link_bytes + chain.records * packed_bytes, u8(0))
   chain.read(file, block_bytes, edit bytes)
   List.filled_by(chain.records, i => Packed.load(bytes, link_bytes + i * packed_bytes))

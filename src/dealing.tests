@@ -1,4 +1,5 @@
 import system { FakeDisk }
+import ./chains { records_of }
 import ./model { inputs_with }
 import ./packing { Packed, Packing }
 import ./temp_file { size_on_disk }
@@ -14,9 +15,7 @@ fn deal_text(parcels: Str, works: Str, temporaries: [TempFile], max_large: Size)
 }
 
 fn ids_in(chain: Chain, file: TempFile) -> List<u64> {
-  var bytes = List.filled(16 + 16 * chain.records, u8(0))
-  chain.read(file, 32, edit bytes)
-  List.filled_by(chain.records, i => small_map.id(Packed.load(bytes, 16 + 16 * i)))
+  records_of(chain, file, 32).map(record => small_map.id(record))
 }
 
 test "small rectangles go down into their strips, and a canal stays in memory" {

@@ -2,7 +2,7 @@ import io
 import random
 import system { FakeDisk, FakeStdout }
 import ./model { sorted_lines }
-import ./temp_file { Failure }
+import ./temp_file { Failure, for_each_failing_call }
 
 with Fs, Disk, FileInfo, FileControl = FakeDisk.new(), Stdout, Console = FakeStdout.new()
 
@@ -72,13 +72,10 @@ test "whichever call on the disk fails, the ids are never wrong" {
   var rng = random.new(2)
   ids = random_ids(edit rng, 8)
   pairs = List.filled_by(8, i => (i, 7 - i))
-  var failing = 0
-  while Fs.failing_calls.is_empty() {
-    Fs.failing_calls = [failing]
-    failing += 1
-    lines = printed(ids, pairs, 2) catch Failure(_) { continue }
+  for_each_failing_call(() => {
+    lines = printed(ids, pairs, 2)
     expect lines == lines_for(ids, pairs)
-  }
+  })
 }
 
 test "a file that's cut short is reported" {

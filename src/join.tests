@@ -1,7 +1,7 @@
 import system { FakeDisk }
 import ./model { Recipe, Survey }
 import ./rectangle { Bounds }
-import ./temp_file { Failure }
+import ./temp_file { Failure, for_each_failing_call }
 
 with Fs, Disk, FileInfo, FileControl = FakeDisk.new()
 
@@ -98,13 +98,10 @@ test "if any write fails, so does the join" {
 // A failure to close a temporary file does no harm, so not every one of these stops the join.
 test "whichever call on the disk fails, the answer is never wrong" {
   survey = model.random_survey(5, 6, 6, 8, 2)
-  var failing = 0
-  while Fs.failing_calls.is_empty() {
-    Fs.failing_calls = [failing]
-    failing += 1
-    (pairs, _) = joined(survey, tiny) catch Failure(_) { continue }
+  for_each_failing_call(() => {
+    (pairs, _) = joined(survey, tiny)
     expect pairs == survey.pairs()
-  }
+  })
 }
 
 test "the list of runs doesn't grow with the input" {

@@ -1,7 +1,7 @@
 import io
 import random
 import system { FakeDisk }
-import ./temp_file { Failure }
+import ./temp_file { Failure, for_each_failing_call }
 
 with Fs, Disk, FileInfo, FileControl = FakeDisk.new()
 
@@ -47,13 +47,10 @@ test "marks that fit need no file" {
 }
 
 test "whichever call on the disk fails, the marks are never wrong" {
-  var failing = 0
-  while Fs.failing_calls.is_empty() {
-    Fs.failing_calls = [failing]
-    failing += 1
-    found = marked(200, [199, 3, 70, 199, 71, 130], 2, 8) catch Failure(_) { continue }
+  for_each_failing_call(() => {
+    found = marked(200, [199, 3, 70, 199, 71, 130], 2, 8)
     expect found == [3, 70, 71, 130, 199]
-  }
+  })
 }
 
 test "a file that's cut short is reported" {

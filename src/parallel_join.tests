@@ -3,7 +3,7 @@ import system { FakeDisk, FakeStdout, Threads }
 import unix { FakeProcess, Process, Resource }
 import ./model { Recipe, Survey, listing, sorted_lines }
 import ./rectangle { Bounds }
-import ./temp_file { Failure }
+import ./temp_file { Failure, for_each_failing_call }
 
 with Fs, Disk, FileInfo, FileControl = FakeDisk.new(), Stdout, Console = FakeStdout.new()
 with Process = FakeProcess.new()
@@ -181,14 +181,11 @@ test "whichever call on the disk fails, the answer is never wrong" {
   plan = LanePlan { ..tiny, capacity: 30, lanes: 2, blocks_bytes: 2 << 10 }
   expect cut("parcels", "works", plan, ".") is not none
 
-  var failing = 0
-  while Fs.failing_calls.is_empty() {
-    Fs.failing_calls = [failing]
-    failing += 1
-    map = cut("parcels", "works", plan, ".") else continue
-    printed = printed_by(map) catch Failure(_) { continue }
+  for_each_failing_call(() => {
+    map = cut("parcels", "works", plan, ".") else return
+    printed = printed_by(map)
     expect sorted_lines(printed) == survey.lines()
-  }
+  })
 }
 
 // On 8 cores, the runtime takes half of 800 MB, which leaves too little for --memory 300M.

@@ -1,6 +1,6 @@
 import io
 import system { FakeDisk }
-import ./temp_file { Failure }
+import ./temp_file { Failure, for_each_failing_call }
 
 with Fs, Disk, FileInfo, FileControl = FakeDisk.new()
 
@@ -36,11 +36,8 @@ test "as many of the longest ids as there's room for need no file" {
 
 test "whichever call on the disk fails, the ids are never wrong" {
   ids = of_every_size(20)
-  var failing = 0
-  while Fs.failing_calls.is_empty() {
-    Fs.failing_calls = [failing]
-    failing += 1
-    found = read_back(Roster(".", 1, 64), ids) catch Failure(_) { continue }
+  for_each_failing_call(() => {
+    found = read_back(Roster(".", 1, 64), ids)
     expect found == ids
-  }
+  })
 }

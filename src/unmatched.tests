@@ -1,6 +1,6 @@
 import system { FakeDisk, FakeStdout }
 import ./model { Recipe, Survey }
-import ./temp_file { Failure }
+import ./temp_file { Failure, for_each_failing_call }
 
 with Fs, Disk, FileInfo, FileControl = FakeDisk.new(), Stdout, Console = FakeStdout.new()
 
@@ -50,10 +50,5 @@ test "a map that fits needs no temporary files, even if it's all works" {
 test "whichever call on the disk fails, the list is never wrong" {
   survey = model.random_survey(5, 3, 10, 8, 4)
   goal = each(Goal.all)
-  var failing = 0
-  while Fs.failing_calls.is_empty() {
-    Fs.failing_calls = [failing]
-    failing += 1
-    _ = expect_right_list(survey, 4, goal) catch Failure(_) { continue }
-  }
+  for_each_failing_call(() => { _ = expect_right_list(survey, 4, goal) })
 }
